@@ -1,0 +1,41 @@
+// The weather that comes without the viewer's help. The thaw climbs the valley all spring, and the
+// snow comes back down it in the fall.
+import ./calendar { Tick }
+import ./grid { Spot }
+import ./meadow { Meadow, is_no_younger }
+import ./patch { Patch, Snow }
+import ./terrain
+
+const warmth_per_tick = 8
+const snowfall_per_tick = 4
+
+// A new year's meadow, with its grass still to sprout under the winter's snow.
+pub fn winter_meadow() -> Meadow {
+  Meadow(spot => Patch(terrain.ground_at(spot), winter_snow(spot)))
+}
+
+// Only the foot of the valley stays shallow enough to walk in.
+fn winter_snow(spot: Spot) -> Snow { min(240 + spot.column * 22, 1000) }
+
+// The tick at which a spot's snow begins to melt. The far rows face the sun, and go first.
+fn thaw_begins(spot: Spot) -> Int {
+  unevenness = (spot.column * 7 + spot.row * spot.row * 5) % 13
+  spot.column * 23 + spot.row * 5 + unevenness * 2 - 70
+}
+
+pub fn first_snow(column: Int) -> Int { 3500 - column * 7 }
+
+pub fn pass_tick(edit meadow: Meadow, tick: Tick) {
+  claim is_no_younger(meadow, old meadow)
+
+  for index in 0..grid.spot_count {
+    spot = grid.spot_of(index)
+    meadow.regrow(spot)
+    if tick >= first_snow(spot.column) {
+      shortfall = winter_snow(spot) - meadow.at(spot).snow
+      meadow.add_snow(spot, shortfall.clamp(0, snowfall_per_tick))
+    } else if tick >= thaw_begins(spot) {
+      meadow.warm(spot, warmth_per_tick)
+    }
+  }
+}
