@@ -1,0 +1,63 @@
+// An elk's energy: what it has eaten and spent, and the fat that's left over.
+import ./patch { Intake }
+
+pub const energy_per_kilogram = 200_000
+
+// About this many ticks count as recent. Time spent walking counts too, with nothing eaten.
+const recent_ticks = 32
+
+// It never reaches 0, so eating nothing is always worse than usual.
+pub type Average = Int where 1 <= it <= 10_000
+
+// `eaten` and `spent` are lifetime totals, and `intake` is what was eaten in the latest tick.
+pub type Body {
+  pub readonly starting_fat: Int,
+  pub readonly fat: Int,
+  pub readonly eaten: Int = 0,
+  pub readonly spent: Int = 0,
+  pub readonly intake: Intake = 0,
+  pub readonly average: Average = 1500,
+}
+  claim @fat == @starting_fat + @eaten - @spent
+
+pub fn Body.new(kilograms: u8) -> Body {
+  fat = Int(kilograms) * energy_per_kilogram
+  Body { starting_fat: fat, fat }
+}
+
+// What it costs to stay alive for a tick. Fat is costly to carry, which keeps it within bounds
+// without any of it having to vanish.
+pub fn Body.upkeep(self) -> Int {
+  claim result > 0
+
+  1300 + max(@fat, 0) / 6000
+}
+
+pub fn Body.has_starved(self) -> Bool { @fat <= 0 }
+
+pub fn Body.pass_tick(edit self, intake: Intake, effort: Size) {
+  claim @fat == old @fat + intake - (old @upkeep() + effort)
+  claim @intake == intake and @eaten == old @eaten + intake
+  claim min(intake, old @average) <= @average <= max(intake, old @average)
+
+  cost = @upkeep() + effort
+  @fat += intake - cost
+  @eaten += intake
+  @spent += cost
+  @intake = intake
+  @average = max((@average * (recent_ticks - 1) + intake) / recent_ticks, 1)
+}
+
+test "fat changes by what was eaten minus what was spent" {
+  var body = Body(30)
+  body.pass_tick(9000, 500)
+  expect (body.eaten, body.spent, body.fat) == (9000, 2800, 6_006_200)
+}
+
+test "the average follows recent intake, and forgets older meals" {
+  var body = Body(30)
+  body.pass_tick(4700, 0)
+  expect body.average == 1600
+  for _ in 0..300 { body.pass_tick(0, 0) }
+  expect body.average == 1
+}

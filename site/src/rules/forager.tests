@@ -1,0 +1,48 @@
+import ./fixtures { lawn, spot }
+
+const start = spot(10, 5)
+const uphill = Step { toward: spot(11, 5) }
+
+test "an elk grazes until the first bite that's below its average, and then leaves" {
+  var field = lawn(500), elk = Forager(start, Body(30)), bites = 0
+  while field.at(start).next_bite() >= elk.body.average {
+    elk.pass_tick(edit field, _ => uphill)
+    expect elk.at == start
+    bites += 1
+  }
+
+  elk.pass_tick(edit field, _ => uphill)
+  expect bites > 10
+  expect (elk.came_from, elk.at) == (start, spot(11, 5))
+}
+
+test "a bite that only equals the average is no reason to leave" {
+  var field = lawn(0), elk = Forager(start, Body(30))
+  expect field.at(start).next_bite() == elk.body.average
+  elk.pass_tick(edit field, _ => uphill)
+  expect elk.at == start
+  elk.pass_tick(edit field, _ => uphill)
+  expect elk.at != start
+}
+
+test "an elk that's snowed in stays, and takes the first gap that opens" {
+  var field = lawn(500), elk = Forager(start, Body(30))
+  for next in start.around() { field.add_snow(next, 1000) }
+  for _ in 0..100 { elk.pass_tick(edit field, _ => uphill) }
+  expect elk.at == start and elk.body.intake < elk.body.average
+
+  field.warm(spot(9, 4), 400)
+  elk.pass_tick(edit field, _ => uphill)
+  expect elk.at == spot(9, 4)
+}
+
+test "a bounding elk crosses a patch every three ticks, and eats nothing on the way" {
+  var field = lawn(500), elk = Forager(start, Body(30))
+  dash = Step { toward: spot(90, 5), pace: :bound, stops: false }
+  while not elk.is_moving() { elk.pass_tick(edit field, _ => dash) }
+  before = elk.body
+  for _ in 0..30 { elk.pass_tick(edit field, _ => dash) }
+  expect elk.at == spot(21, 5)
+  expect elk.body.eaten == before.eaten
+  expect before.fat - elk.body.fat > 30 * 2600
+}
