@@ -1,0 +1,107 @@
+// Where an elk goes once it has decided to leave a patch. That depends on the grass that it has
+// just tasted, and on the route that the oldest of its herd remembers.
+import ./calendar { Tick }
+import ./forager { Pace, Step }
+import ./grid { Spot, nearest_spot }
+import ./meadow { Meadow }
+import ./memory { Memory }
+import ./patch
+import ./trail
+
+pub table Mood | pace: Pace | label: Str {
+  linger       | :walk      | "Lingering"
+  hurry        | :trot      | "Hurrying"
+  leap         | :bound     | "Leaping ahead"
+  descend      | :trot      | "Heading home"
+}
+
+// Distances are in patches.
+const shortest_leap = 9
+const straying_distance = 5
+const homeward_stage = 14
+
+// A herd sets out this many ticks before a remembered stopover should be at its best.
+const head_start = 70
+
+pub data Errand { mood: Mood, goal: Spot }
+
+// What a herd's elder shows the others.
+pub data Guide { at: Spot, memory: Memory, home: Spot }
+
+// `place` is the elk's number, which gives it a position of its own in the herd.
+pub data Situation { at: Spot, place: Int, tick: Tick }
+
+pub fn choose_errand(elk: Situation, guide: Guide, meadow: Meadow, crowd: [Spot]) -> Errand {
+  for urge in [
+    go_home(elk, guide),
+    leap(elk, guide),
+    rejoin(elk, guide),
+    hurry(elk, guide, meadow),
+  ] {
+    errand = urge else continue
+    way = trail.find(meadow, elk.at, errand.goal) else continue
+    if way.end.steps_to(elk.at) > 1 { return Errand { ..errand, goal: way.end } }
+  }
+
+  linger(elk, guide, meadow, crowd)
+}
+
+// The way is found afresh at each step, since snow may have fallen on it.
+pub fn Errand.next_step(self, from: Spot, meadow: Meadow) -> Step {
+  way = trail.find(meadow, from, @goal) else return Step { toward: @goal }
+  Step { toward: way.first_step, pace: @mood.pace, stops: way.first_step == way.end }
+}
+
+fn go_home(elk: Situation, guide: Guide) -> Errand? {
+  if elk.tick < calendar.autumn_begins { return none }
+  if elk.at.column <= guide.home.column + straying_distance { return none }
+  column = max(guide.at.column - homeward_stage, guide.home.column)
+  Errand { mood: :descend, goal: elk.place_near(nearest_spot(column, guide.home.row)) }
+}
+
+fn leap(elk: Situation, guide: Guide) -> Errand? {
+  if elk.tick >= calendar.spring_ends { return none }
+  stopover = try guide.memory.stopover_due(elk.tick + head_start)
+  if stopover.at.column < elk.at.column + shortest_leap { return none }
+  Errand { mood: :leap, goal: elk.place_near(stopover.at) }
+}
+
+fn rejoin(elk: Situation, guide: Guide) -> Errand? {
+  if elk.at.steps_to(guide.at) <= straying_distance { return none }
+
+  // One that's out in front waits for the others to come up.
+  if elk.tick < calendar.spring_ends and elk.at.column > guide.at.column { return none }
+  if elk.tick >= calendar.autumn_begins { return none }
+  Errand { mood: :hurry, goal: elk.place_near(guide.at) }
+}
+
+// Where the way is known, an elk moves on as soon as the grass flowers. It's slow to set out into
+// strange country, and waits until the grass is coarse.
+fn hurry(elk: Situation, guide: Guide, meadow: Meadow) -> Errand? {
+  if elk.tick >= calendar.spring_ends or elk.at.column > guide.at.column + 2 { return none }
+  tasted = meadow.at(elk.at).age
+  (too_old, columns, row) = match guide.memory.next_stopover(elk.at.column) {
+    some(stopover) => (patch.flowering_age, 4, stopover.at.row)
+    none => (patch.coarse_age, 3, guide.home.row)
+  }
+
+  if tasted <= too_old { return none }
+  lane = elk.place_near(nearest_spot(0, row)).row
+  Errand { mood: :hurry, goal: nearest_spot(elk.at.column + columns, lane) }
+}
+
+// A stroll to the best of the next patches, keeping near the elder and out of the others' way.
+fn linger(elk: Situation, guide: Guide, meadow: Meadow, crowd: [Spot]) -> Errand {
+  open = elk.at.around().filter(next => next != elk.at and meadow.at(next).is_passable())
+  best = open.max_by(next => {
+    loneliness = max(next.steps_to(guide.at) - 2, 0) * 900
+    detour = (next.row - guide.home.row).abs() * 120
+    meadow.at(next).next_bite() / (1 + crowd.count(taken => taken == next)) - loneliness - detour
+  })
+
+  Errand { mood: :linger, goal: best else elk.at }
+}
+
+fn Situation.place_near(self, center: Spot) -> Spot {
+  nearest_spot(center.column + @place / 4 % 3 - 1, center.row + @place % 4 - 2)
+}
