@@ -1,0 +1,45 @@
+// Helpers for page tests, which look at what the GPU drew.
+import shading { vec2 }
+import test_tabs { BrowserTab, css, open_blank_tab, wait }
+import ./paint/stage { Stage, place_of, view_size }
+
+pub data Color { r: Int, g: Int, b: Int }
+
+pub fn Color.is_snow(self) -> Bool { @r > 165 and @g > 175 and @b > 195 }
+pub fn Color.is_tender_grass(self) -> Bool { @g > 170 and @g > @r + 12 and @r > @b + 45 }
+pub fn Color.is_old_grass(self) -> Bool { (@r - @g).abs() < 25 and @g > @b + 40 }
+pub fn Color.is_blue(self) -> Bool { @b > @r + 50 and @b > @g }
+
+// Shaders run in software here, so the window is small and its frames are few.
+pub fn open_valley() -> BrowserTab {
+  tab = open_blank_tab()
+  tab.add_gpu()
+  tab.resize(900, 380)
+  tab.set_frame_rate(10)
+  tab.visit("/")
+  wait(300ms)
+  tab
+}
+
+// Lets time pass, and only draws the end of it.
+pub fn skip(tab: BrowserTab, time: Duration) {
+  tab.set_gpu_drawing(false)
+  wait(time)
+  tab.set_gpu_drawing(true)
+  wait(200ms)
+}
+
+// Where a site on the ground is on the canvas, or a point that's `height` above it.
+pub fn point_of(tab: BrowserTab, column: F32, row: F32, height: F32 = 0) -> (F64, F64) {
+  box = tab.bounding_box(css(".painting"))
+  size = vec2(F32(box.width), F32(box.height))
+  camera = Stage { center: 15, size: view_size(size.x / size.y) }.camera()
+  at = (place_of(vec2(column, row)) - vec2(0, height) - camera.top_left) / camera.size * size
+  (F64(at.x), F64(at.y))
+}
+
+pub fn color_on(tab: BrowserTab, column: F32, row: F32, height: F32 = 0) -> Color {
+  (x, y) = point_of(tab, column, row, height)
+  found = tab.color_at(css(".painting"), x, y)
+  Color { r: found.r, g: found.g, b: found.b }
+}

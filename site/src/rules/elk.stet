@@ -1,0 +1,63 @@
+// One elk, from calf to elder.
+import ./body { Body }
+import ./calendar { Tick }
+import ./forager { Forager }
+import ./grid { Spot }
+import ./instinct { Errand, Guide, Situation }
+import ./meadow { Meadow, is_no_younger }
+import ./memory { Memory, Stopover }
+import ./patch
+
+pub type Kind = cow | bull | calf
+
+// `number` counts up within a herd, and is never used twice.
+pub type Elk {
+  pub readonly number: Int,
+  pub readonly years: Int,
+  pub readonly forager: Forager,
+  pub readonly memory: Memory,
+  pub readonly errand: Errand,
+}
+
+pub fn Elk.new(number: Int, years: Int, at: Spot, route: [Stopover] = []) -> Elk {
+  Elk {
+    number,
+    years,
+    forager: Forager(at, Body(if years == 0 { 12 } else { 24 })),
+    memory: Memory(route),
+    errand: Errand { mood: :linger, goal: at },
+  }
+}
+
+pub fn Elk.kind(self) -> Kind {
+  if @years == 0 { :calf } else if @number % 3 == 2 { :bull } else { :cow }
+}
+
+pub fn Elk.pass_tick(edit self, edit meadow: Meadow, guide: Guide, crowd: [Spot], tick: Tick) {
+  claim is_no_younger(meadow, old meadow)
+
+  situation = Situation { at: @forager.at, place: @number, tick }
+  is_errand_over = @forager.stops
+  var errand = @errand
+  @forager.pass_tick(edit meadow, grazed => {
+    if is_errand_over {
+      errand = instinct.choose_errand(situation, guide, grazed, crowd)
+    }
+
+    errand.next_step(situation.at, grazed)
+  })
+
+  @errand = errand
+
+  if @forager.body.intake > 0 {
+    quality = patch.quality(meadow.at(situation.at).age)
+    @memory.notice(Stopover { at: situation.at, tick, quality })
+  }
+}
+
+pub fn Elk.pass_winter(edit self) {
+  claim identical(@forager, old @forager)
+
+  @years += 1
+  @memory.pass_winter()
+}

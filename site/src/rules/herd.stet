@@ -1,0 +1,85 @@
+// A herd, which follows its oldest member.
+import ./body
+import ./calendar { Month, Tick }
+import ./elk { Elk }
+import ./grid { Spot }
+import ./instinct { Guide }
+import ./meadow { Meadow, is_no_younger }
+import ./memory { Stopover }
+
+const most_elk = 11
+const fewest_elk = 3
+const lifespan = 14
+const calving_fat = 28 * body.energy_per_kilogram
+const calves_per_year = 2
+
+// Each herd is named for the dye that it's woven in, and has a winter range of its own.
+pub table Dye | title: Str | home: Spot {
+  madder      | "Madder"   | Spot { column: 8, row: 6 }
+  indigo      | "Indigo"   | Spot { column: 9, row: 9 }
+  saffron     | "Saffron"  | Spot { column: 5, row: 3 }
+}
+
+pub type Herd { pub readonly dye: Dye, pub readonly elk: List<Elk> = [], next_number: Int = 0 }
+
+pub fn Herd.new(dye: Dye) -> Herd {
+  var herd = Herd { dye }
+  route = first_route(dye)
+  for years in [11, 8, 6, 5, 3, 3, 1] {
+    // The younger an elk is, the less of the route it has learned.
+    herd.add(years, dye.home, route[..min(years + 1, route.size)])
+  }
+
+  herd
+}
+
+// Madder knows the whole valley, Indigo knows three distant meadows, and Saffron is new here.
+fn first_route(dye: Dye) -> List<Stopover> {
+  places: List<(Int, Int)> = match dye {
+    :madder => [
+      (11, 6), (19, 6), (27, 5), (35, 6), (43, 3), (51, 2), (59, 4), (67, 4), (75, 5), (83, 6),
+      (91, 7),
+    ]
+    :indigo => [(26, 9), (56, 10), (88, 9)]
+    :saffron => []
+  }
+
+  places.map(((column, row)) => Stopover {
+    at: grid.nearest_spot(column, row),
+    tick: 170 + column * 23,
+  })
+}
+
+fn Herd.add(edit self, years: Int, at: Spot, route: [Stopover] = []) {
+  @elk.push(Elk(@next_number, years, at, route))
+  @next_number += 1
+}
+
+pub fn Herd.elder(self) -> read Elk? { @elk.max_by(elk => (elk.years, -elk.number)) }
+
+pub fn Herd.pass_tick(edit self, edit meadow: Meadow, crowd: [Spot], tick: Tick) {
+  claim is_no_younger(meadow, old meadow)
+
+  elder = @elder() else return
+  guide = Guide { at: elder.forager.at, memory: elder.memory, home: @dye.home }
+  for edit elk in @elk { elk.pass_tick(edit meadow, guide, crowd, tick) }
+  @elk.retain(elk => not elk.forager.body.has_starved())
+  if tick == Month.june.first_tick { @calve() }
+}
+
+// Only a cow that has fed well can raise a calf.
+fn Herd.calve(edit self) {
+  mothers = @elk.filter(elk => elk.kind() == :cow and elk.forager.body.fat >= calving_fat)
+  for born, mother in mothers {
+    if born < calves_per_year and @elk.size < most_elk { @add(0, mother.forager.at) }
+  }
+}
+
+// The oldest die, and their routes go with them. Strangers join a herd that has dwindled.
+pub fn Herd.pass_winter(edit self) {
+  claim @elk.size >= 3
+
+  for edit elk in @elk { elk.pass_winter() }
+  @elk.retain(elk => elk.years < lifespan)
+  while @elk.size < fewest_elk { @add(2, @dye.home) }
+}
