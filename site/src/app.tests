@@ -1,5 +1,6 @@
 import test_tabs { open_tab }
 import ./looking { color_on, open_valley, skip }
+import ./rules/herd { Dye }
 
 with test_tabs
 
@@ -17,4 +18,15 @@ test "the slope goes from old grass through tender grass to snow, and the thaw c
 
   skip(tab, 10s)
   expect color_on(tab, 25.5, 0.5).is_tender_grass()
+}
+
+test "elk stand where the world has them, and wear their herd's color" {
+  set_time_limit(2m)
+  tab = open_valley()
+  poses = World().painting.troupe.poses
+  for dye in Dye.all {
+    expect poses.any((id, pose) => {
+      id.dye == dye and color_on(tab, pose.site.x, pose.site.y, 0.72 * pose.size).is_dyed(dye)
+    })
+  }
 }

@@ -2,6 +2,7 @@
 import shading { vec2 }
 import test_tabs { BrowserTab, css, open_blank_tab, wait }
 import ./paint/stage { Stage, place_of, view_size }
+import ./rules/herd { Dye }
 
 pub data Color { r: Int, g: Int, b: Int }
 
@@ -9,6 +10,14 @@ pub fn Color.is_snow(self) -> Bool { @r > 165 and @g > 175 and @b > 195 }
 pub fn Color.is_tender_grass(self) -> Bool { @g > 170 and @g > @r + 12 and @r > @b + 45 }
 pub fn Color.is_old_grass(self) -> Bool { (@r - @g).abs() < 25 and @g > @b + 40 }
 pub fn Color.is_blue(self) -> Bool { @b > @r + 50 and @b > @g }
+
+pub fn Color.is_dyed(self, dye: Dye) -> Bool {
+  match dye {
+    :madder => @r > 140 and @g < 90 and @b < 80 and @g < @b + 30
+    :indigo => @r < 80 and @g < 105 and @b > 120
+    :saffron => @r > 190 and @r > @g + 40 and @g > 130 and @b < 70
+  }
+}
 
 // Shaders run in software here, so the window is small and its frames are few.
 pub fn open_valley() -> BrowserTab {

@@ -38,7 +38,7 @@ pub fn World.step(edit self) {
     @valley.pass_tick()
   }
 
-  @painting.follow(@valley)
+  @painting.follow(@valley, F32(@phase) / F32(steps_per_tick))
 }
 
 pub fn World.stage(self) -> Stage {

@@ -1,0 +1,108 @@
+// How an elk is painted. Points are measured from between its feet, with x forward and y up.
+import shading {
+  Quad, Rgba, Vec2, abs, black, cos, direction, fract, mix, saturate, sin, smoothstep, srgb, vec2,
+}
+import ./puppets { Pose }
+import ./shapes { blend, disc, limb, oval }
+import ./stage { Stage, coat, place_of }
+
+const hide = srgb(0xc98f52)
+const belly = srgb(0x8f5a32)
+const mane = srgb(0x573420)
+const ink = srgb(0x2e1c14)
+const cream = srgb(0xfaedcb)
+
+pub fn quad(pose: Pose) -> Quad {
+  Quad.rectangle(place_of(pose.site) - vec2(0, 1) * pose.size, vec2(2.7, 2.4) * pose.size, 0)
+}
+
+// The result is premultiplied.
+pub fn color_at(pose: Pose, place: Vec2, stage: Stage) -> Rgba {
+  // It turns round as a paper cutout would, but never becomes quite edge on.
+  width = max(abs(pose.facing), 0.3).copysign(pose.facing)
+  on_ground = (place - place_of(pose.site)) / vec2(width, -1) / pose.size
+  pitch = smoothstep(2, 3, pose.gait) * cos(pose.stride) * 0.2
+  at = (on_ground - vec2(0, pose.lift())).rotate(direction(-pitch))
+
+  var paint = black.with_alpha(stage.cover(oval(on_ground, vec2(0.05, 0), vec2(0.55, 0.08))) * 0.25)
+  paint = coat(paint, ink, stage.cover(legs(pose, at, mix(3.14, 0.5, smoothstep(2, 3, pose.gait)))))
+  paint = with_trunk(paint, pose, at, stage)
+  with_head(paint, pose, at, stage) * pose.opacity
+}
+
+// The two legs on one side. `lag` is how far behind the near side's they swing.
+fn legs(pose: Pose, at: Vec2, lag: F32) -> F32 {
+  reach = saturate(pose.gait) * 0.2 + pose.gait * 0.2
+  hind = leg(at, vec2(-0.3, 0.6), pose.stride + lag + 3.14, reach, -0.22 + lag * 0.06)
+  min(hind, leg(at, vec2(0.25, 0.58), pose.stride + lag, reach, 0.06 - lag * 0.06))
+}
+
+fn leg(at: Vec2, hip: Vec2, stride: F32, reach: F32, lean: F32) -> F32 {
+  swing = sin(stride) * reach
+  fold = swing - max(cos(stride), 0) * reach * 1.6
+  knee = hip + vec2(sin(swing + lean), -cos(swing + lean)) * 0.29
+  hoof = knee + vec2(sin(fold), -cos(fold)) * 0.29
+  min(limb(at, hip, knee, 0.085, 0.03), limb(at, knee, hoof, 0.028, 0.02))
+}
+
+fn with_trunk(under: Rgba, pose: Pose, at: Vec2, stage: Stage) -> Rgba {
+  girth = 0.11 + pose.plumpness * 0.1
+  quarters = min(disc(at, vec2(-0.28, 0.68), 0.15), disc(at, vec2(0.2, 0.69), 0.17))
+  barrel = blend(oval(at, vec2(-0.02, 0.8 - girth), vec2(0.4, girth)), quarters, 0.08)
+  shape = blend(barrel, legs(pose, at, 0), 0.05)
+
+  dapples = (vec2(fract(at.x * 8 + at.y * 4), fract(at.y * 8)) - 0.5).length()
+  color = mane
+    .mix(belly, smoothstep(0.3, 0.48, at.y))
+    .mix(hide, smoothstep(0.48, 0.68, at.y))
+    .mix(cream, stage.cover(disc(at, vec2(-0.47, 0.71), 0.17)))
+    .mix(cream, pose.spots * smoothstep(0.32, 0.2, dapples) * smoothstep(0.58, 0.64, at.y))
+  outlined = coat(under, ink, stage.cover(shape - 0.014))
+  with_blanket(coat(outlined, color, stage.cover(shape)), pose, at, barrel, stage)
+}
+
+// Like a carved toy, each elk wears its herd's color on its back. The elder's has a diamond on it.
+fn with_blanket(under: Rgba, pose: Pose, at: Vec2, barrel: F32, stage: Stage) -> Rgba {
+  radii = if pose.is_elder { vec2(0.22, 0.33) } else { vec2(0.15, 0.23) }
+  hem = oval(at, vec2(-0.03, 0.84), radii)
+  diamond = if pose.is_elder { abs(at.x + 0.03) + abs(at.y - 0.7) - 0.08 } else { 1 }
+  color = pose.color.mix(cream, max(stage.cover(diamond), stage.cover(-hem - 0.02)))
+  coat(under, color, stage.cover(max(hem, barrel)) * (1 - pose.spots))
+}
+
+fn with_head(under: Rgba, pose: Pose, at: Vec2, stage: Stage) -> Rgba {
+  nibble = sin(stage.time * 7 + pose.stride) * 0.04
+  angle = mix(1.0 - pose.gait * 0.1, nibble - 0.95, smoothstep(0, 1, pose.grazing))
+  shoulder = vec2(0.27, 0.68)
+  poll = shoulder + direction(angle) * (0.4 + pose.grazing * 0.1)
+  on_head = (at - poll).rotate(direction(mix(0.25, 1.1, pose.grazing)))
+
+  neck = limb(at, shoulder, poll, 0.15, 0.07)
+  skull = limb(on_head, Vec2.zero(), vec2(0.23, -0.01), 0.08, 0.04)
+  ear = limb(on_head, vec2(-0.05, 0.07), vec2(-0.14, 0.18), 0.036, 0.014)
+  eye_and_nose = min(disc(on_head, vec2(0.06, 0.02), 0.017), disc(on_head, vec2(0.27, 0), 0.035))
+  collar = abs((at - shoulder).dot(direction(angle)) - 0.2) - 0.035
+  color = mane
+    .mix(belly, smoothstep(0.02, -0.03, skull))
+    .mix(pose.color, stage.cover(max(collar, neck - 0.02)) * pose.spots)
+    .mix(ink, stage.cover(eye_and_nose))
+
+  var paint = coat(under, color, stage.cover(min(blend(neck, skull, 0.04), ear)))
+  if pose.antlers > 0.1 {
+    rack = antler((on_head - vec2(0, 0.05)) / pose.antlers) * pose.antlers - 0.006
+    paint = coat(coat(paint, mane, stage.cover(rack - 0.013)), cream, stage.cover(rack))
+  }
+
+  paint
+}
+
+fn antler(at: Vec2) -> F32 {
+  (bend, fork) = (vec2(-0.16, 0.28), vec2(-0.38, 0.44))
+  beam = min(limb(at, Vec2.zero(), bend, 0.02, 0.016), limb(at, bend, fork, 0.016, 0.013))
+  brow_tines =
+    min(tine(at, vec2(-0.03, 0.06), vec2(0.2, 0.1)), tine(at, vec2(-0.1, 0.17), vec2(0.18, 0.15)))
+  crown = min(tine(at, fork, vec2(0.04, 0.24)), tine(at, fork, vec2(-0.23, 0.07)))
+  min(min(beam, tine(at, bend, vec2(0.07, 0.25))), min(brow_tines, crown))
+}
+
+fn tine(at: Vec2, root: Vec2, span: Vec2) -> F32 { limb(at, root, root + span, 0.013, 0.002) }

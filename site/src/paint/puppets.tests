@@ -1,0 +1,19 @@
+test "every elk has a puppet that keeps up with it, newborn calves included" {
+  var valley = Valley()
+  for _ in 0..1400 { valley.pass_tick() }
+  var troupe = Troupe(valley)
+  for _ in 0..100 {
+    valley.pass_tick()
+    for step in 0..6 { troupe.follow(valley, F32(step) / 6) }
+    for herd in valley.herds {
+      for elk in herd.elk {
+        pose = troupe.poses[ElkId { dye: herd.dye, number: elk.number }]
+        expect (pose.site - middle_of(elk.forager.at)).max_abs_component() < 1.5
+      }
+    }
+  }
+
+  expect troupe.poses.size == valley.herds.sum(herd => herd.elk.size)
+  expect troupe.poses.any((_, pose) => pose.spots == 1)
+  expect troupe.poses.count((_, pose) => pose.is_elder) == 3
+}
