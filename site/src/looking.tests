@@ -26,7 +26,7 @@ pub fn open_valley() -> BrowserTab {
   tab.resize(900, 380)
   tab.set_frame_rate(10)
   tab.visit("/")
-  wait(300ms)
+  skip(tab, 100ms)
   tab
 }
 

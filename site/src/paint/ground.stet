@@ -13,7 +13,7 @@ const shallows = srgb(0x7cc8c4)
 const deeps = srgb(0x2b76a3)
 const ice = srgb(0xc2e0ea)
 const sand = srgb(0xe6d5a4)
-const bank = srgb(0x27504a)
+const bank = srgb(0x35624c)
 
 pub fn color_at(place: Vec2, stage: Stage, covers: Texture) -> Rgba? {
   site = site_at(place)
@@ -28,7 +28,7 @@ pub fn color_at(place: Vec2, stage: Stage, covers: Texture) -> Rgba? {
   color = with_lake(color, here, site, stage)
 
   bank_edge = valley_depth + 0.5 + sin(site.x * 0.6) * 0.25 + strokes * 0.25
-  bank_color = bank.mix(shaded_snow * 0.7, smoothstep(0.1, 0.9, here.snow)) * (1 + strokes * 0.4)
+  bank_color = bank.mix(shaded_snow * 0.9, smoothstep(0.1, 0.9, here.snow)) * (1 + strokes * 0.4)
   color = color.mix(bank_color, stage.cover((bank_edge - site.y) * row_height))
   color.with_alpha(stage.cover((skyline(site.x) - site.y) * row_height))
 }

@@ -1,21 +1,35 @@
 // The long painting, drawn from far to near.
 import browser
 import gpu
-import graphics { Frame }
-import shading { black, transparent }
+import graphics { Frame, RenderPass, Texture }
+import shading { Vec2, black, transparent }
+import ../rules/grid
 import ../rules/valley { Valley }
 import ./cover { Cover }
 import ./elk_figure
 import ./ground
+import ./prop_figures
 import ./puppets { Troupe }
+import ./scenery { Prop }
 import ./sky
 import ./stage { Stage }
+import ./tufts { Tuft }
 
-// What the painting keeps from frame to frame, so that it can move smoothly between ticks.
-pub type Painting { covers: List<Cover>, pub readonly troupe: Troupe }
+// What the painting keeps from frame to frame. None of it is on the GPU, so it outlasts losing one.
+pub type Painting {
+  covers: List<Cover>,
+  pub readonly troupe: Troupe,
+  props: List<Prop>,
+  tufts: List<Tuft>,
+}
 
 pub fn Painting.new(valley: Valley) -> Painting {
-  Painting { covers: valley.meadow.patches.map(patch => Cover.of(patch)), troupe: Troupe(valley) }
+  Painting {
+    covers: valley.meadow.patches.map(patch => Cover.of(patch)),
+    troupe: Troupe(valley),
+    props: scenery.props(),
+    tufts: tufts.scatter(),
+  }
 }
 
 // `phase` is how much of the present tick has passed.
@@ -30,15 +44,42 @@ pub fn Painting.draw(self, canvas: HTMLCanvasElement, stage: Stage) {
   frame.render_to_screen(black, (edit pass) => {
     pass.camera = stage.camera()
     sky.draw(edit pass, stage)
-    pass.fill_with_alpha(
-      :alpha,
-      pixel => ground.color_at(pixel.position_2d(), stage, covers) else transparent,
+    @draw_slope(edit pass, stage, covers)
+    @draw_figures(edit pass, stage, covers)
+  })
+}
+
+fn Painting.draw_slope(self, edit pass: RenderPass, stage: Stage, covers: Texture) {
+  pass.fill_with_alpha(
+    :alpha,
+    pixel => ground.color_at(pixel.position_2d(), stage, covers) else transparent,
+  )
+  pass.draw_quads(
+    gpu.Buffer.of(@tufts.filter(tuft => stage.shows(tuft.site))),
+    :premultiplied,
+    tuft => tuft.quad(),
+    (pixel, tuft) => tuft.color_at(pixel.position_2d(), stage, covers),
+  )
+}
+
+// They're drawn a row at a time, so that elk pass behind some trees and in front of others.
+fn Painting.draw_figures(self, edit pass: RenderPass, stage: Stage, covers: Texture) {
+  props = @props.filter(prop => stage.shows(prop.site))
+  poses = @troupe.poses.values().sorted_by(pose => pose.site.y)
+  for row in 0..=grid.rows {
+    pass.draw_quads(
+      gpu.Buffer.of(props.filter(prop => row_of(prop.site + 0.5) == row)),
+      :premultiplied,
+      prop => prop_figures.quad(prop),
+      (pixel, prop) => prop_figures.color_at(prop, pixel.position_2d(), stage, covers),
     )
     pass.draw_quads(
-      gpu.Buffer.of(@troupe.poses.values().sorted_by(pose => pose.site.y)),
+      gpu.Buffer.of(poses.filter(pose => row_of(pose.site) == row)),
       :premultiplied,
       pose => elk_figure.quad(pose),
       (pixel, pose) => elk_figure.color_at(pose, pixel.position_2d(), stage),
     )
-  })
+  }
 }
+
+fn row_of(site: Vec2) -> Int { site.y.to_int_clamped(0, grid.rows) }

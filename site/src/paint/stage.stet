@@ -42,6 +42,9 @@ pub fn Stage.camera(self) -> Camera2d {
   Camera2d { top_left: vec2(@center - @size.x / 2, bottom - @size.y), size: @size }
 }
 
+// Whether something that stands on this site could reach into the view.
+pub fn Stage.shows(self, site: Vec2) -> Bool { (site.x - @center).abs() < @size.x / 2 + 2 }
+
 // `uv` runs from (0, 0) to (1, 1) across the view.
 pub fn Stage.place_at(self, uv: Vec2) -> Vec2 { @camera().top_left + uv * @size }
 

@@ -12,10 +12,10 @@ const map = """
   ............................................~~~~~~~~~..........##...............................
   .............................................~~~~~~~~~........####..............................
   ................................................~~~~...........##...............................
-  ..................................##....................................~~~~....................
-  .~~~~..........##................###...................................~~~~~~~..................
-  ~~~~~~~.........##................###....................................~~~~......##..........#
-  ..~~~~............................####..........................###...............####........##
+  .~~~..............................##....................................~~~~....................
+  .~~~~~.........##................###...................................~~~~~~~..................
+  ..~~~...........##................###....................................~~~~......##..........#
+  ..................................####..........................###...............####........##
   """
 
 pub fn ground_at(spot: Spot) -> Ground {
