@@ -1,57 +1,50 @@
-// The page: it steps the world 60 times a second, and draws it on each frame.
+// The page is a little theater: a painting on rolls, with its crank and a map of it underneath.
 import browser
-import gpu
-import graphics
-import ./world { World, steps_per_second }
-
-const step_seconds = 1.0 / F64(steps_per_second)
-
-var screen: HTMLCanvasElement? = none
-var has_gpu: Bool? = none
-
-// A browser may take its GPU away, as after a long sleep, and then have none for a while.
-task find_gpu {
-  loop {
-    @has_gpu = await gpu.start()
-    if @has_gpu == true {
-      await gpu.lost()
-      @has_gpu = none
-    }
-
-    await sleep(2s)
-  }
-}
-
-task play {
-  run while @has_gpu == true and @screen is some(canvas)
-
-  var world = World()
-  var last_frame = await Window.next_frame(), unspent = step_seconds / 4.0
-  loop {
-    now = await Window.next_frame()
-
-    // Steps are all the same length. A hidden tab gets no frames, so the gap is limited.
-    unspent = min(unspent + (now - last_frame) / 1000.0, 6.25 * step_seconds)
-    last_frame = now
-    graphics.resize_to_display(canvas)
-    world.resize(canvas.width, canvas.height)
-    while unspent >= step_seconds {
-      world.step()
-      unspent -= step_seconds
-    }
-
-    world.painting.draw(canvas, world.stage())
-  }
-}
+import widgets/tooltips
+import ./page/controls
+import ./page/crank { Crank }
+import ./page/show
+import ./rules/grid
 
 view Page() {
-  <main>
+  <main class="theater dark">
+    <header>
+      <h1>"Following the Spring Uphill"</h1>
+      <p class="date">
+        <strong>{show.latest.date}</strong>
+        <small>"Year {show.latest.year} · {show.latest.place}"</small>
+      </p>
+    </header>
+    <Scroll/>
+    <Overview/>
+    <Crank center={show.latest.center}/>
+    <tooltips.Tooltips/>
+  </main>
+}
+
+view Scroll() {
+  <div class="scroll">
     <canvas
       class="painting"
       role="img"
-      aria-label="A painted valley in spring"
-      on.mount={@screen = element}
+      aria-label="A painted valley, where three herds of elk follow the new grass uphill"
+      on.mount={show.mount(:painting, element)}
+      on.wheel={controls.ask(:wind_by(F32(event.dx + event.dy) / 40))}
     ></canvas>
-    if @has_gpu == false { <p>"This page needs WebGPU."</p> }
-  </main>
+    if show.has_gpu == false { <p class="notice">"This page needs WebGPU."</p> }
+  </div>
+}
+
+view Overview() {
+  <div class="overview">
+    <canvas aria-hidden="true" on.mount={show.mount(:overview, element)}></canvas>
+    <input
+      type="range"
+      aria-label="Place in the valley"
+      min="0"
+      max={grid.columns}
+      value={show.latest.column}
+      on.input={controls.ask(:wind_to(F32(value)))}
+    />
+  </div>
 }

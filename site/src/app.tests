@@ -1,7 +1,8 @@
-import test_tabs { open_tab }
+import test_tabs { css, open_tab }
 import ./looking { color_on, open_valley, skip }
 import ./paint/tufts
 import ./rules/herd { Dye }
+import ./world
 
 with test_tabs
 
@@ -10,7 +11,7 @@ test "a browser with no GPU is told so" {
 }
 
 test "the slope goes from old grass through tender grass to snow, and the thaw climbs it" {
-  set_time_limit(2m)
+  set_time_limit(8m)
   tab = open_valley()
   expect color_on(tab, 3, 5).is_old_grass()
   expect color_on(tab, 20.5, 10.5).is_tender_grass()
@@ -22,9 +23,9 @@ test "the slope goes from old grass through tender grass to snow, and the thaw c
 }
 
 test "elk stand where the world has them, and wear their herd's color" {
-  set_time_limit(2m)
+  set_time_limit(8m)
   tab = open_valley()
-  poses = World().painting.troupe.poses
+  poses = world.World().painting.troupe.poses
   for dye in Dye.all {
     expect poses.any((id, pose) => {
       id.dye == dye and color_on(tab, pose.site.x, pose.site.y, 0.72 * pose.size).is_dyed(dye)
@@ -33,7 +34,7 @@ test "elk stand where the world has them, and wear their herd's color" {
 }
 
 test "rocks, trees and flowers stand on the slope, each in its season" {
-  set_time_limit(2m)
+  set_time_limit(8m)
   tab = open_valley()
   rock = color_on(tab, 17.7, 10.6, 0.25)
   expect rock.b > rock.g and rock.r > rock.g
@@ -51,4 +52,33 @@ test "rocks, trees and flowers stand on the slope, each in its season" {
   flowers = tufts.scatter()
     .filter(tuft => 12 < tuft.site.x < 14.5 and tuft.site.y > 11 and tuft.seed > 0.45)
   expect flowers.any(tuft => color_on(tab, tuft.site.x, tuft.site.y, 0.3).r > 200)
+}
+
+test "half a turn of the crank winds the painting on by six columns" {
+  set_time_limit(8m)
+  tab = open_valley()
+  expect tab.texts(css(".date > *")) == ["April 12", "Year 1 · Beaver Meadow"]
+  tab.point_at(css(".crank"), 0.0, -40.0)
+  tab.pointer_down()
+  tab.point_at(css(".crank"), 40.0, 0.0)
+  tab.point_at(css(".crank"), 0.0, 40.0)
+  tab.pointer_up()
+  skip(tab, 1s)
+  expect tab.value("Place in the valley") == "21"
+  expect color_on(tab, 21, 2.5).is_blue()
+  expect color_on(tab, 30, 6).is_snow()
+}
+
+test "the ribbon maps the whole valley, and lights the part that's in view" {
+  set_time_limit(8m)
+  tab = open_valley()
+  ribbon = css(".overview canvas")
+  width = tab.bounding_box(ribbon).width
+  expect tab.color_at(ribbon, width * 0.05, 5.0).b < 130
+  expect 150 < tab.color_at(ribbon, width * 0.7, 5.0).b < 190
+
+  tab.type("Place in the valley", "72")
+  skip(tab, 1s)
+  expect tab.color_at(ribbon, width * 0.7, 5.0).b > 240
+  expect tab.is_visible("Year 1 · Timberline")
 }

@@ -19,13 +19,16 @@ pub fn Color.is_dyed(self, dye: Dye) -> Bool {
   }
 }
 
-// Shaders run in software here, so the window is small and its frames are few.
+// Shaders run in software here, so the window is small and its frames are few. The view is held
+// still at column 15.
 pub fn open_valley() -> BrowserTab {
   tab = open_blank_tab()
   tab.add_gpu()
-  tab.resize(900, 380)
+  tab.resize(940, 620)
   tab.set_frame_rate(10)
   tab.visit("/")
+  tab.type("Place in the valley", "16")
+  tab.type("Place in the valley", "15")
   skip(tab, 100ms)
   tab
 }
@@ -42,7 +45,8 @@ pub fn skip(tab: BrowserTab, time: Duration) {
 pub fn point_of(tab: BrowserTab, column: F32, row: F32, height: F32 = 0) -> (F64, F64) {
   box = tab.bounding_box(css(".painting"))
   size = vec2(F32(box.width), F32(box.height))
-  camera = Stage { center: 15, size: view_size(size.x / size.y) }.camera()
+  center = tab.value("Place in the valley").to_int() else panic("a slider has a number")
+  camera = Stage { center: F32(center), size: view_size(size.x / size.y) }.camera()
   at = (place_of(vec2(column, row)) - vec2(0, height) - camera.top_left) / camera.size * size
   (F64(at.x), F64(at.y))
 }

@@ -8,8 +8,10 @@ import ../rules/valley { Valley }
 import ./cover { Cover }
 import ./elk_figure
 import ./ground
+import ./overview
 import ./prop_figures
 import ./puppets { Troupe }
+import ./rolls
 import ./scenery { Prop }
 import ./sky
 import ./stage { Stage }
@@ -41,12 +43,21 @@ pub fn Painting.follow(edit self, valley: Valley, phase: F32) {
 pub fn Painting.draw(self, canvas: HTMLCanvasElement, stage: Stage) {
   var frame = Frame.new(canvas)
   covers = cover.render(edit frame, @covers)
-  frame.render_to_screen(black, (edit pass) => {
+  scene = frame.render_to_texture(frame.width, frame.height, transparent, (edit pass) => {
     pass.camera = stage.camera()
     sky.draw(edit pass, stage)
     @draw_slope(edit pass, stage, covers)
     @draw_figures(edit pass, stage, covers)
   })
+
+  frame.render_to_screen(
+    black,
+    (edit pass) => pass.fill(pixel => rolls.color_at(pixel, stage, scene)),
+  )
+}
+
+pub fn Painting.draw_overview(self, canvas: HTMLCanvasElement, stage: Stage) {
+  overview.draw(canvas, stage, @covers, @troupe.poses.values())
 }
 
 fn Painting.draw_slope(self, edit pass: RenderPass, stage: Stage, covers: Texture) {

@@ -57,6 +57,11 @@ fn Herd.add(edit self, years: Int, at: Spot, route: [Stopover] = []) {
 
 pub fn Herd.elder(self) -> read Elk? { @elk.max_by(elk => (elk.years, -elk.number)) }
 
+pub fn Herd.middle_column(self) -> F32? {
+  if @elk.is_empty() { return none }
+  F32(@elk.sum(elk => elk.forager.at.column)) / F32(@elk.size) + 0.5
+}
+
 pub fn Herd.pass_tick(edit self, edit meadow: Meadow, crowd: [Spot], tick: Tick) {
   claim is_no_younger(meadow, old meadow)
 

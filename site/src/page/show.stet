@@ -1,0 +1,63 @@
+// Runs the show: passes on what the viewer asks for, steps the world, and draws each frame.
+import browser
+import gpu
+import graphics
+import ../report { Report }
+import ../world { World, steps_per_second }
+import ./controls
+
+const step_seconds = 1.0 / F64(steps_per_second)
+
+pub type Screen = painting | overview
+
+var canvases: Map<Screen, HTMLCanvasElement> = Map()
+pub var has_gpu: Bool? = none
+pub var latest = Report {}
+
+pub fn mount(screen: Screen, canvas: HTMLCanvasElement) { @canvases[screen] = canvas }
+
+// A browser may take its GPU away, as after a long sleep, and then have none for a while.
+task find_gpu {
+  loop {
+    @has_gpu = await gpu.start()
+    if @has_gpu == true {
+      await gpu.lost()
+      @has_gpu = none
+    }
+
+    await sleep(2s)
+  }
+}
+
+task play {
+  var world = World()
+  var last_frame = await Window.next_frame(), unspent = step_seconds / 4.0
+  loop {
+    @latest = Report.of(world)
+    now = await Window.next_frame()
+
+    // Steps are all the same length. A hidden tab gets no frames, so the gap is limited.
+    unspent = min(unspent + (now - last_frame) / 1000.0, 6.25 * step_seconds)
+    last_frame = now
+    for request in controls.take_requests() { world.grant(request) }
+    if @has_gpu != true { continue }
+
+    while unspent >= step_seconds {
+      world.step()
+      unspent -= step_seconds
+    }
+
+    for screen, canvas in @canvases { draw(edit world, screen, canvas) }
+  }
+}
+
+fn draw(edit world: World, screen: Screen, canvas: HTMLCanvasElement) {
+  graphics.resize_to_display(canvas, most_pixels: 3_000_000)
+  match screen {
+    :painting => {
+      world.resize(canvas.width, canvas.height)
+      world.painting.draw(canvas, world.stage())
+    }
+    :overview => world.painting.draw_overview(canvas, world.stage())
+  }
+}
