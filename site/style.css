@@ -50,7 +50,7 @@ canvas { position: absolute; inset: 0; width: 100%; height: 100%; border-radius:
 
 .scroll, .overview { position: relative; border-radius: 4px; background: var(--shadow); }
 .scroll { grid-area: scroll; box-shadow: 0 0 0 3px var(--shadow), 0 0 0 4px var(--dull-brass); }
-.painting { touch-action: none; }
+.painting { cursor: crosshair; touch-action: none; }
 .notice { position: absolute; inset: 45% 0 auto; text-align: center; }
 
 .overview { grid-area: overview; box-shadow: 0 0 0 2px var(--shadow); }
@@ -67,3 +67,13 @@ canvas { position: absolute; inset: 0; width: 100%; height: 100%; border-radius:
 .arm { stroke: var(--brass); stroke-width: 8; stroke-linecap: round; }
 .hub { fill: var(--dull-brass); stroke: var(--brass); stroke-width: 3; }
 .knob { fill: var(--linen); stroke: var(--dull-brass); stroke-width: 1.5; }
+
+/* Buttons */
+
+.toolbar, .paints { display: flex; gap: 0.35rem; }
+.paints { margin-right: 0.5rem; }
+.toolbar button { border: 1px solid var(--dull-brass); border-radius: 2rem; color: var(--linen); background: #0003; }
+.toolbar button:hover { border-color: var(--brass); }
+.toolbar [aria-pressed="true"] { color: var(--shadow); background: var(--paint, var(--linen)); }
+.paint-sunshine { --paint: #f7cd55; }
+.paint-snow { --paint: #d3e5fb; }

@@ -4,6 +4,7 @@ import widgets/tooltips
 import ./page/controls
 import ./page/crank { Crank }
 import ./page/show
+import ./page/toolbar { Toolbar }
 import ./rules/grid
 
 view Page() {
@@ -14,6 +15,7 @@ view Page() {
         <strong>{show.latest.date}</strong>
         <small>"Year {show.latest.year} · {show.latest.place}"</small>
       </p>
+      <Toolbar/>
     </header>
     <Scroll/>
     <Overview/>
@@ -29,6 +31,11 @@ view Scroll() {
       role="img"
       aria-label="A painted valley, where three herds of elk follow the new grass uphill"
       on.mount={show.mount(:painting, element)}
+      on.pointerdown={controls.press(event)}
+      on.pointermove={controls.move(event)}
+      on.pointerup={controls.lift(event)}
+      on.pointercancel={controls.leave()}
+      on.pointerleave={controls.leave()}
       on.wheel={controls.ask(:wind_by(F32(event.dx + event.dy) / 40))}
     ></canvas>
     if show.has_gpu == false { <p class="notice">"This page needs WebGPU."</p> }

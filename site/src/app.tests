@@ -1,5 +1,5 @@
 import test_tabs { css, open_tab }
-import ./looking { color_on, open_valley, skip }
+import ./looking { brush, color_on, open_valley, skip }
 import ./paint/tufts
 import ./rules/herd { Dye }
 import ./world
@@ -81,4 +81,18 @@ test "the ribbon maps the whole valley, and lights the part that's in view" {
   skip(tab, 1s)
   expect tab.color_at(ribbon, width * 0.7, 5.0).b > 240
   expect tab.is_visible("Year 1 · Timberline")
+}
+
+test "sunshine opens green grass in the snow, and late snow covers old grass" {
+  set_time_limit(8m)
+  tab = open_valley()
+  tab.click("Pause")
+  brush(tab, 26.5, 7.5)
+  expect color_on(tab, 26.5, 7.5).is_tender_grass()
+  expect color_on(tab, 26.5, 3).is_snow()
+
+  tab.click("Late snow")
+  brush(tab, 5.5, 5.5)
+  expect color_on(tab, 5.5, 5.5).is_snow()
+  expect tab.is_visible("April 12")
 }

@@ -26,6 +26,7 @@ pub fn open_valley() -> BrowserTab {
   tab.add_gpu()
   tab.resize(940, 620)
   tab.set_frame_rate(10)
+  tab.set_gpu_drawing(false)
   tab.visit("/")
   tab.type("Place in the valley", "16")
   tab.type("Place in the valley", "15")
@@ -55,4 +56,15 @@ pub fn color_on(tab: BrowserTab, column: F32, row: F32, height: F32 = 0) -> Colo
   (x, y) = point_of(tab, column, row, height)
   found = tab.color_at(css(".painting"), x, y)
   Color { r: found.r, g: found.g, b: found.b }
+}
+
+// Holds the brush down for a second, and waits for the air to clear.
+pub fn brush(tab: BrowserTab, column: F32, row: F32) {
+  (x, y) = point_of(tab, column, row)
+  tab.set_gpu_drawing(false)
+  tab.point_at(css(".painting"), x, y)
+  tab.pointer_down()
+  wait(1s)
+  tab.pointer_up()
+  skip(tab, 1s)
 }

@@ -22,7 +22,7 @@ pub fn Reel.wind_by(edit self, columns: F32) { @wind_to(@target + columns) }
 
 pub fn Reel.step(edit self, valley: Valley, view_width: F32) {
   if @following is some(dye) and valley.herd(dye).middle_column() is some(column) {
-    @target = mix(@target, column, 0.012)
+    @target = mix(@target, column, 0.018)
   }
 
   @target = clamp_center(@target, view_width)

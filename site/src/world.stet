@@ -1,24 +1,46 @@
-// The valley as the viewer has it: running in real time, with one part of its painting in view.
+// The valley as the viewer has it: running in real time, with part of its painting in view and a
+// brush held over it.
 import shading { Vec2, vec2 }
 import ./paint/painting { Painting }
-import ./paint/stage { Stage, view_size }
+import ./paint/sparkles { Ring }
+import ./paint/stage { Stage, site_at, spot_near, view_size }
 import ./reel { Reel }
+import ./rules/brush { Paint }
 import ./rules/herd { Dye }
 import ./rules/valley { Valley }
 
 pub const steps_per_second = 60
-const steps_per_tick = 6
+const phases_per_tick = 6
 
 // The show opens in April, when there's already some green to see.
 const opening_tick = 560
 
-pub type Request = wind_by(F32) | wind_to(F32) | follow(Dye)
+// A moving brush dabs this often along its way, so that a quick stroke leaves no gaps.
+const dabs_per_unit: F32 = 4
 
-// `steps` counts all that have been taken, and `phase` those since the valley's last tick.
+pub table Speed | phases_per_step: Int {
+  paused        | 0
+  gentle        | 1
+  fast          | 4
+}
+
+// `uv` runs from (0, 0) to (1, 1) across the view.
+pub data Pointer { uv: Vec2, is_pressed: Bool }
+
+pub type Request =
+  | wind_by(F32)
+  | wind_to(F32)
+  | follow(Dye)
+  | load_brush(Paint)
+  | point(Pointer)
+  | stop_pointing
+
 pub type World {
   pub readonly valley: Valley,
   pub readonly painting: Painting,
   pub readonly reel: Reel = Reel(),
+  paint: Paint = :sunshine,
+  pointer: Pointer? = none,
   canvas_size: Vec2 = vec2(1200, 500),
   steps: Int = 0,
   phase: Int = 0,
@@ -40,19 +62,48 @@ pub fn World.grant(edit self, request: Request) {
     :wind_by(columns) => @reel.wind_by(columns)
     :wind_to(column) => @reel.wind_to(column)
     :follow(dye) => @reel.follow(dye)
+    :load_brush(paint) => @paint = paint
+    :point(pointer) => @move_brush(pointer)
+    :stop_pointing => @pointer = none
   }
 }
 
-pub fn World.step(edit self) {
+fn World.move_brush(edit self, pointer: Pointer) {
+  before = @ring()
+  @pointer = pointer
+  if not pointer.is_pressed { return }
+
+  to = @stage().place_at(pointer.uv)
+  if before is some(from) and from.is_pressed {
+    dabs = ((to - from.place).length() * dabs_per_unit).round().to_int_clamped(0, 300)
+    for dab in 1..=dabs { @dab(from.place.mix(to, F32(dab) / F32(dabs))) }
+  } else {
+    @dab(to)
+  }
+}
+
+fn World.dab(edit self, place: Vec2) {
+  @painting.add_sparkle(place, @paint)
+  if spot_near(site_at(place)) is some(spot) { @valley.dab(@paint, spot) }
+}
+
+// The brush and the crank still work while the valley is paused.
+pub fn World.step(edit self, speed: Speed) {
   @steps += 1
-  @phase += 1
-  if @phase >= steps_per_tick {
-    @phase -= steps_per_tick
+  @phase += speed.phases_per_step
+  if @phase >= phases_per_tick {
+    @phase -= phases_per_tick
     @valley.pass_tick()
   }
 
+  if @ring() is some(ring) and ring.is_pressed { @dab(ring.place) }
   @reel.step(@valley, @stage().size.x)
-  @painting.follow(@valley, F32(@phase) / F32(steps_per_tick))
+  @painting.follow(@valley, F32(@phase) / F32(phases_per_tick))
+}
+
+pub fn World.ring(self) -> Ring? {
+  pointer = try @pointer
+  Ring { place: @stage().place_at(pointer.uv), paint: @paint, is_pressed: pointer.is_pressed }
 }
 
 pub fn World.stage(self) -> Stage {

@@ -1,8 +1,43 @@
-// What the viewer has asked for since the last frame.
-import ../world { Request }
+// What the viewer has chosen, and what they've asked for since the last frame.
+import shading { vec2 }
+import ../rules/brush { Paint }
+import ../world { Pointer, Request, Speed }
 
+pub var paint = Paint.sunshine
+pub var speed = Speed.gentle
+var is_pressed = false
 var requests: List<Request> = []
 
 pub fn ask(request: Request) { @requests.push(request) }
 
 pub fn take_requests() -> List<Request> { replace(edit @requests, []) }
+
+pub fn choose_paint(chosen: Paint) {
+  @paint = chosen
+  ask(:load_brush(chosen))
+}
+
+// Choosing a speed a second time goes back to the usual one.
+pub fn toggle_speed(chosen: Speed) {
+  @speed = if @speed == chosen { :gentle } else { chosen }
+}
+
+pub fn press(event: PointerEvent) {
+  @is_pressed = event.button == 0
+  move(event)
+}
+
+pub fn move(event: PointerEvent) {
+  uv = vec2(F32(event.x / max(event.width, 1.0)), F32(event.y / max(event.height, 1.0)))
+  ask(:point(Pointer { uv, is_pressed: @is_pressed }))
+}
+
+pub fn lift(event: PointerEvent) {
+  @is_pressed = false
+  move(event)
+}
+
+pub fn leave() {
+  @is_pressed = false
+  ask(:stop_pointing)
+}

@@ -43,7 +43,7 @@ task play {
     if @has_gpu != true { continue }
 
     while unspent >= step_seconds {
-      world.step()
+      world.step(controls.speed)
       unspent -= step_seconds
     }
 
@@ -56,7 +56,7 @@ fn draw(edit world: World, screen: Screen, canvas: HTMLCanvasElement) {
   match screen {
     :painting => {
       world.resize(canvas.width, canvas.height)
-      world.painting.draw(canvas, world.stage())
+      world.painting.draw(canvas, world.stage(), world.ring())
     }
     :overview => world.painting.draw_overview(canvas, world.stage())
   }

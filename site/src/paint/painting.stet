@@ -3,6 +3,7 @@ import browser
 import gpu
 import graphics { Frame, RenderPass, Texture }
 import shading { Vec2, black, transparent }
+import ../rules/brush { Paint }
 import ../rules/grid
 import ../rules/valley { Valley }
 import ./cover { Cover }
@@ -14,6 +15,7 @@ import ./puppets { Troupe }
 import ./rolls
 import ./scenery { Prop }
 import ./sky
+import ./sparkles { Ring, Sparkles }
 import ./stage { Stage }
 import ./tufts { Tuft }
 
@@ -23,6 +25,7 @@ pub type Painting {
   pub readonly troupe: Troupe,
   props: List<Prop>,
   tufts: List<Tuft>,
+  sparkles: Sparkles = Sparkles(),
 }
 
 pub fn Painting.new(valley: Valley) -> Painting {
@@ -38,9 +41,12 @@ pub fn Painting.new(valley: Valley) -> Painting {
 pub fn Painting.follow(edit self, valley: Valley, phase: F32) {
   cover.follow(edit @covers, valley.meadow)
   @troupe.follow(valley, phase)
+  @sparkles.step()
 }
 
-pub fn Painting.draw(self, canvas: HTMLCanvasElement, stage: Stage) {
+pub fn Painting.add_sparkle(edit self, place: Vec2, paint: Paint) { @sparkles.add(place, paint) }
+
+pub fn Painting.draw(self, canvas: HTMLCanvasElement, stage: Stage, ring: Ring?) {
   var frame = Frame.new(canvas)
   covers = cover.render(edit frame, @covers)
   scene = frame.render_to_texture(frame.width, frame.height, transparent, (edit pass) => {
@@ -48,6 +54,8 @@ pub fn Painting.draw(self, canvas: HTMLCanvasElement, stage: Stage) {
     sky.draw(edit pass, stage)
     @draw_slope(edit pass, stage, covers)
     @draw_figures(edit pass, stage, covers)
+    @sparkles.draw(edit pass, stage)
+    if ring is some(shown) { shown.draw(edit pass, stage) }
   })
 
   frame.render_to_screen(

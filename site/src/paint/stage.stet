@@ -34,6 +34,12 @@ pub fn place_of(site: Vec2) -> Vec2 { vec2(site.x, site.y * row_height - rise(si
 
 pub fn site_at(place: Vec2) -> Vec2 { vec2(place.x, (place.y + rise(place.x)) / row_height) }
 
+// It's none for a site that's well off the slope, in the sky or on the bank.
+pub fn spot_near(site: Vec2) -> Spot? {
+  if not (-2 <= site.y <= valley_depth + 2) { return none }
+  grid.nearest_spot(site.x.to_int_clamped(), site.y.to_int_clamped())
+}
+
 // The view climbs steadily with the valley, and ignores its bumps.
 pub fn Stage.horizon(self) -> F32 { @center * -0.085 }
 

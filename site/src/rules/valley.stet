@@ -1,5 +1,7 @@
 // The whole valley, as it goes from tick to tick and from year to year.
+import ./brush { Paint }
 import ./calendar { Tick }
+import ./grid { Spot }
 import ./herd { Dye, Herd }
 import ./meadow { Meadow, is_no_younger }
 import ./weather
@@ -16,6 +18,13 @@ pub fn Valley.new() -> Valley {
 }
 
 pub fn Valley.herd(self, dye: Dye) -> read Herd { @herds[Int(dye)] }
+
+pub fn Valley.dab(edit self, paint: Paint, center: Spot) {
+  claim is_no_younger(@meadow, old @meadow)
+  claim identical(@herds, old @herds)
+
+  brush.dab(edit @meadow, paint, center)
+}
 
 pub fn Valley.pass_tick(edit self) {
   claim if old @tick + 1 < calendar.ticks_per_year { is_no_younger(@meadow, old @meadow) }

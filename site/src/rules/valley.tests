@@ -23,3 +23,36 @@ test "the more of the route an elder knows, the fatter it is after the spring" {
   fat = valley.herds.map(herd => herd.elk[0].forager.body.fat)
   expect fat[0] > fat[1] > fat[2]
 }
+
+// It lands near a herd's elder, where it can make a difference.
+data Meddling { dye: Dye, paint: Paint, offset: (Nudge, Nudge), dabs: Count, ticks: Count }
+type Nudge = Int where -2 <= it <= 2
+type Count = Int where 0 <= it <= 30
+
+test "the three rules hold for every elk, however the viewer meddles" (meddlings: [Meddling; 5]) {
+  set_time_limit(4m)
+  var valley = Valley()
+  for meddling in meddlings {
+    near = valley.herd(meddling.dye).elk[0].forager.at
+    center = grid.nearest_spot(near.column + meddling.offset.0, near.row + meddling.offset.1)
+    for _ in 0..meddling.dabs { valley.dab(meddling.paint, center) }
+    for _ in 0..meddling.ticks {
+      before = valley
+      valley.pass_tick()
+      expect_rules_kept(before, valley)
+    }
+  }
+}
+
+fn expect_rules_kept(before: Valley, after: Valley) {
+  for index, found in after.meadow.patches { expect found.age >= before.meadow.patches[index].age }
+  for herd in after.herds {
+    for place, elk in herd.elk {
+      (was, now) = (before.herd(herd.dye).elk[place].forager, elk.forager)
+      has_way = was.at.around().any(next => next != was.at and after.meadow.at(next).is_passable())
+      expect (now.at != was.at)
+        == (was.arrives() and now.body.intake < was.body.average and has_way)
+      expect now.body.fat - was.body.fat == now.body.intake - (now.body.spent - was.body.spent)
+    }
+  }
+}

@@ -1,0 +1,39 @@
+// The buttons above the painting.
+import icons { Icon }
+import ../rules/brush { Paint }
+import ./controls
+
+pub view Toolbar() {
+  <div class="toolbar">
+    <div class="paints" role="group" aria-label="Brush">
+      for paint in Paint.all {
+        <button
+          class="paint-{paint.name}"
+          aria-pressed={controls.paint == paint}
+          on.click={controls.choose_paint(paint)}
+        >
+          <Icon name={if paint == :snow { icons.snowflake } else { icons.sun }}/>
+          {paint.label}
+        </button>
+      }
+    </div>
+    <IconButton
+      label="Pause"
+      aria-pressed={controls.speed == :paused}
+      on.click={controls.toggle_speed(:paused)}
+    >
+      <Icon name={icons.pause}/>
+    </IconButton>
+    <IconButton
+      label="Hurry the days"
+      aria-pressed={controls.speed == :fast}
+      on.click={controls.toggle_speed(:fast)}
+    >
+      <Icon name={icons.fast_forward}/>
+    </IconButton>
+  </div>
+}
+
+view IconButton(label: Str, children: view(), ...button) {
+  <button class="icon" aria-label={label} data-tip={label} ...>children()</button>
+}
