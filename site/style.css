@@ -77,3 +77,33 @@ canvas { position: absolute; inset: 0; width: 100%; height: 100%; border-radius:
 .toolbar [aria-pressed="true"] { color: var(--shadow); background: var(--paint, var(--linen)); }
 .paint-sunshine { --paint: #f7cd55; }
 .paint-snow { --paint: #d3e5fb; }
+
+/* The loom */
+
+.dye-madder { --dye: #c23b30; }
+.dye-indigo { --dye: #2f4fa8; }
+.dye-saffron { --dye: #f7b518; }
+
+.loom { grid-area: loom; display: grid; grid-template-columns: 17rem 1fr; border-radius: 4px; background: var(--shadow); box-shadow: 0 0 0 2px var(--shadow); }
+.strip { position: relative; }
+.herds { display: grid; grid-template-rows: repeat(3, minmax(0, 1fr)); }
+.herd {
+  display: grid;
+  grid-template-columns: 1fr auto;
+  gap: 0 0.4rem;
+  align-content: center;
+  min-height: 0;
+  padding: 0 0.55rem;
+  border: 0;
+  border-left: 6px solid var(--dye);
+  border-radius: 0;
+  font-size: 0.9rem;
+  line-height: 1.15;
+  text-align: left;
+  white-space: nowrap;
+  color: var(--linen);
+}
+.herd > :nth-child(even) { text-align: right; }
+.herd small, .herd em { font-size: 0.8rem; color: var(--faded-linen); }
+.herd:hover { background: #ffffff12; }
+.herd[aria-pressed="true"] { background: color-mix(in srgb, var(--dye) 28%, transparent); }

@@ -3,6 +3,7 @@ import browser
 import widgets/tooltips
 import ./page/controls
 import ./page/crank { Crank }
+import ./page/loom { Loom }
 import ./page/show
 import ./page/toolbar { Toolbar }
 import ./rules/grid
@@ -19,6 +20,7 @@ view Page() {
     </header>
     <Scroll/>
     <Overview/>
+    <Loom/>
     <Crank center={show.latest.center}/>
     <tooltips.Tooltips/>
   </main>

@@ -1,5 +1,5 @@
 import test_tabs { css, open_tab }
-import ./looking { brush, color_on, open_valley, skip }
+import ./looking { brush, color_on, open_valley, skip, stitch }
 import ./paint/tufts
 import ./rules/herd { Dye }
 import ./world
@@ -95,4 +95,21 @@ test "sunshine opens green grass in the snow, and late snow covers old grass" {
   brush(tab, 5.5, 5.5)
   expect color_on(tab, 5.5, 5.5).is_snow()
   expect tab.is_visible("April 12")
+}
+
+test "the strip and its labels show Madder in step with the spring, and Saffron behind it" {
+  set_time_limit(8m)
+  tab = open_valley()
+  expect stitch(tab, 35, 2).is_dyed(:madder)
+  expect stitch(tab, 30, 2).g > stitch(tab, 30, 2).r + 30
+  expect stitch(tab, 35, 15).is_dyed(:indigo)
+  expect stitch(tab, 35, 27).is_dyed(:saffron)
+
+  // Saffron's thin diamond leaves brown wool where Madder's has dye, and the future is bare warp.
+  late = stitch(tab, 35, 24)
+  expect 150 > late.r > late.g > late.b
+  expect stitch(tab, 80, 3).r < 90
+  expect tab.texts(css(".dye-madder > *"))
+    == ["Madder Lingering", "71% fresh", "7 elk · 25 kg of fat each"]
+  expect tab.texts(css(".herd > b")) == ["71% fresh", "55% fresh", "54% fresh"]
 }

@@ -68,3 +68,11 @@ pub fn brush(tab: BrowserTab, column: F32, row: F32) {
   tab.pointer_up()
   skip(tab, 1s)
 }
+
+// The strip is 33 stitches high.
+pub fn stitch(tab: BrowserTab, pick: Int, row: Int) -> Color {
+  strip = css(".strip canvas")
+  size = tab.bounding_box(strip).height / 33.0
+  found = tab.color_at(strip, (F64(pick) + 0.5) * size, (F64(row) + 0.5) * size)
+  Color { r: found.r, g: found.g, b: found.b }
+}

@@ -1,6 +1,8 @@
 // What the page says about the world, in words and numbers.
+import ./rules/body
 import ./rules/calendar
 import ./rules/grid
+import ./rules/herd { Dye, Herd }
 import ./rules/terrain
 import ./world { World }
 
@@ -10,6 +12,7 @@ pub data Report {
   place: Text = "",
   center: F32 = 0,
   column: Int = 0,
+  herds: List<HerdReport> = [],
 }
 
 pub fn Report.of(world: World) -> Report {
@@ -20,5 +23,30 @@ pub fn Report.of(world: World) -> Report {
     place: terrain.place_name(column),
     center: world.reel.center,
     column,
+    herds: world.valley.herds.map(herd => HerdReport.of(herd, world.reel.following == herd.dye)),
+  }
+}
+
+// `mean_fat` is in kilograms.
+pub data HerdReport {
+  dye: Dye,
+  doing: Text,
+  size: Int,
+  mean_fat: Int,
+  score: Int,
+  last_score: Int?,
+  is_followed: Bool,
+}
+
+fn HerdReport.of(herd: Herd, is_followed: Bool) -> HerdReport {
+  total_fat = herd.elk.sum(elk => elk.forager.body.fat)
+  HerdReport {
+    dye: herd.dye,
+    doing: herd.elder()?.errand.mood.label else "Gone",
+    size: herd.elk.size,
+    mean_fat: total_fat / max(herd.elk.size, 1) / body.energy_per_kilogram,
+    score: herd.band.score(),
+    last_score: herd.band.last_spring,
+    is_followed,
   }
 }

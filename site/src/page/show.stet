@@ -2,13 +2,14 @@
 import browser
 import gpu
 import graphics
+import ../paint/weaving
 import ../report { Report }
 import ../world { World, steps_per_second }
 import ./controls
 
 const step_seconds = 1.0 / F64(steps_per_second)
 
-pub type Screen = painting | overview
+pub type Screen = painting | overview | strip
 
 var canvases: Map<Screen, HTMLCanvasElement> = Map()
 pub var has_gpu: Bool? = none
@@ -58,6 +59,7 @@ fn draw(edit world: World, screen: Screen, canvas: HTMLCanvasElement) {
       world.resize(canvas.width, canvas.height)
       world.painting.draw(canvas, world.stage(), world.ring())
     }
+    :strip => weaving.draw(canvas, world.valley.herds, world.stage().time)
     :overview => world.painting.draw_overview(canvas, world.stage())
   }
 }

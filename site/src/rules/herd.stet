@@ -1,4 +1,5 @@
 // A herd, which follows its oldest member.
+import ./band { Band }
 import ./body
 import ./calendar { Month, Tick }
 import ./elk { Elk }
@@ -20,7 +21,12 @@ pub table Dye | title: Str | home: Spot {
   saffron     | "Saffron"  | Spot { column: 5, row: 3 }
 }
 
-pub type Herd { pub readonly dye: Dye, pub readonly elk: List<Elk> = [], next_number: Int = 0 }
+pub type Herd {
+  pub readonly dye: Dye,
+  pub readonly elk: List<Elk> = [],
+  pub readonly band: Band = Band(),
+  next_number: Int = 0,
+}
 
 pub fn Herd.new(dye: Dye) -> Herd {
   var herd = Herd { dye }
@@ -65,6 +71,7 @@ pub fn Herd.middle_column(self) -> F32? {
 pub fn Herd.pass_tick(edit self, edit meadow: Meadow, crowd: [Spot], tick: Tick) {
   claim is_no_younger(meadow, old meadow)
 
+  @band.pass_tick(tick, @elk.map(elk => meadow.at(elk.forager.at)))
   elder = @elder() else return
   guide = Guide { at: elder.forager.at, memory: elder.memory, home: @dye.home }
   for edit elk in @elk { elk.pass_tick(edit meadow, guide, crowd, tick) }
@@ -84,6 +91,7 @@ fn Herd.calve(edit self) {
 pub fn Herd.pass_winter(edit self) {
   claim @elk.size >= 3
 
+  @band.pass_winter()
   for edit elk in @elk { elk.pass_winter() }
   @elk.retain(elk => elk.years < lifespan)
   while @elk.size < fewest_elk { @add(2, @dye.home) }

@@ -1,0 +1,65 @@
+// One herd's band of the woven strip, which records how well it has kept up with the spring.
+import ./calendar { Tick }
+import ./patch { Patch }
+
+// A pick is one pass of the shuttle. The rest of the year only gets a few, to part the springs.
+const ticks_per_spring_pick = 15
+const ticks_per_resting_pick = 240
+const most_picks = 1000
+
+const fresh_quality = 70
+
+pub type Timing = early | in_step | late | resting
+
+// `freshness` is the mean quality of the grass that the herd stood on, from 0 to 100.
+pub data Pick { timing: Timing, freshness: Int = 0 }
+
+// Only the latest `picks` are kept, but `woven` counts them all.
+pub type Band {
+  pub readonly picks: List<Pick> = [],
+  pub readonly woven: Int = 0,
+  pub readonly last_spring: Int? = none,
+  this_spring: List<Int> = [],
+}
+
+pub fn Band.new() -> Band { Band {} }
+
+// `underfoot` has the patch that each elk is on.
+pub fn Band.pass_tick(edit self, tick: Tick, underfoot: [Patch]) {
+  if tick >= calendar.spring_ends {
+    if tick % ticks_per_resting_pick == 0 { @weave(Pick { timing: :resting }) }
+  } else if tick % ticks_per_spring_pick == 0 {
+    pick = judge(underfoot)
+    @this_spring.push(pick.freshness)
+    @weave(pick)
+  }
+}
+
+fn Band.weave(edit self, pick: Pick) {
+  if @picks.size == most_picks { _ = @picks.remove(0) }
+  @picks.push(pick)
+  @woven += 1
+}
+
+// The mean freshness of this year's spring so far.
+pub fn Band.score(self) -> Int { @this_spring.sum() / max(@this_spring.size, 1) }
+
+pub fn Band.pass_winter(edit self) {
+  @last_spring = @score()
+  @this_spring.clear()
+}
+
+fn judge(underfoot: [Patch]) -> Pick {
+  timings = underfoot.map(timing_on)
+  commonest = timings.max_by(timing => timings.count(other => other == timing))
+    else return Pick { timing: :resting }
+  Pick {
+    timing: commonest,
+    freshness: underfoot.sum(found => patch.quality(found.age)) / underfoot.size,
+  }
+}
+
+pub fn timing_on(found: Patch) -> Timing {
+  if patch.quality(found.age) >= fresh_quality { return :in_step }
+  if found.age < patch.tender_age { :early } else { :late }
+}
