@@ -40,7 +40,7 @@ body { margin: 0; background: var(--walnut); }
 
 .theater > header { grid-area: header; display: flex; flex-wrap: wrap; align-items: center; gap: 0.3rem 0.8rem; }
 h1 { margin: 0; font-size: clamp(1.1rem, 2.2vw, 1.8rem); font-style: italic; font-weight: 400; color: var(--brass); }
-.date { display: grid; margin: 0 auto; min-width: 9.5rem; text-align: center; line-height: 1.15; }
+.date { display: grid; margin: 0 auto; min-width: 13rem; text-align: center; line-height: 1.15; }
 .date strong { font-size: 1.15rem; }
 .date small { color: var(--faded-linen); }
 

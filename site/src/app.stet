@@ -13,8 +13,8 @@ view Page() {
     <header>
       <h1>"Following the Spring Uphill"</h1>
       <p class="date">
-        <strong>{show.latest.date}</strong>
-        <small>"Year {show.latest.year} · {show.latest.place}"</small>
+        <strong>"{show.latest.place}, {show.latest.date}"</strong>
+        <small>"Year {show.latest.year} · {show.latest.spring}"</small>
       </p>
       <Toolbar/>
     </header>

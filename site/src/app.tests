@@ -18,7 +18,8 @@ test "the slope goes from old grass through tender grass to snow, and the thaw c
   expect color_on(tab, 25, 6.5).is_snow()
   expect color_on(tab, 21, 2.5).is_blue()
 
-  skip(tab, 11s)
+  tab.click("Hurry the days")
+  skip(tab, 2.6s)
   expect color_on(tab, 25, 6.5).is_tender_grass()
 }
 
@@ -57,7 +58,7 @@ test "rocks, trees and flowers stand on the slope, each in its season" {
 test "half a turn of the crank winds the painting on by six columns" {
   set_time_limit(8m)
   tab = open_valley()
-  expect tab.texts(css(".date > *")) == ["April 12", "Year 1 · Beaver Meadow"]
+  expect tab.texts(css(".date > *")) == ["Beaver Meadow, April 12", "Year 1 · a steady spring"]
   tab.point_at(css(".crank"), 0.0, -40.0)
   tab.pointer_down()
   tab.point_at(css(".crank"), 40.0, 0.0)
@@ -80,13 +81,12 @@ test "the ribbon maps the whole valley, and lights the part that's in view" {
   tab.type("Place in the valley", "72")
   skip(tab, 1s)
   expect tab.color_at(ribbon, width * 0.7, 5.0).b > 240
-  expect tab.is_visible("Year 1 · Timberline")
+  expect tab.has_text(css(".date"), "Timberline")
 }
 
 test "sunshine opens green grass in the snow, and late snow covers old grass" {
   set_time_limit(8m)
   tab = open_valley()
-  tab.click("Pause")
   brush(tab, 26.5, 7.5)
   expect color_on(tab, 26.5, 7.5).is_tender_grass()
   expect color_on(tab, 26.5, 3).is_snow()
@@ -94,7 +94,7 @@ test "sunshine opens green grass in the snow, and late snow covers old grass" {
   tab.click("Late snow")
   brush(tab, 5.5, 5.5)
   expect color_on(tab, 5.5, 5.5).is_snow()
-  expect tab.is_visible("April 12")
+  expect tab.is_visible("Beaver Meadow, April 12")
 }
 
 test "the strip and its labels show Madder in step with the spring, and Saffron behind it" {
@@ -110,6 +110,6 @@ test "the strip and its labels show Madder in step with the spring, and Saffron 
   expect 150 > late.r > late.g > late.b
   expect stitch(tab, 80, 3).r < 90
   expect tab.texts(css(".dye-madder > *"))
-    == ["Madder Lingering", "71% fresh", "7 elk · 25 kg of fat each"]
-  expect tab.texts(css(".herd > b")) == ["71% fresh", "55% fresh", "54% fresh"]
+    == ["Madder Lingering", "72% fresh", "7 elk · 25 kg of fat each"]
+  expect tab.texts(css(".herd > b")) == ["72% fresh", "47% fresh", "59% fresh"]
 }

@@ -19,18 +19,19 @@ pub fn Color.is_dyed(self, dye: Dye) -> Bool {
   }
 }
 
-// Shaders run in software here, so the window is small and its frames are few. The view is held
-// still at column 15.
+// Opens the page paused at its first tick, with column 15 in the middle. Shaders run in software
+// here, so the window is small and its frames are few.
 pub fn open_valley() -> BrowserTab {
   tab = open_blank_tab()
   tab.add_gpu()
+  tab.set_gpu_drawing(false)
+  tab.set_reduced_motion(true)
   tab.resize(940, 620)
   tab.set_frame_rate(10)
-  tab.set_gpu_drawing(false)
   tab.visit("/")
-  tab.type("Place in the valley", "16")
+  tab.type("Place in the valley", "14")
   tab.type("Place in the valley", "15")
-  skip(tab, 100ms)
+  skip(tab, 400ms)
   tab
 }
 

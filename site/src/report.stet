@@ -4,11 +4,13 @@ import ./rules/calendar
 import ./rules/grid
 import ./rules/herd { Dye, Herd }
 import ./rules/terrain
+import ./rules/weather
 import ./world { World }
 
 pub data Report {
   date: Text = "",
   year: Int = 1,
+  spring: Text = "",
   place: Text = "",
   center: F32 = 0,
   column: Int = 0,
@@ -20,6 +22,7 @@ pub fn Report.of(world: World) -> Report {
   Report {
     date: calendar.date(world.valley.tick),
     year: world.valley.year,
+    spring: weather.spring_of(world.valley.year).title,
     place: terrain.place_name(column),
     center: world.reel.center,
     column,

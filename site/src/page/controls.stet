@@ -4,7 +4,13 @@ import ../rules/brush { Paint }
 import ../world { Pointer, Request, Speed }
 
 pub var paint = Paint.sunshine
-pub var speed = Speed.gentle
+
+pub var speed: Speed = if Window.matches_media("(prefers-reduced-motion: reduce)") {
+  :paused
+} else {
+  :gentle
+}
+
 var is_pressed = false
 var requests: List<Request> = []
 

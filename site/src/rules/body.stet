@@ -30,7 +30,7 @@ pub fn Body.new(kilograms: u8) -> Body {
 pub fn Body.upkeep(self) -> Int {
   claim result > 0
 
-  1300 + max(@fat, 0) / 6000
+  800 + max(@fat, 0) / 4000
 }
 
 pub fn Body.has_starved(self) -> Bool { @fat <= 0 }

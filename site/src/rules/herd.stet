@@ -11,14 +11,14 @@ import ./memory { Stopover }
 const most_elk = 11
 const fewest_elk = 3
 const lifespan = 14
-const calving_fat = 28 * body.energy_per_kilogram
+const calving_fat = 26 * body.energy_per_kilogram
 const calves_per_year = 2
 
 // Each herd is named for the dye that it's woven in, and has a winter range of its own.
 pub table Dye | title: Str | home: Spot {
   madder      | "Madder"   | Spot { column: 8, row: 6 }
-  indigo      | "Indigo"   | Spot { column: 9, row: 9 }
-  saffron     | "Saffron"  | Spot { column: 5, row: 3 }
+  indigo      | "Indigo"   | Spot { column: 11, row: 9 }
+  saffron     | "Saffron"  | Spot { column: 4, row: 3 }
 }
 
 pub type Herd {

@@ -26,9 +26,10 @@ test "when the elder dies of old age, the next oldest leads with the route that 
   expect herd.elder()?.memory.route.size == 9
 }
 
-test "a herd can starve, and strangers who know no route then take its place" {
+test "a snowbound herd can starve, and strangers who know no route then take its place" {
   var herd = Herd(:indigo)
-  live_through(edit herd, 0, 6000)
+  var field = Meadow(_ => patch.Patch(:turf, patch.deepest_snow))
+  for _ in 0..6000 { herd.pass_tick(edit field, [], 0) }
   expect herd.elk.is_empty()
   herd.pass_winter()
   expect herd.elk.map(elk => (elk.number, elk.memory.route.size)) == [(7, 0), (8, 0), (9, 0)]

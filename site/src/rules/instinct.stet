@@ -34,7 +34,7 @@ pub data Situation { at: Spot, place: Int, tick: Tick }
 pub fn choose_errand(elk: Situation, guide: Guide, meadow: Meadow, crowd: [Spot]) -> Errand {
   for urge in [
     go_home(elk, guide),
-    leap(elk, guide),
+    leap(elk, guide, meadow),
     rejoin(elk, guide),
     hurry(elk, guide, meadow),
   ] {
@@ -59,8 +59,12 @@ fn go_home(elk: Situation, guide: Guide) -> Errand? {
   Errand { mood: :descend, goal: elk.place_near(nearest_spot(column, guide.home.row)) }
 }
 
-fn leap(elk: Situation, guide: Guide) -> Errand? {
-  if elk.tick >= calendar.spring_ends { return none }
+// No memory tempts an elk away from grass that has yet to flower.
+fn leap(elk: Situation, guide: Guide, meadow: Meadow) -> Errand? {
+  if elk.tick >= calendar.spring_ends or meadow.at(elk.at).age <= patch.flowering_age {
+    return none
+  }
+
   stopover = try guide.memory.stopover_due(elk.tick + head_start)
   if stopover.at.column < elk.at.column + shortest_leap { return none }
   Errand { mood: :leap, goal: elk.place_near(stopover.at) }
@@ -94,12 +98,24 @@ fn hurry(elk: Situation, guide: Guide, meadow: Meadow) -> Errand? {
 fn linger(elk: Situation, guide: Guide, meadow: Meadow, crowd: [Spot]) -> Errand {
   open = elk.at.around().filter(next => next != elk.at and meadow.at(next).is_passable())
   best = open.max_by(next => {
-    loneliness = max(next.steps_to(guide.at) - 2, 0) * 900
-    detour = (next.row - guide.home.row).abs() * 120
-    meadow.at(next).next_bite() / (1 + crowd.count(taken => taken == next)) - loneliness - detour
+    jostling = crowd.count(taken => taken.column == next.column and taken.steps_to(next) <= 1)
+    meadow.at(next).next_bite() * 3 / (3 + jostling) - reluctance(next, elk.tick, guide)
   })
 
   Errand { mood: :linger, goal: best else elk.at }
+}
+
+// How much better a patch's grass has to be, to make up for where it lies.
+fn reluctance(spot: Spot, tick: Tick, guide: Guide) -> Int {
+  loneliness = max(spot.steps_to(guide.at) - 2, 0) * 900
+  off_course = (spot.row - guide.home.row).abs() * 120
+  from_home = if tick < calendar.autumn_begins {
+    0
+  } else {
+    (spot.column - guide.home.column).abs()
+  }
+
+  loneliness + off_course + from_home * 100
 }
 
 fn Situation.place_near(self, center: Spot) -> Spot {

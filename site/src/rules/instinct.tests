@@ -23,12 +23,13 @@ test "it hurries from flowering grass if the way is known, and otherwise only fr
 }
 
 test "it leaps to a distant stopover when the remembered day is near" {
-  expect errand_at(1129, lawn(500), [far_off]).mood == :linger
-  expect errand_at(1130, lawn(500), [far_off]) == Errand { mood: :leap, goal: far_off.at }
+  expect errand_at(1129, lawn(1200), [far_off]).mood == :linger
+  expect errand_at(1130, lawn(1100), [far_off]).mood == :linger
+  expect errand_at(1130, lawn(1200), [far_off]) == Errand { mood: :leap, goal: far_off.at }
 }
 
 test "late snow cuts a leap short" {
-  var field = lawn(500)
+  var field = lawn(1200)
   for row in 0..grid.rows { field.add_snow(spot(30, row), 1000) }
   expect errand_at(1200, field, [far_off]) == Errand { mood: :leap, goal: spot(29, 8) }
 }

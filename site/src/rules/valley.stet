@@ -29,7 +29,7 @@ pub fn Valley.dab(edit self, paint: Paint, center: Spot) {
 pub fn Valley.pass_tick(edit self) {
   claim if old @tick + 1 < calendar.ticks_per_year { is_no_younger(@meadow, old @meadow) }
 
-  weather.pass_tick(edit @meadow, @tick)
+  weather.pass_tick(edit @meadow, @tick, weather.spring_of(@year))
   crowd = @herds.flat_map(herd => herd.elk.map(elk => elk.errand.goal))
   for edit herd in @herds { herd.pass_tick(edit @meadow, crowd, @tick) }
   if @tick + 1 < calendar.ticks_per_year { @tick += 1 } else { @begin_year() }

@@ -10,7 +10,7 @@ test "left alone, every elk climbs to the top by August and is home for the wint
   var valley = Valley()
   valley.pass_ticks(calendar.autumn_begins)
   summer = valley.columns()
-  expect summer.size >= 21 and summer.all(column => column >= 84)
+  expect summer.size >= 21 and summer.all(column => column >= 80)
 
   valley.pass_ticks(calendar.ticks_per_year - calendar.autumn_begins)
   expect (valley.year, valley.tick) == (2, 0)
@@ -22,6 +22,20 @@ test "the more of the route an elder knows, the fatter it is after the spring" {
   valley.pass_ticks(calendar.spring_ends)
   fat = valley.herds.map(herd => herd.elk[0].forager.body.fat)
   expect fat[0] > fat[1] > fat[2]
+}
+
+test "left alone for twelve years, the herds live on, and the newcomers learn the way" {
+  set_time_limit(4m)
+  var valley = Valley(), scores = List<Int>()
+  for _ in 0..12 {
+    valley.pass_ticks(calendar.ticks_per_year - 1)
+    expect valley.columns().size >= 15 and valley.columns().all(column => column <= 16)
+    scores.push(valley.herd(:saffron).band.score())
+    valley.pass_tick()
+  }
+
+  // The first and ninth years have the same weather.
+  expect scores[0] < 60 and scores[8] > 85
 }
 
 // It lands near a herd's elder, where it can make a difference.

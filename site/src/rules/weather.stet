@@ -9,6 +9,17 @@ import ./terrain
 const warmth_per_tick = 8
 const snowfall_per_tick = 4
 
+// The thaw is `delay` ticks late in starting, and then takes `pace` ticks to climb each column.
+// `patchiness` is how far the sunny slopes run ahead of the shaded ones.
+pub table Spring | title: Str        | delay: Int | pace: Int | patchiness: Int {
+  steady         | "a steady spring" | 0          | 23        | 2
+  patchy         | "a patchy spring" | 0          | 23        | 14
+  sudden         | "a sudden spring" | 40         | 19        | 4
+  late           | "a late spring"   | 130        | 22        | 6
+}
+
+pub fn spring_of(year: Int) -> Spring { Spring.all[(year - 1).floor_mod(Spring.all.size)] }
+
 // A new year's meadow, with its grass still to sprout under the winter's snow.
 pub fn winter_meadow() -> Meadow {
   Meadow(spot => Patch(terrain.ground_at(spot), winter_snow(spot)))
@@ -18,14 +29,20 @@ pub fn winter_meadow() -> Meadow {
 fn winter_snow(spot: Spot) -> Snow { min(240 + spot.column * 22, 1000) }
 
 // The tick at which a spot's snow begins to melt. The far rows face the sun, and go first.
-fn thaw_begins(spot: Spot) -> Int {
-  unevenness = (spot.column * 7 + spot.row * spot.row * 5) % 13
-  spot.column * 23 + spot.row * 5 + unevenness * 2 - 70
+fn thaw_begins(spot: Spot, spring: Spring) -> Int {
+  roughness = (spot.column * 7 + spot.row * spot.row * 5) % 13 * 2
+  shade = ((spot.column + spot.row * 2) % 18 - 9).abs() - 4
+  spring.delay
+    + spot.column * spring.pace
+    + spot.row * 5
+    + shade * spring.patchiness
+    + roughness
+    - 70
 }
 
 pub fn first_snow(column: Int) -> Int { 3500 - column * 7 }
 
-pub fn pass_tick(edit meadow: Meadow, tick: Tick) {
+pub fn pass_tick(edit meadow: Meadow, tick: Tick, spring: Spring) {
   claim is_no_younger(meadow, old meadow)
 
   for index in 0..grid.spot_count {
@@ -34,7 +51,7 @@ pub fn pass_tick(edit meadow: Meadow, tick: Tick) {
     if tick >= first_snow(spot.column) {
       shortfall = winter_snow(spot) - meadow.at(spot).snow
       meadow.add_snow(spot, shortfall.clamp(0, snowfall_per_tick))
-    } else if tick >= thaw_begins(spot) {
+    } else if tick >= thaw_begins(spot, spring) {
       meadow.warm(spot, warmth_per_tick)
     }
   }

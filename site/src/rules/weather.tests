@@ -1,6 +1,6 @@
-fn meadow_at(tick: Int) -> Meadow {
+fn meadow_at(tick: Int, spring: Spring = :steady) -> Meadow {
   var grass = winter_meadow()
-  for passed in 0..tick { pass_tick(edit grass, passed) }
+  for passed in 0..tick { pass_tick(edit grass, passed, spring) }
   grass
 }
 
@@ -22,8 +22,15 @@ test "the best grass is a narrow band that climbs the valley" {
   expect highest > 80
 }
 
+test "by June, a sudden spring is ahead of a steady one, and a late spring is behind" {
+  reached = [Spring.late, Spring.steady, Spring.sudden].map(
+    spring => best_columns(meadow_at(1440, spring))[0]
+  )
+  expect reached[0] < reached[1] < reached[2]
+}
+
 test "the year ends with spent grass, under the same snow that the next begins with" {
-  grass = meadow_at(calendar.ticks_per_year)
+  grass = meadow_at(calendar.ticks_per_year, spring_of(each(1..5)))
   expect grass.patches.all(found => found.age > patch.coarse_age)
   expect grass.patches.map(found => found.snow) == winter_meadow().patches.map(found => found.snow)
 }
