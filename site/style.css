@@ -107,3 +107,26 @@ canvas { position: absolute; inset: 0; width: 100%; height: 100%; border-radius:
 .herd small, .herd em { font-size: 0.8rem; color: var(--faded-linen); }
 .herd:hover { background: #ffffff12; }
 .herd[aria-pressed="true"] { background: color-mix(in srgb, var(--dye) 28%, transparent); }
+
+/* The card for one elk */
+
+.elk-card {
+  position: absolute;
+  top: 0.6rem;
+  right: 1.8rem;
+  display: grid;
+  width: 17.5rem;
+  padding: 0.4rem 0.7rem;
+  border-left: 6px solid var(--dye);
+  border-radius: 3px;
+  font-size: 0.9rem;
+  line-height: 1.25;
+  color: var(--walnut);
+  background: var(--linen);
+  box-shadow: 0 2px 8px #0006;
+  pointer-events: none;
+}
+.elk-card small, .gauge { font-size: 0.8rem; color: inherit; }
+.gauge { display: grid; grid-template-columns: 6rem 1fr; align-items: center; }
+.gauge div { height: 0.45rem; border-radius: 1rem; background: #0002; }
+.gauge div div { background: var(--dye); }

@@ -3,6 +3,7 @@ import browser
 import widgets/tooltips
 import ./page/controls
 import ./page/crank { Crank }
+import ./page/elk_card { ElkCard }
 import ./page/loom { Loom }
 import ./page/show
 import ./page/toolbar { Toolbar }
@@ -40,6 +41,7 @@ view Scroll() {
       on.pointerleave={controls.leave()}
       on.wheel={controls.ask(:wind_by(F32(event.dx + event.dy) / 40))}
     ></canvas>
+    if show.latest.notes is some(notes) { <ElkCard notes={notes}/> }
     if show.has_gpu == false { <p class="notice">"This page needs WebGPU."</p> }
   </div>
 }

@@ -1,5 +1,6 @@
-import test_tabs { css, open_tab }
-import ./looking { brush, color_on, open_valley, skip, stitch }
+import test_tabs { css, open_tab, wait }
+import ./looking { brush, color_on, open_valley, point_of, skip, stitch }
+import ./paint/puppets { ElkId }
 import ./paint/tufts
 import ./rules/herd { Dye }
 import ./world
@@ -15,12 +16,12 @@ test "the slope goes from old grass through tender grass to snow, and the thaw c
   tab = open_valley()
   expect color_on(tab, 3, 5).is_old_grass()
   expect color_on(tab, 20.5, 10.5).is_tender_grass()
-  expect color_on(tab, 25, 6.5).is_snow()
+  expect color_on(tab, 25, 7.2).is_snow()
   expect color_on(tab, 21, 2.5).is_blue()
 
   tab.click("Hurry the days")
   skip(tab, 2.6s)
-  expect color_on(tab, 25, 6.5).is_tender_grass()
+  expect color_on(tab, 25, 7.2).is_tender_grass()
 }
 
 test "elk stand where the world has them, and wear their herd's color" {
@@ -112,4 +113,28 @@ test "the strip and its labels show Madder in step with the spring, and Saffron 
   expect tab.texts(css(".dye-madder > *"))
     == ["Madder Lingering", "72% fresh", "7 elk · 25 kg of fat each"]
   expect tab.texts(css(".herd > b")) == ["72% fresh", "47% fresh", "59% fresh"]
+}
+
+test "a remembered stopover has a pennant, and the followed herd's route is sewn in" {
+  set_time_limit(8m)
+  tab = open_valley()
+  expect color_on(tab, 27.62, 5.5, 0.72).is_dyed(:madder)
+  expect color_on(tab, 26.62, 9.5, 0.72).is_dyed(:indigo)
+  thread = color_on(tab, 25, 6.5)
+  expect thread.r > thread.b + 40
+}
+
+test "pointing at an elk shows its card, until the pointer leaves" {
+  set_time_limit(8m)
+  tab = open_valley()
+  tab.set_gpu_drawing(false)
+  site = world.World().painting.troupe.poses[ElkId { dye: :saffron, number: 0 }].site
+  (x, y) = point_of(tab, site.x, site.y, 0.6)
+  tab.point_at(css(".painting"), x, y)
+  wait(200ms)
+  expect tab.is_visible("Saffron elder, aged 11") and tab.is_visible("Remembers 0 stopovers")
+
+  tab.hover(css("h1"))
+  wait(200ms)
+  expect tab.count(css(".elk-card")) == 0
 }

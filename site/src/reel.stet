@@ -9,19 +9,20 @@ import ./rules/valley { Valley }
 pub type Reel {
   pub readonly center: F32 = 15,
   pub readonly target: F32 = 15,
-  pub readonly following: Dye? = :madder,
+  pub readonly herd: Dye = :madder,
+  pub readonly is_following: Bool = true,
 }
 
 pub fn Reel.new() -> Reel { Reel {} }
 
-pub fn Reel.follow(edit self, dye: Dye) { @following = dye }
+pub fn Reel.follow(edit self, dye: Dye) { (@herd, @is_following) = (dye, true) }
 
-pub fn Reel.wind_to(edit self, column: F32) { (@target, @following) = (column, none) }
+pub fn Reel.wind_to(edit self, column: F32) { (@target, @is_following) = (column, false) }
 
 pub fn Reel.wind_by(edit self, columns: F32) { @wind_to(@target + columns) }
 
 pub fn Reel.step(edit self, valley: Valley, view_width: F32) {
-  if @following is some(dye) and valley.herd(dye).middle_column() is some(column) {
+  if @is_following and valley.herd(@herd).middle_column() is some(column) {
     @target = mix(@target, column, 0.018)
   }
 
@@ -41,7 +42,7 @@ test "the reel follows a herd until it's cranked, and stops at the painting's en
 
   reel.wind_by(500)
   reel.settle(30)
-  expect reel.following is none and reel.center.is_near(82.6, 0.01)
+  expect not reel.is_following and reel.center.is_near(82.6, 0.01)
 
   // The turns that went past the end don't have to be undone.
   reel.wind_by(-10)

@@ -1,4 +1,5 @@
 // What the page says about the world, in words and numbers.
+import ./field_notes { FieldNotes }
 import ./rules/body
 import ./rules/calendar
 import ./rules/grid
@@ -15,6 +16,7 @@ pub data Report {
   center: F32 = 0,
   column: Int = 0,
   herds: List<HerdReport> = [],
+  notes: FieldNotes? = none,
 }
 
 pub fn Report.of(world: World) -> Report {
@@ -26,7 +28,10 @@ pub fn Report.of(world: World) -> Report {
     place: terrain.place_name(column),
     center: world.reel.center,
     column,
-    herds: world.valley.herds.map(herd => HerdReport.of(herd, world.reel.following == herd.dye)),
+    notes: world.field_notes(),
+    herds: world.valley.herds.map(
+      herd => HerdReport.of(herd, world.reel.is_following and world.reel.herd == herd.dye)
+    ),
   }
 }
 

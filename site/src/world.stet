@@ -1,7 +1,9 @@
 // The valley as the viewer has it: running in real time, with part of its painting in view and a
 // brush held over it.
 import shading { Vec2, vec2 }
+import ./field_notes { FieldNotes }
 import ./paint/painting { Painting }
+import ./paint/puppets { ElkId }
 import ./paint/sparkles { Ring }
 import ./paint/stage { Stage, site_at, spot_near, view_size }
 import ./reel { Reel }
@@ -41,6 +43,7 @@ pub type World {
   pub readonly reel: Reel = Reel(),
   paint: Paint = :sunshine,
   pointer: Pointer? = none,
+  watched: ElkId? = none,
   canvas_size: Vec2 = vec2(1200, 500),
   steps: Int = 0,
   phase: Int = 0,
@@ -64,16 +67,19 @@ pub fn World.grant(edit self, request: Request) {
     :follow(dye) => @reel.follow(dye)
     :load_brush(paint) => @paint = paint
     :point(pointer) => @move_brush(pointer)
-    :stop_pointing => @pointer = none
+    :stop_pointing => (@pointer, @watched) = (none, none)
   }
 }
 
 fn World.move_brush(edit self, pointer: Pointer) {
   before = @ring()
+  to = @stage().place_at(pointer.uv)
   @pointer = pointer
+
+  // An elk is watched until the pointer next moves, so it can walk off and still be watched.
+  @watched = if pointer.is_pressed { none } else { @painting.troupe.elk_at(to) }
   if not pointer.is_pressed { return }
 
-  to = @stage().place_at(pointer.uv)
   if before is some(from) and from.is_pressed {
     dabs = ((to - from.place).length() * dabs_per_unit).round().to_int_clamped(0, 300)
     for dab in 1..=dabs { @dab(from.place.mix(to, F32(dab) / F32(dabs))) }
@@ -104,6 +110,12 @@ pub fn World.step(edit self, speed: Speed) {
 pub fn World.ring(self) -> Ring? {
   pointer = try @pointer
   Ring { place: @stage().place_at(pointer.uv), paint: @paint, is_pressed: pointer.is_pressed }
+}
+
+pub fn World.field_notes(self) -> FieldNotes? {
+  id = try @watched
+  herd = @valley.herd(id.dye)
+  FieldNotes.of(try herd.elk.first_where(elk => elk.number == id.number), herd, @valley.meadow)
 }
 
 pub fn World.stage(self) -> Stage {

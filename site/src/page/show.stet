@@ -57,7 +57,7 @@ fn draw(edit world: World, screen: Screen, canvas: HTMLCanvasElement) {
   match screen {
     :painting => {
       world.resize(canvas.width, canvas.height)
-      world.painting.draw(canvas, world.stage(), world.ring())
+      world.painting.draw(canvas, world.stage(), world.ring(), world.reel.herd)
     }
     :strip => weaving.draw(canvas, world.valley.herds, world.stage().time)
     :overview => world.painting.draw_overview(canvas, world.stage())

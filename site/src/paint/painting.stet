@@ -5,6 +5,7 @@ import graphics { Frame, RenderPass, Texture }
 import shading { Vec2, black, transparent }
 import ../rules/brush { Paint }
 import ../rules/grid
+import ../rules/herd { Dye }
 import ../rules/valley { Valley }
 import ./cover { Cover }
 import ./elk_figure
@@ -13,6 +14,7 @@ import ./overview
 import ./prop_figures
 import ./puppets { Troupe }
 import ./rolls
+import ./routes { Route }
 import ./scenery { Prop }
 import ./sky
 import ./sparkles { Ring, Sparkles }
@@ -23,6 +25,7 @@ import ./tufts { Tuft }
 pub type Painting {
   covers: List<Cover>,
   pub readonly troupe: Troupe,
+  routes: List<Route>,
   props: List<Prop>,
   tufts: List<Tuft>,
   sparkles: Sparkles = Sparkles(),
@@ -32,6 +35,7 @@ pub fn Painting.new(valley: Valley) -> Painting {
   Painting {
     covers: valley.meadow.patches.map(patch => Cover.of(patch)),
     troupe: Troupe(valley),
+    routes: valley.herds.map(herd => Route.of(herd)),
     props: scenery.props(),
     tufts: tufts.scatter(),
   }
@@ -41,18 +45,21 @@ pub fn Painting.new(valley: Valley) -> Painting {
 pub fn Painting.follow(edit self, valley: Valley, phase: F32) {
   cover.follow(edit @covers, valley.meadow)
   @troupe.follow(valley, phase)
+  for index, herd in valley.herds { @routes[index].follow(herd) }
   @sparkles.step()
 }
 
 pub fn Painting.add_sparkle(edit self, place: Vec2, paint: Paint) { @sparkles.add(place, paint) }
 
-pub fn Painting.draw(self, canvas: HTMLCanvasElement, stage: Stage, ring: Ring?) {
+pub fn Painting.draw(self, canvas: HTMLCanvasElement, stage: Stage, ring: Ring?, chosen_herd: Dye) {
   var frame = Frame.new(canvas)
   covers = cover.render(edit frame, @covers)
   scene = frame.render_to_texture(frame.width, frame.height, transparent, (edit pass) => {
     pass.camera = stage.camera()
     sky.draw(edit pass, stage)
     @draw_slope(edit pass, stage, covers)
+    @routes[Int(chosen_herd)].draw_thread(edit pass, stage)
+    for route in @routes { route.draw_pennants(edit pass, stage) }
     @draw_figures(edit pass, stage, covers)
     @sparkles.draw(edit pass, stage)
     if ring is some(shown) { shown.draw(edit pass, stage) }

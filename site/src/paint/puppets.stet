@@ -5,7 +5,7 @@ import ../rules/elk { Elk }
 import ../rules/herd { Dye }
 import ../rules/valley { Valley }
 import ./dyes
-import ./stage { middle_of }
+import ./stage { middle_of, place_of }
 
 pub data ElkId { dye: Dye, number: Int }
 
@@ -51,6 +51,17 @@ pub fn Troupe.follow(edit self, valley: Valley, phase: F32) {
   }
 
   @poses.retain((_, pose) => pose.opacity > 0)
+}
+
+// The elk whose body is nearest to a place in the painting, if any is there.
+pub fn Troupe.elk_at(self, place: Vec2) -> ElkId? {
+  var nearest: ElkId? = none, reach: F32 = 0.6
+  for id, pose in @poses {
+    distance = (place_of(pose.site) - vec2(0, 0.6) * pose.size - place).length()
+    if distance < reach { (nearest, reach) = (id, distance) }
+  }
+
+  nearest
 }
 
 fn site_of(elk: Elk, phase: F32) -> Vec2 {
