@@ -130,3 +130,9 @@ canvas { position: absolute; inset: 0; width: 100%; height: 100%; border-radius:
 .gauge { display: grid; grid-template-columns: 6rem 1fr; align-items: center; }
 .gauge div { height: 0.45rem; border-radius: 1rem; background: #0002; }
 .gauge div div { background: var(--dye); }
+
+/* The narrator's captions, which hang in the sky and let the brush through */
+
+.toasts { --toasts-inset: 4.3rem auto auto 3rem; width: min(23rem, 80vw); pointer-events: none; }
+.toast { padding: 0.4rem 0.7rem; border: 0; border-radius: 3px; font-size: 0.95rem; font-style: italic; color: var(--walnut); background: var(--linen); pointer-events: none; }
+.toast button { color: inherit; pointer-events: auto; }

@@ -1,5 +1,6 @@
 // The page is a little theater: a painting on rolls, with its crank and a map of it underneath.
 import browser
+import widgets/toasts
 import widgets/tooltips
 import ./page/controls
 import ./page/crank { Crank }
@@ -23,6 +24,7 @@ view Page() {
     <Overview/>
     <Loom/>
     <Crank center={show.latest.center}/>
+    <toasts.ToastList/>
     <tooltips.Tooltips/>
   </main>
 }

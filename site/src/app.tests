@@ -88,6 +88,7 @@ test "the ribbon maps the whole valley, and lights the part that's in view" {
 test "sunshine opens green grass in the snow, and late snow covers old grass" {
   set_time_limit(8m)
   tab = open_valley()
+  expect tab.has_text(css(".toast"), "Drag on the slope to paint the thaw.")
   brush(tab, 26.5, 7.5)
   expect color_on(tab, 26.5, 7.5).is_tender_grass()
   expect color_on(tab, 26.5, 3).is_snow()

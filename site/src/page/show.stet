@@ -2,6 +2,8 @@
 import browser
 import gpu
 import graphics
+import widgets/toasts
+import ../narrator { Narrator }
 import ../paint/weaving
 import ../report { Report }
 import ../world { World, steps_per_second }
@@ -31,7 +33,7 @@ task find_gpu {
 }
 
 task play {
-  var world = World()
+  var world = World(), narrator = Narrator()
   var last_frame = await Window.next_frame(), unspent = step_seconds / 4.0
   loop {
     @latest = Report.of(world)
@@ -48,6 +50,7 @@ task play {
       unspent -= step_seconds
     }
 
+    for line in narrator.news(world.valley) { toasts.show(line, duration: 8s) }
     for screen, canvas in @canvases { draw(edit world, screen, canvas) }
   }
 }

@@ -44,6 +44,10 @@ fn Band.weave(edit self, pick: Pick) {
 // The mean freshness of this year's spring so far.
 pub fn Band.score(self) -> Int { @this_spring.sum() / max(@this_spring.size, 1) }
 
+pub fn Band.has_been_late_for(self, picks: Size) -> Bool {
+  @picks.size >= picks and @picks[@picks.size - picks..].all(pick => pick.timing == :late)
+}
+
 pub fn Band.pass_winter(edit self) {
   @last_spring = @score()
   @this_spring.clear()

@@ -38,6 +38,33 @@ test "left alone for twelve years, the herds live on, and the newcomers learn th
   expect scores[0] < 60 and scores[8] > 85
 }
 
+test "sunshine under a lagging herd hurries it on to better grass" {
+  var helped = Valley(), alone = Valley()
+  alone.pass_ticks(calendar.spring_ends)
+  for _ in 0..calendar.spring_ends / 10 {
+    spots = helped.herd(:saffron).elk.map(elk => elk.forager.at)
+    if spots.first_where(spot => 1500 < helped.meadow.at(spot).age < 2700) is some(spot) {
+      for _ in 0..60 { helped.dab(:sunshine, spot) }
+    }
+
+    helped.pass_ticks(10)
+  }
+
+  expect helped.herd(:saffron).band.score() > alone.herd(:saffron).band.score() + 20
+}
+
+test "late snow on the tender grass keeps it young for a lagging herd" {
+  var helped = Valley(), alone = Valley()
+  alone.pass_ticks(calendar.spring_ends)
+  for _ in 0..calendar.spring_ends / 200 {
+    column = helped.herd(:saffron).elk[0].forager.at.column + 7
+    for row in 0..grid.rows * 3 { helped.dab(:snow, grid.nearest_spot(column, row / 3)) }
+    helped.pass_ticks(200)
+  }
+
+  expect helped.herd(:saffron).band.score() > alone.herd(:saffron).band.score() + 3
+}
+
 // It lands near a herd's elder, where it can make a difference.
 data Meddling { dye: Dye, paint: Paint, offset: (Nudge, Nudge), dabs: Count, ticks: Count }
 type Nudge = Int where -2 <= it <= 2

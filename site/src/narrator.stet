@@ -1,0 +1,64 @@
+// Tells the story of the year, a line at a time.
+import ./rules/body { energy_per_kilogram }
+import ./rules/calendar
+import ./rules/herd { Herd }
+import ./rules/terrain
+import ./rules/valley { Valley }
+import ./rules/weather
+
+const starving_fat = 3 * energy_per_kilogram
+
+// A herd has fallen behind once this many picks in a row are late.
+const lagging_picks = 24
+
+// It says each thing once a year at most.
+pub type Narrator { year: Int = 0, told: Set<Text> = Set() }
+
+pub fn Narrator.new() -> Narrator { Narrator {} }
+
+pub fn Narrator.news(edit self, valley: Valley) -> List<Text> {
+  if valley.year != @year { self = Narrator { year: valley.year } }
+  lines = [about_season(valley)] + valley.herds.filter_map(herd => about_herd(herd, valley))
+  untold = lines.filter(line => not @told.has(line))
+  for line in untold { @told.add(line) }
+  untold
+}
+
+fn about_season(valley: Valley) -> Text {
+  if valley.tick >= calendar.autumn_begins {
+    return "The aspens turn, and the herds start for home."
+  }
+
+  if valley.year == 1 {
+    return "Drag on the slope to paint the thaw. Turn the crank to see what lies ahead."
+  }
+
+  "Year {valley.year} brings {weather.spring_of(valley.year).title}."
+}
+
+fn about_herd(herd: Herd, valley: Valley) -> Text? {
+  name = herd.dye.title
+  elder = herd.elder() else return "{name} has starved. Strangers will take its place in March."
+  is_calving_time = 0 < valley.tick - calendar.Month.june.first_tick < 30
+  if is_calving_time and herd.elk.any(elk => elk.kind() == :calf) {
+    return "{name} has fed well enough to calve."
+  }
+
+  if elder.forager.is_snowbound(valley.meadow) {
+    return "{name}'s elder is snowed in. Sunshine would open a way."
+  }
+
+  if elder.errand.mood == :leap {
+    return "{name}'s elder remembers {terrain.place_name(elder.errand.goal.column)}, and leaps ahead."
+  }
+
+  if herd.band.has_been_late_for(lagging_picks) {
+    return "{name} has fallen behind. Sunshine would toughen its grass, and hurry it on."
+  }
+
+  if herd.elk.any(elk => elk.forager.body.fat < starving_fat) {
+    return "Some of {name} are close to starving."
+  }
+
+  none
+}
