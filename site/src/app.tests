@@ -1,5 +1,5 @@
 import test_tabs { css, open_tab, wait }
-import ./looking { brush, color_on, open_valley, point_of, skip, stitch }
+import ./looking { brush, color_in_sky, color_on, open_valley, point_of, skip, stitch }
 import ./paint/puppets { ElkId }
 import ./paint/tufts
 import ./rules/herd { Dye }
@@ -138,4 +138,37 @@ test "pointing at an elk shows its card, until the pointer leaves" {
   tab.hover(css("h1"))
   wait(200ms)
   expect tab.count(css(".elk-card")) == 0
+}
+
+test "the sky has a sun and geese, above snowy peaks and wooded hills" {
+  set_time_limit(8m)
+  tab = open_valley()
+  sun = color_in_sky(tab, -8.7, 3.9)
+  expect sun.r > 235 and sun.b < 120
+  flight_path = List.filled_by(40, k => color_in_sky(tab, F32(k) / -10, 3.6))
+  expect flight_path.any(color => color.b < 130)
+  expect color_in_sky(tab, -3.9, 3.7).is_snow()
+  hills = color_in_sky(tab, -11, 0.1)
+  expect hills.r + 25 < hills.b < 160
+}
+
+test "the year turns gold and then white, and its score is kept in the next" {
+  set_time_limit(20m)
+  tab = open_valley()
+  tab.click("Hurry the days")
+  skip(tab, 56s)
+  expect tab.has_text(css(".date"), "October")
+  crown = color_on(tab, 19.7, 0.8, 1.7)
+  expect crown.r > crown.g > crown.b + 50
+
+  skip(tab, 17s)
+  expect tab.has_text(css(".date"), "January")
+  expect color_on(tab, 21, 2.5).is_snow() and color_on(tab, 24, 8).is_snow()
+
+  // Only a falling flake is white against the wooded hills.
+  hills = List.filled_by(160, k => color_in_sky(tab, F32(k % 40) / 12 - 13, F32(k / 40) / 8))
+  expect hills.any(color => color.r > 200)
+
+  skip(tab, 4s)
+  expect tab.is_visible("Year 2 · a patchy spring") and tab.is_visible("last year 92%")
 }

@@ -1,7 +1,7 @@
 // Helpers for page tests, which look at what the GPU drew.
 import shading { vec2 }
 import test_tabs { BrowserTab, css, open_blank_tab, wait }
-import ./paint/stage { Stage, place_of, view_size }
+import ./paint/stage { Stage, place_of, rise, view_size }
 import ./rules/herd { Dye }
 
 pub data Color { r: Int, g: Int, b: Int }
@@ -51,6 +51,11 @@ pub fn point_of(tab: BrowserTab, column: F32, row: F32, height: F32 = 0) -> (F64
   camera = Stage { center: F32(center), size: view_size(size.x / size.y) }.camera()
   at = (place_of(vec2(column, row)) - vec2(0, height) - camera.top_left) / camera.size * size
   (F64(at.x), F64(at.y))
+}
+
+// A point in the sky, measured across from the middle of the view and up from its horizon.
+pub fn color_in_sky(tab: BrowserTab, across: F32, altitude: F32) -> Color {
+  color_on(tab, 15 + across, 0, altitude + 15 * 0.085 - rise(15 + across))
 }
 
 pub fn color_on(tab: BrowserTab, column: F32, row: F32, height: F32 = 0) -> Color {

@@ -7,7 +7,7 @@ import ../rules/meadow { Meadow }
 import ../rules/patch { Patch }
 import ./stage
 
-const thatch = srgb(0xb09470)
+pub const thatch = srgb(0xb09470)
 const sprout = srgb(0xb8d95c)
 const lush = srgb(0x68aa52)
 const coarse = srgb(0x579060)

@@ -23,7 +23,7 @@ pub fn color_at(place: Vec2, stage: Stage, covers: Texture) -> Rgba? {
   strokes = noise(site * vec2(1.3, 5)) * 0.6 + noise(site * vec2(4, 13)) * 0.4 - 0.5
   here = cover.at(covers, site)
   shade = fold_shade(site + vec2(0, strokes * 0.12))
-  var color = turf(here, shade, strokes)
+  var color = turf(here, shade, strokes, stage)
   color = with_snow(color, here, site, shade, strokes)
   color = with_lake(color, here, site, stage)
 
@@ -48,9 +48,11 @@ fn fold_shade(site: Vec2) -> F32 {
   max(smoothstep(0, 3.6, below_crest), smoothstep(0.09, 0, below_crest) * 0.8)
 }
 
-fn turf(here: Cover, shade: F32, strokes: F32) -> Rgb {
+fn turf(here: Cover, shade: F32, strokes: F32, stage: Stage) -> Rgb {
   grass = cover.grass_color(here.age * (1 + strokes * 0.4))
-  grazed = grass.mix(earth, smoothstep(0.95, 0.2, here.leaf + strokes * 0.3) * 0.45)
+  grazed = grass
+    .mix(earth, smoothstep(0.95, 0.2, here.leaf + strokes * 0.3) * 0.45)
+    .mix(cover.thatch, stage.withering())
   grazed * rgb(1.14, 1.1, 0.95).mix(rgb(0.62, 0.74, 0.8), shade) * (1 + strokes * 0.16)
 }
 
@@ -67,11 +69,11 @@ fn with_lake(under: Rgb, here: Cover, site: Vec2, stage: Stage) -> Rgb {
   line = site.y * 2.6 + sin(site.x * 5 + stage.time * 1.2) * 0.1
   is_glinting = smoothstep(0.55, 0.7, noise(vec2(site.x * 1.2 - stage.time * 0.2, floor(line) * 7)))
   ripple = smoothstep(0.13, 0.04, abs(fract(line) - 0.5)) * is_glinting
-  open = shallows.mix(deeps, smoothstep(0.5, 1, here.water)).mix(white, ripple * 0.55)
+  open = shallows.mix(deeps, smoothstep(0.65, 1, here.water)).mix(white, ripple * 0.55)
   frozen = smoothstep(0, 0.02, here.snow - 0.05 - noise(site * vec2(1.4, 2.2)) * 0.5)
   surface = open.mix(ice * (0.85 + noise(vec2(site.x + site.y, site.y * 4)) * 0.25), frozen)
   shore = sand.mix(shaded_snow, smoothstep(0.1, 0.5, here.snow))
   under
-    .mix(shore, smoothstep(0.33, 0.37, here.water))
-    .mix(surface, smoothstep(0.47, 0.5, here.water))
+    .mix(shore, smoothstep(0.46, 0.5, here.water))
+    .mix(surface, smoothstep(0.63, 0.66, here.water))
 }

@@ -7,6 +7,7 @@ import ../rules/brush { Paint }
 import ../rules/grid
 import ../rules/herd { Dye }
 import ../rules/valley { Valley }
+import ./air
 import ./cover { Cover }
 import ./elk_figure
 import ./ground
@@ -57,10 +58,13 @@ pub fn Painting.draw(self, canvas: HTMLCanvasElement, stage: Stage, ring: Ring?,
   scene = frame.render_to_texture(frame.width, frame.height, transparent, (edit pass) => {
     pass.camera = stage.camera()
     sky.draw(edit pass, stage)
+    air.draw_geese(edit pass, stage)
     @draw_slope(edit pass, stage, covers)
     @routes[Int(chosen_herd)].draw_thread(edit pass, stage)
     for route in @routes { route.draw_pennants(edit pass, stage) }
     @draw_figures(edit pass, stage, covers)
+    air.draw_butterflies(edit pass, stage, covers)
+    air.draw_snowfall(edit pass, stage)
     @sparkles.draw(edit pass, stage)
     if ring is some(shown) { shown.draw(edit pass, stage) }
   })

@@ -65,6 +65,9 @@ pub fn Stage.autumn(self) -> F32 {
 
 pub fn Stage.winter(self) -> F32 { smoothstep(3000, 3400, @tick) + smoothstep(250, 0, @tick) }
 
+// The old grass dies back to thatch as the year ends, so that the new crop begins without a jump.
+pub fn Stage.withering(self) -> F32 { smoothstep(3400, F32(calendar.ticks_per_year), @tick) }
+
 // Lays a coat of paint over what's there. Both `under` and the result are premultiplied.
 pub fn coat(under: Rgba, color: Rgb, cover: F32) -> Rgba { under.mix(color.opaque(), cover) }
 

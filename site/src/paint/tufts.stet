@@ -35,7 +35,8 @@ pub fn Tuft.quad(self) -> Quad {
 pub fn Tuft.color_at(self, place: Vec2, stage: Stage, covers: Texture) -> Rgba? {
   here = cover.at(covers, @site)
   grown = smoothstep(0, tender, here.age) * 0.17 + smoothstep(tender, overgrown, here.age) * 0.2
-  height = grown * (0.35 + here.leaf * 0.65) * (0.7 + @seed * 0.4) * smoothstep(0.5, 0, here.snow)
+  standing = (0.35 + here.leaf * 0.65) * smoothstep(0.5, 0, here.snow) * (1 - stage.withering())
+  height = grown * standing * (0.7 + @seed * 0.4)
   if height < 0.02 or here.water > 0.3 { return none }
 
   upright = (place - place_of(@site)) * vec2(1, -1)
