@@ -29,7 +29,6 @@ body { margin: 0; background: var(--walnut); }
   gap: 0.7rem 1rem;
   box-sizing: border-box;
   height: 100dvh;
-  min-height: 26rem;
   padding: 0.5rem 1.2rem 0.9rem;
   color: var(--linen);
   background:
@@ -133,6 +132,50 @@ canvas { position: absolute; inset: 0; width: 100%; height: 100%; border-radius:
 
 /* The narrator's captions, which hang in the sky and let the brush through */
 
-.toasts { --toasts-inset: 4.3rem auto auto 3rem; width: min(23rem, 80vw); pointer-events: none; }
-.toast { padding: 0.4rem 0.7rem; border: 0; border-radius: 3px; font-size: 0.95rem; font-style: italic; color: var(--walnut); background: var(--linen); pointer-events: none; }
+.toasts { --toasts-inset: 3.9rem 0 auto; width: min(34rem, 92vw); margin: 0 auto; pointer-events: none; }
+.toast { padding: 0.1rem 0.3rem 0.1rem 0.7rem; border: 0; border-radius: 3px; font-size: 0.95rem; font-style: italic; color: var(--walnut); background: var(--linen); pointer-events: none; }
 .toast button { color: inherit; pointer-events: auto; }
+
+/* The guide */
+
+.guide { width: min(44rem, 94vw); max-width: none; border: 1px solid var(--dull-brass); color: var(--linen); background: var(--walnut); }
+.guide h2 { font-size: 1.5rem; font-style: italic; font-weight: 400; color: var(--brass); outline: 0; }
+.guide p, .guide dl { margin: 0.6rem 0; color: inherit; }
+.guide dl { display: block; columns: 14rem; font-size: 0.9rem; }
+.legend { display: flex; gap: 1.2rem; margin: 0; padding: 0; list-style: none; }
+.legend li { padding-left: 0.4rem; border-left: 1.5rem solid; }
+.legend .early { border-color: #cfe0f2; }
+.legend .in-step { border-color: #86b548; }
+.legend .late { border-color: #80603c; }
+
+/* On a phone, the strip gets the whole width, below the herds' labels and the crank. */
+
+@media (max-width: 44rem) {
+  .theater {
+    grid-template:
+      "header   header"   auto
+      "scroll   scroll"   minmax(11rem, 1fr)
+      "overview overview" 1.5rem
+      "herds    crank"    6.6rem
+      "strip    strip"    4.5rem
+      / minmax(0, 1fr) 5.8rem;
+    gap: 0.6rem 0.5rem;
+    padding: 0.4rem 0.6rem 0.6rem;
+  }
+  .theater > header { justify-content: center; }
+  h1 { width: 100%; text-align: center; }
+  .date { width: 100%; }
+  .date strong { font-size: 1rem; }
+  .loom { display: contents; }
+  .herds { grid-area: herds; background: var(--shadow); }
+  .strip { grid-area: strip; }
+  .toasts { --toasts-inset: 8.4rem 0 auto; }
+}
+
+/* On a phone that's held sideways, the painting needs all the height that it can get. */
+
+@media (max-height: 30rem) and (min-width: 44.01rem) {
+  .theater { grid-template-rows: auto minmax(8rem, 1fr) 0.9rem 3.9rem; grid-template-columns: minmax(0, 1fr) 5.2rem; gap: 0.45rem; padding: 0.2rem 0.8rem 0.4rem; }
+  h1 { font-size: 1rem; }
+  .herd small { display: none; }
+}

@@ -1,17 +1,19 @@
-// The page is a little theater: a painting on rolls, with its crank and a map of it underneath.
+// The page is a little theater: a painting on rolls, with its crank, its map and a loom below.
 import browser
 import widgets/toasts
 import widgets/tooltips
 import ./page/controls
 import ./page/crank { Crank }
 import ./page/elk_card { ElkCard }
+import ./page/guide { Guide }
+import ./page/keys
 import ./page/loom { Loom }
 import ./page/show
 import ./page/toolbar { Toolbar }
 import ./rules/grid
 
 view Page() {
-  <main class="theater dark">
+  <main class="theater dark" on.keydown={keys.press(event)}>
     <header>
       <h1>"Following the Spring Uphill"</h1>
       <p class="date">
@@ -24,6 +26,7 @@ view Page() {
     <Overview/>
     <Loom/>
     <Crank center={show.latest.center}/>
+    if controls.shows_guide { <Guide on.close={controls.show_guide(false)}/> }
     <toasts.ToastList/>
     <tooltips.Tooltips/>
   </main>

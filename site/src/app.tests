@@ -172,3 +172,44 @@ test "the year turns gold and then white, and its score is kept in the next" {
   skip(tab, 4s)
   expect tab.is_visible("Year 2 · a patchy spring") and tab.is_visible("last year 92%")
 }
+
+test "the keys choose a paint, wind the painting and open the guide" {
+  tab = open_tab("/")
+  tab.press("l")
+  tab.press("p")
+  tab.press("right")
+  wait(100ms)
+  expect tab.attribute("Late snow", "aria-pressed") == "true"
+  expect tab.attribute("Pause", "aria-pressed") == "true"
+  expect tab.value("Place in the valley") == "17"
+  expect tab.attribute(css(".herd.dye-madder"), "aria-pressed") == "false"
+
+  tab.click(css(".herd.dye-indigo"))
+  wait(100ms)
+  expect tab.attribute(css(".herd.dye-indigo"), "aria-pressed") == "true"
+
+  tab.press("?")
+  expect tab.texts(css(".legend li")) == ["too early", "in step", "too late"]
+  tab.click("Back to the valley")
+  expect tab.count(css(".legend li")) == 0
+}
+
+test "it all fits on a phone" {
+  set_time_limit(8m)
+  tab = open_tab("/")
+  tab.resize(390, 760)
+  for part in [css(".toolbar"), css(".painting"), css(".crank"), css(".strip")] {
+    box = tab.bounding_box(part)
+    expect box.x >= 0.0 and box.x + box.width <= 390.0 and box.y + box.height <= 760.0
+  }
+}
+
+test "the valley is as it was left after the browser takes its GPU away" {
+  set_time_limit(12m)
+  tab = open_valley()
+  tab.click("Late snow")
+  brush(tab, 5.5, 5.5)
+  tab.lose_gpu(missing_for: 1s)
+  skip(tab, 3s)
+  expect color_on(tab, 5.5, 5.5).is_snow()
+}

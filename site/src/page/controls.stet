@@ -11,12 +11,15 @@ pub var speed: Speed = if Window.matches_media("(prefers-reduced-motion: reduce)
   :gentle
 }
 
+pub var shows_guide = false
 var is_pressed = false
 var requests: List<Request> = []
 
 pub fn ask(request: Request) { @requests.push(request) }
 
 pub fn take_requests() -> List<Request> { replace(edit @requests, []) }
+
+pub fn show_guide(is_shown: Bool) { @shows_guide = is_shown }
 
 pub fn choose_paint(chosen: Paint) {
   @paint = chosen

@@ -31,6 +31,9 @@ pub view Toolbar() {
     >
       <Icon name={icons.fast_forward}/>
     </IconButton>
+    <IconButton label="How it works" on.click={controls.show_guide(true)}>
+      <Icon name={icons.book_open}/>
+    </IconButton>
   </div>
 }
 
