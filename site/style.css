@@ -111,8 +111,8 @@ canvas { position: absolute; inset: 0; width: 100%; height: 100%; border-radius:
 
 .elk-card {
   position: absolute;
-  top: 0.6rem;
   right: 1.8rem;
+  bottom: 0.6rem;
   display: grid;
   width: 17.5rem;
   padding: 0.4rem 0.7rem;

@@ -42,8 +42,8 @@ view Scroll() {
       on.pointerdown={controls.press(event)}
       on.pointermove={controls.move(event)}
       on.pointerup={controls.lift(event)}
-      on.pointercancel={controls.leave()}
-      on.pointerleave={controls.leave()}
+      on.pointercancel={controls.leave(event)}
+      on.pointerleave={controls.leave(event)}
       on.wheel={controls.ask(:wind_by(F32(event.dx + event.dy) / 40))}
     ></canvas>
     if show.latest.notes is some(notes) { <ElkCard notes={notes}/> }

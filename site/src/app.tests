@@ -128,11 +128,11 @@ test "a remembered stopover has a pennant, and the followed herd's route is sewn
 test "pointing at an elk shows its card, until the pointer leaves" {
   set_time_limit(8m)
   tab = open_valley()
-  tab.set_gpu_drawing(false)
   site = world.World().painting.troupe.poses[ElkId { dye: :saffron, number: 0 }].site
   (x, y) = point_of(tab, site.x, site.y, 0.6)
   tab.point_at(css(".painting"), x, y)
   wait(200ms)
+  expect color_on(tab, site.x, site.y, 1.25).b > 170
   expect tab.is_visible("Saffron elder, aged 11") and tab.is_visible("Remembers 0 stopovers")
 
   tab.hover(css("h1"))
@@ -212,4 +212,15 @@ test "the valley is as it was left after the browser takes its GPU away" {
   tab.lose_gpu(missing_for: 1s)
   skip(tab, 3s)
   expect color_on(tab, 5.5, 5.5).is_snow()
+}
+
+test "an elk that a finger taps keeps its card" {
+  set_time_limit(8m)
+  tab = open_valley(has_touch_screen: true)
+  site = world.World().painting.troupe.poses[ElkId { dye: :indigo, number: 0 }].site
+  (x, y) = point_of(tab, site.x, site.y, 0.6)
+  tab.finger_down(css(".painting"), x, y)
+  tab.finger_up()
+  wait(200ms)
+  expect tab.is_visible("Indigo elder, aged 11")
 }

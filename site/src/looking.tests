@@ -21,8 +21,9 @@ pub fn Color.is_dyed(self, dye: Dye) -> Bool {
 
 // Opens the page paused at its first tick, with column 15 in the middle. Shaders run in software
 // here, so the window is small and its frames are few.
-pub fn open_valley() -> BrowserTab {
+pub fn open_valley(has_touch_screen: Bool = false) -> BrowserTab {
   tab = open_blank_tab()
+  if has_touch_screen { tab.add_touch_screen() }
   tab.add_gpu()
   tab.set_gpu_drawing(false)
   tab.set_reduced_motion(true)

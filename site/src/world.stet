@@ -2,7 +2,7 @@
 // brush held over it.
 import shading { Vec2, vec2 }
 import ./field_notes { FieldNotes }
-import ./paint/painting { Painting }
+import ./paint/painting { Attention, Painting }
 import ./paint/puppets { ElkId }
 import ./paint/sparkles { Ring }
 import ./paint/stage { Stage, site_at, spot_near, view_size }
@@ -36,6 +36,7 @@ pub type Request =
   | load_brush(Paint)
   | point(Pointer)
   | stop_pointing
+  | stop_watching
 
 pub type World {
   pub readonly valley: Valley,
@@ -67,7 +68,8 @@ pub fn World.grant(edit self, request: Request) {
     :follow(dye) => @reel.follow(dye)
     :load_brush(paint) => @paint = paint
     :point(pointer) => @move_brush(pointer)
-    :stop_pointing => (@pointer, @watched) = (none, none)
+    :stop_pointing => @pointer = none
+    :stop_watching => @watched = none
   }
 }
 
@@ -107,7 +109,9 @@ pub fn World.step(edit self, speed: Speed) {
   @painting.follow(@valley, F32(@phase) / F32(phases_per_tick))
 }
 
-pub fn World.ring(self) -> Ring? {
+pub fn World.attention(self) -> Attention { Attention { ring: @ring(), herd: @reel.herd, elk: @watched } }
+
+fn World.ring(self) -> Ring? {
   pointer = try @pointer
   Ring { place: @stage().place_at(pointer.uv), paint: @paint, is_pressed: pointer.is_pressed }
 }

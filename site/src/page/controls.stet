@@ -46,7 +46,9 @@ pub fn lift(event: PointerEvent) {
   move(event)
 }
 
-pub fn leave() {
+// A finger leaves as soon as it lifts, so the elk that it tapped stays watched.
+pub fn leave(event: PointerEvent) {
   @is_pressed = false
   ask(:stop_pointing)
+  if not event.touch { ask(:stop_watching) }
 }

@@ -60,7 +60,7 @@ fn draw(edit world: World, screen: Screen, canvas: HTMLCanvasElement) {
   match screen {
     :painting => {
       world.resize(canvas.width, canvas.height)
-      world.painting.draw(canvas, world.stage(), world.ring(), world.reel.herd)
+      world.painting.draw(canvas, world.stage(), world.attention())
     }
     :strip => weaving.draw(canvas, world.valley.herds, world.stage().time)
     :overview => world.painting.draw_overview(canvas, world.stage())

@@ -1,4 +1,6 @@
 // How an elk is painted. Points are measured from between its feet, with x forward and y up.
+import gpu
+import graphics { RenderPass }
 import shading {
   Quad, Rgba, Vec2, abs, black, cos, direction, fract, mix, saturate, sin, smoothstep, srgb, vec2,
 }
@@ -14,6 +16,20 @@ const cream = srgb(0xfaedcb)
 
 pub fn quad(pose: Pose) -> Quad {
   Quad.rectangle(place_of(pose.site) - vec2(0, 1) * pose.size, vec2(2.7, 2.4) * pose.size, 0)
+}
+
+// An arrowhead that hangs over the elk that's being watched.
+pub fn draw_marker(edit pass: RenderPass, pose: Pose, stage: Stage) {
+  pass.draw_quads(
+    gpu.Buffer.of([place_of(pose.site) - vec2(0, pose.size + pose.lift())]),
+    :alpha,
+    tip => Quad.square(tip - vec2(0, 0.2), 0.35),
+    (pixel, tip) => {
+      at = tip - pixel.position_2d()
+      arrow = max(abs(at.x) - at.y * 0.6, at.y - 0.4)
+      ink.mix(cream, stage.cover(arrow + 0.045)).with_alpha(stage.cover(arrow))
+    },
+  )
 }
 
 // The result is premultiplied.

@@ -13,7 +13,7 @@ import ./elk_figure
 import ./ground
 import ./overview
 import ./prop_figures
-import ./puppets { Troupe }
+import ./puppets { ElkId, Troupe }
 import ./rolls
 import ./routes { Route }
 import ./scenery { Prop }
@@ -21,6 +21,9 @@ import ./sky
 import ./sparkles { Ring, Sparkles }
 import ./stage { Stage }
 import ./tufts { Tuft }
+
+// What the viewer is attending to: the brush's ring, the herd whose route shows, and one elk.
+pub data Attention { ring: Ring?, herd: Dye, elk: ElkId? }
 
 // What the painting keeps from frame to frame. None of it is on the GPU, so it outlasts losing one.
 pub type Painting {
@@ -52,7 +55,7 @@ pub fn Painting.follow(edit self, valley: Valley, phase: F32) {
 
 pub fn Painting.add_sparkle(edit self, place: Vec2, paint: Paint) { @sparkles.add(place, paint) }
 
-pub fn Painting.draw(self, canvas: HTMLCanvasElement, stage: Stage, ring: Ring?, chosen_herd: Dye) {
+pub fn Painting.draw(self, canvas: HTMLCanvasElement, stage: Stage, attention: Attention) {
   var frame = Frame.new(canvas)
   covers = cover.render(edit frame, @covers)
   scene = frame.render_to_texture(frame.width, frame.height, transparent, (edit pass) => {
@@ -60,13 +63,16 @@ pub fn Painting.draw(self, canvas: HTMLCanvasElement, stage: Stage, ring: Ring?,
     sky.draw(edit pass, stage)
     air.draw_geese(edit pass, stage)
     @draw_slope(edit pass, stage, covers)
-    @routes[Int(chosen_herd)].draw_thread(edit pass, stage)
+    @routes[Int(attention.herd)].draw_thread(edit pass, stage)
     for route in @routes { route.draw_pennants(edit pass, stage) }
     @draw_figures(edit pass, stage, covers)
     air.draw_butterflies(edit pass, stage, covers)
     air.draw_snowfall(edit pass, stage)
     @sparkles.draw(edit pass, stage)
-    if ring is some(shown) { shown.draw(edit pass, stage) }
+    if attention.ring is some(ring) { ring.draw(edit pass, stage) }
+    if attention.elk is some(id) and @troupe.poses.get(id) is some(pose) {
+      elk_figure.draw_marker(edit pass, pose, stage)
+    }
   })
 
   frame.render_to_screen(
