@@ -1,4 +1,5 @@
 // Tells the story of the year, a line at a time.
+import ./rules/band
 import ./rules/body { energy_per_kilogram }
 import ./rules/calendar
 import ./rules/herd { Herd }
@@ -52,7 +53,8 @@ fn about_herd(herd: Herd, valley: Valley) -> Text? {
     return "{name}'s elder remembers {terrain.place_name(elder.errand.goal.column)}, and leaps ahead."
   }
 
-  if herd.band.has_been_late_for(lagging_picks) {
+  is_still_late = band.timing_on(valley.meadow.at(elder.forager.at)) == :late
+  if is_still_late and herd.band.has_been_late_for(lagging_picks) {
     return "{name} has fallen behind. Sunshine would toughen its grass, and hurry it on."
   }
 

@@ -18,3 +18,19 @@ test "the story of a year that's left alone" {
     "Year 2 brings a patchy spring.",
   ]
 }
+
+test "a herd that's kept snowed in starves, and the valley goes on without it" {
+  set_time_limit(4m)
+  var valley = Valley(), narrator = Narrator(), story = List<Text>()
+  while valley.herd(:saffron).elk.size > 0 and valley.year < 4 {
+    for elk in copy valley.herd(:saffron).elk { valley.dab(:snow, elk.forager.at) }
+    valley.pass_tick()
+    story.append(narrator.news(valley))
+  }
+
+  expect story.has("Saffron's elder is snowed in. Sunshine would open a way.")
+  expect story.last() == "Saffron has starved. Strangers will take its place in March."
+
+  while valley.tick != 0 { valley.pass_tick() }
+  expect valley.herd(:saffron).elk.size == 3
+}
