@@ -33,6 +33,17 @@ test "elk stand where the world has them, and wear their herd's color" {
       id.dye == dye and color_on(tab, pose.site.x, pose.site.y, 0.72 * pose.size).is_dyed(dye)
     })
   }
+
+  // Most have their pale rump in sight, at the end that they're facing away from.
+  rumps = poses.map(
+    (_, pose) => color_on(
+      tab,
+      pose.site.x - 0.36 * pose.facing * pose.size,
+      pose.site.y,
+      0.7 * pose.size,
+    )
+  )
+  expect rumps.count(rump => rump.r > 200 and rump.b > 150) > rumps.size / 2
 }
 
 test "rocks, trees and flowers stand on the slope, each in its season" {

@@ -109,7 +109,9 @@ pub fn World.step(edit self, speed: Speed) {
   @painting.follow(@valley, F32(@phase) / F32(phases_per_tick))
 }
 
-pub fn World.attention(self) -> Attention { Attention { ring: @ring(), herd: @reel.herd, elk: @watched } }
+pub fn World.attention(self) -> Attention {
+  Attention { ring: @ring(), herd: @reel.herd, elk: @watched }
+}
 
 fn World.ring(self) -> Ring? {
   pointer = try @pointer

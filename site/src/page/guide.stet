@@ -19,7 +19,9 @@ pub view Guide(on.close) {
       "Sunshine melts snow and ages grass. Late snow keeps grass as young as it is, but a deep drift "
       "bars the way. Saffron is new to the valley, and could use your help."
     </p>
-    <p>"In the woven strip, fuller diamonds mean fresher grass. The wool behind them shows a herd that was:"</p>
+    <p>
+      "In the woven strip, fuller diamonds mean fresher grass. The wool behind them shows a herd that was:"
+    </p>
     <ul class="legend">
       <li class="early">"too early"</li>
       <li class="in-step">"in step"</li>
