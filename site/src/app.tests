@@ -145,6 +145,9 @@ test "pointing at an elk shows its card, until the pointer leaves" {
   wait(200ms)
   expect color_on(tab, site.x, site.y, 1.25).b > 170
   expect tab.is_visible("Saffron elder, aged 11") and tab.is_visible("Remembers 0 stopovers")
+  body = world.World().valley.herd(:saffron).elk[0].forager.body
+  expect tab.attribute(css("[aria-label=Intake]"), "aria-valuenow") == "{body.intake / 100}"
+  expect tab.attribute(css("[aria-label^=Recent]"), "aria-valuenow") == "{body.average / 100}"
 
   tab.hover(css("h1"))
   wait(200ms)
