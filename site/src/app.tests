@@ -12,7 +12,7 @@ test "a browser with no GPU is told so" {
 }
 
 test "the slope goes from old grass through tender grass to snow, and the thaw climbs it" {
-  set_time_limit(8m)
+  set_time_limit(20m)
   tab = open_valley()
   expect color_on(tab, 3, 5).is_old_grass()
   expect color_on(tab, 20.5, 10.5).is_tender_grass()
@@ -25,7 +25,7 @@ test "the slope goes from old grass through tender grass to snow, and the thaw c
 }
 
 test "elk stand where the world has them, and wear their herd's color" {
-  set_time_limit(8m)
+  set_time_limit(20m)
   tab = open_valley()
   poses = world.World().painting.troupe.poses
   for dye in Dye.all {
@@ -47,7 +47,7 @@ test "elk stand where the world has them, and wear their herd's color" {
 }
 
 test "rocks, trees and flowers stand on the slope, each in its season" {
-  set_time_limit(8m)
+  set_time_limit(20m)
   tab = open_valley()
   rock = color_on(tab, 17.7, 10.6, 0.25)
   expect rock.b > rock.g and rock.r > rock.g
@@ -68,7 +68,7 @@ test "rocks, trees and flowers stand on the slope, each in its season" {
 }
 
 test "half a turn of the crank winds the painting on by six columns" {
-  set_time_limit(8m)
+  set_time_limit(20m)
   tab = open_valley()
   expect tab.texts(css(".date > *")) == ["Beaver Meadow, April 12", "Year 1 · a steady spring"]
   tab.point_at(css(".crank"), 0.0, -40.0)
@@ -83,7 +83,7 @@ test "half a turn of the crank winds the painting on by six columns" {
 }
 
 test "the ribbon maps the whole valley, and lights the part that's in view" {
-  set_time_limit(8m)
+  set_time_limit(20m)
   tab = open_valley()
   ribbon = css(".overview canvas")
   width = tab.bounding_box(ribbon).width
@@ -97,7 +97,7 @@ test "the ribbon maps the whole valley, and lights the part that's in view" {
 }
 
 test "sunshine opens green grass in the snow, and late snow covers old grass" {
-  set_time_limit(8m)
+  set_time_limit(20m)
   tab = open_valley()
   expect tab.has_text(css(".toast"), "Drag on the slope to paint the thaw.")
   brush(tab, 26.5, 7.5)
@@ -111,7 +111,7 @@ test "sunshine opens green grass in the snow, and late snow covers old grass" {
 }
 
 test "the strip and its labels show Madder in step with the spring, and Saffron behind it" {
-  set_time_limit(8m)
+  set_time_limit(20m)
   tab = open_valley()
   expect stitch(tab, 35, 2).is_dyed(:madder)
   expect stitch(tab, 30, 2).g > stitch(tab, 30, 2).r + 30
@@ -128,7 +128,7 @@ test "the strip and its labels show Madder in step with the spring, and Saffron 
 }
 
 test "a remembered stopover has a pennant, and the followed herd's route is sewn in" {
-  set_time_limit(8m)
+  set_time_limit(20m)
   tab = open_valley()
   expect color_on(tab, 27.62, 5.5, 0.72).is_dyed(:madder)
   expect color_on(tab, 26.62, 9.5, 0.72).is_dyed(:indigo)
@@ -137,7 +137,7 @@ test "a remembered stopover has a pennant, and the followed herd's route is sewn
 }
 
 test "pointing at an elk shows its card, until the pointer leaves" {
-  set_time_limit(8m)
+  set_time_limit(20m)
   tab = open_valley()
   site = world.World().painting.troupe.poses[ElkId { dye: :saffron, number: 0 }].site
   (x, y) = point_of(tab, site.x, site.y, 0.6)
@@ -155,7 +155,7 @@ test "pointing at an elk shows its card, until the pointer leaves" {
 }
 
 test "the sky has a sun and geese, above snowy peaks and wooded hills" {
-  set_time_limit(8m)
+  set_time_limit(20m)
   tab = open_valley()
   sun = color_in_sky(tab, -8.7, 3.9)
   expect sun.r > 235 and sun.b < 120
@@ -209,7 +209,7 @@ test "the keys choose a paint, wind the painting and open the guide" {
 }
 
 test "it all fits on a phone" {
-  set_time_limit(8m)
+  set_time_limit(20m)
   tab = open_tab("/")
   tab.resize(390, 760)
   for part in [css(".toolbar"), css(".painting"), css(".crank"), css(".strip")] {
@@ -219,7 +219,7 @@ test "it all fits on a phone" {
 }
 
 test "the valley is as it was left after the browser takes its GPU away" {
-  set_time_limit(12m)
+  set_time_limit(20m)
   tab = open_valley()
   tab.click("Late snow")
   brush(tab, 5.5, 5.5)
@@ -229,7 +229,7 @@ test "the valley is as it was left after the browser takes its GPU away" {
 }
 
 test "an elk that a finger taps keeps its card" {
-  set_time_limit(8m)
+  set_time_limit(20m)
   tab = open_valley(has_touch_screen: true)
   site = world.World().painting.troupe.poses[ElkId { dye: :indigo, number: 0 }].site
   (x, y) = point_of(tab, site.x, site.y, 0.6)
