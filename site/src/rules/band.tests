@@ -7,6 +7,18 @@ test "a pick goes by where most of the herd stands, and by the mean quality ther
   expect judge([]) == Pick { timing: :resting, freshness: 0 }
 }
 
+test "an elk earns nothing once the snow is too deep to wade" {
+  expect judge([grass(500, snow: 600)]) == Pick { timing: :in_step, freshness: 100 }
+  expect judge([grass(500, snow: 601)]) == Pick { timing: :late, freshness: 0 }
+  expect judge([grass(300, snow: 601)]) == Pick { timing: :late, freshness: 0 }
+  expect judge([grass(299, snow: 601)]) == Pick { timing: :early, freshness: 0 }
+}
+
+test "an elk in a drift still counts toward its herd's mean" {
+  expect judge([grass(500), grass(500), grass(500, snow: 601)])
+    == Pick { timing: :in_step, freshness: 66 }
+}
+
 test "only the spring counts toward a year's score" {
   var band = Band()
   for tick in 0..calendar.ticks_per_year {

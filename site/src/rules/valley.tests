@@ -1,3 +1,6 @@
+import ./band { Pick }
+import ./fixtures { bury_madder, opening_day }
+
 fn Valley.pass_ticks(edit self, ticks: Int) {
   for _ in 0..ticks { @pass_tick() }
 }
@@ -5,6 +8,8 @@ fn Valley.pass_ticks(edit self, ticks: Int) {
 fn Valley.columns(self) -> List<Int> {
   @herds.flat_map(herd => herd.elk.map(elk => Int(elk.forager.at.column)))
 }
+
+fn Valley.scores(self) -> List<Int> { @herds.map(herd => herd.band.score()) }
 
 test "left alone, every elk climbs to the top by August and is home for the winter" {
   var valley = Valley()
@@ -63,6 +68,35 @@ test "late snow on the tender grass keeps it young for a lagging herd" {
   }
 
   expect helped.herd(:saffron).band.score() > alone.herd(:saffron).band.score() + 3
+}
+
+test "left alone, Madder keeps up best in the first two years" {
+  var valley = Valley()
+  valley.pass_ticks(calendar.spring_ends)
+  expect valley.scores() == [92, 67, 52]
+  valley.pass_ticks(calendar.ticks_per_year)
+  expect valley.scores() == [90, 86, 54]
+}
+
+test "a buried herd is woven as too late, and its score falls" {
+  var valley = opening_day()
+  woven = valley.herd(:madder).band.woven
+  bury_madder(edit valley)
+  valley.pass_ticks(300)
+  expect valley.herd(:madder).band.picks[woven..]
+    == List.filled(20, Pick { timing: :late, freshness: 0 })
+  expect valley.scores() == [47, 46, 53]
+}
+
+test "a herd that's kept buried until August only scores for the days before" {
+  var valley = opening_day()
+  while valley.tick < calendar.spring_ends {
+    bury_madder(edit valley)
+    valley.pass_ticks(184)
+  }
+
+  expect calendar.date(valley.tick) == "August 1"
+  expect valley.herd(:madder).band.score() == 17
 }
 
 // It lands near a herd's elder, where it can make a difference.
