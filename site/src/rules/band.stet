@@ -1,6 +1,6 @@
 // One herd's band of the woven strip, which records how well it has kept up with the spring.
 import ./calendar { Tick }
-import ./patch { Patch }
+import ./patch { Patch, Percent }
 
 // A pick is one pass of the shuttle. The rest of the year only gets a few, to part the springs.
 const ticks_per_spring_pick = 15
@@ -12,20 +12,24 @@ const fresh_quality = 70
 pub type Timing = early | in_step | late | resting
 
 // `freshness` is the mean quality of the grass that the herd stood on, from 0 to 100.
-pub data Pick { timing: Timing, freshness: Int = 0 }
+pub data Pick { timing: Timing, freshness: Percent = 0 }
 
 // Only the latest `picks` are kept, but `woven` counts them all.
 pub type Band {
   pub readonly picks: List<Pick> = [],
   pub readonly woven: Int = 0,
   pub readonly last_spring: Int? = none,
-  this_spring: List<Int> = [],
+  this_spring: List<Percent> = [],
 }
 
 pub fn Band.new() -> Band { Band {} }
 
 // `underfoot` has the patch that each elk is on.
 pub fn Band.pass_tick(edit self, tick: Tick, underfoot: [Patch]) {
+  claim @this_spring == old @this_spring
+    or @picks.last() is some(pick) and @this_spring == old @this_spring + [pick.freshness]
+  claim if underfoot.all(found => found.snow > patch.wading_depth) { @score() <= old @score() }
+
   if tick >= calendar.spring_ends {
     if tick % ticks_per_resting_pick == 0 { @weave(Pick { timing: :resting }) }
   } else if tick % ticks_per_spring_pick == 0 {
@@ -54,6 +58,10 @@ pub fn Band.pass_winter(edit self) {
 }
 
 fn judge(underfoot: [Patch]) -> Pick {
+  spec within_reach = underfoot.filter(found => found.snow <= patch.wading_depth)
+  claim result.freshness
+    == within_reach.sum(found => patch.quality(found.age)) / max(underfoot.size, 1)
+
   timings = underfoot.map(timing_on)
   commonest = timings.max_by(timing => timings.count(other => other == timing))
     else return Pick { timing: :resting }
@@ -64,6 +72,12 @@ fn judge(underfoot: [Patch]) -> Pick {
 }
 
 pub fn timing_on(found: Patch) -> Timing {
+  spec is_fresh = found.snow <= patch.wading_depth and patch.quality(found.age) >= fresh_quality
+  claim (result == :in_step) == is_fresh
+  claim if not is_fresh {
+    result == (if found.age < patch.tender_age { :early } else { :late })
+  }
+
   if patch.quality(found.age) >= fresh_quality { return :in_step }
   if found.age < patch.tender_age { :early } else { :late }
 }

@@ -24,7 +24,8 @@ pub fn opening_day() -> Valley {
 }
 
 pub fn spots_in(first: grid.Column, last: grid.Column) -> List<Spot> {
-  List.filled_by(grid.spot_count, index => grid.spot_of(index))
+  List
+    .filled_by(grid.spot_count, index => grid.spot_of(index))
     .filter(found => first <= found.column <= last)
 }
 

@@ -7,6 +7,7 @@ import ./grid { Spot }
 import ./instinct { Guide }
 import ./meadow { Meadow, is_no_younger }
 import ./memory { Stopover }
+import ./patch
 
 const most_elk = 11
 const fewest_elk = 3
@@ -70,6 +71,15 @@ pub fn Herd.middle_column(self) -> F32? {
 
 pub fn Herd.pass_tick(edit self, edit meadow: Meadow, crowd: [Spot], tick: Tick) {
   claim is_no_younger(meadow, old meadow)
+
+  // Only the elk that are clear of the drifts can earn the herd anything.
+  spec underfoot = (old @elk).map(elk => (old meadow).at(elk.forager.at))
+  spec clear = underfoot.filter(found => found.snow <= patch.wading_depth)
+  claim if clear.is_empty() { @band.score() <= old @band.score() }
+  claim if @band.woven > old @band.woven and @band.picks.last() is some(pick) {
+    pick.freshness * underfoot.size <= clear.sum(found => patch.quality(found.age))
+      and (pick.timing != :in_step or not clear.is_empty())
+  }
 
   @band.pass_tick(tick, @elk.map(elk => meadow.at(elk.forager.at)))
   elder = @elder() else return
