@@ -53,7 +53,8 @@ fn about_herd(herd: Herd, valley: Valley) -> Text? {
     return "{name}'s elder remembers {terrain.place_name(elder.errand.goal.column)}, and leaps ahead."
   }
 
-  is_still_late = band.timing_on(valley.meadow.at(elder.forager.at)) == :late
+  // A drift is woven as late too, but this advice only suits old grass.
+  is_still_late = band.is_stale(valley.meadow.at(elder.forager.at).age)
   if is_still_late and herd.band.has_been_late_for(lagging_picks) {
     return "{name} has fallen behind. Sunshine would toughen its grass, and hurry it on."
   }

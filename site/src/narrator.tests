@@ -1,3 +1,7 @@
+import ./rules/fixtures { bury_madder, opening_day }
+import ./rules/grid
+import ./rules/patch
+
 test "the story of a year that's left alone" {
   var valley = Valley(), narrator = Narrator(), story = List<Text>()
   for _ in 0..=calendar.ticks_per_year {
@@ -33,4 +37,22 @@ test "a herd that's kept snowed in starves, and the valley goes on without it" {
 
   while valley.tick != 0 { valley.pass_tick() }
   expect valley.herd(:saffron).elk.size == 3
+}
+
+test "a herd that's being dug out of a drift isn't told to toughen its tender grass" {
+  var valley = opening_day()
+  for _ in 0..3 {
+    bury_madder(edit valley)
+    for _ in 0..130 { valley.pass_tick() }
+  }
+
+  herd = copy valley.herd(:madder)
+  elder = herd.elk[0].forager
+  beside = grid.nearest_spot(elder.at.column + 2, elder.at.row)
+  while elder.is_snowbound(valley.meadow) { valley.dab(:sunshine, beside) }
+
+  underfoot = valley.meadow.at(elder.at)
+  expect underfoot.is_drift() and patch.quality(underfoot.age) == 100
+  expect herd.band.has_been_late_for(lagging_picks)
+  expect about_herd(herd, valley) is none
 }

@@ -20,7 +20,8 @@ pub view Guide(on.close) {
       "bars the way. Saffron is new to the valley, and could use your help."
     </p>
     <p>
-      "In the woven strip, fuller diamonds mean fresher grass. The wool behind them shows a herd that was:"
+      "In the woven strip, fuller diamonds mean fresher grass. A drift that's too deep to wade earns "
+      "nothing, whatever lies beneath it. The wool behind the diamonds shows a herd that was:"
     </p>
     <ul class="legend">
       <li class="early">"too early"</li>

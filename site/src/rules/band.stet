@@ -1,6 +1,6 @@
 // One herd's band of the woven strip, which records how well it has kept up with the spring.
 import ./calendar { Tick }
-import ./patch { Patch, Percent }
+import ./patch { Age, Patch, Percent }
 
 // A pick is one pass of the shuttle. The rest of the year only gets a few, to part the springs.
 const ticks_per_spring_pick = 15
@@ -11,7 +11,7 @@ const fresh_quality = 70
 
 pub type Timing = early | in_step | late | resting
 
-// `freshness` is the mean quality of the grass that the herd stood on, from 0 to 100.
+// `freshness` is the mean of what each elk earned, from 0 to 100.
 pub data Pick { timing: Timing, freshness: Percent = 0 }
 
 // Only the latest `picks` are kept, but `woven` counts them all.
@@ -65,19 +65,26 @@ fn judge(underfoot: [Patch]) -> Pick {
   timings = underfoot.map(timing_on)
   commonest = timings.max_by(timing => timings.count(other => other == timing))
     else return Pick { timing: :resting }
-  Pick {
-    timing: commonest,
-    freshness: underfoot.sum(found => patch.quality(found.age)) / underfoot.size,
-  }
+  Pick { timing: commonest, freshness: underfoot.sum(freshness_on) / underfoot.size }
 }
 
-pub fn timing_on(found: Patch) -> Timing {
+// A drift earns nothing, however good the grass beneath it.
+fn freshness_on(found: Patch) -> Percent {
+  if found.is_drift() { 0 } else { patch.quality(found.age) }
+}
+
+fn timing_on(found: Patch) -> Timing {
   spec is_fresh = found.snow <= patch.wading_depth and patch.quality(found.age) >= fresh_quality
   claim (result == :in_step) == is_fresh
   claim if not is_fresh {
     result == (if found.age < patch.tender_age { :early } else { :late })
   }
 
-  if patch.quality(found.age) >= fresh_quality { return :in_step }
+  if freshness_on(found) >= fresh_quality { return :in_step }
   if found.age < patch.tender_age { :early } else { :late }
+}
+
+// Whether grass is too old to be in step, even on bare ground.
+pub fn is_stale(age: Age) -> Bool {
+  age >= patch.tender_age and patch.quality(age) < fresh_quality
 }

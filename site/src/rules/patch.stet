@@ -49,7 +49,9 @@ pub proof fn older_grass_is_never_better(younger: Age, older: Age) {
   claim if tender_age <= younger <= older { quality(older) <= quality(younger) }
 }
 
-pub fn Patch.is_passable(self) -> Bool { @ground == :turf and @snow <= wading_depth }
+pub fn Patch.is_drift(self) -> Bool { @snow > wading_depth }
+
+pub fn Patch.is_passable(self) -> Bool { @ground == :turf and not @is_drift() }
 
 // Warmth melts the snow first, and only reaches the grass once the ground is bare.
 pub fn Patch.warm(edit self, warmth: Size) {
