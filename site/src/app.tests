@@ -127,6 +127,30 @@ test "the strip and its labels show Madder in step with the spring, and Saffron 
   expect tab.texts(css(".herd > b")) == ["72% fresh", "47% fresh", "59% fresh"]
 }
 
+test "a herd that's brushed under a drift is labeled snowed in, and woven in bare brown wool" {
+  set_time_limit(20m)
+  tab = open_valley()
+  tab.click("Late snow")
+  tab.set_gpu_drawing(false)
+  for elk in world.World().valley.herd(:madder).elk {
+    (x, y) = point_of(tab, F32(elk.forager.at.column) + 0.5, F32(elk.forager.at.row) + 0.5)
+    tab.point_at(css(".painting"), x, y)
+    tab.pointer_down()
+    wait(1s)
+    tab.pointer_up()
+  }
+
+  tab.click("Hurry the days")
+  skip(tab, 3.3s)
+  expect tab.texts(css(".dye-madder > *"))[..2] == ["Madder Snowed in", "58% fresh"]
+
+  // Pick 45 is the middle of a diamond, where any freshness would show.
+  for row in 1..=9 {
+    wool = stitch(tab, 45, row)
+    expect 150 > wool.r > wool.g > wool.b and not wool.is_dyed(:madder)
+  }
+}
+
 test "a remembered stopover has a pennant, and the followed herd's route is sewn in" {
   set_time_limit(20m)
   tab = open_valley()

@@ -1,0 +1,26 @@
+import ./rules/band { Pick }
+import ./rules/fixtures { bury_madder, opening_day, spots_in }
+import ./rules/patch
+import ./rules/valley { Valley }
+
+fn madder_in(valley: Valley) -> HerdReport { HerdReport.of(valley.herd(:madder), false) }
+
+test "a buried herd's label says so, until sunshine melts the drift" {
+  var valley = opening_day()
+  bury_madder(edit valley)
+  for _ in 0..100 { valley.pass_tick() }
+  expect madder_in(valley).doing == "Snowed in" and madder_in(valley).score == 62
+
+  for spot in spots_in(17, 22) {
+    while valley.meadow.at(spot).snow > 0 { valley.dab(:sunshine, spot) }
+  }
+
+  for elk in valley.herd(:madder).elk {
+    expect patch.tender_age <= valley.meadow.at(elk.forager.at).age <= patch.flowering_age
+  }
+
+  expect madder_in(valley).doing == "Lingering"
+  woven = valley.herd(:madder).band.woven
+  while valley.herd(:madder).band.woven == woven { valley.pass_tick() }
+  expect valley.herd(:madder).band.picks.last()?.timing == :in_step
+}
