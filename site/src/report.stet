@@ -2,8 +2,10 @@
 import ./field_notes { FieldNotes }
 import ./rules/body
 import ./rules/calendar
+import ./rules/forager { has_way_on }
 import ./rules/grid
 import ./rules/herd { Dye, Herd }
+import ./rules/meadow { Meadow }
 import ./rules/terrain
 import ./rules/weather
 import ./world { World }
@@ -19,7 +21,16 @@ pub data Report {
   notes: FieldNotes? = none,
 }
 
+spec fn is_stuck(herd: Herd, meadow: Meadow) -> Bool {
+  elder = herd.elder() else return false
+  not elder.forager.is_moving() and not has_way_on(meadow, elder.forager.at)
+}
+
 pub fn Report.of(world: World) -> Report {
+  claim every place, herd in world.valley.herds {
+    (result.herds[place].doing == "Snowed in") == is_stuck(herd, world.valley.meadow)
+  }
+
   column = world.reel.target.round().to_int_clamped(0, grid.columns - 1)
   Report {
     date: calendar.date(world.valley.tick),

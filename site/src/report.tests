@@ -1,4 +1,3 @@
-import ./rules/band { Pick }
 import ./rules/fixtures { bury_madder, opening_day, spots_in }
 import ./rules/patch
 import ./rules/valley { Valley }
