@@ -40,9 +40,10 @@ pub fn Report.of(world: World) -> Report {
     center: world.reel.center,
     column,
     notes: world.field_notes(),
-    herds: world.valley.herds.map(
-      herd => HerdReport.of(herd, world.reel.is_following and world.reel.herd == herd.dye)
-    ),
+    herds: world.valley.herds.map(herd => {
+      is_followed = world.reel.is_following and world.reel.herd == herd.dye
+      HerdReport.of(herd, world.valley.meadow, is_followed)
+    }),
   }
 }
 
@@ -57,15 +58,21 @@ pub data HerdReport {
   is_followed: Bool,
 }
 
-fn HerdReport.of(herd: Herd, is_followed: Bool) -> HerdReport {
+fn HerdReport.of(herd: Herd, meadow: Meadow, is_followed: Bool) -> HerdReport {
   total_fat = herd.elk.sum(elk => elk.forager.body.fat)
   HerdReport {
     dye: herd.dye,
-    doing: herd.elder()?.errand.mood.label else "Gone",
+    doing: doing(herd, meadow),
     size: herd.elk.size,
     mean_fat: total_fat / max(herd.elk.size, 1) / body.energy_per_kilogram,
     score: herd.band.score(),
     last_score: herd.band.last_spring,
     is_followed,
   }
+}
+
+fn doing(herd: Herd, meadow: Meadow) -> Str {
+  elder = herd.elder() else return "Gone"
+  if not elder.forager.is_moving() and elder.forager.is_snowbound(meadow) { return "Snowed in" }
+  elder.errand.mood.label
 }

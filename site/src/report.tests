@@ -2,7 +2,9 @@ import ./rules/fixtures { bury_madder, opening_day, spots_in }
 import ./rules/patch
 import ./rules/valley { Valley }
 
-fn madder_in(valley: Valley) -> HerdReport { HerdReport.of(valley.herd(:madder), false) }
+fn madder_in(valley: Valley) -> HerdReport {
+  HerdReport.of(valley.herd(:madder), valley.meadow, false)
+}
 
 test "a buried herd's label says so, until sunshine melts the drift" {
   var valley = opening_day()
@@ -22,4 +24,16 @@ test "a buried herd's label says so, until sunshine melts the drift" {
   woven = valley.herd(:madder).band.woven
   while valley.herd(:madder).band.woven == woven { valley.pass_tick() }
   expect valley.herd(:madder).band.picks.last()?.timing == :in_step
+}
+
+test "a herd that's buried on the move keeps its mood until its elder stands" {
+  var valley = opening_day()
+  while not valley.herd(:madder).elk[0].forager.is_moving() { valley.pass_tick() }
+  bury_madder(edit valley)
+  while valley.herd(:madder).elk[0].forager.is_moving() {
+    expect madder_in(valley).doing == "Lingering"
+    valley.pass_tick()
+  }
+
+  expect madder_in(valley).doing == "Snowed in"
 }
