@@ -178,6 +178,17 @@ test "pointing at an elk shows its card, until the pointer leaves" {
   expect tab.count(css(".elk-card")) == 0
 }
 
+test "the sum on an elk's card adds up as it's shown" {
+  set_time_limit(20m)
+  tab = open_valley()
+  site = world.World().painting.troupe.poses[ElkId { dye: :madder, number: 6 }].site
+  (x, y) = point_of(tab, site.x, site.y, 0.6)
+  tab.point_at(css(".painting"), x, y)
+  wait(200ms)
+  expect tab.is_visible("Madder cow, aged 1")
+  expect tab.is_visible("24.0 + 7.7 eaten − 5.9 spent = 25.8 kg of fat")
+}
+
 test "the sky has a sun and geese, above snowy peaks and wooded hills" {
   set_time_limit(20m)
   tab = open_valley()
