@@ -1,5 +1,5 @@
 // What a naturalist would note down about one elk.
-import ./rules/body { energy_per_kilogram }
+import ./rules/body { Body, energy_per_kilogram }
 import ./rules/elk { Elk }
 import ./rules/herd { Dye, Herd }
 import ./rules/meadow { Meadow }
@@ -26,10 +26,14 @@ pub fn FieldNotes.of(elk: Elk, herd: Herd, meadow: Meadow) -> FieldNotes {
     doing: doing(elk, meadow),
     intake: state.intake / 100,
     average: state.average / 100,
-    fat: "{kilograms(state.starting_fat)} + {kilograms(state.eaten)} eaten"
-      + " − {kilograms(state.spent)} spent = {kilograms(state.fat)} kg of fat",
+    fat: fat_sum(state),
     memory: "Remembers {elk.memory.route.size.with_noun("stopover", "stopovers")}",
   }
+}
+
+fn fat_sum(state: Body) -> Text {
+  "{kilograms(state.starting_fat)} + {kilograms(state.eaten)} eaten"
+    + " − {kilograms(state.spent)} spent = {kilograms(state.fat)} kg of fat"
 }
 
 fn kilograms(energy: Int) -> Text { (F64(energy) / F64(energy_per_kilogram)).to_fixed(1) }
