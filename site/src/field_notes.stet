@@ -5,6 +5,8 @@ import ./rules/herd { Dye, Herd }
 import ./rules/meadow { Meadow }
 import ./rules/patch { Age }
 
+type Kilograms = Decimal(1)
+
 // `intake` and `average` are percentages of the best mouthful that there can be.
 pub data FieldNotes {
   dye: Dye,
@@ -31,12 +33,18 @@ pub fn FieldNotes.of(elk: Elk, herd: Herd, meadow: Meadow) -> FieldNotes {
   }
 }
 
+// The answer is worked out from the rounded figures, so that it's right as printed. An elk starts
+// with whole kilograms, so only two of them can be out, by half a tenth each.
 fn fat_sum(state: Body) -> Text {
-  "{kilograms(state.starting_fat)} + {kilograms(state.eaten)} eaten"
-    + " − {kilograms(state.spent)} spent = {kilograms(state.fat)} kg of fat"
+  start = kilograms(state.starting_fat)
+  (eaten, spent) = (kilograms(state.eaten), kilograms(state.spent))
+  "{start} + {eaten} eaten − {spent} spent = {start + eaten - spent} kg of fat"
 }
 
-fn kilograms(energy: Int) -> Text { (F64(energy) / F64(energy_per_kilogram)).to_fixed(1) }
+fn kilograms(energy: Int) -> Kilograms {
+  nearest_tenth = (F64(energy) / F64(energy_per_kilogram)).to_fixed(1)
+  Kilograms.read(nearest_tenth) else panic("any Int of energy fits, to one place")
+}
 
 fn doing(elk: Elk, meadow: Meadow) -> Text {
   if elk.forager.is_moving() { return elk.errand.mood.label }

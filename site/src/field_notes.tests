@@ -36,6 +36,14 @@ test "the sums on the opening day's cards are right as printed" {
   expect cards["Madder elder, aged 11"] == "24.0 + 9.6 eaten − 6.2 spent = 27.4 kg of fat"
 }
 
+test "two figures that are each half a tenth out leave the answer just within a tenth" {
+  var state = Body(24)
+  for _ in 0..5 { state.pass_tick(10_000, 6000 - state.upkeep()) }
+  expect (state.eaten, state.spent) == (50_000, 30_000)
+  expect fat_sum(state) == "24.0 + 0.3 eaten − 0.1 spent = 24.2 kg of fat"
+  expect_right_sum(fat_sum(state), state)
+}
+
 data Stretch { intake: Intake, effort: u16, ticks: u8 }
 
 test "the sum is right whatever an elk eats and spends" (
