@@ -26,6 +26,7 @@ pub fn Band.new() -> Band { Band {} }
 
 // `underfoot` has the patch that each elk is on.
 pub fn Band.pass_tick(edit self, tick: Tick, underfoot: [Patch]) {
+  // The score only counts what's woven.
   claim @this_spring == old @this_spring
     or @picks.last() is some(pick) and @this_spring == old @this_spring + [pick.freshness]
   claim if underfoot.all(found => found.snow > patch.wading_depth) { @score() <= old @score() }
