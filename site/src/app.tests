@@ -82,6 +82,28 @@ test "half a turn of the crank winds the painting on by six columns" {
   expect color_on(tab, 30, 6).is_snow()
 }
 
+test "the wheel winds the painting a column for every 40 pixels, and lets go of the herd" {
+  set_time_limit(20m)
+  tab = open_tab("/")
+  wait(100ms)
+  expect tab.value("Place in the valley") == "15"
+  expect tab.attribute(css(".herd.dye-madder"), "aria-pressed") == "true"
+
+  // Down and right are uphill, and a trackpad can go both ways at once.
+  for (right, down, column) in [
+    (0.0, 400.0, "25"),
+    (0.0, -120.0, "22"),
+    (200.0, 0.0, "27"),
+    (-80.0, 0.0, "25"),
+    (120.0, 40.0, "29"),
+  ] {
+    tab.scroll_by(css(".painting"), right, down)
+    wait(100ms)
+    expect tab.value("Place in the valley") == column
+    expect tab.attribute(css(".herd.dye-madder"), "aria-pressed") == "false"
+  }
+}
+
 test "the ribbon maps the whole valley, and lights the part that's in view" {
   set_time_limit(20m)
   tab = open_valley()
