@@ -28,7 +28,11 @@ pub fn Body.new(kilograms: u8) -> Body {
 // What it costs to stay alive for a tick. Fat is costly to carry, which keeps it within bounds
 // without any of it having to vanish.
 pub fn Body.upkeep(self) -> Int {
+  claim if @fat <= 0 { result == 800 } else { result == 800 + @fat / 4000 }
+
+  // Living is never free, and the best bite pays for it in any elk of up to 180 kg.
   claim result > 0
+  claim if @fat <= 180 * energy_per_kilogram { result < 10_000 }
 
   800 + max(@fat, 0) / 4000
 }

@@ -11,6 +11,23 @@ pub table Pace | ticks: Size | effort: Size {
   bound        | 3           | 2600
 }
 
+// The claims have their own copy of the costs, so that a slip in the table can't change both.
+pub spec fn effort_at(pace: Pace) -> Int {
+  match pace {
+    :walk => 300
+    :trot => 1200
+    :bound => 2600
+  }
+}
+
+// Moving is never free, and a faster pace costs more for each patch, and not just for each tick.
+pub proof fn haste_costs_more(slower: Pace, faster: Pace) {
+  claim faster.ticks > 0 and faster.effort > 0
+  claim if faster.ticks < slower.ticks {
+    faster.ticks * faster.effort > slower.ticks * slower.effort
+  }
+}
+
 // With `stops`, the elk puts its head down in the next patch. Otherwise it goes by without eating.
 pub data Step { toward: Spot, pace: Pace = :walk, stops: Bool = true }
 
@@ -61,6 +78,8 @@ pub fn Forager.pass_tick(edit self, edit meadow: Meadow, choose: fn(Meadow) -> S
 }
 
 pub fn Forager.effort(self) -> Size {
+  claim result == (if @ticks_left == 0 { 0 } else { effort_at(@pace) })
+
   if @is_moving() { @pace.effort } else { 0 }
 }
 

@@ -15,12 +15,20 @@ pub fn Spot.index(self) -> Index { @row * columns + @column }
 
 pub fn spot_of(index: Index) -> Spot { Spot { column: index % columns, row: index / columns } }
 
+// No two spots share a patch, and every patch is some spot's.
+pub proof fn spots_and_indexes_pair_up(spot: Spot, index: Index) {
+  claim spot_of(spot.index()) == spot and spot_of(index).index() == index
+}
+
 pub fn nearest_spot(column: Int, row: Int) -> Spot {
   Spot { column: column.clamp(0, columns - 1), row: row.clamp(0, rows - 1) }
 }
 
 // A diagonal step counts as one.
 pub fn Spot.steps_to(self, other: Spot) -> Int {
+  claim (result == 1)
+    == (self != other and -1 <= @column - other.column <= 1 and -1 <= @row - other.row <= 1)
+
   max((@column - other.column).abs(), (@row - other.row).abs())
 }
 

@@ -9,7 +9,11 @@ pub fn Meadow.new(patch_at: fn(Spot) -> Patch) -> Meadow {
   Meadow { patches: List.filled_by(spot_count, index => patch_at(grid.spot_of(index))) }
 }
 
-pub fn Meadow.at(self, spot: Spot) -> Patch { @patches[spot.index()] }
+pub fn Meadow.at(self, spot: Spot) -> Patch {
+  claim result == @patches[spot.row * 96 + spot.column]
+
+  @patches[spot.index()]
+}
 
 pub spec fn is_no_younger(after: Meadow, before: Meadow) -> Bool {
   every index in 0..spot_count { after.patches[index].age >= before.patches[index].age }

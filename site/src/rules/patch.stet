@@ -34,7 +34,8 @@ pub fn Patch.new(ground: Ground, snow: Snow) -> Patch { Patch { ground, snow } }
 
 // How nourishing grass is. It rises quickly after sprouting, and then fades for a long time.
 pub fn quality(age: Age) -> Percent {
-  claim (result == 100) == (tender_age <= age <= flowering_age)
+  claim (result == 100) == (300 <= age <= 1100)
+  claim result >= 15
 
   if age < tender_age { return 15 + 85 * age / tender_age }
   if age <= flowering_age { return 100 }
@@ -49,9 +50,18 @@ pub proof fn older_grass_is_never_better(younger: Age, older: Age) {
   claim if tender_age <= younger <= older { quality(older) <= quality(younger) }
 }
 
+pub proof fn shoots_improve_until_tender(younger: Age, older: Age) {
+  claim if younger <= older <= tender_age { quality(younger) <= quality(older) }
+}
+
 pub fn Patch.is_drift(self) -> Bool { @snow > wading_depth }
 
-pub fn Patch.is_passable(self) -> Bool { @ground == :turf and not @is_drift() }
+// The leaving rule rests on this, so its claim spells out the depth and shares nothing with it.
+pub fn Patch.is_passable(self) -> Bool {
+  claim result == (@ground != :crag and @ground != :water and @snow <= 600)
+
+  @ground == :turf and not @is_drift()
+}
 
 // Warmth melts the snow first, and only reaches the grass once the ground is bare.
 pub fn Patch.warm(edit self, warmth: Size) {
@@ -66,14 +76,29 @@ pub fn Patch.add_snow(edit self, depth: Size) { @snow = min(@snow + depth, deepe
 // Cropped grass fills out again, but it's as old as it was.
 pub fn Patch.regrow(edit self) { @leaf = min(@leaf + 6, full_leaf) }
 
+// A mouthful is a thirtieth of the leaf, or a forty-fifth if there's snow to dig through.
+pub spec fn share_of(leaf: Int, snow: Int) -> Int {
+  if snow == 0 { leaf / 30 } else { leaf / 45 }
+}
+
 // A mouthful is a share of what's left, so a patch gives less the longer it's grazed.
 fn Patch.mouthful(self) -> Percent {
   @leaf / (if @snow > 0 { 45 } else { 30 })
 }
 
-pub fn Patch.next_bite(self) -> Intake { @mouthful() * quality(@age) }
+pub fn Patch.next_bite(self) -> Intake {
+  claim result == share_of(@leaf, @snow) * quality(@age)
+
+  @mouthful() * quality(@age)
+}
 
 pub fn Patch.bite(edit self) -> Intake {
+  claim result == old @next_bite()
+
+  // No energy comes from nowhere: what's eaten is what the leaf that's gone was worth.
+  claim result == (old @leaf - @leaf) * quality(@age)
+  claim identical(self, Patch { ..old self, leaf: @leaf })
+
   intake = @next_bite()
   @leaf -= @mouthful()
   intake
