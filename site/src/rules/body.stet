@@ -39,10 +39,21 @@ pub fn Body.upkeep(self) -> Int {
 
 pub fn Body.has_starved(self) -> Bool { @fat <= 0 }
 
+// The average goes a thirty-second of the way to the intake, rounded down, but never below 1.
+pub spec fn next_average(average: Int, intake: Int) -> Int {
+  max(average + (intake - average).floor_div(32), 1)
+}
+
 pub fn Body.pass_tick(edit self, intake: Intake, effort: Size) {
   claim @fat == old @fat + intake - (old @upkeep() + effort)
   claim @intake == intake and @eaten == old @eaten + intake
+  claim @starting_fat == old @starting_fat
+  claim @average == next_average(old @average, intake)
   claim min(intake, old @average) <= @average <= max(intake, old @average)
+
+  // A poor meal always lowers an elk's hopes, and one that's clearly better always raises them.
+  claim if max(intake, 1) < old @average { @average < old @average }
+  claim if intake >= old @average + 32 { @average > old @average }
 
   cost = @upkeep() + effort
   @fat += intake - cost
@@ -64,4 +75,12 @@ test "the average follows recent intake, and forgets older meals" {
   expect body.average == 1600
   for _ in 0..300 { body.pass_tick(0, 0) }
   expect body.average == 1
+}
+
+test "the average gets nearly two thirds of the way to a new diet in 32 ticks" {
+  var body = Body(30)
+  for _ in 0..32 { body.pass_tick(9500, 0) }
+
+  // With no rounding, it would be 9500 - 8000 * (31 / 32)^32, or 6604.
+  expect 6604 - 32 <= body.average <= 6604
 }
