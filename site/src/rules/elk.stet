@@ -4,6 +4,7 @@ import ./calendar { Tick }
 import ./forager { Forager }
 import ./grid { Spot }
 import ./instinct { Errand, Guide, Situation }
+import ./laws
 import ./meadow { Meadow, is_no_younger }
 import ./memory { Memory, Stopover }
 import ./patch
@@ -34,6 +35,8 @@ pub fn Elk.kind(self) -> Kind {
 }
 
 pub fn Elk.pass_tick(edit self, edit meadow: Meadow, guide: Guide, crowd: [Spot], tick: Tick) {
+  claim laws.elk_has_ticked(self, old self, old meadow)
+  claim identical(meadow, laws.grazed_by(old meadow, old @forager))
   claim is_no_younger(meadow, old meadow)
 
   situation = Situation { at: @forager.at, place: @number, tick }

@@ -2,6 +2,7 @@
 // this module can move it or feed it, so they can't break its rules.
 import ./body { Body }
 import ./grid { Spot }
+import ./laws
 import ./meadow { Meadow, is_no_younger }
 
 // How many ticks it takes to cross a patch, and the energy that each of them costs.
@@ -64,6 +65,12 @@ pub fn Forager.pass_tick(edit self, edit meadow: Meadow, choose: fn(Meadow) -> S
   claim @body.intake == (if grazes { (old meadow).at(start).next_bite() } else { 0 })
   claim @body.fat == old @body.fat + @body.intake - (old @body.upkeep() + @effort())
   claim is_no_younger(meadow, old meadow)
+
+  // The same in the terms that an elk, a herd and the valley go on to use.
+  claim laws.keeps_leaving_rule(self, old self, old meadow)
+  claim laws.keeps_pace(self, old self)
+  claim laws.keeps_accounts(self, old self, old meadow)
+  claim identical(meadow, laws.grazed_by(old meadow, old self))
 
   // It never skips a patch or steps into one that's impassable, never stays where it gets nothing
   // if it could leave, and never keeps its fat without eating.

@@ -37,7 +37,12 @@ pub fn Meadow.regrow(edit self, spot: Spot) {
   @patches[spot.index()].regrow()
 }
 
+pub spec fn Meadow.bitten(self, spot: Spot) -> Meadow {
+  Meadow { patches: @patches.with_item_at(spot.index(), @at(spot).bitten()) }
+}
+
 pub fn Meadow.bite(edit self, spot: Spot) -> Intake {
+  claim result == (old self).at(spot).next_bite() and identical(self, (old self).bitten(spot))
   claim is_no_younger(self, old self)
 
   @patches[spot.index()].bite()

@@ -92,12 +92,13 @@ pub fn Patch.next_bite(self) -> Intake {
   @mouthful() * quality(@age)
 }
 
+pub spec fn Patch.bitten(self) -> Patch { Patch { ..self, leaf: @leaf - share_of(@leaf, @snow) } }
+
 pub fn Patch.bite(edit self) -> Intake {
-  claim result == old @next_bite()
+  claim result == old @next_bite() and identical(self, (old self).bitten())
 
   // No energy comes from nowhere: what's eaten is what the leaf that's gone was worth.
   claim result == (old @leaf - @leaf) * quality(@age)
-  claim identical(self, Patch { ..old self, leaf: @leaf })
 
   intake = @next_bite()
   @leaf -= @mouthful()

@@ -1,0 +1,53 @@
+// What one tick means for an elk, said once so that every level from a forager up can claim it.
+// Only proofs read this file, and it has its own copy of each figure.
+import ./body
+import ./elk { Elk }
+import ./forager { Forager, effort_at, has_way_on }
+import ./meadow { Meadow }
+
+// An elk eats if it has reached its patch, and isn't only passing through.
+pub spec fn grazes(was: Forager) -> Bool { was.ticks_left <= 1 and was.stops }
+
+// It leaves exactly when its intake is below its average and there's a way on, and then steps to a
+// passable neighbor.
+pub spec fn keeps_leaving_rule(now: Forager, was: Forager, meadow: Meadow) -> Bool {
+  leaves = was.ticks_left <= 1 and now.body.intake < was.body.average and has_way_on(meadow, was.at)
+  if not leaves { return now.at == was.at }
+  was.at.steps_to(now.at) == 1 and meadow.at(now.at).is_passable()
+}
+
+// A step takes as long as its pace says, so the rule can't be put off by never arriving. An elk
+// that stays has its head down for the next tick.
+pub spec fn keeps_pace(now: Forager, was: Forager) -> Bool {
+  if now.at != was.at {
+    return now.ticks_left == now.pace.ticks and now.came_from == was.at
+  }
+
+  if was.ticks_left <= 1 { return now.ticks_left == 0 and now.stops }
+  now.ticks_left == was.ticks_left - 1 and now.pace == was.pace and now.stops == was.stops
+}
+
+// It eats one bite or none, pays for one tick, and its fat changes by just the difference.
+pub spec fn keeps_accounts(now: Forager, was: Forager, meadow: Meadow) -> Bool {
+  eaten = if grazes(was) { meadow.at(was.at).next_bite() } else { 0 }
+  spent = was.body.upkeep() + (if now.ticks_left > 0 { effort_at(now.pace) } else { 0 })
+  now.body.intake == eaten
+    and now.body.fat == was.body.fat + eaten - spent
+    and now.body.eaten == was.body.eaten + eaten
+    and now.body.spent == was.body.spent + spent
+    and now.body.average == body.next_average(was.body.average, eaten)
+}
+
+// `meadow` is as the elk found it when its turn came.
+pub spec fn elk_has_ticked(now: Elk, was: Elk, meadow: Meadow) -> Bool {
+  now.number == was.number
+    and now.years == was.years
+    and keeps_leaving_rule(now.forager, was.forager, meadow)
+    and keeps_pace(now.forager, was.forager)
+    and keeps_accounts(now.forager, was.forager, meadow)
+}
+
+// What an elk's turn leaves of the meadow.
+pub spec fn grazed_by(meadow: Meadow, was: Forager) -> Meadow {
+  if grazes(was) { meadow.bitten(was.at) } else { meadow }
+}
