@@ -5,6 +5,7 @@ import ./calendar { Month, Tick }
 import ./elk { Elk }
 import ./grid { Spot }
 import ./instinct { Guide }
+import ./laws
 import ./meadow { Meadow, is_no_younger }
 import ./memory { Stopover }
 import ./patch
@@ -70,6 +71,8 @@ pub fn Herd.middle_column(self) -> F32? {
 }
 
 pub fn Herd.pass_tick(edit self, edit meadow: Meadow, crowd: [Spot], tick: Tick) {
+  claim laws.herd_has_ticked(@elk, old @elk, old meadow, tick)
+  claim identical(meadow, laws.grazed_by_all(old meadow, old @elk))
   claim is_no_younger(meadow, old meadow)
 
   // Only the elk that are clear of the drifts can earn the herd anything.
@@ -84,13 +87,34 @@ pub fn Herd.pass_tick(edit self, edit meadow: Meadow, crowd: [Spot], tick: Tick)
   @band.pass_tick(tick, @elk.map(elk => meadow.at(elk.forager.at)))
   elder = @elder() else return
   guide = Guide { at: elder.forager.at, memory: elder.memory, home: @dye.home }
-  for edit elk in @elk { elk.pass_tick(edit meadow, guide, crowd, tick) }
+  take_turns(edit @elk, edit meadow, guide, crowd, tick)
   @elk.retain(elk => not elk.forager.body.has_starved())
   if tick == Month.june.first_tick { @calve() }
 }
 
+fn take_turns(edit all: List<Elk>, edit meadow: Meadow, guide: Guide, crowd: [Spot], tick: Tick) {
+  claim laws.all_have_ticked(all, old all, old meadow)
+  claim identical(meadow, laws.grazed_by_all(old meadow, old all))
+  claim is_no_younger(meadow, old meadow)
+
+  for place, edit elk in all {
+    invariant identical(meadow, laws.grazed_by_all(old meadow, (old all)[..place]))
+    invariant every done in 0..place {
+      laws.elk_has_ticked(
+        all[done],
+        (old all)[done],
+        laws.grazed_by_all(old meadow, (old all)[..done]),
+      )
+    }
+
+    elk.pass_tick(edit meadow, guide, crowd, tick)
+  }
+}
+
 // Only a cow that has fed well can raise a calf.
 fn Herd.calve(edit self) {
+  claim laws.has_only_added_calves(@elk, old @elk, Month.june.first_tick)
+
   mothers = @elk.filter(elk => elk.kind() == :cow and elk.forager.body.fat >= calving_fat)
   for born, mother in mothers {
     if born < calves_per_year and @elk.size < most_elk { @add(0, mother.forager.at) }

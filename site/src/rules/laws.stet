@@ -40,6 +40,7 @@ pub spec fn keeps_accounts(now: Forager, was: Forager, meadow: Meadow) -> Bool {
 
 // `meadow` is as the elk found it when its turn came.
 pub spec fn elk_has_ticked(now: Elk, was: Elk, meadow: Meadow) -> Bool {
+  opaque
   now.number == was.number
     and now.years == was.years
     and keeps_leaving_rule(now.forager, was.forager, meadow)
@@ -50,4 +51,38 @@ pub spec fn elk_has_ticked(now: Elk, was: Elk, meadow: Meadow) -> Bool {
 // What an elk's turn leaves of the meadow.
 pub spec fn grazed_by(meadow: Meadow, was: Forager) -> Meadow {
   if grazes(was) { meadow.bitten(was.at) } else { meadow }
+}
+
+// The elk take their turns in order, so each gets what those before it have left.
+pub spec fn grazed_by_all(meadow: Meadow, elk: [Elk]) -> Meadow {
+  last = elk.last() else return meadow
+  grazed_by(grazed_by_all(meadow, elk[..elk.size - 1]), last.forager)
+}
+
+pub spec fn all_have_ticked(now: [Elk], was: [Elk], meadow: Meadow) -> Bool {
+  now.size == was.size and every place in 0..was.size {
+    elk_has_ticked(now[place], was[place], grazed_by_all(meadow, was[..place]))
+  }
+}
+
+// It has yet to eat or spend anything.
+pub spec fn is_new(elk: Elk, years: Int, kilograms: Int) -> Bool {
+  state = elk.forager.body
+  elk.years == years and state.fat == kilograms * 200_000 and state.eaten == 0 and state.spent == 0
+}
+
+pub spec fn survivors(elk: [Elk]) -> List<Elk> { elk.filter(one => one.forager.body.fat > 0) }
+
+// Every elk goes through just one tick. Those that it leaves with no fat are gone, and no others
+// are. Nobody joins but calves, on the first of June.
+pub spec fn herd_has_ticked(now: [Elk], was: [Elk], meadow: Meadow, tick: Int) -> Bool {
+  any ticked: List<Elk> {
+    all_have_ticked(ticked, was, meadow) and has_only_added_calves(now, survivors(ticked), tick)
+  }
+}
+
+pub spec fn has_only_added_calves(now: [Elk], grown: [Elk], tick: Int) -> Bool {
+  grown.size <= now.size <= grown.size + (if tick == 1440 { 2 } else { 0 })
+    and identical(now[..grown.size], grown)
+    and every place in grown.size..now.size { is_new(now[place], 0, 12) }
 }
