@@ -124,9 +124,11 @@ fn Herd.calve(edit self) {
 // The oldest die, and their routes go with them. Strangers join a herd that has dwindled.
 pub fn Herd.pass_winter(edit self) {
   claim @elk.size >= 3
+  claim laws.herd_has_wintered(@elk, old @elk)
 
   @band.pass_winter()
+  @elk.retain(elk => elk.years + 1 < lifespan)
+  proof filter_same(old @elk, elk => elk.years + 1 < lifespan, elk => elk.years < 13)
   for edit elk in @elk { elk.pass_winter() }
-  @elk.retain(elk => elk.years < lifespan)
   while @elk.size < fewest_elk { @add(2, @dye.home) }
 }

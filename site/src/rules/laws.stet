@@ -86,3 +86,16 @@ pub spec fn has_only_added_calves(now: [Elk], grown: [Elk], tick: Int) -> Bool {
     and identical(now[..grown.size], grown)
     and every place in grown.size..now.size { is_new(now[place], 0, 12) }
 }
+
+pub spec fn is_a_year_older(now: Elk, was: Elk) -> Bool {
+  now.number == was.number and now.years == was.years + 1 and identical(now.forager, was.forager)
+}
+
+// Every elk is a year older, with the same fat and in the same place. Those that reach fourteen are
+// gone, and no others are. Strangers only join to make the herd up to three.
+pub spec fn herd_has_wintered(now: [Elk], was: [Elk]) -> Bool {
+  spared = was.filter(elk => elk.years < 13)
+  now.size == max(spared.size, 3)
+    and (every place in 0..spared.size { is_a_year_older(now[place], spared[place]) })
+    and (every place in spared.size..now.size { is_new(now[place], 2, 24) })
+}
