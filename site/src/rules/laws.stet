@@ -3,7 +3,9 @@
 import ./body
 import ./elk { Elk }
 import ./forager { Forager, effort_at, has_way_on }
-import ./meadow { Meadow }
+import ./herd { Herd }
+import ./meadow { Meadow, is_no_younger }
+import ./valley { Valley }
 
 // An elk eats if it has reached its patch, and isn't only passing through.
 pub spec fn grazes(was: Forager) -> Bool { was.ticks_left <= 1 and was.stops }
@@ -76,6 +78,8 @@ pub spec fn survivors(elk: [Elk]) -> List<Elk> { elk.filter(one => one.forager.b
 // Every elk goes through just one tick. Those that it leaves with no fat are gone, and no others
 // are. Nobody joins but calves, on the first of June.
 pub spec fn herd_has_ticked(now: [Elk], was: [Elk], meadow: Meadow, tick: Int) -> Bool {
+  opaque
+
   any ticked: List<Elk> {
     all_have_ticked(ticked, was, meadow) and has_only_added_calves(now, survivors(ticked), tick)
   }
@@ -94,8 +98,44 @@ pub spec fn is_a_year_older(now: Elk, was: Elk) -> Bool {
 // Every elk is a year older, with the same fat and in the same place. Those that reach fourteen are
 // gone, and no others are. Strangers only join to make the herd up to three.
 pub spec fn herd_has_wintered(now: [Elk], was: [Elk]) -> Bool {
+  opaque
+
   spared = was.filter(elk => elk.years < 13)
   now.size == max(spared.size, 3)
     and (every place in 0..spared.size { is_a_year_older(now[place], spared[place]) })
     and (every place in spared.size..now.size { is_new(now[place], 2, 24) })
+}
+
+// The herds take turns too.
+pub spec fn grazed_by_herds(meadow: Meadow, herds: [Herd]) -> Meadow {
+  last = herds.last() else return meadow
+  grazed_by_all(grazed_by_herds(meadow, herds[..herds.size - 1]), last.elk)
+}
+
+pub spec fn is_last_tick(tick: Int) -> Bool { tick == 3599 }
+
+// The year's last tick is a tick like any other, and then a winter.
+pub spec fn herd_has_moved_on(now: [Elk], was: [Elk], meadow: Meadow, tick: Int) -> Bool {
+  opaque
+
+  if not is_last_tick(tick) { return herd_has_ticked(now, was, meadow, tick) }
+  any ticked: List<Elk> {
+    herd_has_ticked(ticked, was, meadow, tick) and herd_has_wintered(now, ticked)
+  }
+}
+
+// The weather comes first, and then each herd has one turn.
+pub spec fn herds_have_ticked(now: [Herd], was: Valley) -> Bool {
+  pasture = was.after_weather()
+  now.size == was.herds.size and every place in 0..now.size {
+    found = grazed_by_herds(pasture, was.herds[..place])
+    herd_has_moved_on(now[place].elk, was.herds[place].elk, found, was.tick)
+  }
+}
+
+// Grass is no younger, unless the year has just ended.
+pub spec fn valley_has_ticked(now: Valley, was: Valley) -> Bool {
+  if not herds_have_ticked(now.herds, was) { return false }
+  if is_last_tick(was.tick) { return now.year == was.year + 1 and now.tick == 0 }
+  now.year == was.year and now.tick == was.tick + 1 and is_no_younger(now.meadow, was.meadow)
 }

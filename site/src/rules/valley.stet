@@ -3,6 +3,7 @@ import ./brush { Paint }
 import ./calendar { Tick }
 import ./grid { Spot }
 import ./herd { Dye, Herd }
+import ./laws
 import ./meadow { Meadow, is_no_younger }
 import ./weather
 
@@ -12,6 +13,7 @@ pub type Valley {
   pub readonly year: Int = 1,
   pub readonly tick: Tick = 0,
 }
+  claim @year >= 1
 
 pub fn Valley.new() -> Valley {
   Valley { meadow: weather.winter_meadow(), herds: Dye.all.map(dye => Herd(dye)) }
@@ -26,17 +28,60 @@ pub fn Valley.dab(edit self, paint: Paint, center: Spot) {
   brush.dab(edit @meadow, paint, center)
 }
 
+// The meadow as the first elk will find it in the coming tick. It's for claims, which can't edit.
+pub fn Valley.after_weather(self) -> Meadow {
+  claim never panics
+
+  var pasture = @meadow
+  weather.pass_tick(edit pasture, @tick, weather.spring_of(@year))
+  pasture
+}
+
 pub fn Valley.pass_tick(edit self) {
+  claim laws.valley_has_ticked(self, old self)
   claim if old @tick + 1 < calendar.ticks_per_year { is_no_younger(@meadow, old @meadow) }
+
+  // The meadow loses just the bites that were eaten, until it's replaced by a crop yet to sprout.
+  claim if laws.is_last_tick(old @tick) {
+    every found in @meadow.patches { found.age == 0 }
+  } else {
+    identical(@meadow, laws.grazed_by_herds((old self).after_weather(), old @herds))
+  }
 
   weather.pass_tick(edit @meadow, @tick, weather.spring_of(@year))
   crowd = @herds.flat_map(herd => herd.elk.map(elk => elk.errand.goal))
-  for edit herd in @herds { herd.pass_tick(edit @meadow, crowd, @tick) }
+  take_turns(edit @herds, edit @meadow, crowd, @tick)
   if @tick + 1 < calendar.ticks_per_year { @tick += 1 } else { @begin_year() }
+}
+
+fn take_turns(edit herds: List<Herd>, edit meadow: Meadow, crowd: [Spot], tick: Tick) {
+  claim herds.size == old herds.size
+    and have_had_turns(herds.size, herds, old herds, old meadow, tick)
+  claim identical(meadow, laws.grazed_by_herds(old meadow, old herds))
+  claim is_no_younger(meadow, old meadow)
+
+  for place, edit herd in herds {
+    invariant identical(meadow, laws.grazed_by_herds(old meadow, (old herds)[..place]))
+    invariant have_had_turns(place, herds, old herds, old meadow, tick)
+
+    herd.pass_tick(edit meadow, crowd, tick)
+  }
+}
+
+spec fn have_had_turns(count: Int, now: [Herd], was: [Herd], meadow: Meadow, tick: Tick) -> Bool {
+  count <= now.size and count <= was.size and every place in 0..count {
+    found = laws.grazed_by_herds(meadow, was[..place])
+    laws.herd_has_ticked(now[place].elk, was[place].elk, found, tick)
+  }
 }
 
 // The old grass has died under the snow, and a new crop takes its place.
 fn Valley.begin_year(edit self) {
+  claim @year == old @year + 1 and @tick == 0
+  claim every found in @meadow.patches { found.age == 0 }
+  claim @herds.size == old @herds.size
+    and every place, herd in @herds { laws.herd_has_wintered(herd.elk, (old @herds)[place].elk) }
+
   (@year, @tick) = (@year + 1, 0)
   @meadow = weather.winter_meadow()
   for edit herd in @herds { herd.pass_winter() }
