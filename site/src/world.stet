@@ -9,6 +9,8 @@ import ./paint/stage { Stage, site_at, spot_near, view_size }
 import ./reel { Reel }
 import ./rules/brush { Paint }
 import ./rules/herd { Dye }
+import ./rules/laws
+import ./rules/meadow { is_no_younger }
 import ./rules/valley { Valley }
 
 pub const steps_per_second = 60
@@ -49,6 +51,7 @@ pub type World {
   steps: Int = 0,
   phase: Int = 0,
 }
+  claim 0 <= @phase < phases_per_tick
 
 pub fn World.new() -> World {
   var valley = Valley()
@@ -58,10 +61,17 @@ pub fn World.new() -> World {
 
 // The size is in pixels.
 pub fn World.resize(edit self, width: Int, height: Int) {
+  claim identical(@valley, old @valley)
+
   @canvas_size = vec2(F32(max(width, 1)), F32(max(height, 1)))
 }
 
 pub fn World.grant(edit self, request: Request) {
+  claim laws.is_only_painted(@valley, old @valley)
+
+  // Nothing but a pressed brush changes the valley at all.
+  claim identical(@valley, old @valley) or request is :point(pointer) and pointer.is_pressed
+
   match request {
     :wind_by(columns) => @reel.wind_by(columns)
     :wind_to(column) => @reel.wind_to(column)
@@ -97,6 +107,20 @@ fn World.dab(edit self, place: Vec2) {
 
 // The brush and the crank still work while the valley is paused.
 pub fn World.step(edit self, speed: Speed) {
+  // A step is one tick of the valley if that's due, and otherwise none.
+  spec is_due = old @phase + speed.phases_per_step >= 6
+  claim if is_due {
+    laws.valley_has_ticked(@valley, old @valley)
+  } else {
+    laws.is_only_painted(@valley, old @valley)
+  }
+
+  claim @phase == (old @phase + speed.phases_per_step) % 6
+  claim if speed == :paused { identical(@valley.herds, old @valley.herds) }
+
+  // Whatever the tick is, no grass is younger within a year.
+  claim if @valley.year == old @valley.year { is_no_younger(@valley.meadow, old @valley.meadow) }
+
   @steps += 1
   @phase += speed.phases_per_step
   if @phase >= phases_per_tick {

@@ -1,5 +1,6 @@
 // The weather that the viewer paints onto the slope.
 import ./grid { Spot }
+import ./laws
 import ./meadow { Meadow, is_no_younger }
 
 pub table Paint | label: Str {
@@ -15,6 +16,7 @@ const warmth_added = 11
 
 pub fn dab(edit meadow: Meadow, paint: Paint, center: Spot) {
   claim is_no_younger(meadow, old meadow)
+  claim laws.has_same_turf(meadow, old meadow)
 
   for index in 0..grid.spot_count {
     spot = grid.spot_of(index)

@@ -139,3 +139,18 @@ pub spec fn valley_has_ticked(now: Valley, was: Valley) -> Bool {
   if is_last_tick(was.tick) { return now.year == was.year + 1 and now.tick == 0 }
   now.year == was.year and now.tick == was.tick + 1 and is_no_younger(now.meadow, was.meadow)
 }
+
+// A brush leaves the elk and the date alone, makes no grass younger, and adds or takes no leaf.
+pub spec fn is_only_painted(now: Valley, was: Valley) -> Bool {
+  identical(now.herds, was.herds)
+    and now.year == was.year
+    and now.tick == was.tick
+    and is_no_younger(now.meadow, was.meadow)
+    and has_same_turf(now.meadow, was.meadow)
+}
+
+pub spec fn has_same_turf(now: Meadow, was: Meadow) -> Bool {
+  every index, found in now.patches {
+    found.ground == was.patches[index].ground and found.leaf == was.patches[index].leaf
+  }
+}

@@ -24,6 +24,7 @@ pub fn Valley.herd(self, dye: Dye) -> read Herd { @herds[Int(dye)] }
 pub fn Valley.dab(edit self, paint: Paint, center: Spot) {
   claim is_no_younger(@meadow, old @meadow)
   claim identical(@herds, old @herds)
+  claim laws.is_only_painted(self, old self)
 
   brush.dab(edit @meadow, paint, center)
 }
