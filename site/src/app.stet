@@ -11,6 +11,13 @@ import ./page/loom { Loom }
 import ./page/show
 import ./page/toolbar { Toolbar }
 import ./rules/grid
+import ./rules/valley { Valley }
+import ./world { World }
+
+// No handler or task, even one that's added later, goes round the methods that claim the rules.
+claim never uses Valley.new except [World.new]
+claim never uses Valley.pass_tick except [World.new, World.step]
+claim never uses Valley.dab except [World.grant, World.step]
 
 view Page() {
   <main class="theater dark" on.keydown={keys.press(event)}>

@@ -33,6 +33,9 @@ task find_gpu {
 }
 
 task play {
+  // Starting over would make the grass younger.
+  claim before World.new() { World.new never called }
+
   var world = World(), narrator = Narrator()
   var last_frame = await Window.next_frame(), unspent = step_seconds / 4.0
   loop {
