@@ -1,3 +1,4 @@
+import ./audit { Event, pass_audited_tick }
 import ./band { Pick }
 import ./fixtures { bury_madder, opening_day }
 
@@ -99,35 +100,46 @@ test "a herd that's kept buried until August only scores for the days before" {
   expect valley.herd(:madder).band.score() == 17
 }
 
+test "left alone, the valley keeps its rules on every tick until the first elders die of old age" {
+  set_time_limit(4m)
+  var valley = Valley(), met = Set<Event>()
+  while valley.year < 4 { pass_audited_tick(edit valley, edit met) }
+  for event in [Event.leap, :calving, :way_home, :new_year, :old_age] { expect met.has(event) }
+}
+
+fn Valley.snow_in(edit self, dye: Dye) {
+  for spot in @herd(dye).elk.map(elk => elk.forager.at) {
+    while spot.around().any(next => @meadow.at(next).snow < 1500) { @dab(:snow, spot) }
+  }
+}
+
+test "the rules hold while a herd is kept under snow until it starves, and strangers replace it" {
+  set_time_limit(4m)
+  var valley = Valley(), met = Set<Event>()
+  while not met.has(:stranger) and valley.year < 4 {
+    valley.snow_in(:saffron)
+    pass_audited_tick(edit valley, edit met)
+  }
+
+  for event in [Event.snowed_in, :starving, :stranger] { expect met.has(event) }
+}
+
 // It lands near a herd's elder, where it can make a difference.
 data Meddling { dye: Dye, paint: Paint, offset: (Nudge, Nudge), dabs: Count, ticks: Count }
 type Nudge = Int where -2 <= it <= 2
 type Count = Int where 0 <= it <= 30
 
-test "the three rules hold for every elk, however the viewer meddles" (meddlings: [Meddling; 5]) {
-  set_time_limit(4m)
-  var valley = Valley()
-  for meddling in meddlings {
-    near = valley.herd(meddling.dye).elk[0].forager.at
-    center = grid.nearest_spot(near.column + meddling.offset.0, near.row + meddling.offset.1)
-    for _ in 0..meddling.dabs { valley.dab(meddling.paint, center) }
-    for _ in 0..meddling.ticks {
-      before = valley
-      valley.pass_tick()
-      expect_rules_kept(before, valley)
-    }
-  }
+fn Valley.meddle(edit self, meddling: Meddling) {
+  near = @herd(meddling.dye).elk.first()?.forager.at else meddling.dye.home
+  center = grid.nearest_spot(near.column + meddling.offset.0, near.row + meddling.offset.1)
+  for _ in 0..meddling.dabs { @dab(meddling.paint, center) }
 }
 
-fn expect_rules_kept(before: Valley, after: Valley) {
-  for index, found in after.meadow.patches { expect found.age >= before.meadow.patches[index].age }
-  for herd in after.herds {
-    for place, elk in herd.elk {
-      (was, now) = (before.herd(herd.dye).elk[place].forager, elk.forager)
-      has_way = was.at.around().any(next => next != was.at and after.meadow.at(next).is_passable())
-      expect (now.at != was.at)
-        == (was.arrives() and now.body.intake < was.body.average and has_way)
-      expect now.body.fat - was.body.fat == now.body.intake - (now.body.spent - was.body.spent)
-    }
+test "the three rules hold for every elk, however the viewer meddles" (meddlings: [Meddling; 5]) {
+  set_time_limit(4m)
+  var valley = Valley(), met = Set<Event>()
+  for meddling in meddlings {
+    valley.meddle(meddling)
+    for _ in 0..meddling.ticks { pass_audited_tick(edit valley, edit met) }
   }
 }
