@@ -1,6 +1,7 @@
 import ./audit { Event, pass_audited_tick }
 import ./band { Pick }
 import ./fixtures { bury_madder, opening_day }
+import ./patch
 
 fn Valley.pass_ticks(edit self, ticks: Int) {
   for _ in 0..ticks { @pass_tick() }
@@ -142,4 +143,52 @@ test "the three rules hold for every elk, however the viewer meddles" (meddlings
     valley.meddle(meddling)
     for _ in 0..meddling.ticks { pass_audited_tick(edit valley, edit met) }
   }
+}
+
+// How a drawn year begins: with which spring, and with one herd that has gone without food.
+data Start { spring: weather.Spring, hungry: Dye, fasted: Fast }
+type Fast = Int where 0 <= it <= 3600
+
+// The herds are two winters older than usual, so this year is their elders' last.
+fn Valley.starting(start: Start) -> Valley {
+  var valley = Valley { ..Valley(), year: Int(start.spring) + 1 }
+  var drifts = Meadow(_ => patch.Patch(:turf, patch.deepest_snow))
+  for edit herd in valley.herds {
+    for _ in 0..2 { herd.pass_winter() }
+    if herd.dye != start.hungry { continue }
+    for _ in 0..start.fasted { herd.pass_tick(edit drifts, [], 1) }
+  }
+
+  valley
+}
+
+// Each meddling has 300 ticks of the year, and comes `ticks` tens into them.
+fn meddle_for_a_year(start: Start, meddlings: [Meddling; 12]) -> Set<Event> {
+  var valley = Valley.starting(start), met = Set<Event>()
+  for meddling in meddlings {
+    for tick in 1..=300 {
+      if tick == max(meddling.ticks * 10, 1) { valley.meddle(meddling) }
+      pass_audited_tick(edit valley, edit met)
+    }
+  }
+
+  for _ in 0..30 { pass_audited_tick(edit valley, edit met) }
+  met
+}
+
+test "the rules hold through a whole year of meddling, and into the next" (
+  start: Start,
+  meddlings: [Meddling; 12],
+) {
+  set_time_limit(20m)
+  met = meddle_for_a_year(start, meddlings)
+  expect met.has(:new_year) and met.has(:old_age)
+}
+
+// A drawn year needn't have every event, so this one shows that they're all within its reach.
+test "a year of heavy meddling meets every event" {
+  set_time_limit(4m)
+  heavy = Meddling { dye: :saffron, paint: :snow, offset: (0, 0), dabs: 30, ticks: 15 }
+  met = meddle_for_a_year(Start { spring: :late, hungry: :saffron, fasted: 3600 }, [heavy; 12])
+  expect Event.all.filter(event => not met.has(event)) == []
 }
