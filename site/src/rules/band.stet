@@ -31,6 +31,22 @@ pub fn Band.pass_tick(edit self, tick: Tick, underfoot: [Patch]) {
     or @picks.last() is some(pick) and @this_spring == old @this_spring + [pick.freshness]
   claim if underfoot.all(found => found.snow > patch.wading_depth) { @score() <= old @score() }
 
+  // In spring, every fifteenth tick is woven and scored with all that was earned, and no more.
+  spec clear = underfoot.filter(found => found.snow <= patch.wading_depth)
+  spec earned = clear.sum(found => patch.quality(found.age)) / max(underfoot.size, 1)
+  claim if tick < 2400 and tick % 15 == 0 {
+    @woven == old @woven + 1
+      and @picks.last()?.freshness == earned
+      and @this_spring == old @this_spring + [earned]
+  } else {
+    @this_spring == old @this_spring
+  }
+
+  claim if @woven > old @woven and @picks.last() is some(pick) {
+    pick.freshness * underfoot.size <= clear.sum(found => patch.quality(found.age))
+      and (pick.timing != :in_step or not clear.is_empty())
+  }
+
   if tick >= calendar.spring_ends {
     if tick % ticks_per_resting_pick == 0 { @weave(Pick { timing: :resting }) }
   } else if tick % ticks_per_spring_pick == 0 {

@@ -84,6 +84,12 @@ pub fn Herd.pass_tick(edit self, edit meadow: Meadow, crowd: [Spot], tick: Tick)
       and (pick.timing != :in_step or not clear.is_empty())
   }
 
+  // It gets all that they've earned.
+  claim if tick < 2400 and tick % 15 == 0 {
+    earned = clear.sum(found => patch.quality(found.age)) / max(underfoot.size, 1)
+    @band.woven == old @band.woven + 1 and @band.picks.last()?.freshness == earned
+  }
+
   @band.pass_tick(tick, @elk.map(elk => meadow.at(elk.forager.at)))
   elder = @elder() else return
   guide = Guide { at: elder.forager.at, memory: elder.memory, home: @dye.home }
