@@ -44,7 +44,11 @@ pub type Forager {
 
 pub fn Forager.new(at: Spot, take body: Body) -> Forager { Forager { body, at, came_from: at } }
 
-pub fn Forager.is_moving(self) -> Bool { @ticks_left > 0 }
+pub fn Forager.is_moving(self) -> Bool {
+  claim result == (@ticks_left != 0)
+
+  @ticks_left > 0
+}
 
 // Whether it will be standing in its patch during the coming tick.
 pub fn Forager.arrives(self) -> Bool { @ticks_left <= 1 }

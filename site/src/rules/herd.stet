@@ -29,6 +29,9 @@ pub type Herd {
   pub readonly band: Band = Band(),
   next_number: Int = 0,
 }
+  // No two elk share a number, which is how a card and a puppet find theirs.
+  claim @next_number >= 0 and every elk in @elk { 0 <= elk.number < @next_number }
+  claim @elk.all_distinct(elk => elk.number)
 
 pub fn Herd.new(dye: Dye) -> Herd {
   var herd = Herd { dye }
@@ -63,7 +66,19 @@ fn Herd.add(edit self, years: Int, at: Spot, route: [Stopover] = []) {
   @next_number += 1
 }
 
-pub fn Herd.elder(self) -> read Elk? { @elk.max_by(elk => (elk.years, -elk.number)) }
+pub fn Herd.elder(self) -> read Elk? {
+  claim never panics
+  claim (result is none) == @elk.is_empty()
+
+  // It's the oldest, and of two the same age, the first to have joined.
+  claim if result is some(elder) {
+    @elk.has(elder) and every other in @elk {
+      other.years < elder.years or other.years == elder.years and other.number >= elder.number
+    }
+  }
+
+  @elk.max_by(elk => (elk.years, -elk.number))
+}
 
 pub fn Herd.middle_column(self) -> F32? {
   if @elk.is_empty() { return none }

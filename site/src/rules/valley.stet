@@ -14,12 +14,17 @@ pub type Valley {
   pub readonly tick: Tick = 0,
 }
   claim @year >= 1
+  claim @herds.size == 3 and every place, herd in @herds { Int(herd.dye) == place }
 
 pub fn Valley.new() -> Valley {
   Valley { meadow: weather.winter_meadow(), herds: Dye.all.map(dye => Herd(dye)) }
 }
 
-pub fn Valley.herd(self, dye: Dye) -> read Herd { @herds[Int(dye)] }
+pub fn Valley.herd(self, dye: Dye) -> read Herd {
+  claim result.dye == dye
+
+  @herds[Int(dye)]
+}
 
 pub fn Valley.dab(edit self, paint: Paint, center: Spot) {
   claim is_no_younger(@meadow, old @meadow)
