@@ -1,5 +1,6 @@
-// What one tick means for an elk, said once so that every level from a forager up can claim it.
-// Only proofs read this file, and it has its own copy of each figure.
+// What a tick, a winter and a brush may do, said once so that every level from a forager to the
+// world can claim it. Only proofs read this file. Where it calls the code's own helpers, such as
+// `next_bite` and `upkeep`, they have claims of their own.
 import ./body
 import ./elk { Elk }
 import ./forager { Forager, effort_at, has_way_on }
@@ -43,6 +44,7 @@ pub spec fn keeps_accounts(now: Forager, was: Forager, meadow: Meadow) -> Bool {
 // `meadow` is as the elk found it when its turn came.
 pub spec fn elk_has_ticked(now: Elk, was: Elk, meadow: Meadow) -> Bool {
   opaque
+
   now.number == was.number
     and now.years == was.years
     and keeps_leaving_rule(now.forager, was.forager, meadow)

@@ -61,23 +61,18 @@ pub fn Valley.pass_tick(edit self) {
 }
 
 fn take_turns(edit herds: List<Herd>, edit meadow: Meadow, crowd: [Spot], tick: Tick) {
-  claim herds.size == old herds.size
-    and have_had_turns(herds.size, herds, old herds, old meadow, tick)
+  claim herds.size == old herds.size and every place, was in old herds {
+    found = laws.grazed_by_herds(old meadow, (old herds)[..place])
+    laws.herd_has_ticked(herds[place].elk, was.elk, found, tick)
+  }
+
   claim identical(meadow, laws.grazed_by_herds(old meadow, old herds))
   claim is_no_younger(meadow, old meadow)
 
   for place, edit herd in herds {
     invariant identical(meadow, laws.grazed_by_herds(old meadow, (old herds)[..place]))
-    invariant have_had_turns(place, herds, old herds, old meadow, tick)
 
     herd.pass_tick(edit meadow, crowd, tick)
-  }
-}
-
-spec fn have_had_turns(count: Int, now: [Herd], was: [Herd], meadow: Meadow, tick: Tick) -> Bool {
-  count <= now.size and count <= was.size and every place in 0..count {
-    found = laws.grazed_by_herds(meadow, was[..place])
-    laws.herd_has_ticked(now[place].elk, was[place].elk, found, tick)
   }
 }
 
