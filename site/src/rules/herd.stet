@@ -150,7 +150,7 @@ pub fn Herd.pass_winter(edit self) {
   @band.pass_winter()
   @elk.retain(elk => elk.years + 1 < lifespan)
 
-  // These are the elk that the claim spares. Without this, the proof takes a long search.
+  // These are the elk that the claim spares.
   proof filter_same(old @elk, elk => elk.years + 1 < lifespan, elk => elk.years < 13)
 
   for edit elk in @elk { elk.pass_winter() }
