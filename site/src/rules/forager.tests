@@ -46,3 +46,19 @@ test "a bounding elk crosses a patch every three ticks, and eats nothing on the 
   expect elk.body.eaten == before.eaten
   expect before.fat - elk.body.fat > 30 * 2600
 }
+
+test "an elk that has been snowed in until its meals are all alike still takes the first gap" {
+  var field = lawn(500), elk = Forager(start, Body(30))
+  for next in start.around() { field.add_snow(next, 1000) }
+  for _ in 0..600 {
+    field.regrow(start)
+    elk.pass_tick(edit field, _ => uphill)
+  }
+
+  expect (elk.at, elk.body.intake) == (start, 600)
+
+  field.warm(spot(9, 4), 400)
+  field.regrow(start)
+  elk.pass_tick(edit field, _ => uphill)
+  expect (elk.at, elk.body.intake) == (spot(9, 4), 600)
+}

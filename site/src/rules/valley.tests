@@ -1,6 +1,6 @@
 import ./audit { Event, pass_audited_tick }
 import ./band { Pick }
-import ./fixtures { bury_madder, opening_day }
+import ./fixtures { bury_madder, opening_day, spots_in }
 import ./patch
 
 fn Valley.pass_ticks(edit self, ticks: Int) {
@@ -99,6 +99,19 @@ test "a herd that's kept buried until August only scores for the days before" {
 
   expect calendar.date(valley.tick) == "August 1"
   expect valley.herd(:madder).band.score() == 17
+}
+
+test "a herd that has been buried for weeks sets out as soon as it's dug out" {
+  var valley = opening_day()
+  bury_madder(edit valley)
+  valley.pass_ticks(290)
+  buried = valley.herd(:madder).elk.map(elk => elk.forager.at)
+  for spot in spots_in(17, 22) {
+    while valley.meadow.at(spot).is_drift() { valley.dab(:sunshine, spot) }
+  }
+
+  valley.pass_tick()
+  for place, elk in valley.herd(:madder).elk { expect elk.forager.at != buried[place] }
 }
 
 test "left alone, the valley keeps its rules on every tick until the first elders die of old age" {
