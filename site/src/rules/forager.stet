@@ -82,6 +82,9 @@ pub fn Forager.pass_tick(edit self, edit meadow: Meadow, choose: fn(Meadow) -> S
   claim if @body.intake == 0 and can_leave { @at != start }
   claim if @body.intake == 0 { @body.fat < old @body.fat }
 
+  // One that's kept from leaving still wants to, so it will go unless its next meal is better.
+  claim if @body.intake < old @body.average and not @is_moving() { @body.intake < @body.average }
+
   @ticks_left = max(@ticks_left - 1, 0)
   intake = if not @is_moving() and @stops { meadow.bite(@at) } else { 0 }
   if not @is_moving() and intake < @body.average { @set_out(meadow, choose(meadow)) }
