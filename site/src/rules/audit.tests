@@ -98,7 +98,8 @@ fn expect_turn_taken(now: Forager, was: Forager, turn: Turn, patches: [Patch]) {
   expect now.body.intake == turn.meal
   expect now.body.fat == was.body.fat + turn.meal - spent and now.body.fat > 0
   expect (now.body.eaten, now.body.spent) == (was.body.eaten + turn.meal, was.body.spent + spent)
-  expect now.body.average == max((31 * was.body.average + turn.meal) / 32, 1)
+  lowest = if turn.is_stuck { turn.meal + 1 } else { 1 }
+  expect now.body.average == max((31 * was.body.average + turn.meal) / 32, lowest)
 }
 
 fn index_of(spot: Spot) -> Int { spot.row * 96 + spot.column }

@@ -39,20 +39,25 @@ pub fn Body.upkeep(self) -> Int {
 
 pub fn Body.has_starved(self) -> Bool { @fat <= 0 }
 
-// The average goes a thirty-second of the way to the intake, rounded down, but never below 1.
-pub spec fn next_average(average: Int, intake: Int) -> Int {
+// The average goes a thirty-second of the way to the intake, rounded down, but never below 1. While
+// an elk stands, it doesn't take the last step down to its intake.
+pub spec fn next_average(average: Int, intake: Int, is_standing: Bool) -> Int {
+  if is_standing and average == intake + 1 { return average }
   max(average + (intake - average).floor_div(32), 1)
 }
 
-pub fn Body.pass_tick(edit self, intake: Intake, effort: Size) {
+pub fn Body.pass_tick(edit self, intake: Intake, effort: Size, is_standing: Bool = false) {
   claim @fat == old @fat + intake - (old @upkeep() + effort)
   claim @intake == intake and @eaten == old @eaten + intake
   claim @starting_fat == old @starting_fat
-  claim @average == next_average(old @average, intake)
+  claim @average == next_average(old @average, intake, is_standing)
   claim min(intake, old @average) <= @average <= max(intake, old @average)
 
   // A poor meal always lowers an elk's hopes, and one that's clearly better always raises them.
-  claim if max(intake, 1) < old @average { @average < old @average }
+  claim if (if is_standing { intake + 1 } else { max(intake, 1) }) < old @average {
+    @average < old @average
+  }
+
   claim if intake >= old @average + 32 { @average > old @average }
 
   cost = @upkeep() + effort
@@ -60,7 +65,11 @@ pub fn Body.pass_tick(edit self, intake: Intake, effort: Size) {
   @eaten += intake
   @spent += cost
   @intake = intake
-  @average = max((@average * (recent_ticks - 1) + intake) / recent_ticks, 1)
+
+  // A true average never quite falls to a steady intake. If rounding took it there, an elk that had
+  // been snowed in for long would no longer want to leave.
+  lowest = if is_standing { min(intake + 1, @average) } else { 1 }
+  @average = max((@average * (recent_ticks - 1) + intake) / recent_ticks, lowest)
 }
 
 test "fat changes by what was eaten minus what was spent" {

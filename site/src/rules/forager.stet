@@ -88,7 +88,7 @@ pub fn Forager.pass_tick(edit self, edit meadow: Meadow, choose: fn(Meadow) -> S
   @ticks_left = max(@ticks_left - 1, 0)
   intake = if not @is_moving() and @stops { meadow.bite(@at) } else { 0 }
   if not @is_moving() and intake < @body.average { @set_out(meadow, choose(meadow)) }
-  @body.pass_tick(intake, @effort())
+  @body.pass_tick(intake, @effort(), is_standing: not @is_moving())
 }
 
 pub fn Forager.effort(self) -> Size {

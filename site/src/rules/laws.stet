@@ -38,7 +38,7 @@ pub spec fn keeps_accounts(now: Forager, was: Forager, meadow: Meadow) -> Bool {
     and now.body.fat == was.body.fat + eaten - spent
     and now.body.eaten == was.body.eaten + eaten
     and now.body.spent == was.body.spent + spent
-    and now.body.average == body.next_average(was.body.average, eaten)
+    and now.body.average == body.next_average(was.body.average, eaten, now.ticks_left == 0)
 }
 
 // `meadow` is as the elk found it when its turn came.
