@@ -41,3 +41,7 @@ test "a straggler hurries after its elder" {
 test "in September it heads home, whatever it remembers" {
   expect errand_at(2600, lawn(500), [far_off]) == Errand { mood: :descend, goal: spot(6, 5) }
 }
+
+test "one that's nearly home in September doesn't run back up to its elder" {
+  expect errand_at(2600, lawn(5000), [], spot(90, 5)).mood == :linger
+}

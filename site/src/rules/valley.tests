@@ -114,6 +114,24 @@ test "a herd that has been buried for weeks sets out as soon as it's dug out" {
   for place, elk in valley.herd(:madder).elk { expect elk.forager.at != buried[place] }
 }
 
+test "a straggler that's freed in August doesn't run on to the summit all through the fall" {
+  var valley = opening_day()
+  drift = valley.herd(:indigo).elk[3].forager.at
+  while valley.tick < 2450 {
+    if valley.meadow.at(drift).snow < 2000 {
+      for _ in 0..20 { valley.dab(:snow, drift) }
+    }
+
+    valley.pass_tick()
+  }
+
+  valley.pass_ticks(calendar.autumn_begins - 2450)
+  in_september = valley.herd(:indigo).elk[3].forager.at.column
+  expect valley.herd(:indigo).elk[3].errand.mood == :hurry and in_september < 30
+  valley.pass_ticks(300)
+  expect valley.herd(:indigo).elk[3].forager.at.column < in_september + 10
+}
+
 test "left alone, the valley keeps its rules on every tick until the first elders die of old age" {
   set_time_limit(4m)
   var valley = Valley(), met = Set<Event>()
