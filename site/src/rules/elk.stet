@@ -39,6 +39,12 @@ pub fn Elk.pass_tick(edit self, edit meadow: Meadow, guide: Guide, crowd: [Spot]
   claim identical(meadow, laws.grazed_by(old meadow, old @forager))
   claim is_no_younger(meadow, old meadow)
 
+  // The only errand that it carries on with in the fall is the way home.
+  claim if tick >= 2560 and @forager.at != old @forager.at {
+    instinct.suits_the_fall(@errand, old @forager.at)
+      or @errand == old @errand and @errand.mood is :linger | :descend
+  }
+
   situation = Situation { at: @forager.at, place: @number, tick }
   is_errand_over = @forager.stops
   var errand = @errand

@@ -31,7 +31,14 @@ pub data Guide { at: Spot, memory: Memory, home: Spot }
 // `place` is the elk's number, which gives it a position of its own in the herd.
 pub data Situation { at: Spot, place: Int, tick: Tick }
 
+// From September on, an elk only strolls, or makes for a place that's no higher than where it is.
+pub spec fn suits_the_fall(errand: Errand, from: Spot) -> Bool {
+  errand.mood == :linger or errand.mood == :descend and errand.goal.column <= from.column
+}
+
 pub fn choose_errand(elk: Situation, guide: Guide, meadow: Meadow, crowd: [Spot]) -> Errand {
+  claim if elk.tick >= 2560 { suits_the_fall(result, elk.at) }
+
   for urge in [
     go_home(elk, guide),
     leap(elk, guide, meadow),
