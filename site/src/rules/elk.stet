@@ -46,7 +46,7 @@ pub fn Elk.pass_tick(edit self, edit meadow: Meadow, guide: Guide, crowd: [Spot]
   }
 
   situation = Situation { at: @forager.at, place: @number, tick }
-  is_errand_over = @forager.stops
+  is_errand_over = @forager.stops or @errand.is_out_of_season(tick)
   var errand = @errand
   @forager.pass_tick(edit meadow, grazed => {
     if is_errand_over {

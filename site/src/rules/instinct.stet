@@ -47,10 +47,17 @@ pub fn choose_errand(elk: Situation, guide: Guide, meadow: Meadow, crowd: [Spot]
   ] {
     errand = urge else continue
     way = trail.find(meadow, elk.at, errand.goal) else continue
+
+    // One that's below its herd mustn't take the way home uphill to meet it.
+    if errand.mood == :descend and way.end.column > elk.at.column { continue }
     if way.end.steps_to(elk.at) > 1 { return Errand { ..errand, goal: way.end } }
   }
 
   linger(elk, guide, meadow, crowd)
+}
+
+pub fn Errand.is_out_of_season(self, tick: Tick) -> Bool {
+  tick >= calendar.autumn_begins and @mood is :hurry | :leap
 }
 
 // The way is found afresh at each step, since snow may have fallen on it.

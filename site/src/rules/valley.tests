@@ -126,10 +126,17 @@ test "a straggler that's freed in August doesn't run on to the summit all throug
   }
 
   valley.pass_ticks(calendar.autumn_begins - 2450)
-  in_september = valley.herd(:indigo).elk[3].forager.at.column
-  expect valley.herd(:indigo).elk[3].errand.mood == :hurry and in_september < 30
-  valley.pass_ticks(300)
-  expect valley.herd(:indigo).elk[3].forager.at.column < in_september + 10
+  expect valley.herd(:indigo).elk[3].errand.mood == :hurry
+  expect valley.herd(:indigo).elk[3].forager.at.column == 15
+
+  // It only strolls toward its herd, and goes down with them when they come by.
+  while valley.tick < calendar.Month.december.first_tick {
+    valley.pass_ticks(10)
+    straggler = valley.herd(:indigo).elk[3]
+    expect straggler.errand.mood != :hurry and straggler.forager.at.column < 30
+  }
+
+  expect valley.columns().all(column => column <= 16)
 }
 
 test "left alone, the valley keeps its rules on every tick until the first elders die of old age" {
