@@ -1,4 +1,4 @@
-import ./rules/fixtures { bury_madder, opening_day }
+import ./rules/fixtures { bury_madder, opening_day, spots_in }
 import ./rules/grid
 import ./rules/patch
 
@@ -55,4 +55,18 @@ test "a herd that's being dug out of a drift isn't told to toughen its tender gr
   expect underfoot.is_drift() and patch.quality(underfoot.age) == 100
   expect herd.band.has_been_late_for(lagging_picks)
   expect about_herd(herd, valley) is none
+}
+
+test "a leap that a drift cuts short is still told of the place that's remembered" {
+  var valley = opening_day(), narrator = Narrator(), story = List<Text>()
+  while valley.tick < 1500 {
+    for center in spots_in(38, 38) { valley.dab(:snow, center) }
+    valley.pass_tick()
+    story.append(narrator.news(valley))
+  }
+
+  expect story.filter(line => line.starts_with("Indigo's elder remembers")) == [
+    "Indigo's elder remembers Beaver Meadow, and leaps ahead.",
+    "Indigo's elder remembers Long Lake, and leaps ahead.",
+  ]
 }
