@@ -70,3 +70,30 @@ test "a leap that a drift cuts short is still told of the place that's remembere
     "Indigo's elder remembers Long Lake, and leaps ahead.",
   ]
 }
+
+// A drift that the viewer keeps right across the valley for a while.
+data Wall { column: grid.Column, from: calendar.Tick, ticks: u8 }
+
+test "whatever bars its way, an elder is only said to remember places on its route" (
+  walls: [Wall; 6],
+) {
+  set_time_limit(10m)
+  var valley = Valley(), narrator = Narrator()
+  while valley.tick < calendar.spring_ends {
+    for wall in walls {
+      if not (0 <= valley.tick - wall.from < Int(wall.ticks) * 8) or valley.tick % 8 > 0 {
+        continue
+      }
+
+      for center in spots_in(wall.column, wall.column) { valley.dab(:snow, center) }
+    }
+
+    valley.pass_tick()
+    for line in narrator.news(valley) {
+      (name, some(rest)) = line.cut_text("'s elder remembers ") else continue
+      herd = valley.herds.first_where(herd => herd.dye.title == name) else panic("no {name}")
+      route = herd.elder()?.memory.route else []
+      expect route.any(stopover => rest.starts_with("{terrain.place_name(stopover.at.column)},"))
+    }
+  }
+}
