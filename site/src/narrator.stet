@@ -3,6 +3,7 @@ import ./rules/band
 import ./rules/body { energy_per_kilogram }
 import ./rules/calendar
 import ./rules/herd { Herd }
+import ./rules/instinct
 import ./rules/terrain
 import ./rules/valley { Valley }
 import ./rules/weather
@@ -49,8 +50,9 @@ fn about_herd(herd: Herd, valley: Valley) -> Text? {
     return "{name}'s elder is snowed in. Sunshine would open a way."
   }
 
-  if elder.errand.mood == :leap {
-    return "{name}'s elder remembers {terrain.place_name(elder.errand.goal.column)}, and leaps ahead."
+  in_mind = instinct.stopover_in_mind(elder.memory, valley.tick)
+  if elder.errand.mood == :leap and in_mind is some(stopover) {
+    return "{name}'s elder remembers {terrain.place_name(stopover.at.column)}, and leaps ahead."
   }
 
   // A drift is woven as late too, but this advice only suits old grass.

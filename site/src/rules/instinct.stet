@@ -4,7 +4,7 @@ import ./calendar { Tick }
 import ./forager { Pace, Step }
 import ./grid { Spot, nearest_spot }
 import ./meadow { Meadow }
-import ./memory { Memory }
+import ./memory { Memory, Stopover }
 import ./patch
 import ./trail
 
@@ -73,13 +73,18 @@ fn go_home(elk: Situation, guide: Guide) -> Errand? {
   Errand { mood: :descend, goal: elk.place_near(nearest_spot(column, guide.home.row)) }
 }
 
+// The stopover that a leap would make for, though snow may stop it short.
+pub fn stopover_in_mind(memory: Memory, tick: Tick) -> Stopover? {
+  memory.stopover_due(tick + head_start)
+}
+
 // No memory tempts an elk away from grass that has yet to flower.
 fn leap(elk: Situation, guide: Guide, meadow: Meadow) -> Errand? {
   if elk.tick >= calendar.spring_ends or meadow.at(elk.at).age <= patch.flowering_age {
     return none
   }
 
-  stopover = try guide.memory.stopover_due(elk.tick + head_start)
+  stopover = try stopover_in_mind(guide.memory, elk.tick)
   if stopover.at.column < elk.at.column + shortest_leap { return none }
   Errand { mood: :leap, goal: elk.place_near(stopover.at) }
 }
