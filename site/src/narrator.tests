@@ -97,3 +97,16 @@ test "whatever bars its way, an elder is only said to remember places on its rou
     }
   }
 }
+
+test "an elder that's buried on the move isn't called snowed in until it stands" {
+  var valley = opening_day()
+  while not valley.herd(:madder).elk[0].forager.is_moving() { valley.pass_tick() }
+  bury_madder(edit valley)
+  while valley.herd(:madder).elk[0].forager.is_moving() {
+    expect about_herd(valley.herd(:madder), valley) is none
+    valley.pass_tick()
+  }
+
+  expect about_herd(valley.herd(:madder), valley)
+    == "Madder's elder is snowed in. Sunshine would open a way."
+}
