@@ -57,7 +57,11 @@ pub spec fn has_way_on(meadow: Meadow, from: Spot) -> Bool {
   any next: Spot { from.steps_to(next) == 1 and meadow.at(next).is_passable() }
 }
 
-pub fn Forager.is_snowbound(self, meadow: Meadow) -> Bool { way_on(meadow, @at, @at) is none }
+pub fn Forager.is_snowbound(self, meadow: Meadow) -> Bool {
+  claim result == (@ticks_left == 0 and not has_way_on(meadow, @at))
+
+  way_on(meadow, @at, @at) is none
+}
 
 // `choose` is only asked for a step when the elk wants to leave.
 pub fn Forager.pass_tick(edit self, edit meadow: Meadow, choose: fn(Meadow) -> Step) {
