@@ -73,6 +73,6 @@ fn HerdReport.of(herd: Herd, meadow: Meadow, is_followed: Bool) -> HerdReport {
 
 fn doing(herd: Herd, meadow: Meadow) -> Str {
   elder = herd.elder() else return "Gone"
-  if not elder.forager.is_moving() and elder.forager.is_snowbound(meadow) { return "Snowed in" }
+  if elder.forager.is_snowbound(meadow) { return "Snowed in" }
   elder.errand.mood.label
 }

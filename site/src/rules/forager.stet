@@ -60,7 +60,7 @@ pub spec fn has_way_on(meadow: Meadow, from: Spot) -> Bool {
 pub fn Forager.is_snowbound(self, meadow: Meadow) -> Bool {
   claim result == (@ticks_left == 0 and not has_way_on(meadow, @at))
 
-  way_on(meadow, @at, @at) is none
+  not @is_moving() and way_on(meadow, @at, @at) is none
 }
 
 // `choose` is only asked for a step when the elk wants to leave.
