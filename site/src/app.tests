@@ -296,3 +296,36 @@ test "an elk that a finger taps keeps its card" {
   wait(200ms)
   expect tab.is_visible("Indigo elder, aged 11")
 }
+
+test "a second finger on the painting doesn't paint the slope between the two" {
+  set_time_limit(20m)
+  tab = open_valley(has_touch_screen: true)
+  tab.click("Late snow")
+  tab.set_gpu_drawing(false)
+  ((x, y), (other_x, other_y)) = (point_of(tab, 2.5, 5.5), point_of(tab, 9.5, 5.5))
+  tab.finger_down(css(".painting"), x, y)
+  tab.finger_down(css(".painting"), other_x, other_y, finger: 2)
+  tab.finger_move(css(".painting"), x + 2.0, y)
+  tab.finger_up(finger: 2)
+  wait(1s)
+  tab.finger_up()
+  skip(tab, 1s)
+  expect color_on(tab, 6, 5.5).is_old_grass()
+  expect color_on(tab, 2.5, 5.5).is_snow()
+}
+
+test "a second finger on the crank neither turns it nor lets go of it" {
+  set_time_limit(20m)
+  tab = open_tab("/")
+  tab.type("Place in the valley", "40")
+  tab.finger_down(css(".crank"), 0.0, -40.0)
+  tab.finger_down(css(".crank"), -40.0, 0.0, finger: 2)
+  tab.finger_move(css(".crank"), 0.0, -30.0)
+  tab.finger_up(finger: 2)
+  wait(100ms)
+  expect tab.value("Place in the valley") == "40"
+
+  tab.finger_move(css(".crank"), 40.0, 0.0)
+  wait(100ms)
+  expect tab.value("Place in the valley") == "43"
+}
