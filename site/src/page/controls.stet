@@ -2,6 +2,7 @@
 import shading { vec2 }
 import ../rules/brush { Paint }
 import ../world { Pointer, Request, Speed }
+import ./grip { Grip }
 
 pub var paint = Paint.sunshine
 
@@ -12,7 +13,7 @@ pub var speed: Speed = if Window.matches_media("(prefers-reduced-motion: reduce)
 }
 
 pub var shows_guide = false
-var is_pressed = false
+var grip = Grip()
 var requests: List<Request> = []
 
 pub fn ask(request: Request) { @requests.push(request) }
@@ -32,23 +33,25 @@ pub fn toggle_speed(chosen: Speed) {
 }
 
 pub fn press(event: PointerEvent) {
-  @is_pressed = event.button == 0
+  @grip.press(event)
   move(event)
 }
 
 pub fn move(event: PointerEvent) {
+  if not @grip.hears(event) { return }
   uv = vec2(F32(event.x / max(event.width, 1.0)), F32(event.y / max(event.height, 1.0)))
-  ask(:point(Pointer { uv, is_pressed: @is_pressed }))
+  ask(:point(Pointer { uv, is_pressed: @grip.is_held() }))
 }
 
 pub fn lift(event: PointerEvent) {
-  @is_pressed = false
+  @grip.release(event)
   move(event)
 }
 
 // A finger leaves as soon as it lifts, so the elk that it tapped stays watched.
 pub fn leave(event: PointerEvent) {
-  @is_pressed = false
+  if not @grip.hears(event) { return }
+  @grip.release(event)
   ask(:stop_pointing)
   if not event.touch { ask(:stop_watching) }
 }

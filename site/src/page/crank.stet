@@ -1,16 +1,23 @@
 // The crank that winds the painting past. A slider and the arrow keys do the same job.
 import math { pi, tau }
 import ./controls
+import ./grip { Grip }
 
 const columns_per_turn = 12.0
 
 pub view Crank(center: F32) {
-  var held_angle: F64? = none
+  var grip = Grip()
+  var held_angle = 0.0
+
+  fn take_hold(event: PointerEvent) {
+    @grip.press(event)
+    if @grip.hears(event) { @held_angle = angle_of(event) }
+  }
 
   fn turn(event: PointerEvent) {
-    before = @held_angle else return
+    if not (@grip.is_held() and @grip.hears(event)) { return }
+    shortest_turn = (angle_of(event) - @held_angle + pi).floor_mod(tau) - pi
     @held_angle = angle_of(event)
-    shortest_turn = (angle_of(event) - before + pi).floor_mod(tau) - pi
     controls.ask(:wind_by(F32(shortest_turn / tau * columns_per_turn)))
   }
 
@@ -20,10 +27,10 @@ pub view Crank(center: F32) {
     role="img"
     aria-label="Crank"
     data-tip="Turn to wind the valley past"
-    on.pointerdown={@held_angle = angle_of(event)}
+    on.pointerdown={take_hold(event)}
     on.pointermove={turn(event)}
-    on.pointerup={@held_angle = none}
-    on.pointercancel={@held_angle = none}
+    on.pointerup={@grip.release(event)}
+    on.pointercancel={@grip.release(event)}
   >
     <circle class="well" r="48"/>
     <g transform="rotate({F64(center) / columns_per_turn * 360.0})">
