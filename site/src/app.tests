@@ -329,3 +329,23 @@ test "a second finger on the crank neither turns it nor lets go of it" {
   wait(100ms)
   expect tab.value("Place in the valley") == "43"
 }
+
+test "the wheel doesn't move the page as well, and is left to the browser for zooming" {
+  set_time_limit(20m)
+  tab = open_tab("/")
+  tab.resize(600, 340)
+  top = tab.bounding_box(css("h1")).y
+  tab.scroll_by(css(".painting"), 0.0, 120.0)
+  wait(500ms)
+  expect tab.value("Place in the valley") == "18" and tab.bounding_box(css("h1")).y == top
+
+  // The page is too tall for this window, so the wheel does scroll it anywhere else.
+  tab.scroll_by(css("h1"), 0.0, 20.0)
+  wait(500ms)
+  expect tab.bounding_box(css("h1")).y < top
+
+  tab.key_down("ctrl")
+  tab.scroll_by(css(".painting"), 0.0, 120.0)
+  wait(500ms)
+  expect tab.value("Place in the valley") == "18"
+}
