@@ -51,7 +51,7 @@ view Scroll() {
       on.pointerup={controls.lift(event)}
       on.pointercancel={controls.leave(event)}
       on.pointerleave={controls.leave(event)}
-      on.wheel={controls.ask(:wind_by(F32(event.dx + event.dy) / 40))}
+      on.wheel={controls.turn_wheel(event)}
     ></canvas>
     if show.latest.notes is some(notes) { <ElkCard notes={notes}/> }
     if show.has_gpu == false { <p class="notice">"This page needs WebGPU."</p> }

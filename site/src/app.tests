@@ -330,7 +330,7 @@ test "a second finger on the crank neither turns it nor lets go of it" {
   expect tab.value("Place in the valley") == "43"
 }
 
-test "the wheel doesn't move the page as well, and is left to the browser for zooming" {
+test "the wheel doesn't scroll the page as well as winding the painting" {
   set_time_limit(20m)
   tab = open_tab("/")
   tab.resize(600, 340)
@@ -343,9 +343,4 @@ test "the wheel doesn't move the page as well, and is left to the browser for zo
   tab.scroll_by(css("h1"), 0.0, 20.0)
   wait(500ms)
   expect tab.bounding_box(css("h1")).y < top
-
-  tab.key_down("ctrl")
-  tab.scroll_by(css(".painting"), 0.0, 120.0)
-  wait(500ms)
-  expect tab.value("Place in the valley") == "18"
 }

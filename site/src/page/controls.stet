@@ -55,3 +55,11 @@ pub fn leave(event: PointerEvent) {
   ask(:stop_pointing)
   if not event.touch { ask(:stop_watching) }
 }
+
+// With Ctrl, it's a pinch or a zoom. Otherwise the browser mustn't act on it too, since it may take
+// a sideways swipe for Back, and the valley would be lost.
+pub fn turn_wheel(event: PointerEvent) {
+  if event.ctrl { return }
+  event.prevent_default()
+  ask(:wind_by(F32(event.dx + event.dy) / 40))
+}
