@@ -344,3 +344,21 @@ test "the wheel doesn't scroll the page as well as winding the painting" {
   wait(500ms)
   expect tab.bounding_box(css("h1")).y < top
 }
+
+test "a key that's held down winds on and on, but only pauses or hurries once" {
+  tab = open_tab("/")
+  for (key, button) in [("p", "Pause"), ("h", "Hurry the days")] {
+    tab.key_down(key)
+    for _ in 0..3 {
+      tab.key_repeat(key)
+      expect tab.attribute(button, "aria-pressed") == "true"
+    }
+
+    tab.key_up(key)
+  }
+
+  tab.key_down("right")
+  tab.key_repeat("right")
+  wait(100ms)
+  expect tab.value("Place in the valley") == "19"
+}
