@@ -22,7 +22,7 @@ pub fn press(event: KeyEvent) {
   chosen = @listener.press(event, commands) else return
   match chosen {
     :choose(paint) => controls.choose_paint(paint)
-    :toggle(speed) => controls.toggle_speed(speed)
+    :toggle(speed) => if not event.repeat { controls.toggle_speed(speed) }
     :ask(request) => controls.ask(request)
     :explain => controls.show_guide(true)
   }
