@@ -362,3 +362,20 @@ test "a key that's held down winds on and on, but only pauses or hurries once" {
   wait(100ms)
   expect tab.value("Place in the valley") == "19"
 }
+
+test "the brush does nothing while there's no GPU to show it" {
+  set_time_limit(20m)
+  tab = open_valley()
+  tab.click("Late snow")
+  tab.set_gpu_drawing(false)
+  tab.lose_gpu(missing_for: 3s)
+  wait(2.5s)
+  expect tab.is_visible("This page needs WebGPU.")
+  ((x, y), (other_x, other_y)) = (point_of(tab, 2.5, 5.5), point_of(tab, 9.5, 5.5))
+  tab.point_at(css(".painting"), x, y)
+  tab.pointer_down()
+  tab.point_at(css(".painting"), other_x, other_y)
+  tab.pointer_up()
+  skip(tab, 3s)
+  expect color_on(tab, 6, 5.5).is_old_grass()
+}
