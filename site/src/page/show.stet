@@ -45,7 +45,11 @@ task play {
     // Steps are all the same length. A hidden tab gets no frames, so the gap is limited.
     unspent = min(unspent + (now - last_frame) / 1000.0, 6.25 * step_seconds)
     last_frame = now
-    for request in controls.take_requests() { world.grant(request) }
+    for request in controls.take_requests() {
+      is_painting_blind = @has_gpu != true and request is :point(_)
+      world.grant(if is_painting_blind { :stop_pointing } else { request })
+    }
+
     if @has_gpu != true { continue }
 
     while unspent >= step_seconds {
