@@ -1,4 +1,4 @@
-import test_tabs { css, open_tab, wait }
+import test_tabs { css, open_blank_tab, open_tab, wait }
 import ./looking { brush, color_in_sky, color_on, open_valley, point_of, skip, stitch }
 import ./paint/puppets { ElkId }
 import ./paint/tufts
@@ -378,4 +378,19 @@ test "the brush does nothing while there's no GPU to show it" {
   tab.pointer_up()
   skip(tab, 3s)
   expect color_on(tab, 6, 5.5).is_old_grass()
+}
+
+test "every button and score is whole on any phone, whose buttons are larger" {
+  set_time_limit(20m)
+  tab = open_blank_tab()
+  tab.add_touch_screen()
+  tab.visit("/")
+  for width in [412, 390, 375, 360, 344, 320] {
+    tab.resize(width, 640)
+    for box in tab.bounding_boxes(css(".toolbar button")) {
+      expect box.x >= 0.0 and box.x + box.width <= F64(width)
+    }
+
+    expect not tab.overflows_horizontally(css("html, .herds, .herd"))
+  }
 }
