@@ -88,7 +88,7 @@ canvas { position: absolute; inset: 0; width: 100%; height: 100%; border-radius:
 .herds { display: grid; grid-template-rows: repeat(3, minmax(0, 1fr)); }
 .herd {
   display: grid;
-  grid-template-columns: 1fr auto;
+  grid-template-columns: minmax(0, 1fr) auto;
   gap: 0 0.4rem;
   align-content: center;
   min-height: 0;
@@ -102,6 +102,7 @@ canvas { position: absolute; inset: 0; width: 100%; height: 100%; border-radius:
   white-space: nowrap;
   color: var(--linen);
 }
+.herd > :nth-child(odd) { overflow-x: clip; text-overflow: ellipsis; }
 .herd > :nth-child(even) { text-align: right; }
 .herd small, .herd em { font-size: 0.8rem; color: var(--faded-linen); }
 .herd:hover { background: #ffffff12; }
@@ -162,7 +163,7 @@ canvas { position: absolute; inset: 0; width: 100%; height: 100%; border-radius:
     gap: 0.6rem 0.5rem;
     padding: 0.4rem 0.6rem 0.6rem;
   }
-  .theater > header { justify-content: center; }
+  .theater > header, .toolbar { flex-wrap: wrap; justify-content: center; }
   h1 { width: 100%; text-align: center; }
   .date { width: 100%; }
   .date strong { font-size: 1rem; }
@@ -170,6 +171,13 @@ canvas { position: absolute; inset: 0; width: 100%; height: 100%; border-radius:
   .herds { grid-area: herds; background: var(--shadow); }
   .strip { grid-area: strip; }
   .toasts { --toasts-inset: 8.4rem 0 auto; }
+}
+
+@media (max-width: 25.5rem) {
+  .theater { grid-template-columns: minmax(0, 1fr) 4rem; }
+  .toolbar, .paints { gap: 0.2rem; margin: 0; }
+  .paints button { padding-inline: 0.5rem; font-size: 0.9rem; }
+  .paints svg { display: none; }
 }
 
 /* On a phone that's held sideways, the painting needs all the height that it can get. */
