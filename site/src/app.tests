@@ -394,3 +394,37 @@ test "every button and score is whole on any phone, whose buttons are larger" {
     expect not tab.overflows_horizontally(css("html, .herds, .herd"))
   }
 }
+
+test "the keys alone can aim the brush and paint with it" {
+  set_time_limit(20m)
+  tab = open_valley()
+  tab.set_gpu_drawing(false)
+  tab.press("l")
+  for _ in 0..14 { tab.press("shift+left") }
+  for _ in 0..2 { tab.press("shift+down") }
+  for _ in 0..4 { tab.press("b") }
+  skip(tab, 2s)
+  expect color_on(tab, 4.5, 6.5).is_snow()
+  expect color_on(tab, 4.5, 1.5).is_old_grass() and not color_on(tab, 15, 5).is_snow()
+  expect tab.value("Place in the valley") == "15"
+}
+
+test "the keys alone can read the card of each elk in the chosen herd" {
+  tab = open_tab("/")
+  tab.press_in(css(".herd.dye-indigo"), "enter")
+  var titles = List<Text>()
+  for _ in 0..7 {
+    tab.press("e")
+    wait(100ms)
+    titles.append(tab.texts(css(".elk-card strong")))
+  }
+
+  expect titles == [
+    "Indigo elder, aged 11", "Indigo cow, aged 8", "Indigo bull, aged 6", "Indigo cow, aged 5",
+    "Indigo cow, aged 3", "Indigo bull, aged 3", "Indigo cow, aged 1",
+  ]
+
+  tab.press("e")
+  wait(100ms)
+  expect tab.count(css(".elk-card")) == 0
+}
