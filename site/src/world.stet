@@ -38,6 +38,7 @@ pub type Request =
   | load_brush(Paint)
   | point(Pointer)
   | stop_pointing
+  | watch_next
   | stop_watching
 
 pub type World {
@@ -79,8 +80,17 @@ pub fn World.grant(edit self, request: Request) {
     :load_brush(paint) => @paint = paint
     :point(pointer) => @move_brush(pointer)
     :stop_pointing => @pointer = none
+    :watch_next => @watched = @next_to_watch()
     :stop_watching => @watched = none
   }
+}
+
+// The elk of the chosen herd take turns, and after the last comes none.
+fn World.next_to_watch(self) -> ElkId? {
+  dye = @reel.herd
+  latest = if @watched is some(id) and id.dye == dye { id.number } else { -1 }
+  next = try @valley.herd(dye).elk.first_where(elk => elk.number > latest)
+  ElkId { dye, number: next.number }
 }
 
 fn World.move_brush(edit self, pointer: Pointer) {

@@ -1,8 +1,11 @@
 // What the viewer has chosen, and what they've asked for since the last frame.
-import shading { vec2 }
+import shading { Vec2, saturate, vec2 }
 import ../rules/brush { Paint }
 import ../world { Pointer, Request, Speed }
 import ./grip { Grip }
+
+// A key that's held repeats less often than a held pointer dabs.
+const dabs_per_key = 3
 
 pub var paint = Paint.sunshine
 
@@ -14,6 +17,7 @@ pub var speed: Speed = if Window.matches_media("(prefers-reduced-motion: reduce)
 
 pub var shows_guide = false
 var grip = Grip()
+var aim = vec2(0.5, 0.65)
 var requests: List<Request> = []
 
 pub fn ask(request: Request) { @requests.push(request) }
@@ -39,8 +43,8 @@ pub fn press(event: PointerEvent) {
 
 pub fn move(event: PointerEvent) {
   if not @grip.hears(event) { return }
-  uv = vec2(F32(event.x / max(event.width, 1.0)), F32(event.y / max(event.height, 1.0)))
-  ask(:point(Pointer { uv, is_pressed: @grip.is_held() }))
+  @aim = vec2(F32(event.x / max(event.width, 1.0)), F32(event.y / max(event.height, 1.0)))
+  ask(:point(Pointer { uv: @aim, is_pressed: @grip.is_held() }))
 }
 
 pub fn lift(event: PointerEvent) {
@@ -62,4 +66,17 @@ pub fn turn_wheel(event: PointerEvent) {
   if event.ctrl { return }
   event.prevent_default()
   ask(:wind_by(F32(event.dx + event.dy) / 40))
+}
+
+// `shift` is a share of the view's width and height.
+pub fn nudge_brush(shift: Vec2) {
+  @aim = (@aim + shift).map(saturate)
+  ask(:point(Pointer { uv: @aim, is_pressed: @grip.is_held() }))
+}
+
+// The brush lifts again at once, since a key that's let go in another window is never reported.
+pub fn tap_brush() {
+  for _ in 0..dabs_per_key {
+    for is_pressed in [true, false] { ask(:point(Pointer { uv: @aim, is_pressed })) }
+  }
 }

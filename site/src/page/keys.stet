@@ -1,14 +1,21 @@
 // The keyboard's shortcuts.
+import shading { Vec2, vec2 }
 import widgets/shortcuts { Command }
 import ../rules/brush { Paint }
 import ../world { Request, Speed }
 import ./controls
 
-pub type Action = choose(Paint) | toggle(Speed) | ask(Request) | explain
+pub type Action = choose(Paint) | nudge(Vec2) | tap | toggle(Speed) | ask(Request) | explain
 
 pub const commands: List<Command<Action>> = [
-  Command { id: :choose(:sunshine), label: "Paint sunshine", keys: "s" },
-  Command { id: :choose(:snow), label: "Paint late snow", keys: "l" },
+  Command { id: :choose(:sunshine), label: "Choose sunshine", keys: "s" },
+  Command { id: :choose(:snow), label: "Choose late snow", keys: "l" },
+  Command { id: :nudge(vec2(-0.025, 0)), label: "Brush left", keys: "shift+left" },
+  Command { id: :nudge(vec2(0.025, 0)), label: "Brush right", keys: "shift+right" },
+  Command { id: :nudge(vec2(0, -0.04)), label: "Brush up", keys: "shift+up" },
+  Command { id: :nudge(vec2(0, 0.04)), label: "Brush down", keys: "shift+down" },
+  Command { id: :tap, label: "Paint with the brush", keys: "b" },
+  Command { id: :ask(:watch_next), label: "Watch the next elk", keys: "e" },
   Command { id: :ask(:wind_by(-2)), label: "Wind downhill", keys: "left" },
   Command { id: :ask(:wind_by(2)), label: "Wind uphill", keys: "right" },
   Command { id: :toggle(:paused), label: "Pause or go on", keys: "p" },
@@ -22,6 +29,8 @@ pub fn press(event: KeyEvent) {
   chosen = @listener.press(event, commands) else return
   match chosen {
     :choose(paint) => controls.choose_paint(paint)
+    :nudge(shift) => controls.nudge_brush(shift)
+    :tap => controls.tap_brush()
     :toggle(speed) => if not event.repeat { controls.toggle_speed(speed) }
     :ask(request) => controls.ask(request)
     :explain => controls.show_guide(true)
