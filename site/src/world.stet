@@ -67,11 +67,18 @@ pub fn World.resize(edit self, width: Int, height: Int) {
   @canvas_size = vec2(F32(max(width, 1)), F32(max(height, 1)))
 }
 
+spec fn World.is_brushing(self) -> Bool { @pointer is some(pointer) and pointer.is_pressed }
+
 pub fn World.grant(edit self, request: Request) {
   claim laws.is_only_painted(@valley, old @valley)
 
   // Nothing but a pressed brush changes the valley at all.
   claim identical(@valley, old @valley) or request is :point(pointer) and pointer.is_pressed
+  claim @is_brushing() == match request {
+    :point(pointer) => pointer.is_pressed
+    :stop_pointing => false
+    else => old @is_brushing()
+  }
 
   match request {
     :wind_by(columns) => @reel.wind_by(columns)
@@ -127,6 +134,16 @@ pub fn World.step(edit self, speed: Speed) {
 
   claim @phase == (old @phase + speed.phases_per_step) % 6
   claim if speed == :paused { identical(@valley.herds, old @valley.herds) }
+
+  // Unless the brush is down, the meadow only changes by the weather and the elk's bites.
+  claim @is_brushing() == old @is_brushing()
+  claim if not @is_brushing() and not is_due { identical(@valley, old @valley) }
+  claim if not @is_brushing() and is_due and not laws.is_last_tick(old @valley.tick) {
+    identical(
+      @valley.meadow,
+      laws.grazed_by_herds((old @valley).after_weather(), old @valley.herds),
+    )
+  }
 
   // Whatever the tick is, no grass is younger within a year.
   claim if @valley.year == old @valley.year { is_no_younger(@valley.meadow, old @valley.meadow) }
