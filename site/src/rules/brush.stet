@@ -2,6 +2,7 @@
 import ./grid { Spot }
 import ./laws
 import ./meadow { Meadow, is_no_younger }
+import ./patch { Patch }
 
 pub table Paint | label: Str {
   sunshine      | "Sunshine"
@@ -14,11 +15,43 @@ const snow_added = 100
 const snow_melted = 110
 const warmth_added = 11
 
+// A dab only reaches a column and two rows from its center, and always does something there if it
+// can. Snow only deepens the snow. Sunshine only melts it, or ages grass that's bare.
+spec fn is_dabbed(now: Patch, was: Patch, paint: Paint, spot: Spot, center: Spot) -> Bool {
+  if (spot.column - center.column).abs() > 1 or (spot.row - center.row).abs() > 2 {
+    return now == was
+  }
+
+  if paint == :snow {
+    return now.age == was.age and (now.snow > was.snow or now.snow == 3000)
+  }
+
+  if was.snow > 0 { return now.age == was.age and now.snow < was.snow }
+  now.snow == 0 and (now.age > was.age or now.age == 8000 or spot != center)
+}
+
 pub fn dab(edit meadow: Meadow, paint: Paint, center: Spot) {
   claim is_no_younger(meadow, old meadow)
   claim laws.has_same_turf(meadow, old meadow)
+  claim every index in 0..grid.spot_count {
+    is_dabbed(
+      meadow.patches[index],
+      (old meadow).patches[index],
+      paint,
+      grid.spot_of(index),
+      center,
+    )
+  }
 
   for index in 0..grid.spot_count {
+    invariant every done in 0..index {
+      is_dabbed(meadow.patches[done], (old meadow).patches[done], paint, grid.spot_of(done), center)
+    }
+
+    invariant every later in index..grid.spot_count {
+      meadow.patches[later] == (old meadow).patches[later]
+    }
+
     spot = grid.spot_of(index)
     percent = strength(spot, center)
     if percent == 0 { continue }

@@ -42,10 +42,32 @@ fn thaw_begins(spot: Spot, spring: Spring) -> Int {
 
 pub fn first_snow(column: Int) -> Int { 3500 - column * 7 }
 
+// Snow holds grass at its age, and leaf grows back by 6. By August the thaw has reached every
+// patch, and no snow falls until October.
+spec fn is_weathered(now: Patch, was: Patch, tick: Tick) -> Bool {
+  has_thawed = if was.snow > 0 { now.snow < was.snow } else { now.age > was.age or now.age == 8000 }
+  now.ground == was.ground
+    and now.leaf == min(was.leaf + 6, 3000)
+    and (was.snow == 0 or now.age == was.age)
+    and (tick >= 2800 or now.snow <= was.snow)
+    and (tick < 2400 or tick >= 2800 or has_thawed)
+}
+
 pub fn pass_tick(edit meadow: Meadow, tick: Tick, spring: Spring) {
   claim is_no_younger(meadow, old meadow)
+  claim every index in 0..grid.spot_count {
+    is_weathered(meadow.patches[index], (old meadow).patches[index], tick)
+  }
 
   for index in 0..grid.spot_count {
+    invariant every done in 0..index {
+      is_weathered(meadow.patches[done], (old meadow).patches[done], tick)
+    }
+
+    invariant every later in index..grid.spot_count {
+      meadow.patches[later] == (old meadow).patches[later]
+    }
+
     spot = grid.spot_of(index)
     meadow.regrow(spot)
     if tick >= first_snow(spot.column) {
