@@ -120,6 +120,8 @@ fn take_turns(edit all: List<Elk>, edit meadow: Meadow, guide: Guide, crowd: [Sp
 
   for place, edit elk in all {
     invariant identical(meadow, laws.grazed_by_all(old meadow, (old all)[..place]))
+
+    // Each elk so far has had its turn on the meadow that those before it left.
     invariant every done in 0..place {
       laws.elk_has_ticked(
         all[done],
