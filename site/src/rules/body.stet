@@ -90,6 +90,6 @@ test "the average gets nearly two thirds of the way to a new diet in 32 ticks" {
   var body = Body(30)
   for _ in 0..32 { body.pass_tick(9500, 0) }
 
-  // With no rounding, it would be 9500 - 8000 * (31 / 32)^32, or 6604.
-  expect 6604 - 32 <= body.average <= 6604
+  // That's 9500 - 8000 * (31 / 32)^32.
+  expect F64(body.average).is_near(6603.56, 0.1)
 }

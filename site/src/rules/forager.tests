@@ -62,3 +62,18 @@ test "an elk that has been snowed in until its meals are all alike still takes t
   elk.pass_tick(edit field, _ => uphill)
   expect (elk.at, elk.body.intake) == (spot(9, 4), 600)
 }
+
+test "an elk that has come to expect 90 leaves a meal of 80, and stays for one of 90" {
+  var used_to_90 = Body(30)
+  for _ in 0..300 { used_to_90.pass_tick(0, 0) }
+  expect used_to_90.average == 1
+  for _ in 0..300 { used_to_90.pass_tick(90, 0) }
+  expect F64(used_to_90.average).is_near(89.99, 0.1)
+
+  for (age, meal, leaves) in [(2600, 80, true), (0, 90, false)] {
+    var field = lawn(age), elk = Forager(start, used_to_90)
+    while field.at(start).next_bite() > meal { _ = field.bite(start) }
+    elk.pass_tick(edit field, _ => uphill)
+    expect elk.body.intake == meal and elk.is_moving() == leaves
+  }
+}

@@ -80,6 +80,18 @@ test "left alone, Madder keeps up best in the first two years" {
   expect valley.scores() == [90, 86, 54]
 }
 
+test "on March 4, Madder's elder leaves a meal that's only a little below its average" {
+  var valley = Valley()
+  valley.pass_ticks(46)
+  was = copy valley.herd(:madder).elk[0].forager
+  expect calendar.date(valley.tick) == "March 4" and was.at == Spot { column: 9, row: 6 }
+
+  valley.pass_tick()
+  now = valley.herd(:madder).elk[0].forager
+  expect now.body.intake == 675 and now.at != was.at
+  expect F64(was.body.average).is_near(683.1, 0.1)
+}
+
 test "a buried herd is woven as too late, and its score falls" {
   var valley = opening_day()
   woven = valley.herd(:madder).band.woven
