@@ -47,6 +47,7 @@ pub fn pass_audited_tick(edit valley: Valley, edit met: Set<Event>) {
       expect if is_new_year { herd.elk.size == 3 } else { before.tick == 1440 }
       expect (elk.years, elk.forager.body.fat)
         == if is_new_year { (2, 4_800_000) } else { (0, 2_400_000) }
+      expect elk.forager.body.average == 1500
       met.add(if is_new_year { :stranger } else { :calving })
     }
 
@@ -76,7 +77,7 @@ fn take_turn(was: Forager, patches: [Patch], edit leaves: List<Int>) -> Turn {
     meal = mouthful * nourishment(patches[index].age)
   }
 
-  is_restless = has_arrived and meal < was.body.average
+  is_restless = has_arrived and F64(meal) < F64(was.body.average)
   sets_out = is_restless and not ways_on(was.at, patches).is_empty()
   Turn {
     meal,
@@ -98,8 +99,12 @@ fn expect_turn_taken(now: Forager, was: Forager, turn: Turn, patches: [Patch]) {
   expect now.body.intake == turn.meal
   expect now.body.fat == was.body.fat + turn.meal - spent and now.body.fat > 0
   expect (now.body.eaten, now.body.spent) == (was.body.eaten + turn.meal, was.body.spent + spent)
-  lowest = if turn.is_stuck { turn.meal + 1 } else { 1 }
-  expect now.body.average == max((31 * was.body.average + turn.meal) / 32, lowest)
+
+  // Each tick forgets a thirty-second of the error so far, so this much never adds up to over 0.1.
+  average = F64(was.body.average)
+  expect F64(now.body.average)
+    .is_near(max(average + (F64(turn.meal) - average) / 32.0, 1.0), 0.1 / 32.0)
+  if turn.is_stuck { expect F64(turn.meal) < F64(now.body.average) }
 }
 
 fn index_of(spot: Spot) -> Int { spot.row * 96 + spot.column }

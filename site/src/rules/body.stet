@@ -21,6 +21,8 @@ pub type Body {
   claim @fat == @starting_fat + @eaten - @spent
 
 pub fn Body.new(kilograms: u8) -> Body {
+  claim result.average == 1500
+
   fat = Int(kilograms) * energy_per_kilogram
   Body { starting_fat: fat, fat }
 }
@@ -44,6 +46,32 @@ pub fn Body.has_starved(self) -> Bool { @fat <= 0 }
 pub spec fn next_average(average: Int, intake: Int, is_standing: Bool) -> Int {
   if is_standing and average == intake + 1 { return average }
   max(average + (intake - average).floor_div(32), 1)
+}
+
+// What an elk goes by, after these meals in all the ticks of its life.
+spec fn average_after(meals: [Intake]) -> Int {
+  latest = meals.last() else return 1500
+  next_average(average_after(meals[..meals.size - 1]), latest, false)
+}
+
+spec data Fraction { numerator: Int, denominator: Int } where denominator > 0
+
+// The true average is never rounded.
+spec fn true_average_after(meals: [Intake]) -> Fraction {
+  latest = meals.last() else return Fraction { numerator: 1500, denominator: 1 }
+  was = true_average_after(meals[..meals.size - 1])
+  denominator = 32 * was.denominator
+  numerator = 32 * was.numerator + (latest * was.denominator - was.numerator)
+  Fraction { numerator: max(numerator, denominator), denominator }
+}
+
+// However long an elk lives and whatever it eats, its average is within 0.1 of the true one.
+pub proof fn average_stays_true(meals: [Intake]) {
+  spec truth = true_average_after(meals)
+  spec gap = average_after(meals) * truth.denominator - truth.numerator
+  claim -truth.denominator <= 10 * gap <= truth.denominator
+
+  if meals.size > 0 { average_stays_true(meals[..meals.size - 1]) }
 }
 
 pub fn Body.pass_tick(edit self, intake: Intake, effort: Size, is_standing: Bool = false) {
@@ -92,4 +120,17 @@ test "the average gets nearly two thirds of the way to a new diet in 32 ticks" {
 
   // That's 9500 - 8000 * (31 / 32)^32.
   expect F64(body.average).is_near(6603.56, 0.1)
+}
+
+data Diet { intake: Intake, ticks: u8 }
+
+test "the average stays within a tenth of the true one, whatever an elk eats" (life: List<Diet>) {
+  var body = Body(30), true_average = 1500.0
+  for diet in life {
+    for _ in 0..diet.ticks {
+      body.pass_tick(diet.intake, 0)
+      true_average = max(true_average + (F64(diet.intake) - true_average) / 32.0, 1.0)
+      expect F64(body.average).is_near(true_average, 0.1)
+    }
+  }
 }

@@ -72,7 +72,11 @@ pub spec fn all_have_ticked(now: [Elk], was: [Elk], meadow: Meadow) -> Bool {
 // It has yet to eat or spend anything.
 pub spec fn is_new(elk: Elk, years: Int, kilograms: Int) -> Bool {
   state = elk.forager.body
-  elk.years == years and state.fat == kilograms * 200_000 and state.eaten == 0 and state.spent == 0
+  elk.years == years
+    and state.fat == kilograms * 200_000
+    and state.eaten == 0
+    and state.spent == 0
+    and state.average == 1500
 }
 
 pub spec fn survivors(elk: [Elk]) -> List<Elk> { elk.filter(one => one.forager.body.fat > 0) }
