@@ -145,8 +145,8 @@ test "the strip and its labels show Madder in step with the spring, and Saffron 
   expect 150 > late.r > late.g > late.b
   expect stitch(tab, 80, 3).r < 90
   expect tab.texts(css(".dye-madder > *"))
-    == ["Madder Lingering", "72% fresh", "7 elk · 25 kg of fat each"]
-  expect tab.texts(css(".herd > b")) == ["72% fresh", "47% fresh", "59% fresh"]
+    == ["Madder Lingering", "72% fresh", "7 elk · 26 kg of fat each"]
+  expect tab.texts(css(".herd > b")) == ["72% fresh", "55% fresh", "55% fresh"]
 }
 
 test "a herd that's brushed under a drift is labeled snowed in, and woven in bare brown wool" {
@@ -193,7 +193,8 @@ test "pointing at an elk shows its card, until the pointer leaves" {
   expect tab.is_visible("Saffron elder, aged 11") and tab.is_visible("Remembers 0 stopovers")
   body = world.World().valley.herd(:saffron).elk[0].forager.body
   expect tab.attribute(css("[aria-label=Intake]"), "aria-valuenow") == "{body.intake / 100}"
-  expect tab.attribute(css("[aria-label^=Recent]"), "aria-valuenow") == "{body.average / 100}"
+  expect tab.attribute(css("[aria-label^=Recent]"), "aria-valuenow")
+    == "{body.average.to_int(:floor) / 100}"
 
   tab.hover(css("h1"))
   wait(200ms)
@@ -208,7 +209,7 @@ test "the sum on an elk's card adds up as it's shown" {
   tab.point_at(css(".painting"), x, y)
   wait(200ms)
   expect tab.is_visible("Madder cow, aged 1")
-  expect tab.is_visible("24.0 + 7.7 eaten − 5.9 spent = 25.8 kg of fat")
+  expect tab.is_visible("24.0 + 7.7 eaten − 6.0 spent = 25.7 kg of fat")
 }
 
 test "the sky has a sun and geese, above snowy peaks and wooded hills" {

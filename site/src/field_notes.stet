@@ -27,7 +27,7 @@ pub fn FieldNotes.of(elk: Elk, herd: Herd, meadow: Meadow) -> FieldNotes {
     title: "{herd.dye.title} {role}, {age}",
     doing: doing(elk, meadow),
     intake: state.intake / 100,
-    average: state.average / 100,
+    average: state.average.to_int(:floor) / 100,
     fat: fat_sum(state),
     memory: "Remembers {elk.memory.route.size.with_noun("stopover", "stopovers")}",
   }

@@ -31,9 +31,12 @@ test "the sums on the opening day's cards are right as printed" {
     valley.herds.flat_map(herd => herd.elk.map(elk => FieldNotes.of(elk, herd, valley.meadow))),
     notes => (notes.title, notes.fat),
   )
-  expect cards["Madder cow, aged 1"] == "24.0 + 7.7 eaten − 5.9 spent = 25.8 kg of fat"
-  expect cards["Indigo cow, aged 8"] == "24.0 + 4.2 eaten − 5.8 spent = 22.4 kg of fat"
-  expect cards["Madder elder, aged 11"] == "24.0 + 9.6 eaten − 6.2 spent = 27.4 kg of fat"
+  expect cards["Indigo cow, aged 8"] == "24.0 + 7.5 eaten − 5.8 spent = 25.7 kg of fat"
+  expect cards["Madder elder, aged 11"] == "24.0 + 10.0 eaten − 6.2 spent = 27.8 kg of fat"
+
+  // Rounded by itself, the fat of these two would be 25.8 and 23.8.
+  expect cards["Madder cow, aged 1"] == "24.0 + 7.7 eaten − 6.0 spent = 25.7 kg of fat"
+  expect cards["Indigo elder, aged 11"] == "24.0 + 5.6 eaten − 5.9 spent = 23.7 kg of fat"
 }
 
 test "two figures that are each half a tenth out leave the answer just within a tenth" {

@@ -12,8 +12,11 @@ test "a buried herd's label says so, until sunshine melts the drift" {
   for _ in 0..100 { valley.pass_tick() }
   expect madder_in(valley).doing == "Snowed in" and madder_in(valley).score == 62
 
-  for spot in spots_in(17, 22) {
-    while valley.meadow.at(spot).snow > 0 { valley.dab(:sunshine, spot) }
+  // A dab at a time all over, so that no grass is bared early and aged.
+  while spots_in(16, 22).any(spot => valley.meadow.at(spot).is_drift()) {
+    for spot in spots_in(16, 22) {
+      if valley.meadow.at(spot).is_drift() { valley.dab(:sunshine, spot) }
+    }
   }
 
   for elk in valley.herd(:madder).elk {

@@ -6,8 +6,11 @@ pub const energy_per_kilogram = 200_000
 // About this many ticks count as recent. Time spent walking counts too, with nothing eaten.
 const recent_ticks = 32
 
+// Energy to the millionth, since a rounding in every tick adds up.
+pub type FineEnergy = Decimal(6)
+
 // It never reaches 0, so eating nothing is always worse than usual.
-pub type Average = Int where 1 <= it <= 10_000
+pub type Average = FineEnergy where 1 <= it <= 10_000
 
 // `eaten` and `spent` are lifetime totals, and `intake` is what was eaten in the latest tick.
 pub type Body {
@@ -41,17 +44,17 @@ pub fn Body.upkeep(self) -> Int {
 
 pub fn Body.has_starved(self) -> Bool { @fat <= 0 }
 
-// The average goes a thirty-second of the way to the intake, rounded down, but never below 1. While
-// an elk stands, it doesn't take the last step down to its intake.
-pub spec fn next_average(average: Int, intake: Int, is_standing: Bool) -> Int {
-  if is_standing and average == intake + 1 { return average }
-  max(average + (intake - average).floor_div(32), 1)
+// The average goes a thirty-second of the way to the intake, rounded up to a millionth, but never
+// below 1.
+pub spec fn next_average(average: FineEnergy, intake: Int) -> FineEnergy {
+  step = (intake * 1_000_000 - average.units + 31).floor_div(32)
+  FineEnergy.units(max(average.units + step, 1_000_000))
 }
 
 // What an elk goes by, after these meals in all the ticks of its life.
-spec fn average_after(meals: [Intake]) -> Int {
+spec fn average_after(meals: [Intake]) -> FineEnergy {
   latest = meals.last() else return 1500
-  next_average(average_after(meals[..meals.size - 1]), latest, false)
+  next_average(average_after(meals[..meals.size - 1]), latest)
 }
 
 spec data Fraction { numerator: Int, denominator: Int } where denominator > 0
@@ -68,25 +71,26 @@ spec fn true_average_after(meals: [Intake]) -> Fraction {
 // However long an elk lives and whatever it eats, its average is within 0.1 of the true one.
 pub proof fn average_stays_true(meals: [Intake]) {
   spec truth = true_average_after(meals)
-  spec gap = average_after(meals) * truth.denominator - truth.numerator
-  claim -truth.denominator <= 10 * gap <= truth.denominator
+  spec gap = average_after(meals).units * truth.denominator - 1_000_000 * truth.numerator
+  claim -100_000 * truth.denominator <= gap <= 100_000 * truth.denominator
+
+  // It's never below it either, so an elk never stays for a meal that's truly worse than usual.
+  claim gap >= 0
 
   if meals.size > 0 { average_stays_true(meals[..meals.size - 1]) }
 }
 
-pub fn Body.pass_tick(edit self, intake: Intake, effort: Size, is_standing: Bool = false) {
+pub fn Body.pass_tick(edit self, intake: Intake, effort: Size) {
   claim @fat == old @fat + intake - (old @upkeep() + effort)
   claim @intake == intake and @eaten == old @eaten + intake
   claim @starting_fat == old @starting_fat
-  claim @average == next_average(old @average, intake, is_standing)
-  claim min(intake, old @average) <= @average <= max(intake, old @average)
+  claim @average == next_average(old @average, intake)
+  spec meal = FineEnergy(intake)
+  claim min(meal, old @average) <= @average <= max(meal, old @average)
 
-  // A poor meal always lowers an elk's hopes, and one that's clearly better always raises them.
-  claim if (if is_standing { intake + 1 } else { max(intake, 1) }) < old @average {
-    @average < old @average
-  }
-
-  claim if intake >= old @average + 32 { @average > old @average }
+  // A meal that's clearly poorer always lowers an elk's hopes, and a better one always raises them.
+  claim if max(meal, 1) + 0.000032 <= old @average { @average < old @average }
+  claim if meal > old @average { @average > old @average }
 
   cost = @upkeep() + effort
   @fat += intake - cost
@@ -94,10 +98,10 @@ pub fn Body.pass_tick(edit self, intake: Intake, effort: Size, is_standing: Bool
   @spent += cost
   @intake = intake
 
-  // A true average never quite falls to a steady intake. If rounding took it there, an elk that had
-  // been snowed in for long would no longer want to leave.
-  lowest = if is_standing { min(intake + 1, @average) } else { 1 }
-  @average = max((@average * (recent_ticks - 1) + intake) / recent_ticks, lowest)
+  // A true average never quite falls to a steady intake, and rounding up keeps this one from it
+  // too. Otherwise an elk that had been snowed in for long would no longer want to leave.
+  total = @average * (recent_ticks - 1) + FineEnergy(intake)
+  @average = max(total.div(recent_ticks, :ceiling), 1)
 }
 
 test "fat changes by what was eaten minus what was spent" {

@@ -31,7 +31,7 @@ pub fn spots_in(first: grid.Column, last: grid.Column) -> List<Spot> {
 
 // Brushes the deepest of drifts right across the valley, where Madder is on the opening day.
 pub fn bury_madder(edit valley: Valley) {
-  while spots_in(17, 22).any(found => valley.meadow.at(found).snow < patch.deepest_snow) {
-    for center in spots_in(18, 21) { valley.dab(:snow, center) }
+  while spots_in(16, 22).any(found => valley.meadow.at(found).snow < patch.deepest_snow) {
+    for center in spots_in(17, 21) { valley.dab(:snow, center) }
   }
 }

@@ -1,6 +1,6 @@
 // When an elk stays and when it leaves. Its instincts propose where to go and how fast, but only
 // this module can move it or feed it, so they can't break its rules.
-import ./body { Body }
+import ./body { Body, FineEnergy }
 import ./grid { Spot }
 import ./laws
 import ./meadow { Meadow, is_no_younger }
@@ -69,7 +69,7 @@ pub fn Forager.pass_tick(edit self, edit meadow: Meadow, choose: fn(Meadow) -> S
   spec can_leave = old @arrives() and has_way_on(old meadow, start)
   spec grazes = old @arrives() and old @stops
 
-  claim (@at != start) == (@body.intake < old @body.average and can_leave)
+  claim (@at != start) == (FineEnergy(@body.intake) < old @body.average and can_leave)
   claim @body.intake == (if grazes { (old meadow).at(start).next_bite() } else { 0 })
   claim @body.fat == old @body.fat + @body.intake - (old @body.upkeep() + @effort())
   claim is_no_younger(meadow, old meadow)
@@ -87,12 +87,14 @@ pub fn Forager.pass_tick(edit self, edit meadow: Meadow, choose: fn(Meadow) -> S
   claim if @body.intake == 0 { @body.fat < old @body.fat }
 
   // One that's kept from leaving still wants to, so it will go unless its next meal is better.
-  claim if @body.intake < old @body.average and not @is_moving() { @body.intake < @body.average }
+  claim if FineEnergy(@body.intake) < old @body.average and not @is_moving() {
+    FineEnergy(@body.intake) < @body.average
+  }
 
   @ticks_left = max(@ticks_left - 1, 0)
   intake = if not @is_moving() and @stops { meadow.bite(@at) } else { 0 }
-  if not @is_moving() and intake < @body.average { @set_out(meadow, choose(meadow)) }
-  @body.pass_tick(intake, @effort(), is_standing: not @is_moving())
+  if not @is_moving() and FineEnergy(intake) < @body.average { @set_out(meadow, choose(meadow)) }
+  @body.pass_tick(intake, @effort())
 }
 
 pub fn Forager.effort(self) -> Size {

@@ -5,7 +5,7 @@ const uphill = Step { toward: spot(11, 5) }
 
 test "an elk grazes until the first bite that's below its average, and then leaves" {
   var field = lawn(500), elk = Forager(start, Body(30)), bites = 0
-  while field.at(start).next_bite() >= elk.body.average {
+  while FineEnergy(field.at(start).next_bite()) >= elk.body.average {
     elk.pass_tick(edit field, _ => uphill)
     expect elk.at == start
     bites += 1
@@ -18,7 +18,7 @@ test "an elk grazes until the first bite that's below its average, and then leav
 
 test "a bite that only equals the average is no reason to leave" {
   var field = lawn(0), elk = Forager(start, Body(30))
-  expect field.at(start).next_bite() == elk.body.average
+  expect FineEnergy(field.at(start).next_bite()) == elk.body.average
   elk.pass_tick(edit field, _ => uphill)
   expect elk.at == start
   elk.pass_tick(edit field, _ => uphill)
@@ -29,7 +29,7 @@ test "an elk that's snowed in stays, and takes the first gap that opens" {
   var field = lawn(500), elk = Forager(start, Body(30))
   for next in start.around() { field.add_snow(next, 1000) }
   for _ in 0..100 { elk.pass_tick(edit field, _ => uphill) }
-  expect elk.at == start and elk.body.intake < elk.body.average
+  expect elk.at == start and FineEnergy(elk.body.intake) < elk.body.average
 
   field.warm(spot(9, 4), 400)
   elk.pass_tick(edit field, _ => uphill)

@@ -1,7 +1,7 @@
 // What a tick, a winter and a brush may do, said once so that every level from a forager to the
 // world can claim it. Only proofs read this file. Where it calls the code's own helpers, such as
 // `next_bite` and `upkeep`, they have claims of their own.
-import ./body
+import ./body { FineEnergy }
 import ./elk { Elk }
 import ./forager { Forager, effort_at, has_way_on }
 import ./herd { Herd }
@@ -14,7 +14,8 @@ pub spec fn grazes(was: Forager) -> Bool { was.ticks_left <= 1 and was.stops }
 // It leaves exactly when its intake is below its average and there's a way on, and then steps to a
 // passable neighbor.
 pub spec fn keeps_leaving_rule(now: Forager, was: Forager, meadow: Meadow) -> Bool {
-  leaves = was.ticks_left <= 1 and now.body.intake < was.body.average and has_way_on(meadow, was.at)
+  is_poor = FineEnergy(now.body.intake) < was.body.average
+  leaves = was.ticks_left <= 1 and is_poor and has_way_on(meadow, was.at)
   if not leaves { return now.at == was.at }
   was.at.steps_to(now.at) == 1 and meadow.at(now.at).is_passable()
 }
@@ -38,7 +39,7 @@ pub spec fn keeps_accounts(now: Forager, was: Forager, meadow: Meadow) -> Bool {
     and now.body.fat == was.body.fat + eaten - spent
     and now.body.eaten == was.body.eaten + eaten
     and now.body.spent == was.body.spent + spent
-    and now.body.average == body.next_average(was.body.average, eaten, now.ticks_left == 0)
+    and now.body.average == body.next_average(was.body.average, eaten)
 }
 
 // `meadow` is as the elk found it when its turn came.

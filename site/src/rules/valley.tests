@@ -75,9 +75,9 @@ test "late snow on the tender grass keeps it young for a lagging herd" {
 test "left alone, Madder keeps up best in the first two years" {
   var valley = Valley()
   valley.pass_ticks(calendar.spring_ends)
-  expect valley.scores() == [92, 67, 52]
+  expect valley.scores() == [92, 73, 51]
   valley.pass_ticks(calendar.ticks_per_year)
-  expect valley.scores() == [90, 86, 54]
+  expect valley.scores() == [84, 81, 62]
 }
 
 test "on March 4, Madder's elder leaves a meal that's only a little below its average" {
@@ -99,7 +99,7 @@ test "a buried herd is woven as too late, and its score falls" {
   valley.pass_ticks(300)
   expect valley.herd(:madder).band.picks[woven..]
     == List.filled(20, Pick { timing: :late, freshness: 0 })
-  expect valley.scores() == [47, 46, 53]
+  expect valley.scores() == [47, 51, 50]
 }
 
 test "a herd that's kept buried until August only scores for the days before" {
@@ -118,7 +118,7 @@ test "a herd that has been buried for weeks sets out as soon as it's dug out" {
   bury_madder(edit valley)
   valley.pass_ticks(290)
   buried = valley.herd(:madder).elk.map(elk => elk.forager.at)
-  for spot in spots_in(17, 22) {
+  for spot in spots_in(16, 22) {
     while valley.meadow.at(spot).is_drift() { valley.dab(:sunshine, spot) }
   }
 
@@ -128,7 +128,7 @@ test "a herd that has been buried for weeks sets out as soon as it's dug out" {
 
 test "a straggler that's freed in August doesn't run on to the summit all through the fall" {
   var valley = opening_day()
-  drift = valley.herd(:indigo).elk[3].forager.at
+  drift = valley.herd(:indigo).elk[6].forager.at
   while valley.tick < 2450 {
     if valley.meadow.at(drift).snow < 2000 {
       for _ in 0..20 { valley.dab(:snow, drift) }
@@ -138,13 +138,13 @@ test "a straggler that's freed in August doesn't run on to the summit all throug
   }
 
   valley.pass_ticks(calendar.autumn_begins - 2450)
-  expect valley.herd(:indigo).elk[3].errand.mood == :hurry
-  expect valley.herd(:indigo).elk[3].forager.at.column == 15
+  expect valley.herd(:indigo).elk[6].errand.mood == :hurry
+  expect valley.herd(:indigo).elk[6].forager.at.column == 16
 
   // It only strolls toward its herd, and goes down with them when they come by.
   while valley.tick < calendar.Month.december.first_tick {
     valley.pass_ticks(10)
-    straggler = valley.herd(:indigo).elk[3]
+    straggler = valley.herd(:indigo).elk[6]
     expect straggler.errand.mood != :hurry and straggler.forager.at.column < 30
   }
 
