@@ -1,3 +1,4 @@
+import ./narrator { Narrator }
 import ./rules/fixtures { bury_madder, opening_day, spots_in }
 import ./rules/patch
 import ./rules/valley { Valley }
@@ -39,4 +40,33 @@ test "a herd that's buried on the move keeps its mood until its elder stands" {
   }
 
   expect madder_in(valley).doing == "Snowed in"
+}
+
+// Passes the days with Madder's elder, and no other elk, kept snowed in.
+fn strand_elder_until(edit valley: Valley, year: Int, tick: calendar.Tick) {
+  drift = valley.herd(:madder).elk[0].forager.at
+  while (valley.year, valley.tick) < (year, tick) {
+    while drift.around().any(next => valley.meadow.at(next).snow < 700) { valley.dab(:snow, drift) }
+    valley.pass_tick()
+    expect valley.herd(:madder).elk[0].forager.at == drift
+    expect madder_in(valley).doing != "Snowed in"
+  }
+}
+
+test "a herd goes home without an elder that's snowed in, and climbs again in the spring" {
+  set_time_limit(4m)
+  var valley = Valley(), narrator = Narrator()
+  for _ in 0..2700 { valley.pass_tick() }
+  expect calendar.date(valley.tick) == "September 18"
+
+  strand_elder_until(edit valley, 1, calendar.Month.december.first_tick)
+  in_december = valley.herd(:madder).elk.map(elk => elk.forager.at.column)
+  expect in_december.size == 9 and in_december[0] == 72
+  expect in_december[1..].all(column => column <= 16)
+  expect narrator.news(valley).has("Madder's elder is snowed in. Sunshine would open a way.")
+
+  strand_elder_until(edit valley, 2, 600)
+  expect calendar.date(valley.tick) == "April 14"
+  in_april = valley.herd(:madder).elk.map(elk => elk.forager.at.column)
+  expect in_april.size == 9 and in_april[1..].all(column => 12 <= column <= 30)
 }
