@@ -2,9 +2,9 @@
 import ./field_notes { FieldNotes }
 import ./rules/body
 import ./rules/calendar
-import ./rules/forager { has_way_on }
 import ./rules/grid
 import ./rules/herd { Dye, Herd }
+import ./rules/laws
 import ./rules/meadow { Meadow }
 import ./rules/terrain
 import ./rules/weather
@@ -22,13 +22,20 @@ pub data Report {
 }
 
 spec fn is_stuck(herd: Herd, meadow: Meadow) -> Bool {
-  elder = herd.elder() else return false
-  not elder.forager.is_moving() and not has_way_on(meadow, elder.forager.at)
+  not herd.elk.is_empty() and every elk in herd.elk { laws.is_snowed_in(elk, meadow) }
 }
 
 pub fn Report.of(world: World) -> Report {
   claim every place, herd in world.valley.herds {
     (result.herds[place].doing == "Snowed in") == is_stuck(herd, world.valley.meadow)
+  }
+
+  // Otherwise a label gives the leader's mood.
+  claim every place, herd in world.valley.herds {
+    herd.elk.is_empty() or is_stuck(herd, world.valley.meadow) or any leader in herd.elk {
+      laws.leads(leader, herd.elk, world.valley.meadow)
+        and result.herds[place].doing == leader.errand.mood.label
+    }
   }
 
   column = world.reel.target.round().to_int_clamped(0, grid.columns - 1)

@@ -90,6 +90,15 @@ pub fn Herd.pass_tick(edit self, edit meadow: Meadow, crowd: [Spot], tick: Tick)
   claim identical(meadow, laws.grazed_by_all(old meadow, old @elk))
   claim is_no_younger(meadow, old meadow)
 
+  // Every elk goes by the leader's place and the leader's own memory.
+  claim before Elk.pass_tick(guide: shown) {
+    any leader in old @elk {
+      laws.leads(leader, old @elk, old meadow)
+        and shown.at == leader.forager.at
+        and shown.memory == leader.memory
+    }
+  }
+
   // Only the elk that are clear of the drifts can earn the herd anything.
   spec underfoot = (old @elk).map(elk => (old meadow).at(elk.forager.at))
   spec clear = underfoot.filter(found => found.snow <= patch.wading_depth)

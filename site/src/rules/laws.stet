@@ -58,6 +58,24 @@ pub spec fn grazed_by(meadow: Meadow, was: Forager) -> Meadow {
   if grazes(was) { meadow.bitten(was.at) } else { meadow }
 }
 
+pub spec fn is_snowed_in(elk: Elk, meadow: Meadow) -> Bool {
+  elk.forager.ticks_left == 0 and not has_way_on(meadow, elk.forager.at)
+}
+
+// A herd's leader is its oldest elk that isn't snowed in, and of two the same age, the first to
+// have joined. If all are snowed in, it's the elder.
+pub spec fn leads(leader: Elk, all: [Elk], meadow: Meadow) -> Bool {
+  all.has(leader) and every other in all {
+    is_senior =
+      other.years < leader.years or other.years == leader.years and other.number >= leader.number
+    if is_snowed_in(leader, meadow) {
+      is_snowed_in(other, meadow) and is_senior
+    } else {
+      is_snowed_in(other, meadow) or is_senior
+    }
+  }
+}
+
 // The elk take their turns in order, so each gets what those before it have left.
 pub spec fn grazed_by_all(meadow: Meadow, elk: [Elk]) -> Meadow {
   last = elk.last() else return meadow
