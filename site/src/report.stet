@@ -79,7 +79,7 @@ fn HerdReport.of(herd: Herd, meadow: Meadow, is_followed: Bool) -> HerdReport {
 }
 
 fn doing(herd: Herd, meadow: Meadow) -> Str {
-  elder = herd.elder() else return "Gone"
-  if elder.forager.is_snowbound(meadow) { return "Snowed in" }
-  elder.errand.mood.label
+  leader = herd.leader(meadow) else return "Gone"
+  if leader.forager.is_snowbound(meadow) { return "Snowed in" }
+  leader.errand.mood.label
 }

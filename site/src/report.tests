@@ -1,5 +1,6 @@
 import ./narrator { Narrator }
 import ./rules/fixtures { bury_madder, opening_day, spots_in }
+import ./rules/herd { drifts_around, herd_of_four }
 import ./rules/patch
 import ./rules/valley { Valley }
 
@@ -69,4 +70,18 @@ test "a herd goes home without an elder that's snowed in, and climbs again in th
   expect calendar.date(valley.tick) == "April 14"
   in_april = valley.herd(:madder).elk.map(elk => elk.forager.at.column)
   expect in_april.size == 9 and in_april[1..].all(column => 12 <= column <= 30)
+}
+
+test "a label gives the leader's mood, and only says snowed in when the whole herd is" {
+  var herd = herd_of_four()
+
+  // The two youngest leap for the stopover, and are caught on the way.
+  var field = drifts_around(herd, [0, 1])
+  while not herd.elk[3].forager.is_moving() { herd.pass_tick(edit field, [], 600) }
+  field = drifts_around(herd, [0, 1, 2, 3])
+  while herd.elk.any(elk => elk.forager.is_moving()) { herd.pass_tick(edit field, [], 600) }
+
+  expect doing(herd, field) == "Snowed in"
+  expect doing(herd, drifts_around(herd, [0, 1, 2])) == "Leaping ahead"
+  expect doing(herd, drifts_around(herd, [1, 2])) == "Lingering"
 }

@@ -16,6 +16,10 @@ pub view Guide(on.close) {
       "stopovers that it remembers. It learns new ones where it finds fresh grass."
     </p>
     <p>
+      "A herd is led by its oldest elk that isn't snowed in, and goes by what that one remembers. "
+      "So it goes on without a buried elder, which leads again as soon as it has a way on."
+    </p>
+    <p>
       "Sunshine melts snow and ages grass. Late snow keeps grass as young as it is, but a deep drift "
       "bars the way. Saffron is new to the valley, and could use your help."
     </p>

@@ -1,4 +1,4 @@
-// A herd, which follows its oldest member.
+// A herd, which follows its oldest member that isn't snowed in.
 import ./band { Band }
 import ./body
 import ./calendar { Month, Tick }
@@ -80,6 +80,22 @@ pub fn Herd.elder(self) -> read Elk? {
   @elk.max_by(elk => (elk.years, -elk.number))
 }
 
+pub fn Herd.leader(self, meadow: Meadow) -> read Elk? {
+  claim (result is none) == @elk.is_empty()
+  claim if result is some(leader) { laws.leads(leader, @elk, meadow) }
+
+  // No herd is led by an elk that can't move while any other can, and a free elder always leads.
+  claim if result is some(leader) and leader.forager.is_snowbound(meadow) {
+    every other in @elk { other.forager.is_snowbound(meadow) }
+  }
+
+  claim if @elder() is some(elder) and not elder.forager.is_snowbound(meadow) {
+    result?.number == elder.number
+  }
+
+  @elk.max_by(elk => (not elk.forager.is_snowbound(meadow), elk.years, -elk.number))
+}
+
 pub fn Herd.middle_column(self) -> F32? {
   if @elk.is_empty() { return none }
   F32(@elk.sum(elk => elk.forager.at.column)) / F32(@elk.size) + 0.5
@@ -115,8 +131,8 @@ pub fn Herd.pass_tick(edit self, edit meadow: Meadow, crowd: [Spot], tick: Tick)
   }
 
   @band.pass_tick(tick, @elk.map(elk => meadow.at(elk.forager.at)))
-  elder = @elder() else return
-  guide = Guide { at: elder.forager.at, memory: elder.memory, home: @dye.home }
+  leader = @leader(meadow) else return
+  guide = Guide { at: leader.forager.at, memory: leader.memory, home: @dye.home }
   take_turns(edit @elk, edit meadow, guide, crowd, tick)
   @elk.retain(elk => not elk.forager.body.has_starved())
   if tick == Month.june.first_tick { @calve() }

@@ -63,3 +63,51 @@ test "the elk that are free go on just as if those that are snowed in weren't th
     for elk in free.elk { expect whole.elk[elk.number] == elk }
   }
 }
+
+// Elk aged 11, 8, 8 and 3, at columns 10, 20, 30 and 40. Only the third remembers a stopover.
+pub fn herd_of_four() -> Herd {
+  var herd = Herd { dye: :madder }
+  herd.add(11, spot(10, 5))
+  herd.add(8, spot(20, 5))
+  herd.add(8, spot(30, 5), [Stopover { at: spot(70, 5), tick: 600 }])
+  herd.add(3, spot(40, 5))
+  herd
+}
+
+// Flowering grass, with a drift around each of these elk.
+pub fn drifts_around(herd: Herd, numbers: [Int]) -> Meadow {
+  var field = lawn(1200)
+  for number in numbers {
+    for next in herd.elk[number].forager.at.around() { field.add_snow(next, 1000) }
+  }
+
+  field
+}
+
+test "the oldest elk that isn't snowed in leads, or the first of two, or else the elder" {
+  herd = herd_of_four()
+  cases: List<(List<Int>, Int)> = [
+    ([], 0),
+    ([0], 1),
+    ([0, 1], 2),
+    ([0, 1, 2, 3], 0),
+    ([0, 1, 2], 3),
+    ([1, 2], 0),
+  ]
+
+  for (buried, leader) in cases {
+    expect herd.leader(drifts_around(herd, buried))?.number == leader
+  }
+}
+
+fn mood_of_youngest(buried: [Int]) -> instinct.Mood {
+  var herd = herd_of_four()
+  var field = drifts_around(herd, buried)
+  while not herd.elk[3].forager.is_moving() { herd.pass_tick(edit field, [], 600) }
+  herd.elk[3].errand.mood
+}
+
+test "a herd goes by its leader's own memory" {
+  expect mood_of_youngest([0]) == :linger
+  expect mood_of_youngest([0, 1]) == :leap
+}

@@ -1,5 +1,5 @@
 // Where an elk goes once it has decided to leave a patch. That depends on the grass that it has
-// just tasted, and on the route that the oldest of its herd remembers.
+// just tasted, and on the route that its herd's leader remembers.
 import ./calendar { Tick }
 import ./forager { Pace, Step }
 import ./grid { Spot, nearest_spot }
@@ -25,7 +25,7 @@ const head_start = 70
 
 pub data Errand { mood: Mood, goal: Spot }
 
-// What a herd's elder shows the others.
+// What a herd's leader shows the others.
 pub data Guide { at: Spot, memory: Memory, home: Spot }
 
 // `place` is the elk's number, which gives it a position of its own in the herd.
@@ -113,7 +113,7 @@ fn hurry(elk: Situation, guide: Guide, meadow: Meadow) -> Errand? {
   Errand { mood: :hurry, goal: nearest_spot(elk.at.column + columns, lane) }
 }
 
-// A stroll to the best of the next patches, keeping near the elder and out of the others' way.
+// A stroll to the best of the next patches, keeping near the leader and out of the others' way.
 fn linger(elk: Situation, guide: Guide, meadow: Meadow, crowd: [Spot]) -> Errand {
   open = elk.at.around().filter(next => next != elk.at and meadow.at(next).is_passable())
   best = open.max_by(next => {

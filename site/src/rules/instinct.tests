@@ -6,8 +6,8 @@ const nearby = Stopover { at: spot(27, 3), tick: 900 }
 const far_off = Stopover { at: spot(45, 8), tick: 1200 }
 
 // The elk in place 6 keeps to the middle of its herd.
-fn errand_at(tick: Tick, field: Meadow, route: [Stopover], elder_at: Spot = here) -> Errand {
-  guide = Guide { at: elder_at, memory: Memory(route), home: spot(4, 5) }
+fn errand_at(tick: Tick, field: Meadow, route: [Stopover], leader_at: Spot = here) -> Errand {
+  guide = Guide { at: leader_at, memory: Memory(route), home: spot(4, 5) }
   choose_errand(Situation { at: here, place: 6, tick }, guide, field, [])
 }
 
@@ -34,7 +34,7 @@ test "late snow cuts a leap short" {
   expect errand_at(1200, field, [far_off]) == Errand { mood: :leap, goal: spot(29, 8) }
 }
 
-test "a straggler hurries after its elder" {
+test "a straggler hurries after its leader" {
   expect errand_at(600, lawn(500), [], spot(27, 5)) == Errand { mood: :hurry, goal: spot(27, 5) }
 }
 
@@ -42,6 +42,6 @@ test "in September it heads home, whatever it remembers" {
   expect errand_at(2600, lawn(500), [far_off]) == Errand { mood: :descend, goal: spot(6, 5) }
 }
 
-test "one that's nearly home in September doesn't run back up to its elder" {
+test "one that's nearly home in September doesn't run back up to its leader" {
   expect errand_at(2600, lawn(5000), [], spot(90, 5)).mood == :linger
 }
