@@ -147,6 +147,9 @@ test "the strip and its labels show Madder in step with the spring, and Saffron 
   expect tab.texts(css(".dye-madder > *"))
     == ["Madder Lingering", "72% fresh", "7 elk · 26 kg of fat each"]
   expect tab.texts(css(".herd > b")) == ["72% fresh", "55% fresh", "55% fresh"]
+
+  // Indigo's have 23.95 kg each.
+  expect tab.texts(css(".dye-indigo > small")) == ["7 elk · 24 kg of fat each"]
 }
 
 test "a herd that's brushed under a drift is labeled snowed in, and woven in bare brown wool" {

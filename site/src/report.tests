@@ -1,6 +1,6 @@
 import ./narrator { Narrator }
-import ./rules/fixtures { bury_madder, opening_day, spots_in }
-import ./rules/herd { drifts_around, herd_of_four }
+import ./rules/fixtures { bury_madder, lawn, opening_day, spots_in }
+import ./rules/herd { drifts_around, herd_of_four, herd_with_fat }
 import ./rules/patch
 import ./rules/valley { Valley }
 
@@ -84,4 +84,12 @@ test "a label gives the leader's mood, and only says snowed in when the whole he
   expect doing(herd, field) == "Snowed in"
   expect doing(herd, drifts_around(herd, [0, 1, 2])) == "Leaping ahead"
   expect doing(herd, drifts_around(herd, [1, 2])) == "Lingering"
+}
+
+test "a label gives the mean fat to the nearest kilogram, and a half goes up" {
+  for (grams, shown) in [(26_500, 27), (26_490, 26), (26_900, 27)] {
+    mean = grams * body.energy_per_kilogram / 1000
+    herd = herd_with_fat([mean - 900_000, mean + 300_000, mean + 300_000, mean + 300_000])
+    expect HerdReport.of(herd, lawn(500), false).mean_fat == shown
+  }
 }

@@ -1,3 +1,4 @@
+import ./elk { with_fat }
 import ./fixtures { lawn, spot }
 import ./grid
 import ./patch
@@ -110,4 +111,10 @@ fn mood_of_youngest(buried: [Int]) -> instinct.Mood {
 test "a herd goes by its leader's own memory" {
   expect mood_of_youngest([0]) == :linger
   expect mood_of_youngest([0, 1]) == :leap
+}
+
+pub fn herd_with_fat(fats: [Int; 4]) -> Herd {
+  var herd = herd_of_four()
+  for place, edit elk in herd.elk { elk = with_fat(elk, fats[place]) }
+  herd
 }
