@@ -25,6 +25,13 @@ spec fn is_stuck(herd: Herd, meadow: Meadow) -> Bool {
   not herd.elk.is_empty() and every elk in herd.elk { laws.is_snowed_in(elk, meadow) }
 }
 
+// The mean is less than half a kilogram above the figure, and no more than half below it.
+spec fn is_nearest_mean_fat(kilograms: Int, herd: Herd) -> Bool {
+  excess = herd.elk.sum(elk => elk.forager.body.fat) - kilograms * 200_000 * herd.elk.size
+  if herd.elk.is_empty() { return kilograms == 0 }
+  -100_000 * herd.elk.size <= excess < 100_000 * herd.elk.size
+}
+
 pub fn Report.of(world: World) -> Report {
   claim every place, herd in world.valley.herds {
     (result.herds[place].doing == "Snowed in") == is_stuck(herd, world.valley.meadow)
@@ -36,6 +43,10 @@ pub fn Report.of(world: World) -> Report {
       laws.leads(leader, herd.elk, world.valley.meadow)
         and result.herds[place].doing == leader.errand.mood.label
     }
+  }
+
+  claim every place, herd in world.valley.herds {
+    is_nearest_mean_fat(result.herds[place].mean_fat, herd)
   }
 
   column = world.reel.target.round().to_int_clamped(0, grid.columns - 1)
