@@ -78,11 +78,12 @@ pub data HerdReport {
 
 fn HerdReport.of(herd: Herd, meadow: Meadow, is_followed: Bool) -> HerdReport {
   total_fat = herd.elk.sum(elk => elk.forager.body.fat)
+  kilogram_each = max(herd.elk.size, 1) * body.energy_per_kilogram
   HerdReport {
     dye: herd.dye,
     doing: doing(herd, meadow),
     size: herd.elk.size,
-    mean_fat: total_fat / max(herd.elk.size, 1) / body.energy_per_kilogram,
+    mean_fat: (total_fat + kilogram_each / 2).floor_div(kilogram_each),
     score: herd.band.score(),
     last_score: herd.band.last_spring,
     is_followed,
