@@ -63,10 +63,19 @@ pub fn leave(event: PointerEvent) {
 // With Ctrl, it's a pinch or a zoom. Otherwise the browser mustn't act on it too, since it may take
 // a sideways swipe for Back, and the valley would be lost.
 pub fn turn_wheel(event: PointerEvent) {
+  claim if event.ctrl {
+    ask never called and keep_from_browser never called
+  } else {
+    ask called and keep_from_browser called
+  }
+
   if event.ctrl { return }
-  event.prevent_default()
+  keep_from_browser(event)
   ask(:wind_by(F32(event.dx + event.dy) / 40))
 }
+
+// A claim can name this call, though it can't name the method.
+fn keep_from_browser(event: PointerEvent) { event.prevent_default() }
 
 // `shift` is a share of the view's width and height.
 pub fn nudge_brush(shift: Vec2) {
