@@ -176,6 +176,27 @@ test "a herd that's brushed under a drift is labeled snowed in, and woven in bar
   }
 }
 
+test "a buried elder keeps its title and is told of, while the label gives the next one's mood" {
+  set_time_limit(20m)
+  tab = open_valley()
+  tab.click("Late snow")
+  madder = copy world.World().valley.herd(:madder).elk
+  expect (madder[0].errand.mood, madder[1].errand.mood) == (:linger, :hurry)
+  at = madder[0].forager.at
+  tab.set_gpu_drawing(false)
+  (x, y) = point_of(tab, F32(at.column) + 0.5, F32(at.row) + 0.5)
+  tab.point_at(css(".painting"), x, y)
+  tab.pointer_down()
+  wait(1s)
+  tab.pointer_up()
+  tab.press("e")
+  wait(200ms)
+  expect tab.texts(css(".elk-card > *"))[..2]
+    == ["Madder elder, aged 11", "Snowed in, with no way on"]
+  expect tab.has_text(css(".toast"), "Madder's elder is snowed in.")
+  expect tab.texts(css(".herd.dye-madder em")) == ["Hurrying"]
+}
+
 test "a remembered stopover has a pennant, and the followed herd's route is sewn in" {
   set_time_limit(20m)
   tab = open_valley()
