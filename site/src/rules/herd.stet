@@ -181,5 +181,12 @@ pub fn Herd.pass_winter(edit self) {
   proof filter_same(old @elk, elk => elk.years + 1 < lifespan, elk => elk.years < 13)
 
   for edit elk in @elk { elk.pass_winter() }
-  while @elk.size < fewest_elk { @add(2, @dye.home) }
+  spec spared = @elk
+  while @elk.size < fewest_elk {
+    invariant spared.size <= @elk.size <= max(spared.size, 3)
+    invariant every place in 0..spared.size { identical(@elk[place], spared[place]) }
+    invariant every place in spared.size..@elk.size { laws.is_new(@elk[place], 2, 24) }
+
+    @add(2, @dye.home)
+  }
 }
