@@ -1,9 +1,8 @@
 // What the page says about the world, in words and numbers.
 import ./field_notes { FieldNotes }
-import ./rules/body
 import ./rules/calendar
 import ./rules/grid
-import ./rules/herd { Dye, Herd }
+import ./rules/herd { Dye, Herd, mean_fat }
 import ./rules/laws
 import ./rules/meadow { Meadow }
 import ./rules/terrain
@@ -77,13 +76,11 @@ pub data HerdReport {
 }
 
 fn HerdReport.of(herd: Herd, meadow: Meadow, is_followed: Bool) -> HerdReport {
-  total_fat = herd.elk.sum(elk => elk.forager.body.fat)
-  kilogram_each = max(herd.elk.size, 1) * body.energy_per_kilogram
   HerdReport {
     dye: herd.dye,
     doing: doing(herd, meadow),
     size: herd.elk.size,
-    mean_fat: (total_fat + kilogram_each / 2).floor_div(kilogram_each),
+    mean_fat: mean_fat(herd.elk) else 0,
     score: herd.band.score(),
     last_score: herd.band.last_spring,
     is_followed,

@@ -1,4 +1,5 @@
 import ./narrator { Narrator }
+import ./rules/body
 import ./rules/fixtures { bury_madder, lawn, opening_day, spots_in }
 import ./rules/herd { drifts_around, herd_of_four, herd_with_fat }
 import ./rules/patch

@@ -1,9 +1,12 @@
 // Checks a tick of the whole valley against the rules as README.md gives them. It works out each
 // figure for itself, so that it shares no slip with the code or the claims. Only the weather, and
 // an elk's choice of patch and pace, are taken from the valley.
+import ./elk { Elk }
 import ./forager { Forager, Pace }
 import ./grid { Spot }
+import ./herd { Herd }
 import ./patch { Patch }
+import ./tally { Tally }
 import ./valley { Valley }
 
 // What a test can show that it has met.
@@ -23,6 +26,7 @@ pub fn pass_audited_tick(edit valley: Valley, edit met: Set<Event>) {
   expect valley.herds.map(herd => herd.dye) == [:madder, :indigo, :saffron]
   for place, herd in valley.herds {
     earlier = before.herds[place].elk
+    var tally = copy before.herds[place].tally, too_old = 0
     for was in earlier {
       turn = take_turn(was.forager, patches, edit leaves)
       if turn.is_stuck { met.add(:snowed_in) }
@@ -34,9 +38,13 @@ pub fn pass_audited_tick(edit valley: Valley, edit met: Set<Event>) {
           if turn.leaves and now.errand.mood == :leap { met.add(:leap) }
           if turn.leaves and now.errand.mood == :descend { met.add(:way_home) }
         }
-        [] if is_too_old => { met.add(:old_age) }
+        [] if is_too_old => {
+          too_old += 1
+          met.add(:old_age)
+        }
         [] => {
           expect was.forager.body.fat + turn.meal - turn.upkeep <= turn.most_effort
+          tally.starved += 1
           met.add(:starving)
         }
         else => panic("two elk share a number")
@@ -48,7 +56,14 @@ pub fn pass_audited_tick(edit valley: Valley, edit met: Set<Event>) {
       expect (elk.years, elk.forager.body.fat)
         == if is_new_year { (2, 4_800_000) } else { (0, 2_400_000) }
       expect elk.forager.body.average == 1500
+      if not is_new_year { tally.born += 1 }
       met.add(if is_new_year { :stranger } else { :calving })
+    }
+
+    if is_new_year {
+      expect_year_counted(herd, earlier, tally, too_old)
+    } else {
+      expect herd.tally == tally and herd.last_year == before.herds[place].last_year
     }
 
     expect herd.elk.all(elk => patches[index_of(elk.forager.at)].ground == :turf)
@@ -62,6 +77,19 @@ pub fn pass_audited_tick(edit valley: Valley, edit met: Set<Event>) {
       expect found.age >= before.meadow.patches[index].age and found.leaf == leaves[index]
     }
   }
+}
+
+// An elk of thirteen that's gone may have starved first, which herd.tests tells apart.
+fn expect_year_counted(herd: Herd, earlier: [Elk], tally: Tally, too_old: Int) {
+  year = herd.last_year else panic("a year has just ended")
+  left = herd.elk.filter(elk => earlier.any(was => was.number == elk.number))
+  expect (year.began, year.born, year.left) == (tally.began, tally.born, left.size)
+  expect year.starved + year.died_old == tally.starved + too_old and year.died_old <= too_old
+  expect year.died_old >= earlier.count(was => was.years == 13 and was.forager.body.fat > 3400)
+
+  kilograms = F64(left.sum(elk => elk.forager.body.fat)) / 200_000.0 / F64(left.size)
+  expect year.mean_fat == if left.is_empty() { none } else { (kilograms + 0.5).floor().to_int() }
+  expect herd.tally == Tally { began: herd.elk.size }
 }
 
 // What the rules say of one elk's tick. One that leaves may choose any pace.

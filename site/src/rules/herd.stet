@@ -9,6 +9,7 @@ import ./laws
 import ./meadow { Meadow, is_no_younger }
 import ./memory { Stopover }
 import ./patch
+import ./tally { HerdYear, Tally }
 
 const most_elk = 11
 const fewest_elk = 3
@@ -27,11 +28,15 @@ pub type Herd {
   pub readonly dye: Dye,
   pub readonly elk: List<Elk> = [],
   pub readonly band: Band = Band(),
+  pub readonly tally: Tally = Tally {},
+  pub readonly last_year: HerdYear? = none,
   next_number: Int = 0,
 }
   // No two elk share a number, which is how a card and a puppet find theirs.
   claim @next_number >= 0 and every elk in @elk { 0 <= elk.number < @next_number }
   claim @elk.all_distinct(elk => elk.number)
+  // No elk comes or goes uncounted.
+  claim @tally.began + @tally.born - @tally.starved == @elk.size
 
 pub fn Herd.new(dye: Dye) -> Herd {
   var herd = Herd { dye }
@@ -64,6 +69,7 @@ fn first_route(dye: Dye) -> List<Stopover> {
 fn Herd.add(edit self, years: Int, at: Spot, route: [Stopover] = []) {
   @elk.push(Elk(@next_number, years, at, route))
   @next_number += 1
+  if years == 0 { @tally.born += 1 } else { @tally.began += 1 }
 }
 
 pub fn Herd.elder(self) -> read Elk? {
@@ -101,6 +107,13 @@ pub fn Herd.middle_column(self) -> F32? {
   F32(@elk.sum(elk => elk.forager.at.column)) / F32(@elk.size) + 0.5
 }
 
+// It's in kilograms, to the nearest one, with a half going up.
+pub fn mean_fat(all: [Elk]) -> Int? {
+  if all.is_empty() { return none }
+  kilogram_each = all.size * body.energy_per_kilogram
+  (all.sum(elk => elk.forager.body.fat) + kilogram_each / 2).floor_div(kilogram_each)
+}
+
 pub fn Herd.pass_tick(edit self, edit meadow: Meadow, crowd: [Spot], tick: Tick) {
   claim laws.herd_has_ticked(@elk, old @elk, old meadow, tick)
   claim identical(meadow, laws.grazed_by_all(old meadow, old @elk))
@@ -134,6 +147,7 @@ pub fn Herd.pass_tick(edit self, edit meadow: Meadow, crowd: [Spot], tick: Tick)
   leader = @leader(meadow) else return
   guide = Guide { at: leader.forager.at, memory: leader.memory, home: @dye.home }
   take_turns(edit @elk, edit meadow, guide, crowd, tick)
+  @tally.starved += @elk.count(elk => elk.forager.body.has_starved())
   @elk.retain(elk => not elk.forager.body.has_starved())
   if tick == Month.june.first_tick { @calve() }
 }
@@ -174,12 +188,24 @@ pub fn Herd.pass_winter(edit self) {
   claim @elk.size >= 3
   claim laws.herd_has_wintered(@elk, old @elk)
 
+  (score, before_winter) = (@band.score(), @elk.size)
   @band.pass_winter()
   @elk.retain(elk => elk.years + 1 < lifespan)
 
   // These are the elk that the claim spares.
   proof filter_same(old @elk, elk => elk.years + 1 < lifespan, elk => elk.years < 13)
 
+  @last_year = HerdYear {
+    score,
+    began: @tally.began,
+    born: @tally.born,
+    starved: @tally.starved,
+    died_old: before_winter - @elk.size,
+    left: @elk.size,
+    mean_fat: mean_fat(@elk),
+  }
+
+  @tally = Tally { began: @elk.size }
   for edit elk in @elk { elk.pass_winter() }
   spec spared = @elk
   while @elk.size < fewest_elk {

@@ -118,3 +118,28 @@ pub fn herd_with_fat(fats: [Int; 4]) -> Herd {
   for place, edit elk in herd.elk { elk = with_fat(elk, fats[place]) }
   herd
 }
+
+test "an elk that starves on the year's last tick starved, whatever its age" {
+  var herd = Herd { dye: :madder }, field = Meadow(_ => patch.Patch(:turf, patch.deepest_snow))
+  for years in [13, 13, 5, 5] { herd.add(years, spot(10, 5)) }
+  for place in [0, 2] { herd.elk[place] = with_fat(herd.elk[place], 1) }
+
+  // Once the patch is cropped, no bite of it pays for a tick.
+  for _ in 0..100 { _ = field.bite(spot(10, 5)) }
+  herd.pass_tick(edit field, [], 3599)
+  herd.pass_winter()
+  expect herd.last_year
+    == HerdYear { score: 0, began: 4, born: 0, starved: 2, died_old: 1, left: 1, mean_fat: 24 }
+  expect herd.tally == Tally { began: 3 }
+}
+
+test "a year that no elk comes through has no mean fat, and its strangers begin the next" {
+  var herd = Herd { dye: :madder }
+  herd.add(13, spot(10, 5))
+  herd.pass_winter()
+  expect herd.last_year
+    == HerdYear { score: 0, began: 1, born: 0, starved: 0, died_old: 1, left: 0, mean_fat: none }
+  herd.pass_winter()
+  expect herd.last_year
+    == HerdYear { score: 0, began: 3, born: 0, starved: 0, died_old: 0, left: 3, mean_fat: 24 }
+}
