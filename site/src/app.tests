@@ -157,7 +157,7 @@ test "a herd that's brushed under a drift is labeled snowed in, and woven in bar
   tab = open_valley()
   tab.click("Late snow")
   tab.set_gpu_drawing(false)
-  for elk in world.World().valley.herd(:madder).elk {
+  for elk in world.World().valleys.painted.herd(:madder).elk {
     (x, y) = point_of(tab, F32(elk.forager.at.column) + 0.5, F32(elk.forager.at.row) + 0.5)
     tab.point_at(css(".painting"), x, y)
     tab.pointer_down()
@@ -180,7 +180,7 @@ test "a buried elder keeps its title and is told of, while the label gives the n
   set_time_limit(20m)
   tab = open_valley()
   tab.click("Late snow")
-  madder = copy world.World().valley.herd(:madder).elk
+  madder = copy world.World().valleys.painted.herd(:madder).elk
   expect (madder[0].errand.mood, madder[1].errand.mood) == (:linger, :hurry)
   at = madder[0].forager.at
   tab.set_gpu_drawing(false)
@@ -215,7 +215,7 @@ test "pointing at an elk shows its card, until the pointer leaves" {
   wait(200ms)
   expect color_on(tab, site.x, site.y, 1.25).b > 170
   expect tab.is_visible("Saffron elder, aged 11") and tab.is_visible("Remembers 0 stopovers")
-  body = world.World().valley.herd(:saffron).elk[0].forager.body
+  body = world.World().valleys.painted.herd(:saffron).elk[0].forager.body
   expect tab.attribute(css("[aria-label=Intake]"), "aria-valuenow") == "{body.intake / 100}"
   expect tab.attribute(css("[aria-label^=Recent]"), "aria-valuenow")
     == "{body.average.to_int(:floor) / 100}"

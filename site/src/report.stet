@@ -32,34 +32,36 @@ spec fn is_nearest_mean_fat(kilograms: Int, herd: Herd) -> Bool {
 }
 
 pub fn Report.of(world: World) -> Report {
-  claim every place, herd in world.valley.herds {
-    (result.herds[place].doing == "Snowed in") == is_stuck(herd, world.valley.meadow)
+  spec painted = world.valleys.painted
+  claim every place, herd in painted.herds {
+    (result.herds[place].doing == "Snowed in") == is_stuck(herd, painted.meadow)
   }
 
   // Otherwise a label gives the leader's mood.
-  claim every place, herd in world.valley.herds {
-    herd.elk.is_empty() or is_stuck(herd, world.valley.meadow) or any leader in herd.elk {
-      laws.leads(leader, herd.elk, world.valley.meadow)
+  claim every place, herd in painted.herds {
+    herd.elk.is_empty() or is_stuck(herd, painted.meadow) or any leader in herd.elk {
+      laws.leads(leader, herd.elk, painted.meadow)
         and result.herds[place].doing == leader.errand.mood.label
     }
   }
 
-  claim every place, herd in world.valley.herds {
+  claim every place, herd in painted.herds {
     is_nearest_mean_fat(result.herds[place].mean_fat, herd)
   }
 
+  valley = world.valleys.painted
   column = world.reel.target.round().to_int_clamped(0, grid.columns - 1)
   Report {
-    date: calendar.date(world.valley.tick),
-    year: world.valley.year,
-    spring: weather.spring_of(world.valley.year).title,
+    date: calendar.date(valley.tick),
+    year: valley.year,
+    spring: weather.spring_of(valley.year).title,
     place: terrain.place_name(column),
     center: world.reel.center,
     column,
     notes: world.field_notes(),
-    herds: world.valley.herds.map(herd => {
+    herds: valley.herds.map(herd => {
       is_followed = world.reel.is_following and world.reel.herd == herd.dye
-      HerdReport.of(herd, world.valley.meadow, is_followed)
+      HerdReport.of(herd, valley.meadow, is_followed)
     }),
   }
 }

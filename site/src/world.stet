@@ -11,7 +11,7 @@ import ./rules/brush { Paint }
 import ./rules/herd { Dye }
 import ./rules/laws
 import ./rules/meadow { is_no_younger }
-import ./rules/valley { Valley }
+import ./rules/valleys { Valleys }
 
 pub const steps_per_second = 60
 const phases_per_tick = 6
@@ -42,7 +42,7 @@ pub type Request =
   | stop_watching
 
 pub type World {
-  pub readonly valley: Valley,
+  pub readonly valleys: Valleys,
   pub readonly painting: Painting,
   pub readonly reel: Reel = Reel(),
   paint: Paint = :sunshine,
@@ -55,14 +55,14 @@ pub type World {
   claim 0 <= @phase < phases_per_tick
 
 pub fn World.new() -> World {
-  var valley = Valley()
-  for _ in 0..opening_tick { valley.pass_tick() }
-  World { painting: Painting(valley), valley }
+  var valleys = Valleys()
+  for _ in 0..opening_tick { valleys.pass_tick() }
+  World { painting: Painting(valleys.painted), valleys }
 }
 
 // The size is in pixels.
 pub fn World.resize(edit self, width: Int, height: Int) {
-  claim identical(@valley, old @valley)
+  claim identical(@valleys, old @valleys)
 
   @canvas_size = vec2(F32(max(width, 1)), F32(max(height, 1)))
 }
@@ -70,10 +70,10 @@ pub fn World.resize(edit self, width: Int, height: Int) {
 spec fn World.is_brushing(self) -> Bool { @pointer is some(pointer) and pointer.is_pressed }
 
 pub fn World.grant(edit self, request: Request) {
-  claim laws.is_only_painted(@valley, old @valley)
+  claim laws.is_only_painted(@valleys.painted, old @valleys.painted)
 
   // Nothing but a pressed brush changes the valley at all.
-  claim identical(@valley, old @valley) or request is :point(pointer) and pointer.is_pressed
+  claim identical(@valleys, old @valleys) or request is :point(pointer) and pointer.is_pressed
   claim @is_brushing() == match request {
     :point(pointer) => pointer.is_pressed
     :stop_pointing => false
@@ -96,7 +96,7 @@ pub fn World.grant(edit self, request: Request) {
 fn World.next_to_watch(self) -> ElkId? {
   dye = @reel.herd
   latest = if @watched is some(id) and id.dye == dye { id.number } else { -1 }
-  next = try @valley.herd(dye).elk.first_where(elk => elk.number > latest)
+  next = try @valleys.painted.herd(dye).elk.first_where(elk => elk.number > latest)
   ElkId { dye, number: next.number }
 }
 
@@ -119,45 +119,43 @@ fn World.move_brush(edit self, pointer: Pointer) {
 
 fn World.dab(edit self, place: Vec2) {
   @painting.add_sparkle(place, @paint)
-  if spot_near(site_at(place)) is some(spot) { @valley.dab(@paint, spot) }
+  if spot_near(site_at(place)) is some(spot) { @valleys.dab(@paint, spot) }
 }
 
 // The brush and the crank still work while the valley is paused.
 pub fn World.step(edit self, speed: Speed) {
   // A step is one tick of the valley if that's due, and otherwise none.
   spec is_due = old @phase + speed.phases_per_step >= 6
+  spec was = old @valleys.painted
   claim if is_due {
-    laws.valley_has_ticked(@valley, old @valley)
+    laws.valley_has_ticked(@valleys.painted, was)
   } else {
-    laws.is_only_painted(@valley, old @valley)
+    laws.is_only_painted(@valleys.painted, was)
   }
 
   claim @phase == (old @phase + speed.phases_per_step) % 6
-  claim if speed == :paused { identical(@valley.herds, old @valley.herds) }
+  claim if speed == :paused { identical(@valleys.painted.herds, was.herds) }
 
   // Unless the brush is down, the meadow only changes by the weather and the elk's bites.
   claim @is_brushing() == old @is_brushing()
-  claim if not @is_brushing() and not is_due { identical(@valley, old @valley) }
-  claim if not @is_brushing() and is_due and not laws.is_last_tick(old @valley.tick) {
-    identical(
-      @valley.meadow,
-      laws.grazed_by_herds((old @valley).after_weather(), old @valley.herds),
-    )
+  claim if not @is_brushing() and not is_due { identical(@valleys, old @valleys) }
+  claim if not @is_brushing() and is_due and not laws.is_last_tick(was.tick) {
+    identical(@valleys.painted.meadow, laws.grazed_by_herds(was.after_weather(), was.herds))
   }
 
   // Whatever the tick is, no grass is younger within a year.
-  claim if @valley.year == old @valley.year { is_no_younger(@valley.meadow, old @valley.meadow) }
+  claim if @valleys.painted.year == was.year { is_no_younger(@valleys.painted.meadow, was.meadow) }
 
   @steps += 1
   @phase += speed.phases_per_step
   if @phase >= phases_per_tick {
     @phase -= phases_per_tick
-    @valley.pass_tick()
+    @valleys.pass_tick()
   }
 
   if @ring() is some(ring) and ring.is_pressed { @dab(ring.place) }
-  @reel.step(@valley, @stage().size.x)
-  @painting.follow(@valley, F32(@phase) / F32(phases_per_tick))
+  @reel.step(@valleys.painted, @stage().size.x)
+  @painting.follow(@valleys.painted, F32(@phase) / F32(phases_per_tick))
 }
 
 pub fn World.attention(self) -> Attention {
@@ -171,8 +169,9 @@ fn World.ring(self) -> Ring? {
 
 pub fn World.field_notes(self) -> FieldNotes? {
   id = try @watched
-  herd = @valley.herd(id.dye)
-  FieldNotes.of(try herd.elk.first_where(elk => elk.number == id.number), herd, @valley.meadow)
+  herd = @valleys.painted.herd(id.dye)
+  watched = try herd.elk.first_where(elk => elk.number == id.number)
+  FieldNotes.of(watched, herd, @valleys.painted.meadow)
 }
 
 pub fn World.stage(self) -> Stage {
@@ -182,6 +181,6 @@ pub fn World.stage(self) -> Stage {
     size,
     pixel: size.y / @canvas_size.y,
     time: F32(@steps) / F32(steps_per_second),
-    tick: F32(@valley.tick),
+    tick: F32(@valleys.painted.tick),
   }
 }

@@ -14,10 +14,10 @@ fn World.point_at(edit self, column: F32, row: F32, is_pressed: Bool) {
 test "the valley ticks ten times a second, or forty when hurried, or not at all" {
   var world = World()
   world.run(3)
-  expect world.valley.tick == opening_tick + 30
+  expect world.valleys.painted.tick == opening_tick + 30
   world.run(1, :fast)
   world.run(1, :paused)
-  expect world.valley.tick == opening_tick + 70
+  expect world.valleys.painted.tick == opening_tick + 70
 }
 
 test "one quick stroke of snow leaves an unbroken drift" {
@@ -26,19 +26,19 @@ test "one quick stroke of snow leaves an unbroken drift" {
   world.point_at(8.5, -1, true)
   world.point_at(8.5, 13, true)
   for row in 0..12 {
-    expect not world.valley.meadow.at(spot(8, row)).is_passable()
-    expect world.valley.meadow.at(spot(10, row)).snow == 0
+    expect not world.valleys.painted.meadow.at(spot(8, row)).is_passable()
+    expect world.valleys.painted.meadow.at(spot(10, row)).snow == 0
   }
 }
 
 test "hovering over the slope or brushing the sky changes nothing" {
   var world = World()
-  before = world.valley.meadow
+  before = world.valleys.painted.meadow
   world.point_at(8, 5, false)
   world.run(1, :paused)
   world.point_at(15, -6, true)
   world.run(1, :paused)
-  expect world.valley.meadow == before
+  expect world.valleys.painted.meadow == before
 }
 
 // What a viewer can do. A captured pointer can be well outside the view, and a window any shape.
@@ -74,18 +74,41 @@ test "whatever the viewer does, only time moves the elk, and the view stays on t
   set_time_limit(4m)
   var world = World(), sixths = 0
   for act in acts {
-    before = world.valley
+    before = world.valleys.painted
     world.act(act)
     match act {
       :wait(:gentle, steps) => sixths += steps
       :wait(:fast, steps) => sixths += 4 * steps
-      else => expect world.valley.herds == before.herds
+      else => expect world.valleys.painted.herds == before.herds
     }
 
-    expect world.valley.tick == opening_tick + sixths / 6
+    expect world.valleys.painted.tick == opening_tick + sixths / 6
     expect 0 < world.reel.center < 96
-    for index, found in world.valley.meadow.patches {
+    for index, found in world.valleys.painted.meadow.patches {
       expect found.age >= before.meadow.patches[index].age
     }
+  }
+}
+
+test "a year is painted from the first dab that lands on the slope" {
+  var world = World()
+  world.point_at(8, 5, false)
+  world.run(1)
+  world.point_at(15, -6, true)
+  world.run(1)
+  expect world.valleys.alone is none
+
+  world.grant(:stop_pointing)
+  unpainted = world.valleys.painted
+  world.point_at(8, 5, true)
+  expect world.valleys.alone?.valley == unpainted and world.valleys.painted != unpainted
+}
+
+test "pausing stops both valleys, and hurrying keeps them on the same tick" {
+  var world = World()
+  world.point_at(8, 5, true)
+  for (speed, tick) in [(Speed.paused, 560), (:fast, 600), (:paused, 600), (:gentle, 610)] {
+    world.run(1, speed)
+    expect world.valleys.painted.tick == tick and world.valleys.alone?.valley.tick == tick
   }
 }

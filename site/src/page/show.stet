@@ -57,7 +57,7 @@ task play {
       unspent -= step_seconds
     }
 
-    for line in narrator.news(world.valley) { toasts.show(line, duration: 8s) }
+    for line in narrator.news(world.valleys.painted) { toasts.show(line, duration: 8s) }
     for screen, canvas in @canvases { draw(edit world, screen, canvas) }
   }
 }
@@ -69,7 +69,7 @@ fn draw(edit world: World, screen: Screen, canvas: HTMLCanvasElement) {
       world.resize(canvas.width, canvas.height)
       world.painting.draw(canvas, world.stage(), world.attention())
     }
-    :strip => weaving.draw(canvas, world.valley.herds, world.stage().time)
+    :strip => weaving.draw(canvas, world.valleys.painted.herds, world.stage().time)
     :overview => world.painting.draw_overview(canvas, world.stage())
   }
 }

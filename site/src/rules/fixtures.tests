@@ -1,8 +1,10 @@
 // Simple meadows and valleys for other tests to use.
+import ./calendar { Tick }
 import ./grid { Spot }
 import ./meadow { Meadow }
 import ./patch { Age, Patch, Snow }
 import ./valley { Valley }
+import ./valleys { Valleys }
 
 pub fn spot(column: grid.Column, row: grid.Row) -> Spot { Spot { column, row } }
 
@@ -33,5 +35,39 @@ pub fn spots_in(first: grid.Column, last: grid.Column) -> List<Spot> {
 pub fn bury_madder(edit valley: Valley) {
   while spots_in(16, 22).any(found => valley.meadow.at(found).snow < patch.deepest_snow) {
     for center in spots_in(17, 21) { valley.dab(:snow, center) }
+  }
+}
+
+pub fn opening_valleys() -> Valleys {
+  var valleys = Valleys()
+  pass_until(edit valleys, 1, 560)
+  valleys
+}
+
+pub fn pass_until(edit valleys: Valleys, year: Int, tick: Tick) {
+  while (valleys.painted.year, valleys.painted.tick) < (year, tick) { valleys.pass_tick() }
+}
+
+// The wall is ten dabs of late snow on each patch of column 30, every 184 ticks from 560 to August.
+pub fn paint_wall_until(edit valleys: Valleys, end: Tick) {
+  for tick in valleys.painted.tick..end {
+    if 560 <= tick < 2400 and (tick - 560) % 184 == 0 {
+      for center in spots_in(30, 30) {
+        for _ in 0..10 { valleys.dab(:snow, center) }
+      }
+    }
+
+    valleys.pass_tick()
+  }
+}
+
+// From the opening day to August, sunshine climbs a column every 23 ticks.
+pub fn shine_uphill(edit valleys: Valleys) {
+  for column in 12..=91 {
+    for row in [1, 5] {
+      for _ in 0..30 { valleys.dab(:sunshine, spot(column, row)) }
+    }
+
+    for _ in 0..23 { valleys.pass_tick() }
   }
 }

@@ -242,3 +242,6 @@ test "a year of heavy meddling meets every event" {
   met = meddle_for_a_year(Start { spring: :late, hungry: :saffron, fasted: 3600 }, [heavy; 12])
   expect Event.all.filter(event => not met.has(event)) == []
 }
+
+// Only the clock is set forward, which spares a test the wait for the year's end.
+pub fn new_valley_at(tick: Tick) -> Valley { Valley { ..Valley(), tick } }

@@ -1,0 +1,27 @@
+// The valley that the viewer paints, and beside it the same valley left alone.
+import ./brush { Paint }
+import ./calendar { Tick }
+import ./grid { Spot }
+import ./valley { Valley }
+
+// The valley as it would be with no brush, and the tick at which the year's first dab parted them.
+pub data LeftAlone { valley: Valley, since: Tick }
+
+// Until a year is painted the two are the same, so one valley stands for both, and `alone` is none.
+pub type Valleys { pub readonly painted: Valley, pub readonly alone: LeftAlone? = none }
+
+pub fn Valleys.new() -> Valleys { Valleys { painted: Valley() } }
+
+pub fn Valleys.dab(edit self, paint: Paint, center: Spot) {
+  if @alone is none {
+    @alone = LeftAlone { valley: @painted, since: @painted.tick }
+  }
+
+  @painted.dab(paint, center)
+}
+
+pub fn Valleys.pass_tick(edit self) {
+  @painted.pass_tick()
+  if edit @alone is some(alone) { alone.valley.pass_tick() }
+  if @painted.tick == 0 { @alone = none }
+}
