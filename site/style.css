@@ -12,6 +12,7 @@
   --dull-brass: #8a6a34;
   --linen: #f4e8cc;
   --faded-linen: #cdb994;
+  --ghost: #c4e4ee;
 }
 
 /* The cabinet */
@@ -24,7 +25,7 @@ body { margin: 0; background: var(--walnut); }
     "header   header" auto
     "scroll   scroll" minmax(11rem, 1fr)
     "overview crank"  1.5rem
-    "loom     crank"  7.5rem
+    "loom     crank"  8.5rem
     / minmax(0, 1fr) 8.5rem;
   gap: 0.7rem 1rem;
   box-sizing: border-box;
@@ -97,7 +98,7 @@ canvas { position: absolute; inset: 0; width: 100%; height: 100%; border-radius:
   border-left: 6px solid var(--dye);
   border-radius: 0;
   font-size: 0.9rem;
-  line-height: 1.15;
+  line-height: 1.08;
   text-align: left;
   white-space: nowrap;
   color: var(--linen);
@@ -105,6 +106,7 @@ canvas { position: absolute; inset: 0; width: 100%; height: 100%; border-radius:
 .herd > :nth-child(odd) { overflow-x: clip; text-overflow: ellipsis; }
 .herd > :nth-child(even) { text-align: right; }
 .herd small, .herd em { font-size: 0.8rem; color: var(--faded-linen); }
+.herd > .left-alone { grid-area: 3 / 1 / auto / -1; font-size: 0.8rem; text-align: right; color: var(--ghost); }
 .herd:hover { background: #ffffff12; }
 .herd[aria-pressed="true"] { background: color-mix(in srgb, var(--dye) 28%, transparent); }
 
@@ -157,7 +159,7 @@ canvas { position: absolute; inset: 0; width: 100%; height: 100%; border-radius:
       "header   header"   auto
       "scroll   scroll"   minmax(11rem, 1fr)
       "overview overview" 1.5rem
-      "herds    crank"    6.6rem
+      "herds    crank"    8.5rem
       "strip    strip"    4.5rem
       / minmax(0, 1fr) 5.8rem;
     gap: 0.6rem 0.5rem;
@@ -185,5 +187,8 @@ canvas { position: absolute; inset: 0; width: 100%; height: 100%; border-radius:
 @media (max-height: 30rem) and (min-width: 44.01rem) {
   .theater { grid-template-rows: auto minmax(8rem, 1fr) 0.9rem 3.9rem; grid-template-columns: minmax(0, 1fr) 5.2rem; gap: 0.45rem; padding: 0.2rem 0.8rem 0.4rem; }
   h1 { font-size: 1rem; }
+  .loom { grid-template-columns: 24rem 1fr; }
+  .herd { grid-template-columns: minmax(0, 1fr) auto auto; align-items: baseline; }
   .herd small { display: none; }
+  .herd > .left-alone { grid-area: 1 / 3; }
 }

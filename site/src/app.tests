@@ -454,3 +454,25 @@ test "the keys alone can read the card of each elk in the chosen herd" {
   wait(100ms)
   expect tab.count(css(".elk-card")) == 0
 }
+
+test "the labels say nothing of the valley left alone until a dab lands on the slope" {
+  set_time_limit(20m)
+  tab = open_valley()
+  tab.set_gpu_drawing(false)
+  painting = tab.bounding_box(css(".painting"))
+  tab.point_at(css(".painting"), 100.0, 20.0)
+  tab.pointer_down()
+  wait(300ms)
+  tab.pointer_up()
+  wait(200ms)
+  expect tab.count(css(".left-alone")) == 0
+
+  for _ in 0..16 { tab.press("shift+down") }
+  tab.press("b")
+  wait(200ms)
+  expect tab.texts(css(".left-alone"))
+    == ["left alone 72% (same)", "left alone 55% (same)", "left alone 55% (same)"]
+
+  // The painting mustn't shift under the brush to make room.
+  expect tab.bounding_box(css(".painting")) == painting
+}

@@ -6,6 +6,7 @@ import ./rules/herd { Dye, Herd, mean_fat }
 import ./rules/laws
 import ./rules/meadow { Meadow }
 import ./rules/terrain
+import ./rules/valleys { Valleys }
 import ./rules/weather
 import ./world { World }
 
@@ -61,7 +62,10 @@ pub fn Report.of(world: World) -> Report {
     notes: world.field_notes(),
     herds: valley.herds.map(herd => {
       is_followed = world.reel.is_following and world.reel.herd == herd.dye
-      HerdReport.of(herd, valley.meadow, is_followed)
+      HerdReport {
+        ..HerdReport.of(herd, valley.meadow, is_followed),
+        left_alone: comparison(world.valleys, herd.dye),
+      }
     }),
   }
 }
@@ -75,6 +79,7 @@ pub data HerdReport {
   score: Int,
   last_score: Int?,
   is_followed: Bool,
+  left_alone: Text? = none,
 }
 
 fn HerdReport.of(herd: Herd, meadow: Meadow, is_followed: Bool) -> HerdReport {
@@ -87,6 +92,14 @@ fn HerdReport.of(herd: Herd, meadow: Meadow, is_followed: Bool) -> HerdReport {
     last_score: herd.band.last_spring,
     is_followed,
   }
+}
+
+// It's none until the year is painted.
+fn comparison(valleys: Valleys, dye: Dye) -> Text? {
+  alone = (try valleys.alone).valley.herd(dye).band.score()
+  gain = valleys.painted.herd(dye).band.score() - alone
+  change = if gain > 0 { "+{gain}" } else if gain < 0 { "−{-gain}" } else { "same" }
+  "left alone {alone}% ({change})"
 }
 
 fn doing(herd: Herd, meadow: Meadow) -> Str {

@@ -1,6 +1,9 @@
 import ./narrator { Narrator }
 import ./rules/body
-import ./rules/fixtures { bury_madder, lawn, opening_day, spots_in }
+import ./rules/fixtures {
+  bury_madder, lawn, opening_day, opening_valleys, paint_wall_until, pass_until, shine_uphill,
+  spots_in,
+}
 import ./rules/herd { drifts_around, herd_of_four, herd_with_fat }
 import ./rules/patch
 import ./rules/valley { Valley }
@@ -93,4 +96,40 @@ test "a label gives the mean fat to the nearest kilogram, and a half goes up" {
     herd = herd_with_fat([mean - 900_000, mean + 300_000, mean + 300_000, mean + 300_000])
     expect HerdReport.of(herd, lawn(500), false).mean_fat == shown
   }
+}
+
+fn comparisons(valleys: Valleys) -> List<Text> {
+  Dye.all.filter_map(dye => comparison(valleys, dye))
+}
+
+test "behind the wall, Madder's label gives its loss until the year is over" {
+  var valleys = opening_valleys()
+  expect comparisons(valleys) == []
+
+  paint_wall_until(edit valleys, 1500)
+  expect madder_in(valleys.painted).score == 64
+  expect comparison(valleys, :madder) == "left alone 88% (−24)"
+
+  paint_wall_until(edit valleys, 2400)
+  expect comparison(valleys, :madder) == "left alone 92% (−47)"
+
+  pass_until(edit valleys, 2, 0)
+  expect comparisons(valleys) == []
+}
+
+test "after a spring of careful sunshine, the labels give each herd's gain" {
+  var valleys = opening_valleys()
+  shine_uphill(edit valleys)
+  expect comparisons(valleys)
+    == ["left alone 92% (same)", "left alone 73% (+6)", "left alone 51% (+10)"]
+}
+
+test "a first dab on August 2 leaves every score the same" {
+  var valleys = opening_valleys()
+  pass_until(edit valleys, 1, 2406)
+  expect calendar.date(valleys.painted.tick) == "August 2"
+  valleys.dab(:snow, valleys.painted.herd(:madder).elk[0].forager.at)
+  pass_until(edit valleys, 1, 2600)
+  expect comparisons(valleys)
+    == ["left alone 92% (same)", "left alone 73% (same)", "left alone 51% (same)"]
 }

@@ -32,5 +32,6 @@ view HerdLabel(herd: HerdReport) {
     <b>"{herd.score}% fresh"</b>
     <small>"{herd.size} elk · {herd.mean_fat} kg of fat each"</small>
     if herd.last_score is some(score) { <small>"last year {score}%"</small> }
+    if herd.left_alone is some(comparison) { <span class="left-alone">{comparison}</span> }
   </button>
 }
