@@ -2,10 +2,11 @@
 import ./rules/band
 import ./rules/body { energy_per_kilogram }
 import ./rules/calendar
-import ./rules/herd { Herd }
+import ./rules/herd { Dye, Herd }
 import ./rules/instinct
 import ./rules/terrain
 import ./rules/valley { Valley }
+import ./rules/valleys { LeftAlone }
 import ./rules/weather
 
 const starving_fat = 3 * energy_per_kilogram
@@ -13,14 +14,21 @@ const starving_fat = 3 * energy_per_kilogram
 // A herd has fallen behind once this many picks in a row are late.
 const lagging_picks = 24
 
+// One dab can shift a score by less than this, so it's not worth telling.
+const telling_points = 5
+
 // It says each thing once a year at most.
 pub type Narrator { year: Int = 0, told: Set<Text> = Set() }
 
 pub fn Narrator.new() -> Narrator { Narrator {} }
 
-pub fn Narrator.news(edit self, valley: Valley) -> List<Text> {
+pub fn Narrator.news(edit self, valley: Valley, alone: LeftAlone? = none) -> List<Text> {
   if valley.year != @year { self = Narrator { year: valley.year } }
-  lines = [about_season(valley)] + valley.herds.filter_map(herd => about_herd(herd, valley))
+  var lines = [about_season(valley)] + valley.herds.filter_map(herd => about_herd(herd, valley))
+  if alone is some(other) and other.since < calendar.spring_ends <= valley.tick {
+    lines.push(about_painting(scores_in(valley), scores_in(other.valley)))
+  }
+
   untold = lines.filter(line => not @told.has(line))
   for line in untold { @told.add(line) }
   untold
@@ -36,6 +44,24 @@ fn about_season(valley: Valley) -> Text {
   }
 
   "Year {valley.year} brings {weather.spring_of(valley.year).title}."
+}
+
+fn scores_in(valley: Valley) -> List<Int> { valley.herds.map(herd => herd.band.score()) }
+
+fn about_painting(painted: [Int], alone: [Int]) -> Text {
+  dye = most_moved(painted, alone) else return "Your painting made little difference this spring."
+  "Your painting took {dye.title} from {alone[Int(dye)]}% to {painted[Int(dye)]}%."
+}
+
+// Of two herds that moved as far, it's the first.
+fn most_moved(painted: [Int], alone: [Int]) -> Dye? {
+  var most: Dye? = none, points = telling_points - 1
+  for dye in Dye.all {
+    moved = (painted[Int(dye)] - alone[Int(dye)]).abs()
+    if moved > points { (most, points) = (dye, moved) }
+  }
+
+  most
 }
 
 fn about_herd(herd: Herd, valley: Valley) -> Text? {

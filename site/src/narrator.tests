@@ -1,6 +1,10 @@
-import ./rules/fixtures { bury_madder, opening_day, spots_in }
+import ./rules/fixtures {
+  bury_madder, opening_day, opening_valleys, paint_wall_until, pass_until, shine_uphill, spot,
+  spots_in,
+}
 import ./rules/grid
 import ./rules/patch
+import ./rules/valleys { Valleys }
 
 test "the story of a year that's left alone" {
   var valley = Valley(), narrator = Narrator(), story = List<Text>()
@@ -107,4 +111,49 @@ test "an elder that's buried on the move isn't called snowed in until it stands"
 
   expect about_herd(valley.herd(:madder), valley)
     == "Madder's elder is snowed in. Sunshine would open a way."
+}
+
+// What's said of the painting from now until March 1 has passed, and at which ticks.
+fn verdicts(take valleys: Valleys) -> List<(Int, Text)> {
+  var narrator = Narrator(), said = List<(Int, Text)>()
+  while valleys.painted.year == 1 or valleys.painted.tick < 10 {
+    for line in narrator.news(valleys.painted, alone: valleys.alone) {
+      if line.starts_with("Your painting") { said.push((valleys.painted.tick, line)) }
+    }
+
+    valleys.pass_tick()
+  }
+
+  said
+}
+
+test "as August begins, the narrator says once what the painting did" {
+  set_time_limit(4m)
+  var walled = opening_valleys(), sunned = opening_valleys(), dabbed = opening_valleys()
+  paint_wall_until(edit walled, 2300)
+  expect verdicts(walled) == [(2400, "Your painting took Madder from 92% to 45%.")]
+
+  shine_uphill(edit sunned)
+  expect verdicts(sunned) == [(2400, "Your painting took Saffron from 51% to 61%.")]
+
+  dabbed.dab(:sunshine, spot(23, 9))
+  expect verdicts(dabbed) == [(2400, "Your painting made little difference this spring.")]
+}
+
+test "the narrator says nothing of a painting that wasn't begun before August" {
+  set_time_limit(4m)
+  expect verdicts(opening_valleys()) == []
+  for (tick, lines) in [(2399, 1), (2400, 0), (2406, 0)] {
+    var valleys = opening_valleys()
+    pass_until(edit valleys, 1, tick)
+    valleys.dab(:snow, spot(90, 6))
+    expect verdicts(valleys).size == lines
+  }
+}
+
+test about_painting {
+  [54, 45, 55], [50, 50, 50] => "Your painting took Indigo from 50% to 45%."
+  [55, 45, 55], [50, 50, 50] => "Your painting took Madder from 50% to 55%."
+  [55, 45, 44], [50, 50, 50] => "Your painting took Saffron from 50% to 44%."
+  [54, 46, 54], [50, 50, 50] => "Your painting made little difference this spring."
 }

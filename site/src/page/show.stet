@@ -57,7 +57,10 @@ task play {
       unspent -= step_seconds
     }
 
-    for line in narrator.news(world.valleys.painted) { toasts.show(line, duration: 8s) }
+    for line in narrator.news(world.valleys.painted, alone: world.valleys.alone) {
+      toasts.show(line, duration: 8s)
+    }
+
     for screen, canvas in @canvases { draw(edit world, screen, canvas) }
   }
 }
