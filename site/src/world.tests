@@ -1,5 +1,5 @@
 import ./paint/stage { place_of }
-import ./rules/fixtures { spot }
+import ./rules/fixtures { pass_until, spot }
 
 fn World.run(edit self, seconds: Int, speed: Speed = :gentle) {
   for _ in 0..seconds * steps_per_second { @step(speed) }
@@ -111,4 +111,25 @@ test "pausing stops both valleys, and hurrying keeps them on the same tick" {
     world.run(1, speed)
     expect world.valleys.painted.tick == tick and world.valleys.alone?.valley.tick == tick
   }
+}
+
+test "late snow that's held from February into March is in neither year's left-alone valley" {
+  set_time_limit(4m)
+  var world = World(), unpainted = World().valleys
+  pass_until(edit world.valleys, 1, 3560)
+  pass_until(edit unpainted, 2, 0)
+  world.grant(:wind_to(15))
+  world.grant(:load_brush(:snow))
+  world.point_at(8.5, 6.5, true)
+  while world.valleys.painted.year == 1 { world.step(:gentle) }
+
+  entry = world.valleys.almanac.entries[0]
+  expect entry.alone == unpainted.almanac.entries[0].herds
+  expect world.valleys.painted.herds != unpainted.painted.herds
+
+  alone = copy world.valleys.alone else panic("the new year is painted from its first dab")
+  expect alone.since == 0 and alone.valley.herds == world.valleys.painted.herds
+  expect alone.valley.meadow == unpainted.painted.meadow
+  expect world.valleys.painted.meadow.at(spot(8, 6)).snow
+    == alone.valley.meadow.at(spot(8, 6)).snow + 100
 }

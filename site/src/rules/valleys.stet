@@ -1,4 +1,5 @@
 // The valley that the viewer paints, and beside it the same valley left alone.
+import ./almanac { Almanac, Entry, last_year_in }
 import ./brush { Paint }
 import ./calendar { Tick }
 import ./grid { Spot }
@@ -8,7 +9,11 @@ import ./valley { Valley }
 pub data LeftAlone { valley: Valley, since: Tick }
 
 // Until a year is painted the two are the same, so one valley stands for both, and `alone` is none.
-pub type Valleys { pub readonly painted: Valley, pub readonly alone: LeftAlone? = none }
+pub type Valleys {
+  pub readonly painted: Valley,
+  pub readonly alone: LeftAlone? = none,
+  pub readonly almanac: Almanac = Almanac(),
+}
 
 pub fn Valleys.new() -> Valleys { Valleys { painted: Valley() } }
 
@@ -23,5 +28,15 @@ pub fn Valleys.dab(edit self, paint: Paint, center: Spot) {
 pub fn Valleys.pass_tick(edit self) {
   @painted.pass_tick()
   if edit @alone is some(alone) { alone.valley.pass_tick() }
-  if @painted.tick == 0 { @alone = none }
+  if @painted.tick == 0 { @close_year() }
+}
+
+fn Valleys.close_year(edit self) {
+  @almanac.add(Entry {
+    year: @painted.year - 1,
+    herds: last_year_in(@painted),
+    alone: @alone.map(other => last_year_in(other.valley)),
+  })
+
+  @alone = none
 }

@@ -1,5 +1,6 @@
 import ./fixtures { opening_valleys, paint_wall_until, pass_until, shine_uphill, spot }
 import ./herd { Dye }
+import ./tally { HerdYear }
 import ./valley { new_valley_at }
 
 fn scores(valley: Valley) -> List<Int> { valley.herds.map(herd => herd.band.score()) }
@@ -30,6 +31,53 @@ test "each year's left-alone valley starts from the painted one" {
   expect valleys.alone is none
   paint_wall_until(edit valleys, 2400)
   expect valleys.both_scores() == ([50, 42, 45], [94, 72, 63])
+}
+
+// Score, began, born, starved, old age, left and fat.
+fn row(year: HerdYear) -> List<Int> {
+  [year.score, year.began, year.born, year.starved, year.died_old, year.left, year.mean_fat else -1]
+}
+
+fn Entry.rows(self, dye: Dye) -> List<List<Int>> {
+  [some(@herds), @alone].filter_map(all => row((try all)[Int(dye)]))
+}
+
+test "the almanac gives one set of figures for each year that wasn't painted" {
+  set_time_limit(4m)
+  var valleys = opening_valleys()
+  pass_until(edit valleys, 1, 3599)
+  expect valleys.almanac.entries == []
+
+  pass_until(edit valleys, 4, 100)
+  entries = valleys.almanac.entries
+  expect entries.map(entry => (entry.year, entry.alone)) == [(3, none), (2, none), (1, none)]
+  expect entries[2].rows(:madder) == [[92, 7, 2, 0, 0, 9, 23]]
+  expect entries[0].rows(:madder) == [[87, 11, 0, 0, 1, 10, 17]]
+}
+
+test "the almanac gives both valleys for two years of the wall, and counts the strangers after" {
+  set_time_limit(4m)
+  var valleys = opening_valleys()
+  paint_wall_until(edit valleys, 2400)
+  pass_until(edit valleys, 2, 0)
+  first = copy valleys.almanac.entries[0]
+  expect first.rows(:madder) == [[45, 7, 0, 0, 0, 7, 7], [92, 7, 2, 0, 0, 9, 23]]
+
+  paint_wall_until(edit valleys, 2400)
+  pass_until(edit valleys, 4, 0)
+  entries = valleys.almanac.entries
+  expect entries[2] == first
+  expect entries[1].rows(:saffron) == [[45, 7, 0, 6, 0, 1, 0], [63, 7, 0, 0, 0, 7, 6]]
+  expect entries[0].rows(:saffron) == [[56, 3, 1, 0, 0, 4, 9]]
+  expect entries[0].rows(:indigo) == [[60, 7, 0, 2, 1, 4, 7]]
+}
+
+test "a year that's first painted on August 2 has both valleys in the almanac" {
+  var valleys = opening_valleys()
+  pass_until(edit valleys, 1, 2406)
+  valleys.dab(:snow, spot(0, 0))
+  pass_until(edit valleys, 2, 0)
+  expect valleys.almanac.entries[0].rows(:madder) == List.filled(2, [92, 7, 2, 0, 0, 9, 23])
 }
 
 test "careful sunshine lifts Saffron by ten points, and even one dab lifts Indigo by three" {
@@ -66,7 +114,12 @@ test "two plain valleys agree with these, whatever is painted around the new yea
       valleys.pass_tick()
       painted.pass_tick()
       alone.pass_tick()
-      if painted.tick == 0 { (alone, is_painted) = (copy painted, false) }
+      if painted.tick > 0 { continue }
+      entry = valleys.almanac.entries[0]
+      expect entry.herds == painted.herds.filter_map(herd => herd.last_year)
+      expect entry.alone
+        == if is_painted { alone.herds.filter_map(herd => herd.last_year) } else { none }
+      (alone, is_painted) = (copy painted, false)
     }
 
     expect valleys.painted == painted and (valleys.alone is not none) == is_painted
