@@ -70,8 +70,9 @@ canvas { position: absolute; inset: 0; width: 100%; height: 100%; border-radius:
 
 /* Buttons */
 
-.toolbar, .paints { display: flex; gap: 0.35rem; }
+.toolbar, .paints, .comparing { display: flex; gap: 0.35rem; }
 .paints { margin-right: 0.5rem; }
+.comparing { margin-left: 0.5rem; }
 .toolbar button { border: 1px solid var(--dull-brass); border-radius: 2rem; color: var(--linen); background: #0003; }
 .toolbar button:hover { border-color: var(--brass); }
 .toolbar [aria-pressed="true"] { color: var(--shadow); background: var(--paint, var(--linen)); }
@@ -139,10 +140,10 @@ canvas { position: absolute; inset: 0; width: 100%; height: 100%; border-radius:
 .toast { padding: 0.1rem 0.3rem 0.1rem 0.7rem; border: 0; border-radius: 3px; font-size: 0.95rem; font-style: italic; color: var(--walnut); background: var(--linen); pointer-events: none; }
 .toast button { color: inherit; pointer-events: auto; }
 
-/* The guide */
+/* The guide and the almanac */
 
-.guide { width: min(44rem, 94vw); max-width: none; border: 1px solid var(--dull-brass); color: var(--linen); background: var(--walnut); }
-.guide h2 { font-size: 1.5rem; font-style: italic; font-weight: 400; color: var(--brass); outline: 0; }
+.guide, .almanac { width: min(44rem, 94vw); max-width: none; border: 1px solid var(--dull-brass); color: var(--linen); background: var(--walnut); }
+.guide h2, .almanac h2 { font-size: 1.5rem; font-style: italic; font-weight: 400; color: var(--brass); outline: 0; }
 .guide p, .guide dl { margin: 0.6rem 0; color: inherit; }
 .guide dl { display: block; columns: 14rem; font-size: 0.9rem; }
 .legend { display: flex; gap: 1.2rem; margin: 0; padding: 0; list-style: none; }
@@ -150,6 +151,16 @@ canvas { position: absolute; inset: 0; width: 100%; height: 100%; border-radius:
 .legend .early { border-color: #cfe0f2; }
 .legend .in-step { border-color: #86b548; }
 .legend .late { border-color: #80603c; }
+
+.almanac p, .almanac section { margin: 1rem 0; color: inherit; }
+.almanac header { display: flex; flex-wrap: wrap; justify-content: space-between; align-items: baseline; gap: 0 1rem; }
+.almanac h3 { margin: 0; font-size: 1.1rem; }
+.almanac em, .almanac th { color: var(--faded-linen); }
+.almanac :is(table, tr, th, td, div) { background: none; }
+.almanac table { table-layout: fixed; }
+.almanac th:first-child { width: 11rem; }
+.almanac [class*="dye-"] { padding-left: 0.5rem; border-left: 6px solid var(--dye); }
+.almanac tr:has(.alone) { font-style: italic; color: var(--ghost); }
 
 /* On a phone, the strip gets the whole width, below the herds' labels and the crank. */
 
@@ -173,6 +184,15 @@ canvas { position: absolute; inset: 0; width: 100%; height: 100%; border-radius:
   .herds { grid-area: herds; background: var(--shadow); }
   .strip { grid-area: strip; }
   .toasts { --toasts-inset: 8.4rem 0 auto; }
+
+  /* A herd's name goes above its figures, so that the two valleys still line up in columns. */
+  .almanac { padding-inline: 0.6rem; }
+  .almanac :is(table, thead, tbody) { display: block; }
+  .almanac tr { display: grid; grid-template-columns: 13% 14% 12% 17% 17% 11% 16%; border-bottom: 1px solid #fff2; }
+  .almanac :is(th, td) { height: auto; padding: 0.1rem 0; border: 0; font-size: 0.9rem; }
+  .almanac th { font-size: 0.72rem; }
+  .almanac tr > :first-child { grid-column: 1 / -1; }
+  .almanac th:first-child { height: 0; padding: 0; overflow: hidden; }
 }
 
 @media (max-width: 25.5rem) {

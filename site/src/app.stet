@@ -2,6 +2,7 @@
 import browser
 import widgets/toasts
 import widgets/tooltips
+import ./page/almanac { Almanac }
 import ./page/controls
 import ./page/crank { Crank }
 import ./page/elk_card { ElkCard }
@@ -33,7 +34,10 @@ view Page() {
     <Overview/>
     <Loom/>
     <Crank center={show.latest.center}/>
-    if controls.shows_guide { <Guide on.close={controls.show_guide(false)}/> }
+    if controls.booklet == :guide { <Guide on.close={controls.close_booklet()}/> }
+    if controls.booklet == :almanac {
+      <Almanac entries={show.almanac} on.close={controls.close_booklet()}/>
+    }
     <toasts.ToastList/>
     <tooltips.Tooltips/>
   </main>

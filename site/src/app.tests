@@ -1,5 +1,7 @@
 import test_tabs { css, open_blank_tab, open_tab, wait }
-import ./looking { brush, color_in_sky, color_on, open_valley, point_of, skip, stitch }
+import ./looking {
+  brush, color_in_sky, color_on, dab_once, open_undrawn, open_valley, point_of, skip, stitch,
+}
 import ./paint/puppets { ElkId }
 import ./paint/tufts
 import ./rules/herd { Dye }
@@ -457,8 +459,7 @@ test "the keys alone can read the card of each elk in the chosen herd" {
 
 test "the labels say nothing of the valley left alone until a dab lands on the slope" {
   set_time_limit(20m)
-  tab = open_valley()
-  tab.set_gpu_drawing(false)
+  tab = open_undrawn()
   painting = tab.bounding_box(css(".painting"))
   tab.point_at(css(".painting"), 100.0, 20.0)
   tab.pointer_down()
@@ -475,4 +476,57 @@ test "the labels say nothing of the valley left alone until a dab lands on the s
 
   // The painting mustn't shift under the brush to make room.
   expect tab.bounding_box(css(".painting")) == painting
+}
+
+test "the almanac opens by its button or A, and closes as the guide does" {
+  tab = open_tab("/")
+  tab.click("Almanac")
+  expect tab.is_visible("The first year isn't over yet.")
+  tab.press("escape")
+  expect tab.count(css("dialog")) == 0 and tab.is_focused(css("button[aria-label=Almanac]"))
+
+  tab.press("a")
+  expect tab.texts(css("dialog h2")) == ["Almanac"]
+  tab.click("Back to the valley")
+  expect tab.count(css("dialog")) == 0
+}
+
+test "a year with one dab and a year with none are told of, and go into the almanac" {
+  set_time_limit(20m)
+  tab = open_undrawn()
+  dab_once(tab, 23.5, 9.5)
+  tab.click("Hurry the days")
+  wait(47s)
+  expect tab.has_text(css(".toasts"), "Your painting made little difference this spring.")
+  expect tab.texts(css(".left-alone"))
+    == ["left alone 92% (same)", "left alone 73% (+3)", "left alone 51% (same)"]
+
+  wait(30s)
+  expect tab.has_text(css(".date"), "Year 2") and tab.count(css(".left-alone")) == 0
+  tab.press("a")
+  first_year = tab.texts(css(".almanac tbody tr"))
+  expect tab.texts(css(".almanac th"))
+    == ["Herd", "Score", "Began", "Born", "Starved", "Old age", "Left", "Fat"]
+  expect first_year == [
+    "Madder, painted 92% 7 2 0 0 9 24 kg",
+    "Madder, left alone 92% 7 2 0 0 9 23 kg",
+    "Indigo, painted 76% 7 2 0 0 9 17 kg",
+    "Indigo, left alone 73% 7 2 0 0 9 16 kg",
+    "Saffron, painted 51% 7 0 0 0 7 11 kg",
+    "Saffron, left alone 51% 7 0 0 0 7 11 kg",
+  ]
+
+  expect not tab.is_visible("Not painted") and not tab.is_visible("The first year isn't over yet.")
+
+  wait(90s)
+  expect tab.texts(css(".almanac header"))
+    == ["Year 2 · a patchy spring Not painted", "Year 1 · a steady spring"]
+  rows = tab.texts(css(".almanac tbody tr"))
+  expect rows[..3].map(row => Text(row.cut(' ').0)) == ["Madder", "Indigo", "Saffron"]
+  expect rows[3..] == first_year
+
+  tab.resize(320, 640)
+  box = tab.bounding_box(css(".almanac"))
+  expect tab.bounding_boxes(css(".almanac :is(th, td)"))
+    .all(cell => box.x <= cell.x and cell.x + cell.width <= box.x + box.width <= 320.0)
 }

@@ -22,6 +22,13 @@ pub fn Color.is_dyed(self, dye: Dye) -> Bool {
 // Opens the page paused at its first tick, with column 15 in the middle. Shaders run in software
 // here, so the window is small and its frames are few.
 pub fn open_valley(has_touch_screen: Bool = false) -> BrowserTab {
+  tab = open_undrawn(has_touch_screen: has_touch_screen)
+  skip(tab, 0s)
+  tab
+}
+
+// The same, for a test that only reads text, and so needn't wait for any shader.
+pub fn open_undrawn(has_touch_screen: Bool = false) -> BrowserTab {
   tab = open_blank_tab()
   if has_touch_screen { tab.add_touch_screen() }
   tab.add_gpu()
@@ -32,7 +39,7 @@ pub fn open_valley(has_touch_screen: Bool = false) -> BrowserTab {
   tab.visit("/")
   tab.type("Place in the valley", "14")
   tab.type("Place in the valley", "15")
-  skip(tab, 400ms)
+  wait(400ms)
   tab
 }
 
@@ -63,6 +70,15 @@ pub fn color_on(tab: BrowserTab, column: F32, row: F32, height: F32 = 0) -> Colo
   (x, y) = point_of(tab, column, row, height)
   found = tab.color_at(css(".painting"), x, y)
   Color { r: found.r, g: found.g, b: found.b }
+}
+
+// The pointer goes down and up between two frames.
+pub fn dab_once(tab: BrowserTab, column: F32, row: F32) {
+  (x, y) = point_of(tab, column, row)
+  tab.point_at(css(".painting"), x, y)
+  tab.pointer_down()
+  tab.pointer_up()
+  tab.hover(css("h1"))
 }
 
 // Holds the brush down for a second, and waits for the air to clear.

@@ -7,6 +7,9 @@ import ./grip { Grip }
 // A key that's held repeats less often than a held pointer dabs.
 const dabs_per_key = 3
 
+// One at most is open.
+pub type Booklet = guide | almanac
+
 pub var paint = Paint.sunshine
 
 pub var speed: Speed = if Window.matches_media("(prefers-reduced-motion: reduce)") {
@@ -15,7 +18,7 @@ pub var speed: Speed = if Window.matches_media("(prefers-reduced-motion: reduce)
   :gentle
 }
 
-pub var shows_guide = false
+pub var booklet: Booklet? = none
 var grip = Grip()
 var aim = vec2(0.5, 0.65)
 var requests: List<Request> = []
@@ -24,7 +27,9 @@ pub fn ask(request: Request) { @requests.push(request) }
 
 pub fn take_requests() -> List<Request> { replace(edit @requests, []) }
 
-pub fn show_guide(is_shown: Bool) { @shows_guide = is_shown }
+pub fn open(chosen: Booklet) { @booklet = chosen }
+
+pub fn close_booklet() { @booklet = none }
 
 pub fn choose_paint(chosen: Paint) {
   @paint = chosen

@@ -3,9 +3,9 @@ import shading { Vec2, vec2 }
 import widgets/shortcuts { Command }
 import ../rules/brush { Paint }
 import ../world { Request, Speed }
-import ./controls
+import ./controls { Booklet }
 
-pub type Action = choose(Paint) | nudge(Vec2) | tap | toggle(Speed) | ask(Request) | explain
+pub type Action = choose(Paint) | nudge(Vec2) | tap | toggle(Speed) | ask(Request) | open(Booklet)
 
 pub const commands: List<Command<Action>> = [
   Command { id: :choose(:sunshine), label: "Choose sunshine", keys: "s" },
@@ -20,7 +20,8 @@ pub const commands: List<Command<Action>> = [
   Command { id: :ask(:wind_by(2)), label: "Wind uphill", keys: "right" },
   Command { id: :toggle(:paused), label: "Pause or go on", keys: "p" },
   Command { id: :toggle(:fast), label: "Hurry or slow the days", keys: "h" },
-  Command { id: :explain, label: "Show this guide", keys: "?" },
+  Command { id: :open(:almanac), label: "Open the almanac", keys: "a" },
+  Command { id: :open(:guide), label: "Show this guide", keys: "?" },
 ]
 
 var listener = shortcuts.Listener()
@@ -33,6 +34,6 @@ pub fn press(event: KeyEvent) {
     :tap => controls.tap_brush()
     :toggle(speed) => if not event.repeat { controls.toggle_speed(speed) }
     :ask(request) => controls.ask(request)
-    :explain => controls.show_guide(true)
+    :open(booklet) => controls.open(booklet)
   }
 }

@@ -6,6 +6,7 @@ import widgets/toasts
 import ../narrator { Narrator }
 import ../paint/weaving
 import ../report { Report }
+import ../rules/almanac { Entry }
 import ../world { World, steps_per_second }
 import ./controls
 
@@ -16,6 +17,9 @@ pub type Screen = painting | overview | strip
 var canvases: Map<Screen, HTMLCanvasElement> = Map()
 pub var has_gpu: Bool? = none
 pub var latest = Report {}
+
+// It's kept out of the report, which is made afresh for every frame.
+pub var almanac: List<Entry> = []
 
 pub fn mount(screen: Screen, canvas: HTMLCanvasElement) { @canvases[screen] = canvas }
 
@@ -39,6 +43,7 @@ task play {
   var world = World(), narrator = Narrator()
   var last_frame = await Window.next_frame(), unspent = step_seconds / 4.0
   loop {
+    if @latest.year != world.valleys.painted.year { @almanac = world.valleys.almanac.entries }
     @latest = Report.of(world)
     now = await Window.next_frame()
 

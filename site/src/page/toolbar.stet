@@ -31,9 +31,15 @@ pub view Toolbar() {
     >
       <Icon name={icons.fast_forward}/>
     </IconButton>
-    <IconButton label="How it works" on.click={controls.show_guide(true)}>
+    <IconButton label="How it works" on.click={controls.open(:guide)}>
       <Icon name={icons.book_open}/>
     </IconButton>
+    <div class="comparing">
+      <button aria-label="Almanac" on.click={controls.open(:almanac)}>
+        <Icon name={icons.scroll_text}/>
+        <span>"Almanac"</span>
+      </button>
+    </div>
   </div>
 }
 
