@@ -530,3 +530,43 @@ test "a year with one dab and a year with none are told of, and go into the alma
   expect tab.bounding_boxes(css(".almanac :is(th, td)"))
     .all(cell => box.x <= cell.x and cell.x + cell.width <= box.x + box.width <= 320.0)
 }
+
+test "three of the narrator's lines cover neither the guide nor the almanac" {
+  set_time_limit(20m)
+  tab = open_undrawn()
+  tab.click("Late snow")
+  for dye in [Dye.madder, :indigo] {
+    at = world.World().valleys.painted.herd(dye).elk[0].forager.at
+    for _ in 0..20 { dab_once(tab, F32(at.column) + 0.5, F32(at.row) + 0.5) }
+  }
+
+  tab.click("Pause")
+  wait(1.5s)
+  lines: List<Text> = [
+    "Drag on the slope to paint the thaw. Turn the crank to see what lies ahead.",
+    "Madder's elder is snowed in. Sunshine would open a way.",
+    "Indigo's elder is snowed in. Sunshine would open a way.",
+  ]
+
+  for width in [1280, 320] {
+    tab.resize(width, 640)
+    for key in ["?", "a"] {
+      expect lines.all(line => tab.is_visible(line))
+      tab.press(key)
+      expect tab.count(css("dialog")) == 1 and not lines.any(line => tab.is_visible(line))
+      tab.press("escape")
+    }
+  }
+}
+
+test "what happens while the almanac is open is told when it closes" {
+  set_time_limit(20m)
+  tab = open_undrawn()
+  dab_once(tab, 23.5, 9.5)
+  tab.click("Hurry the days")
+  tab.press("a")
+  wait(56s)
+  tab.press("escape")
+  wait(200ms)
+  expect tab.is_visible("Your painting made little difference this spring.")
+}

@@ -62,8 +62,11 @@ task play {
       unspent -= step_seconds
     }
 
-    for line in narrator.news(world.valleys.painted, alone: world.valleys.alone) {
-      toasts.show(line, duration: 8s)
+    // Its lines are hidden while a booklet is open, so it keeps them until they can be read.
+    if controls.booklet is none {
+      for line in narrator.news(world.valleys.painted, alone: world.valleys.alone) {
+        toasts.show(line, duration: 8s)
+      }
     }
 
     for screen, canvas in @canvases { draw(edit world, screen, canvas) }
