@@ -107,7 +107,8 @@ canvas { position: absolute; inset: 0; width: 100%; height: 100%; border-radius:
 .herd > :nth-child(odd) { overflow-x: clip; text-overflow: ellipsis; }
 .herd > :nth-child(even) { text-align: right; }
 .herd small, .herd em { font-size: 0.8rem; color: var(--faded-linen); }
-.herd > .left-alone { grid-area: 3 / 1 / auto / -1; font-size: 0.8rem; text-align: right; color: var(--ghost); }
+.herd > .left-alone { grid-area: 3 / 1 / auto / -1; font-size: 0.8rem; text-align: left; color: var(--ghost); }
+.herd + .herd { box-shadow: inset 0 1px #ffffff1c; }
 .herd:hover { background: #ffffff12; }
 .herd[aria-pressed="true"] { background: color-mix(in srgb, var(--dye) 28%, transparent); }
 
@@ -163,6 +164,20 @@ canvas { position: absolute; inset: 0; width: 100%; height: 100%; border-radius:
 .almanac [class*="dye-"] { padding-left: 0.5rem; border-left: 6px solid var(--dye); }
 .almanac tr:has(.alone) { font-style: italic; color: var(--ghost); }
 
+/* Buttons shed their words or their icons, so that the toolbar needn't take a row from the painting. */
+
+@media (max-width: 74rem) {
+  .comparing button { aspect-ratio: 1; padding-inline: 0; }
+  .comparing span { display: none; }
+}
+
+@media (44.01rem <= width <= 62rem) {
+  h1 { flex: 1 1 6.5rem; line-height: 1; }
+  .toolbar, .paints, .comparing { gap: 0.2rem; margin: 0; }
+  .paints button { padding-inline: 0.5rem; }
+  .paints svg { display: none; }
+}
+
 /* On a phone, the strip gets the whole width, below the herds' labels and the crank. */
 
 @media (max-width: 44rem) {
@@ -178,9 +193,10 @@ canvas { position: absolute; inset: 0; width: 100%; height: 100%; border-radius:
     padding: 0.4rem 0.6rem 0.6rem;
   }
   .theater > header, .toolbar { flex-wrap: wrap; justify-content: center; }
-  h1 { width: 100%; text-align: center; }
-  .date { width: 100%; }
-  .date strong { font-size: 1rem; }
+  h1 { width: 100%; }
+  .date { width: 100%; padding-right: 5.8rem; text-align: left; }
+  .date strong { font-size: 0.95rem; }
+  .comparing { position: absolute; top: 1rem; right: 0.6rem; }
   .loom { display: contents; }
   .herds { grid-area: herds; background: var(--shadow); }
   .strip { grid-area: strip; }
@@ -198,7 +214,7 @@ canvas { position: absolute; inset: 0; width: 100%; height: 100%; border-radius:
 
 @media (max-width: 25.5rem) {
   .theater { grid-template-columns: minmax(0, 1fr) 4rem; }
-  .toolbar, .paints { gap: 0.2rem; margin: 0; }
+  .toolbar, .paints, .comparing { gap: 0.2rem; margin: 0; }
   .paints button { padding-inline: 0.5rem; font-size: 0.9rem; }
   .paints svg { display: none; }
 }

@@ -421,6 +421,10 @@ test "every button and score is whole on any phone, whose buttons are larger" {
 
     expect not tab.overflows_horizontally(css("html, .herds, .herd"))
   }
+
+  // Held sideways, it still has one row for the date and the buttons.
+  tab.resize(844, 390)
+  expect tab.bounding_box(css(".toolbar")).y < 20.0
 }
 
 test "the keys alone can aim the brush and paint with it" {
@@ -569,4 +573,15 @@ test "what happens while the almanac is open is told when it closes" {
   tab.press("escape")
   wait(200ms)
   expect tab.is_visible("Your painting made little difference this spring.")
+}
+
+test "the ghosts start on, and their button or G hides or shows them, once if it's held" {
+  tab = open_tab("/")
+  expect tab.attribute("Ghosts", "aria-pressed") == "true"
+  tab.key_down("g")
+  tab.key_repeat("g")
+  tab.key_up("g")
+  expect tab.attribute("Ghosts", "aria-pressed") == "false"
+  tab.click("Ghosts")
+  expect tab.attribute("Ghosts", "aria-pressed") == "true"
 }

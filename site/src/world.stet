@@ -40,6 +40,7 @@ pub type Request =
   | stop_pointing
   | watch_next
   | stop_watching
+  | show_ghosts(Bool)
 
 pub type World {
   pub readonly valleys: Valleys,
@@ -48,6 +49,7 @@ pub type World {
   paint: Paint = :sunshine,
   pointer: Pointer? = none,
   watched: ElkId? = none,
+  shows_ghosts: Bool = true,
   canvas_size: Vec2 = vec2(1200, 500),
   steps: Int = 0,
   phase: Int = 0,
@@ -89,6 +91,7 @@ pub fn World.grant(edit self, request: Request) {
     :stop_pointing => @pointer = none
     :watch_next => @watched = @next_to_watch()
     :stop_watching => @watched = none
+    :show_ghosts(is_shown) => @shows_ghosts = is_shown
   }
 }
 
@@ -155,11 +158,11 @@ pub fn World.step(edit self, speed: Speed) {
 
   if @ring() is some(ring) and ring.is_pressed { @dab(ring.place) }
   @reel.step(@valleys.painted, @stage().size.x)
-  @painting.follow(@valleys.painted, F32(@phase) / F32(phases_per_tick))
+  @painting.follow(@valleys, F32(@phase) / F32(phases_per_tick))
 }
 
 pub fn World.attention(self) -> Attention {
-  Attention { ring: @ring(), herd: @reel.herd, elk: @watched }
+  Attention { ring: @ring(), herd: @reel.herd, elk: @watched, shows_ghosts: @shows_ghosts }
 }
 
 fn World.ring(self) -> Ring? {

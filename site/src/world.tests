@@ -1,5 +1,6 @@
+import ./paint/puppets { Pose }
 import ./paint/stage { place_of }
-import ./rules/fixtures { pass_until, spot }
+import ./rules/fixtures { paint_wall_until, pass_until, spot }
 
 fn World.run(edit self, seconds: Int, speed: Speed = :gentle) {
   for _ in 0..seconds * steps_per_second { @step(speed) }
@@ -51,6 +52,7 @@ type Act =
   | wind(i16)
   | choose(Dye)
   | leave
+  | show_ghosts(Bool)
   | resize(width: u16, height: u16)
   | wait(Speed, Steps)
 
@@ -63,6 +65,7 @@ fn World.act(edit self, act: Act) {
     :wind(columns) => @grant(:wind_by(F32(columns)))
     :choose(dye) => @grant(:follow(dye))
     :leave => @grant(:stop_pointing)
+    :show_ghosts(is_shown) => @grant(:show_ghosts(is_shown))
     :resize(width, height) => @resize(width, height)
     :wait(speed, steps) => for _ in 0..steps { @step(speed) }
   }
@@ -132,4 +135,41 @@ test "late snow that's held from February into March is in neither year's left-a
   expect alone.valley.meadow == unpainted.painted.meadow
   expect world.valleys.painted.meadow.at(spot(8, 6)).snow
     == alone.valley.meadow.at(spot(8, 6)).snow + 100
+
+  // The old year's ghosts don't glide over to become the new one's.
+  expect world.painting.ghosts.poses(_ => true).map(pose => pose.site)
+    == world.painting.troupe.poses.values().map(pose => pose.site)
+}
+
+fn World.ghosts(self) -> List<Pose> { @painting.cast(@attention()).filter(pose => pose.is_ghost) }
+
+test "the chosen herd's ghosts walk on past the wall, and the card and the view ignore them" {
+  set_time_limit(4m)
+  var world = World()
+  world.run(1, :paused)
+  expect world.ghosts() == []
+
+  paint_wall_until(edit world.valleys, 1500)
+  world.run(10, :paused)
+  ghosts = world.ghosts()
+  expect ghosts.size == 9 and ghosts.all(pose => 54 <= pose.site.x < 59)
+  expect world.painting.ghosts.poses(_ => true).size == 25
+  expect world.reel.center.is_near(28.5, 0.1)
+
+  world.grant(:wind_to(56))
+  world.run(1, :paused)
+  for ghost in ghosts {
+    world.point_at(ghost.site.x, ghost.site.y - 1, false)
+    expect world.field_notes() is none
+  }
+
+  world.grant(:follow(:saffron))
+  expect world.ghosts().size == 7
+  world.grant(:show_ghosts(false))
+  expect world.ghosts() == []
+
+  world.grant(:show_ghosts(true))
+  pass_until(edit world.valleys, 2, 0)
+  world.step(:paused)
+  expect world.painting.ghosts.poses(_ => true) == []
 }

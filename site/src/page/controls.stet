@@ -19,6 +19,7 @@ pub var speed: Speed = if Window.matches_media("(prefers-reduced-motion: reduce)
 }
 
 pub var booklet: Booklet? = none
+pub var shows_ghosts = true
 var grip = Grip()
 var aim = vec2(0.5, 0.65)
 var requests: List<Request> = []
@@ -34,6 +35,11 @@ pub fn close_booklet() { @booklet = none }
 pub fn choose_paint(chosen: Paint) {
   @paint = chosen
   ask(:load_brush(chosen))
+}
+
+pub fn toggle_ghosts() {
+  @shows_ghosts = not @shows_ghosts
+  ask(:show_ghosts(@shows_ghosts))
 }
 
 // Choosing a speed a second time goes back to the usual one.

@@ -5,7 +5,14 @@ import ../rules/brush { Paint }
 import ../world { Request, Speed }
 import ./controls { Booklet }
 
-pub type Action = choose(Paint) | nudge(Vec2) | tap | toggle(Speed) | ask(Request) | open(Booklet)
+pub type Action =
+  | choose(Paint)
+  | nudge(Vec2)
+  | tap
+  | toggle(Speed)
+  | toggle_ghosts
+  | ask(Request)
+  | open(Booklet)
 
 pub const commands: List<Command<Action>> = [
   Command { id: :choose(:sunshine), label: "Choose sunshine", keys: "s" },
@@ -20,6 +27,7 @@ pub const commands: List<Command<Action>> = [
   Command { id: :ask(:wind_by(2)), label: "Wind uphill", keys: "right" },
   Command { id: :toggle(:paused), label: "Pause or go on", keys: "p" },
   Command { id: :toggle(:fast), label: "Hurry or slow the days", keys: "h" },
+  Command { id: :toggle_ghosts, label: "Hide or show the ghosts", keys: "g" },
   Command { id: :open(:almanac), label: "Open the almanac", keys: "a" },
   Command { id: :open(:guide), label: "Show this guide", keys: "?" },
 ]
@@ -33,6 +41,7 @@ pub fn press(event: KeyEvent) {
     :nudge(shift) => controls.nudge_brush(shift)
     :tap => controls.tap_brush()
     :toggle(speed) => if not event.repeat { controls.toggle_speed(speed) }
+    :toggle_ghosts => if not event.repeat { controls.toggle_ghosts() }
     :ask(request) => controls.ask(request)
     :open(booklet) => controls.open(booklet)
   }

@@ -81,6 +81,6 @@ fn draw(edit world: World, screen: Screen, canvas: HTMLCanvasElement) {
       world.painting.draw(canvas, world.stage(), world.attention())
     }
     :strip => weaving.draw(canvas, world.valleys.painted.herds, world.stage().time)
-    :overview => world.painting.draw_overview(canvas, world.stage())
+    :overview => world.painting.draw_overview(canvas, world.stage(), world.attention())
   }
 }

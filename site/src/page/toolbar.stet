@@ -35,7 +35,20 @@ pub view Toolbar() {
       <Icon name={icons.book_open}/>
     </IconButton>
     <div class="comparing">
-      <button aria-label="Almanac" on.click={controls.open(:almanac)}>
+      <button
+        aria-label="Ghosts"
+        data-tip="Ghosts of the valley left alone"
+        aria-pressed={controls.shows_ghosts}
+        on.click={controls.toggle_ghosts()}
+      >
+        <Icon name={icons.ghost}/>
+        <span>"Ghosts"</span>
+      </button>
+      <button
+        aria-label="Almanac"
+        data-tip="Almanac of past years"
+        on.click={controls.open(:almanac)}
+      >
         <Icon name={icons.scroll_text}/>
         <span>"Almanac"</span>
       </button>

@@ -13,6 +13,8 @@ const belly = srgb(0x8f5a32)
 const mane = srgb(0x573420)
 const ink = srgb(0x2e1c14)
 const cream = srgb(0xfaedcb)
+const mist = srgb(0xe4f8ff)
+const slate = srgb(0x4f8aa8)
 
 pub fn quad(pose: Pose) -> Quad {
   Quad.rectangle(place_of(pose.site) - vec2(0, 1) * pose.size, vec2(2.7, 2.4) * pose.size, 0)
@@ -43,7 +45,14 @@ pub fn color_at(pose: Pose, place: Vec2, stage: Stage) -> Rgba {
   var paint = black.with_alpha(stage.cover(oval(on_ground, vec2(0.05, 0), vec2(0.55, 0.08))) * 0.25)
   paint = coat(paint, ink, stage.cover(legs(pose, at, mix(3.14, 0.5, smoothstep(2, 3, pose.gait)))))
   paint = with_trunk(paint, pose, at, stage)
-  with_head(paint, pose, at, stage) * pose.opacity
+  paint = with_head(paint, pose, at, stage)
+  (if pose.is_ghost { paled(paint) } else { paint }) * pose.opacity
+}
+
+// A ghost keeps a trace of its outline and legs, or it would be lost against the snow.
+fn paled(paint: Rgba) -> Rgba {
+  brightness = (paint.r + paint.g + paint.b) / max(paint.a, 0.001)
+  slate.mix(mist, smoothstep(0.03, 0.3, brightness)).opaque() * (paint.a * 0.6)
 }
 
 // The two legs on one side. `lag` is how far behind the near side's they swing.

@@ -1,8 +1,8 @@
-// The whole valley in one thin ribbon, with a bead for each elk.
+// The whole valley in one thin ribbon, with a bead for each elk and a ring for each ghost.
 import browser
 import gpu
 import graphics { Frame, Texture }
-import shading { Quad, Rgb, Vec2, abs, black, saturate, smoothstep, srgb, vec2 }
+import shading { Quad, Rgb, Rgba, Vec2, abs, black, saturate, smoothstep, srgb, vec2, white }
 import ./cover { Cover }
 import ./puppets { Pose }
 import ./stage { Stage, valley_depth, valley_length }
@@ -10,6 +10,9 @@ import ./stage { Stage, valley_depth, valley_length }
 const snow = srgb(0xf2f4fa)
 const water = srgb(0x4a94b8)
 const brass = srgb(0xf0c868)
+
+// A ring is wide enough to show round its elk's bead.
+const ring_size: F32 = 1.6
 
 pub fn draw(canvas: HTMLCanvasElement, stage: Stage, meadow: [Cover], poses: [Pose]) {
   var frame = Frame.new(canvas)
@@ -22,13 +25,23 @@ pub fn draw(canvas: HTMLCanvasElement, stage: Stage, meadow: [Cover], poses: [Po
     pass.draw_quads(
       gpu.Buffer.of(poses),
       :alpha,
-      pose => Quad.square(pose.site / valley * size, radius),
+      pose => Quad.square(
+        pose.site / valley * size,
+        radius * (if pose.is_ghost { ring_size } else { 1 }),
+      ),
       (pixel, pose) => {
         reach = (pixel.uv - 0.5).length() * 2
+        if pose.is_ghost { return ring_color(pose, reach * ring_size, radius) }
         pose.color.mix(black, smoothstep(0.6, 1, reach)).with_alpha(saturate((1 - reach) * radius))
       },
     )
   })
+}
+
+// `reach` is measured in a bead's radius, which is `pixels` long.
+fn ring_color(pose: Pose, reach: F32, pixels: F32) -> Rgba {
+  inside = min(ring_size - reach, reach - 0.85)
+  white.mix(pose.color, smoothstep(1.05, 1.25, reach)).with_alpha(saturate(inside * pixels))
 }
 
 // The part that's in view is lit, and has a brass mark at each end.

@@ -7,13 +7,15 @@ import ../rules/brush { Paint }
 import ../rules/grid
 import ../rules/herd { Dye }
 import ../rules/valley { Valley }
+import ../rules/valleys { Valleys }
 import ./air
 import ./cover { Cover }
 import ./elk_figure
+import ./ghosts { Ghosts }
 import ./ground
 import ./overview
 import ./prop_figures
-import ./puppets { ElkId, Troupe }
+import ./puppets { ElkId, Pose, Troupe }
 import ./rolls
 import ./routes { Route }
 import ./scenery { Prop }
@@ -22,13 +24,15 @@ import ./sparkles { Ring, Sparkles }
 import ./stage { Stage }
 import ./tufts { Tuft }
 
-// What the viewer is attending to: the brush's ring, the herd whose route shows, and one elk.
-pub data Attention { ring: Ring?, herd: Dye, elk: ElkId? }
+// What the viewer is attending to: the brush's ring, the herd whose route and ghosts show, and one
+// elk.
+pub data Attention { ring: Ring?, herd: Dye, elk: ElkId?, shows_ghosts: Bool }
 
 // What the painting keeps from frame to frame. None of it is on the GPU, so it outlasts losing one.
 pub type Painting {
   covers: List<Cover>,
   pub readonly troupe: Troupe,
+  pub readonly ghosts: Ghosts = Ghosts(),
   routes: List<Route>,
   props: List<Prop>,
   tufts: List<Tuft>,
@@ -46,8 +50,10 @@ pub fn Painting.new(valley: Valley) -> Painting {
 }
 
 // `phase` is how much of the present tick has passed.
-pub fn Painting.follow(edit self, valley: Valley, phase: F32) {
+pub fn Painting.follow(edit self, valleys: Valleys, phase: F32) {
+  valley = valleys.painted
   cover.follow(edit @covers, valley.meadow)
+  @ghosts.follow(valleys.alone, @troupe, phase)
   @troupe.follow(valley, phase)
   for index, herd in valley.herds { @routes[index].follow(herd) }
   @sparkles.step()
@@ -65,7 +71,7 @@ pub fn Painting.draw(self, canvas: HTMLCanvasElement, stage: Stage, attention: A
     @draw_slope(edit pass, stage, covers)
     @routes[Int(attention.herd)].draw_thread(edit pass, stage)
     for route in @routes { route.draw_pennants(edit pass, stage) }
-    @draw_figures(edit pass, stage, covers)
+    @draw_figures(edit pass, stage, covers, @cast(attention))
     air.draw_butterflies(edit pass, stage, covers)
     air.draw_snowfall(edit pass, stage)
     @sparkles.draw(edit pass, stage)
@@ -81,8 +87,15 @@ pub fn Painting.draw(self, canvas: HTMLCanvasElement, stage: Stage, attention: A
   )
 }
 
-pub fn Painting.draw_overview(self, canvas: HTMLCanvasElement, stage: Stage) {
-  overview.draw(canvas, stage, @covers, @troupe.poses.values())
+pub fn Painting.draw_overview(self, canvas: HTMLCanvasElement, stage: Stage, attention: Attention) {
+  rings = @ghosts.poses(_ => attention.shows_ghosts)
+  overview.draw(canvas, stage, @covers, rings + @troupe.poses.values())
+}
+
+// The elk to paint, from far to near. A ghost that stands just where an elk does is behind it.
+pub fn Painting.cast(self, attention: Attention) -> List<Pose> {
+  ghosts = @ghosts.poses(id => attention.shows_ghosts and id.dye == attention.herd)
+  (ghosts + @troupe.poses.values()).sorted_by(pose => pose.site.y)
 }
 
 fn Painting.draw_slope(self, edit pass: RenderPass, stage: Stage, covers: Texture) {
@@ -99,9 +112,14 @@ fn Painting.draw_slope(self, edit pass: RenderPass, stage: Stage, covers: Textur
 }
 
 // They're drawn a row at a time, so that elk pass behind some trees and in front of others.
-fn Painting.draw_figures(self, edit pass: RenderPass, stage: Stage, covers: Texture) {
+fn Painting.draw_figures(
+  self,
+  edit pass: RenderPass,
+  stage: Stage,
+  covers: Texture,
+  poses: [Pose],
+) {
   props = @props.filter(prop => stage.shows(prop.site))
-  poses = @troupe.poses.values().sorted_by(pose => pose.site.y)
   for row in 0..=grid.rows {
     pass.draw_quads(
       gpu.Buffer.of(props.filter(prop => row_of(prop.site + 0.5) == row)),

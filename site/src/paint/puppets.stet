@@ -24,6 +24,7 @@ pub data Pose {
   antlers: F32 = 0,
   spots: F32 = 0,
   is_elder: Bool = false,
+  is_ghost: Bool = false,
   opacity: F32 = 0,
 }
 
