@@ -25,7 +25,7 @@ body { margin: 0; background: var(--walnut); }
     "header   header" auto
     "scroll   scroll" minmax(11rem, 1fr)
     "overview crank"  1.5rem
-    "loom     crank"  8.5rem
+    "loom     crank"  auto
     / minmax(0, 1fr) 8.5rem;
   gap: 0.7rem 1rem;
   box-sizing: border-box;
@@ -85,9 +85,14 @@ canvas { position: absolute; inset: 0; width: 100%; height: 100%; border-radius:
 .dye-indigo { --dye: #2f4fa8; }
 .dye-saffron { --dye: #f7b518; }
 
-.loom { grid-area: loom; display: grid; grid-template-columns: 17rem 1fr; border-radius: 4px; background: var(--shadow); box-shadow: 0 0 0 2px var(--shadow); }
-.strip { position: relative; }
-.herds { display: grid; grid-template-rows: repeat(3, minmax(0, 1fr)); }
+.loom { --bands: 8.5rem; grid-area: loom; display: grid; grid-template-columns: 17rem minmax(0, 1fr); border-radius: 4px; background: var(--shadow); box-shadow: 0 0 0 2px var(--shadow); }
+.months { position: relative; height: 0.85rem; overflow: hidden; font-size: 0.72rem; line-height: 0.8rem; white-space: nowrap; color: var(--faded-linen); }
+.months span { position: absolute; bottom: 1px; padding-left: 2px; border-left: 1px solid var(--dull-brass); }
+.months b { color: var(--brass); }
+
+/* The three bands are 36 stitches high, and the margin above them is 4 more. */
+.strip canvas { position: static; display: block; height: calc(var(--bands) * 40 / 36); }
+.herds { align-self: end; height: var(--bands); display: grid; grid-template-rows: repeat(3, minmax(0, 1fr)); }
 .herd {
   display: grid;
   grid-template-columns: minmax(0, 1fr) auto;
@@ -186,8 +191,8 @@ canvas { position: absolute; inset: 0; width: 100%; height: 100%; border-radius:
       "header   header"   auto
       "scroll   scroll"   minmax(11rem, 1fr)
       "overview overview" 1.5rem
-      "herds    crank"    8.5rem
-      "strip    strip"    4.5rem
+      "herds    crank"    auto
+      "strip    strip"    auto
       / minmax(0, 1fr) 5.8rem;
     gap: 0.6rem 0.5rem;
     padding: 0.4rem 0.6rem 0.6rem;
@@ -199,7 +204,7 @@ canvas { position: absolute; inset: 0; width: 100%; height: 100%; border-radius:
   .comparing { position: absolute; top: 1rem; right: 0.6rem; }
   .loom { display: contents; }
   .herds { grid-area: herds; background: var(--shadow); }
-  .strip { grid-area: strip; }
+  .strip { --bands: 4.5rem; grid-area: strip; background: var(--shadow); }
   .toasts { --toasts-inset: 8.4rem 0 auto; }
 
   /* A herd's name goes above its figures, so that the two valleys still line up in columns. */
@@ -219,12 +224,19 @@ canvas { position: absolute; inset: 0; width: 100%; height: 100%; border-radius:
   .paints svg { display: none; }
 }
 
+/* Where the stitches are small, March is too short to have its year beside it. */
+
+@media (max-width: 44rem), (max-height: 30rem) {
+  .months { height: 1.45rem; font-size: 0.68rem; line-height: 0.68rem; }
+  .months b { display: block; }
+}
+
 /* On a phone that's held sideways, the painting needs all the height that it can get. */
 
 @media (max-height: 30rem) and (min-width: 44.01rem) {
-  .theater { grid-template-rows: auto minmax(8rem, 1fr) 0.9rem 3.9rem; grid-template-columns: minmax(0, 1fr) 5.2rem; gap: 0.45rem; padding: 0.2rem 0.8rem 0.4rem; }
+  .theater { grid-template-rows: auto minmax(8rem, 1fr) 0.9rem auto; grid-template-columns: minmax(0, 1fr) 5.2rem; gap: 0.45rem; padding: 0.2rem 0.8rem 0.4rem; }
   h1 { font-size: 1rem; }
-  .loom { grid-template-columns: 24rem 1fr; }
+  .loom { --bands: 3.9rem; grid-template-columns: 24rem minmax(0, 1fr); }
   .herd { grid-template-columns: minmax(0, 1fr) auto auto; align-items: baseline; }
   .herd small { display: none; }
   .herd > .left-alone { grid-area: 1 / 3; }

@@ -1,6 +1,7 @@
 import test_tabs { css, open_blank_tab, open_tab, wait }
 import ./looking {
-  brush, color_in_sky, color_on, dab_once, open_undrawn, open_valley, point_of, skip, stitch,
+  brush, color_in_sky, color_on, dab_once, color_on_strip, open_undrawn, open_valley, point_of,
+  skip, stitch, thread,
 }
 import ./paint/puppets { ElkId }
 import ./paint/tufts
@@ -204,8 +205,8 @@ test "a remembered stopover has a pennant, and the followed herd's route is sewn
   tab = open_valley()
   expect color_on(tab, 27.62, 5.5, 0.72).is_dyed(:madder)
   expect color_on(tab, 26.62, 9.5, 0.72).is_dyed(:indigo)
-  thread = color_on(tab, 25, 6.5)
-  expect thread.r > thread.b + 40
+  sewn = color_on(tab, 25, 6.5)
+  expect sewn.r > sewn.b + 40
 }
 
 test "pointing at an elk shows its card, until the pointer leaves" {
@@ -584,4 +585,36 @@ test "the ghosts start on, and their button or G hides or shows them, once if it
   expect tab.attribute("Ghosts", "aria-pressed") == "false"
   tab.click("Ghosts")
   expect tab.attribute("Ghosts", "aria-pressed") == "true"
+}
+
+test "the strip names its months, and has stitches and a thread once the year is painted" {
+  set_time_limit(20m)
+  tab = open_undrawn()
+  expect tab.texts(css(".months > *")) == ["Year 1 March", "April"]
+  strip = tab.bounding_box(css(".strip canvas"))
+  april = tab.bounding_box(css(".months > :last-child"))
+  expect april.x.is_near(strip.x + 24.0 * strip.height / 40.0, 1.0)
+
+  // Madder is buried, so its own wool is brown where its thread is green.
+  dab_once(tab, 3.5, 3.5)
+  tab.click("Late snow")
+  for elk in world.World().valleys.painted.herd(:madder).elk {
+    for _ in 0..14 {
+      dab_once(tab, F32(elk.forager.at.column) + 0.5, F32(elk.forager.at.row) + 0.5)
+    }
+  }
+
+  tab.click("Hurry the days")
+  skip(tab, 1.6s)
+  (gold, white) = (color_on_strip(tab, 38, 1.0), color_on_strip(tab, 38, 3.0))
+  expect gold.is_dyed(:saffron) and min(white.r, white.b) > 240
+  for pick in [37, 39] {
+    expect color_on_strip(tab, pick, 1.0).r < 40 and color_on_strip(tab, pick, 3.0).r < 40
+  }
+
+  (madder, saffron, wool) =
+    (thread(tab, 38, :madder), thread(tab, 38, :saffron), stitch(tab, 38, 1))
+  expect madder.g > madder.r + 30 and 150 > wool.r > wool.g > wool.b
+  expect 150 > saffron.r > saffron.g > 80
+  expect thread(tab, 37, :madder).g < 50
 }

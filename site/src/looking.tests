@@ -34,7 +34,7 @@ pub fn open_undrawn(has_touch_screen: Bool = false) -> BrowserTab {
   tab.add_gpu()
   tab.set_gpu_drawing(false)
   tab.set_reduced_motion(true)
-  tab.resize(940, 620)
+  tab.resize(940, 665)
   tab.set_frame_rate(10)
   tab.visit("/")
   tab.type("Place in the valley", "14")
@@ -92,10 +92,19 @@ pub fn brush(tab: BrowserTab, column: F32, row: F32) {
   skip(tab, 1s)
 }
 
-// The strip is 33 stitches high.
+// The three bands have 11 rows each, counted from 0 to 32.
 pub fn stitch(tab: BrowserTab, pick: Int, row: Int) -> Color {
+  color_on_strip(tab, pick, 4.5 + F64(row + row / 11))
+}
+
+pub fn thread(tab: BrowserTab, pick: Int, dye: Dye) -> Color {
+  color_on_strip(tab, pick, 15.0 + F64(Int(dye) * 12))
+}
+
+// The strip is 40 stitches high, with its margin and the threads.
+pub fn color_on_strip(tab: BrowserTab, pick: Int, down: F64) -> Color {
   strip = css(".strip canvas")
-  size = tab.bounding_box(strip).height / 33.0
-  found = tab.color_at(strip, (F64(pick) + 0.5) * size, (F64(row) + 0.5) * size)
+  size = tab.bounding_box(strip).height / 40.0
+  found = tab.color_at(strip, (F64(pick) + 0.5) * size, down * size)
   Color { r: found.r, g: found.g, b: found.b }
 }

@@ -12,6 +12,14 @@ pub view Loom() {
       }
     </div>
     <div class="strip">
+      <div class="months">
+        for start in show.months key "{start.year} {start.month.name}" {
+          <span style.left="{start.across * 100}%">
+            if start.month == :march { <b>"Year {start.year} "</b> }
+            {start.month.title}
+          </span>
+        }
+      </div>
       <canvas
         role="img"
         aria-label="A woven strip that records how well each herd has kept up"

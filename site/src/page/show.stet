@@ -4,7 +4,7 @@ import gpu
 import graphics
 import widgets/toasts
 import ../narrator { Narrator }
-import ../paint/weaving
+import ../paint/weaving { MonthStart }
 import ../report { Report }
 import ../rules/almanac { Entry }
 import ../world { World, steps_per_second }
@@ -17,6 +17,7 @@ pub type Screen = painting | overview | strip
 var canvases: Map<Screen, HTMLCanvasElement> = Map()
 pub var has_gpu: Bool? = none
 pub var latest = Report {}
+pub var months: List<MonthStart> = []
 
 // It's kept out of the report, which is made afresh for every frame.
 pub var almanac: List<Entry> = []
@@ -80,7 +81,10 @@ fn draw(edit world: World, screen: Screen, canvas: HTMLCanvasElement) {
       world.resize(canvas.width, canvas.height)
       world.painting.draw(canvas, world.stage(), world.attention())
     }
-    :strip => weaving.draw(canvas, world.valleys.painted.herds, world.stage().time)
+    :strip => {
+      weaving.draw(canvas, world.valleys.painted.herds, world.valleys.margin, world.stage().time)
+      @months = weaving.months_on(canvas, world.valleys.margin)
+    }
     :overview => world.painting.draw_overview(canvas, world.stage(), world.attention())
   }
 }

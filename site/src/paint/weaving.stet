@@ -1,5 +1,7 @@
 // The woven strip. Each herd has a band of diamonds, which are full where it ate well and thin
-// where it didn't. The ground behind them says whether it was early, in step or late.
+// where it didn't. The ground behind them says whether it was early, in step or late. A thread
+// under it says the same of the herd left alone, and the margin above has a stitch wherever a brush
+// landed.
 import browser
 import gpu
 import graphics { Frame }
@@ -7,10 +9,14 @@ import shading {
   Camera2d, Quad, Rgb, Rgba, Vec2, abs, black, floor, fract, noise, sin, smoothstep, srgb, vec2,
 }
 import ../rules/band { Timing }
-import ../rules/herd { Herd }
+import ../rules/calendar { Month }
+import ../rules/herd { Dye, Herd }
+import ../rules/margin { Margin, Mark }
 import ./dyes
 
-// The strip is measured in stitches, and a pick is one stitch wide.
+// The strip is measured in stitches, and a pick is one stitch wide. Each band has one more row
+// for its thread. style.css lines the labels up by these heights.
+const margin_stitches: F32 = 4
 const band_stitches: F32 = 11
 const diamond_stitches = 10
 const room_for_shuttle = 10
@@ -24,17 +30,52 @@ const early_wool = srgb(0xcfe0f2)
 const in_step_wool = srgb(0x86b548)
 const late_wool = srgb(0x80603c)
 const resting_wool = srgb(0x383040)
+const gold_floss = srgb(0xffc830)
+const white_floss = srgb(0xffffff)
 
 // One pick of one band. `spread` is how many stitches its diamond covers from the middle outward.
 data Yarn { center: Vec2, spread: F32, dye: Rgb, ground: Rgb }
 
-pub fn draw(canvas: HTMLCanvasElement, herds: [Herd], time: F32) {
+// A left-alone herd's thread across one pick, or a stitch that a brush left.
+data Floss { center: Vec2, height: F32, color: Rgb }
+
+// `across` is where the month's first pick begins, from 0.0 to 1.0 of the strip's width.
+pub data MonthStart { year: Int, month: Month, across: F32 }
+
+fn size_of(canvas: HTMLCanvasElement) -> Vec2 {
+  height = top_of(Dye.all.size)
+  vec2(height * F32(canvas.width) / F32(canvas.height), height)
+}
+
+fn top_of(band: Int) -> F32 { margin_stitches + F32(band) * (band_stitches + 1) }
+
+// The marks of the latest picks that there's room for.
+fn marks_within(margin: Margin, width: F32) -> [Mark] {
+  room = max(width.to_int_clamped() - room_for_shuttle, 1)
+  margin.marks[max(margin.marks.size - room, 0)..]
+}
+
+pub fn months_on(canvas: HTMLCanvasElement, margin: Margin) -> List<MonthStart> {
+  months_within(margin, size_of(canvas).x)
+}
+
+fn months_within(margin: Margin, width: F32) -> List<MonthStart> {
+  var starts = List<MonthStart>()
+  for k, mark in marks_within(margin, width) {
+    if mark.tick >= calendar.spring_ends { continue }
+    month = Month.all.first_where(month => month.first_tick == mark.tick) else continue
+    starts.push(MonthStart { year: mark.year, month, across: F32(k) / width })
+  }
+
+  starts
+}
+
+pub fn draw(canvas: HTMLCanvasElement, herds: [Herd], margin: Margin, time: F32) {
   frame = Frame.new(canvas)
-  height = band_stitches * F32(herds.size)
-  size = vec2(height * F32(frame.width) / F32(frame.height), height)
-  room = max(size.x.to_int_clamped() - room_for_shuttle, 1)
-  yarns = herds.flat_map(herd => yarns_of(herd, room))
-  shuttle = vec2(F32(yarns.size / herds.size) + 2.5, height * (0.5 + sin(time * 2.1) * 0.26))
+  size = size_of(canvas)
+  marks = marks_within(margin, size.x)
+  yarns = herds.flat_map(herd => yarns_of(herd, marks.size))
+  shuttle = vec2(F32(marks.size) + 2.5, size.y * (0.5 + sin(time * 2.1) * 0.26))
 
   frame.render_to_screen(black, (edit pass) => {
     pass.camera = Camera2d { top_left: Vec2.zero(), size }
@@ -42,8 +83,14 @@ pub fn draw(canvas: HTMLCanvasElement, herds: [Herd], time: F32) {
     pass.draw_quads(
       gpu.Buffer.of(yarns),
       :alpha,
-      yarn => Quad.rectangle(yarn.center, vec2(1, band_stitches), 0),
+      yarn => Quad.rectangle(yarn.center + vec2(0, 0.5), vec2(1, band_stitches + 1), 0),
       (pixel, yarn) => yarn.color_at(pixel.position_2d()).opaque(),
+    )
+    pass.draw_quads(
+      gpu.Buffer.of(floss_of(marks)),
+      :alpha,
+      floss => Quad.rectangle(floss.center, vec2(1, floss.height), 0),
+      (_, floss) => floss.color.opaque(),
     )
     pass.draw_quads(
       gpu.Buffer.of([shuttle]),
@@ -54,19 +101,41 @@ pub fn draw(canvas: HTMLCanvasElement, herds: [Herd], time: F32) {
   })
 }
 
-// The latest picks that there's room for.
-fn yarns_of(herd: Herd, room: Int) -> List<Yarn> {
-  picks = herd.band.picks[max(herd.band.picks.size - room, 0)..]
+fn yarns_of(herd: Herd, latest: Int) -> List<Yarn> {
+  picks = herd.band.picks[herd.band.picks.size - latest..]
   List.filled_by(picks.size, k => {
     from_point =
       ((herd.band.woven - picks.size + k) % diamond_stitches - diamond_stitches / 2).abs()
     Yarn {
-      center: vec2(F32(k) + 0.5, (F32(Int(herd.dye)) + 0.5) * band_stitches),
+      center: vec2(F32(k) + 0.5, top_of(Int(herd.dye)) + band_stitches / 2),
       spread: F32((picks[k].freshness + 10) / 20 - from_point),
       dye: dyes.color_of(herd.dye),
       ground: wool_for(picks[k].timing),
     }
   })
+}
+
+fn floss_of(marks: [Mark]) -> List<Floss> {
+  var floss = List<Floss>()
+  for k, mark in marks {
+    x = F32(k) + 0.5
+    if mark.stitches.sunshine {
+      floss.push(Floss { center: vec2(x, 1), height: 1.7, color: gold_floss })
+    }
+
+    if mark.stitches.snow {
+      floss.push(Floss { center: vec2(x, 3), height: 1.7, color: white_floss })
+    }
+
+    // Brown wool needs a darker ground than the band's own edge.
+    for band, timing in mark.threads {
+      center = vec2(x, top_of(band) + band_stitches)
+      floss.push(Floss { center, height: 2, color: black })
+      floss.push(Floss { center, height: 0.9, color: wool_for(timing) })
+    }
+  }
+
+  floss
 }
 
 table wool_for(timing: Timing) -> Rgb {
@@ -89,6 +158,7 @@ fn Yarn.color_at(self, at: Vec2) -> Rgb {
 }
 
 fn warp_color(at: Vec2) -> Rgb {
+  if at.y < margin_stitches { return loom_shadow }
   thread = smoothstep(0.35, 0, abs(fract(at.y / 1.5) - 0.5))
   loom_shadow.mix(undyed, thread * thread * (0.08 + noise(at * vec2(0.05, 1)) * 0.1))
 }

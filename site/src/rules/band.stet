@@ -5,7 +5,7 @@ import ./patch { Age, Patch, Percent }
 // A pick is one pass of the shuttle. The rest of the year only gets a few, to part the springs.
 const ticks_per_spring_pick = 15
 const ticks_per_resting_pick = 240
-const most_picks = 1000
+pub const most_picks = 1000
 
 const fresh_quality = 70
 

@@ -1,8 +1,10 @@
 // The valley that the viewer paints, and beside it the same valley left alone.
 import ./almanac { Almanac, Entry, last_year_in }
+import ./band { Timing }
 import ./brush { Paint }
 import ./calendar { Tick }
 import ./grid { Spot }
+import ./margin { Margin }
 import ./valley { Valley }
 
 // The valley as it would be with no brush, and the tick at which the year's first dab parted them.
@@ -13,6 +15,7 @@ pub type Valleys {
   pub readonly painted: Valley,
   pub readonly alone: LeftAlone? = none,
   pub readonly almanac: Almanac = Almanac(),
+  pub readonly margin: Margin = Margin(),
 }
 
 pub fn Valleys.new() -> Valleys { Valleys { painted: Valley() } }
@@ -23,12 +26,23 @@ pub fn Valleys.dab(edit self, paint: Paint, center: Spot) {
   }
 
   @painted.dab(paint, center)
+  @margin.note_dab(paint)
 }
 
 pub fn Valleys.pass_tick(edit self) {
+  (year, tick, woven) = (@painted.year, @painted.tick, @woven())
   @painted.pass_tick()
   if edit @alone is some(alone) { alone.valley.pass_tick() }
+  if @woven() > woven { @margin.note_pick(year, tick, @latest_threads()) }
   if @painted.tick == 0 { @close_year() }
+}
+
+// Every band is woven on the same ticks, even if its herd is gone.
+fn Valleys.woven(self) -> Int { @painted.herd(:madder).band.woven }
+
+fn Valleys.latest_threads(self) -> List<Timing> {
+  alone = @alone else return []
+  alone.valley.herds.map(herd => herd.band.picks[herd.band.picks.size - 1].timing)
 }
 
 fn Valleys.close_year(edit self) {

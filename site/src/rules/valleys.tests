@@ -1,5 +1,6 @@
 import ./fixtures { opening_valleys, paint_wall_until, pass_until, shine_uphill, spot }
 import ./herd { Dye }
+import ./margin { Mark, Stitches }
 import ./tally { HerdYear }
 import ./valley { new_valley_at }
 
@@ -125,4 +126,50 @@ test "two plain valleys agree with these, whatever is painted around the new yea
     expect valleys.painted == painted and (valleys.alone is not none) == is_painted
     expect (valleys.alone?.valley else valleys.painted) == alone
   }
+}
+
+fn Valleys.ticks_where(self, is_wanted: fn(Mark) -> Bool) -> List<Int> {
+  @margin.marks.filter(is_wanted).map(mark => Int(mark.tick))
+}
+
+test "the wall leaves ten white stitches, and a thread from its first pick to the year's end" {
+  var valleys = opening_valleys(), alone = opening_valleys()
+  expect valleys.ticks_where(mark => mark.stitches != Stitches {} or mark.threads != []) == []
+  paint_wall_until(edit valleys, 2400)
+  pass_until(edit valleys, 2, 100)
+  pass_until(edit alone, 2, 100)
+
+  expect valleys.ticks_where(mark => mark.stitches.snow)
+    == [570, 750, 930, 1125, 1305, 1485, 1665, 1860, 2040, 2220]
+  expect valleys.ticks_where(mark => mark.stitches.sunshine) == []
+  for pick, mark in valleys.margin.marks {
+    earned = alone.painted.herds.map(herd => herd.band.picks[pick].timing)
+    expect mark.threads == if mark.year == 1 and mark.tick >= 570 { earned } else { [] }
+  }
+}
+
+test "a pick has a stitch for each brush that landed since the one before, even last year" {
+  var valleys = opening_valleys()
+  for paint in Paint.all { valleys.dab(paint, spot(90, 6)) }
+  pass_until(edit valleys, 1, 585)
+  valleys.dab(:sunshine, spot(90, 6))
+  pass_until(edit valleys, 1, 3590)
+  valleys.dab(:snow, spot(90, 6))
+  pass_until(edit valleys, 2, 100)
+  expect valleys.ticks_where(mark => mark.stitches.sunshine) == [570, 585]
+  expect valleys.ticks_where(mark => mark.stitches.snow) == [570, 0]
+  expect valleys.ticks_where(mark => mark.year == 2 and mark.threads != []) == []
+}
+
+test "the margin keeps a mark for each pick, as the oldest are dropped" {
+  set_time_limit(4m)
+  var valleys = Valleys()
+  while valleys.painted.year < 8 {
+    valleys.pass_tick()
+    expect valleys.painted.herds.all(herd => herd.band.picks.size == valleys.margin.marks.size)
+  }
+
+  // Seven years have 1,155 picks, so the first 155 are gone.
+  first = valleys.margin.marks[0]
+  expect (valleys.margin.marks.size, first.year, first.tick) == (1000, 1, 155 * 15)
 }
