@@ -1,7 +1,7 @@
 import test_tabs { css, open_blank_tab, open_tab, wait }
 import ./looking {
-  brush, color_in_sky, color_on, dab_once, color_on_strip, open_undrawn, open_valley, point_of,
-  skip, stitch, thread,
+  brush, color_in_sky, color_on, dab_once, color_on_ribbon, color_on_strip, open_undrawn,
+  open_valley, point_of, skip, stitch, thread,
 }
 import ./paint/puppets { ElkId }
 import ./paint/tufts
@@ -19,7 +19,7 @@ test "the slope goes from old grass through tender grass to snow, and the thaw c
   tab = open_valley()
   expect color_on(tab, 3, 5).is_old_grass()
   expect color_on(tab, 20.5, 10.5).is_tender_grass()
-  expect color_on(tab, 25, 7.2).is_snow()
+  expect color_on(tab, 24, 7.2).is_snow() and color_on(tab, 25.4, 7.2).is_drift()
   expect color_on(tab, 21, 2.5).is_blue()
 
   tab.click("Hurry the days")
@@ -82,7 +82,7 @@ test "half a turn of the crank winds the painting on by six columns" {
   skip(tab, 1s)
   expect tab.value("Place in the valley") == "21"
   expect color_on(tab, 21, 2.5).is_blue()
-  expect color_on(tab, 30, 6).is_snow()
+  expect color_on(tab, 30, 6).is_drift()
 }
 
 test "the wheel winds the painting a column for every 40 pixels, and lets go of the herd" {
@@ -127,11 +127,11 @@ test "sunshine opens green grass in the snow, and late snow covers old grass" {
   expect tab.has_text(css(".toast"), "Drag on the slope to paint the thaw.")
   brush(tab, 26.5, 7.5)
   expect color_on(tab, 26.5, 7.5).is_tender_grass()
-  expect color_on(tab, 26.5, 3).is_snow()
+  expect color_on(tab, 26.5, 3).is_drift()
 
   tab.click("Late snow")
   brush(tab, 5.5, 5.5)
-  expect color_on(tab, 5.5, 5.5).is_snow()
+  expect color_on(tab, 5.5, 5.5).is_drift()
   expect tab.is_visible("Beaver Meadow, April 12")
 }
 
@@ -192,6 +192,9 @@ test "a buried elder keeps its title and is told of, while the label gives the n
   tab.pointer_down()
   wait(1s)
   tab.pointer_up()
+
+  // Another elk has sunk to where the pointer is, and E would go on from that one.
+  tab.hover(css("h1"))
   tab.press("e")
   wait(200ms)
   expect tab.texts(css(".elk-card > *"))[..2]
@@ -312,7 +315,7 @@ test "the valley is as it was left after the browser takes its GPU away" {
   brush(tab, 5.5, 5.5)
   tab.lose_gpu(missing_for: 1s)
   skip(tab, 3s)
-  expect color_on(tab, 5.5, 5.5).is_snow()
+  expect color_on(tab, 5.5, 5.5).is_drift()
 }
 
 test "an elk that a finger taps keeps its card" {
@@ -340,7 +343,7 @@ test "a second finger on the painting doesn't paint the slope between the two" {
   tab.finger_up()
   skip(tab, 1s)
   expect color_on(tab, 6, 5.5).is_old_grass()
-  expect color_on(tab, 2.5, 5.5).is_snow()
+  expect color_on(tab, 2.5, 5.5).is_drift()
 }
 
 test "a second finger on the crank neither turns it nor lets go of it" {
@@ -437,8 +440,9 @@ test "the keys alone can aim the brush and paint with it" {
   for _ in 0..2 { tab.press("shift+down") }
   for _ in 0..4 { tab.press("b") }
   skip(tab, 2s)
-  expect color_on(tab, 4.5, 6.5).is_snow()
-  expect color_on(tab, 4.5, 1.5).is_old_grass() and not color_on(tab, 15, 5).is_snow()
+  expect color_on(tab, 4.5, 6.5).is_drift()
+  expect color_on(tab, 4.5, 1.5).is_old_grass()
+  expect not color_on(tab, 15, 5).is_snow() and not color_on(tab, 15, 5).is_drift()
   expect tab.value("Place in the valley") == "15"
 }
 
@@ -617,4 +621,30 @@ test "the strip names its months, and has stitches and a thread once the year is
   expect madder.g > madder.r + 30 and 150 > wool.r > wool.g > wool.b
   expect 150 > saffron.r > saffron.g > 80
   expect thread(tab, 37, :madder).g < 50
+}
+
+test "601 of snow is plainly unlike 600, and an elk in a drift is sunk to its belly" {
+  set_time_limit(20m)
+  tab = open_undrawn()
+  tab.click("Late snow")
+
+  // A dab leaves 100 at its center, 65 beside it, and 9 at its corners.
+  for _ in 0..6 { dab_once(tab, 2.5, 4.5) }
+  for _ in 0..5 { dab_once(tab, 6.5, 4.5) }
+  dab_once(tab, 7.5, 4.5)
+  for _ in 0..4 { dab_once(tab, 7.5, 6.5) }
+
+  elder = copy world.World().painting.troupe.poses[ElkId { dye: :indigo, number: 0 }]
+  for _ in 0..14 { dab_once(tab, elder.site.x, elder.site.y) }
+  tab.press("g")
+  skip(tab, 2s)
+  for wadable in [color_on(tab, 2.5, 4.5), color_on_ribbon(tab, 2.5, 4.5)] {
+    expect wadable.is_snow() and not wadable.is_drift()
+  }
+
+  expect color_on(tab, 6.5, 4.5).is_drift() and color_on_ribbon(tab, 6.5, 4.5).is_drift()
+
+  // The top of its blanket is now where its legs were.
+  expect color_on(tab, elder.site.x + 0.1, elder.site.y, 0.3).is_dyed(:indigo)
+  expect not color_on(tab, elder.site.x + 0.1, elder.site.y, 0.78).is_dyed(:indigo)
 }

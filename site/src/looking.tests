@@ -7,6 +7,7 @@ import ./rules/herd { Dye }
 pub data Color { r: Int, g: Int, b: Int }
 
 pub fn Color.is_snow(self) -> Bool { @r > 165 and @g > 175 and @b > 195 }
+pub fn Color.is_drift(self) -> Bool { @r > 140 and @g < @r + 10 and @b > @g + 20 }
 pub fn Color.is_tender_grass(self) -> Bool { @g > 170 and @g > @r + 12 and @r > @b + 45 }
 pub fn Color.is_old_grass(self) -> Bool { (@r - @g).abs() < 25 and @g > @b + 40 }
 pub fn Color.is_blue(self) -> Bool { @b > @r + 50 and @b > @g }
@@ -69,6 +70,13 @@ pub fn color_in_sky(tab: BrowserTab, across: F32, altitude: F32) -> Color {
 pub fn color_on(tab: BrowserTab, column: F32, row: F32, height: F32 = 0) -> Color {
   (x, y) = point_of(tab, column, row, height)
   found = tab.color_at(css(".painting"), x, y)
+  Color { r: found.r, g: found.g, b: found.b }
+}
+
+pub fn color_on_ribbon(tab: BrowserTab, column: F32, row: F32) -> Color {
+  ribbon = css(".overview canvas")
+  box = tab.bounding_box(ribbon)
+  found = tab.color_at(ribbon, F64(column) / 96.0 * box.width, F64(row) / 12.0 * box.height)
   Color { r: found.r, g: found.g, b: found.b }
 }
 

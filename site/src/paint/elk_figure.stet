@@ -4,6 +4,7 @@ import graphics { RenderPass }
 import shading {
   Quad, Rgba, Vec2, abs, black, cos, direction, fract, mix, saturate, sin, smoothstep, srgb, vec2,
 }
+import ./drifts { drift_crest, drift_edge }
 import ./puppets { Pose }
 import ./shapes { blend, disc, limb, oval }
 import ./stage { Stage, coat, place_of }
@@ -45,8 +46,17 @@ pub fn color_at(pose: Pose, place: Vec2, stage: Stage) -> Rgba {
   var paint = black.with_alpha(stage.cover(oval(on_ground, vec2(0.05, 0), vec2(0.55, 0.08))) * 0.25)
   paint = coat(paint, ink, stage.cover(legs(pose, at, mix(3.14, 0.5, smoothstep(2, 3, pose.gait)))))
   paint = with_trunk(paint, pose, at, stage)
-  paint = with_head(paint, pose, at, stage)
+  paint = with_snow(with_head(paint, pose, at, stage), pose, on_ground, stage)
   (if pose.is_ghost { paled(paint) } else { paint }) * pose.opacity
+}
+
+// A drift hides whatever has sunk below it, and is heaped up round the rest.
+fn with_snow(under: Rgba, pose: Pose, on_ground: Vec2, stage: Stage) -> Rgba {
+  if pose.sunk < 0.02 { return under }
+  heap = oval(on_ground, vec2(0, sin(on_ground.x * 14) * 0.015 - 0.04), vec2(0.6, 0.1))
+  shown = under * stage.cover(-on_ground.y)
+  shaded = coat(shown, drift_edge, stage.cover(heap - 0.02) * pose.sunk)
+  coat(shaded, drift_crest, stage.cover(heap) * pose.sunk)
 }
 
 // A ghost keeps a trace of its outline and legs, or it would be lost against the snow.

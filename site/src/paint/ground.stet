@@ -4,6 +4,7 @@ import shading {
   Rgb, Rgba, Vec2, abs, floor, fract, noise, rgb, sin, smoothstep, srgb, vec2, white,
 }
 import ./cover { Cover }
+import ./drifts
 import ./stage { Stage, row_height, site_at, valley_depth }
 
 const earth = srgb(0xa89060)
@@ -15,7 +16,7 @@ const ice = srgb(0xc2e0ea)
 const sand = srgb(0xe6d5a4)
 const bank = srgb(0x35624c)
 
-pub fn color_at(place: Vec2, stage: Stage, covers: Texture) -> Rgba? {
+pub fn color_at(place: Vec2, stage: Stage, covers: Texture, drifted: Texture) -> Rgba? {
   site = site_at(place)
   if site.y < -1.5 { return none }
 
@@ -25,6 +26,7 @@ pub fn color_at(place: Vec2, stage: Stage, covers: Texture) -> Rgba? {
   shade = fold_shade(site + vec2(0, strokes * 0.12))
   var color = turf(here, shade, strokes, stage)
   color = with_snow(color, here, site, shade, strokes)
+  color = drifts.painted_over(color, drifted, site, shade)
   color = with_lake(color, here, site, stage)
 
   bank_edge = valley_depth + 0.5 + sin(site.x * 0.6) * 0.25 + strokes * 0.25
@@ -56,7 +58,7 @@ fn turf(here: Cover, shade: F32, strokes: F32, stage: Stage) -> Rgb {
   grazed * rgb(1.14, 1.1, 0.95).mix(rgb(0.62, 0.74, 0.8), shade) * (1 + strokes * 0.16)
 }
 
-// Snow that an elk can wade through is broken by bare ground, and deeper snow is whole.
+// Shallow snow is broken by bare ground, and deeper snow is whole.
 fn with_snow(under: Rgb, here: Cover, site: Vec2, shade: F32, strokes: F32) -> Rgb {
   depth = here.snow - 0.04 - noise(site * vec2(1.1, 1.9) + 7).powi(2) * 0.7 - strokes * 0.06
   wet = under * (1 - smoothstep(-0.12, 0, depth) * smoothstep(0, 0.05, here.snow) * 0.3)

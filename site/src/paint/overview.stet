@@ -4,6 +4,7 @@ import gpu
 import graphics { Frame, Texture }
 import shading { Quad, Rgb, Rgba, Vec2, abs, black, saturate, smoothstep, srgb, vec2, white }
 import ./cover { Cover }
+import ./drifts { Drifts, drift_blue }
 import ./puppets { Pose }
 import ./stage { Stage, valley_depth, valley_length }
 
@@ -14,14 +15,15 @@ const brass = srgb(0xf0c868)
 // A ring is wide enough to show round its elk's bead.
 const ring_size: F32 = 1.6
 
-pub fn draw(canvas: HTMLCanvasElement, stage: Stage, meadow: [Cover], poses: [Pose]) {
+pub fn draw(canvas: HTMLCanvasElement, stage: Stage, meadow: [Cover], deep: Drifts, poses: [Pose]) {
   var frame = Frame.new(canvas)
   covers = cover.render(edit frame, meadow)
+  drifted = deep.render(edit frame)
   size = vec2(F32(frame.width), F32(frame.height))
   valley = vec2(valley_length, valley_depth)
   radius = size.y * 0.13
   frame.render_to_screen(black, (edit pass) => {
-    pass.fill(pixel => ribbon_color(pixel.uv * valley, stage, covers))
+    pass.fill(pixel => ribbon_color(pixel.uv * valley, stage, covers, drifted))
     pass.draw_quads(
       gpu.Buffer.of(poses),
       :alpha,
@@ -45,11 +47,12 @@ fn ring_color(pose: Pose, reach: F32, pixels: F32) -> Rgba {
 }
 
 // The part that's in view is lit, and has a brass mark at each end.
-fn ribbon_color(site: Vec2, stage: Stage, covers: Texture) -> Rgb {
+fn ribbon_color(site: Vec2, stage: Stage, covers: Texture, drifted: Texture) -> Rgb {
   here = cover.at(covers, site)
   land = cover.grass_color(here.age)
     .mix(water, smoothstep(0.4, 0.6, here.water))
     .mix(snow, smoothstep(0.05, 0.4, here.snow) * (1 - here.water * 0.35))
+    .mix(drift_blue, smoothstep(0.4, 0.6, drifts.at(drifted, site)) * (1 - here.water * 0.35))
   past_view = abs(site.x - stage.center) - stage.size.x / 2
   (land * (if past_view > 0 { 0.42 } else { 1 })).mix(brass, smoothstep(0.22, 0.12, abs(past_view)))
 }

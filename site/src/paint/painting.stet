@@ -10,6 +10,7 @@ import ../rules/valley { Valley }
 import ../rules/valleys { Valleys }
 import ./air
 import ./cover { Cover }
+import ./drifts { Drifts }
 import ./elk_figure
 import ./ghosts { Ghosts }
 import ./ground
@@ -31,6 +32,7 @@ pub data Attention { ring: Ring?, herd: Dye, elk: ElkId?, shows_ghosts: Bool }
 // What the painting keeps from frame to frame. None of it is on the GPU, so it outlasts losing one.
 pub type Painting {
   covers: List<Cover>,
+  drifts: Drifts,
   pub readonly troupe: Troupe,
   pub readonly ghosts: Ghosts = Ghosts(),
   routes: List<Route>,
@@ -42,6 +44,7 @@ pub type Painting {
 pub fn Painting.new(valley: Valley) -> Painting {
   Painting {
     covers: valley.meadow.patches.map(patch => Cover.of(patch)),
+    drifts: Drifts.of(valley.meadow),
     troupe: Troupe(valley),
     routes: valley.herds.map(herd => Route.of(herd)),
     props: scenery.props(),
@@ -53,6 +56,7 @@ pub fn Painting.new(valley: Valley) -> Painting {
 pub fn Painting.follow(edit self, valleys: Valleys, phase: F32) {
   valley = valleys.painted
   cover.follow(edit @covers, valley.meadow)
+  @drifts.follow(valley.meadow)
   @ghosts.follow(valleys.alone, @troupe, phase)
   @troupe.follow(valley, phase)
   for index, herd in valley.herds { @routes[index].follow(herd) }
@@ -64,11 +68,12 @@ pub fn Painting.add_sparkle(edit self, place: Vec2, paint: Paint) { @sparkles.ad
 pub fn Painting.draw(self, canvas: HTMLCanvasElement, stage: Stage, attention: Attention) {
   var frame = Frame.new(canvas)
   covers = cover.render(edit frame, @covers)
+  drifted = @drifts.render(edit frame)
   scene = frame.render_to_texture(frame.width, frame.height, transparent, (edit pass) => {
     pass.camera = stage.camera()
     sky.draw(edit pass, stage)
     air.draw_geese(edit pass, stage)
-    @draw_slope(edit pass, stage, covers)
+    @draw_slope(edit pass, stage, covers, drifted)
     @routes[Int(attention.herd)].draw_thread(edit pass, stage)
     for route in @routes { route.draw_pennants(edit pass, stage) }
     @draw_figures(edit pass, stage, covers, @cast(attention))
@@ -89,7 +94,7 @@ pub fn Painting.draw(self, canvas: HTMLCanvasElement, stage: Stage, attention: A
 
 pub fn Painting.draw_overview(self, canvas: HTMLCanvasElement, stage: Stage, attention: Attention) {
   rings = @ghosts.poses(_ => attention.shows_ghosts)
-  overview.draw(canvas, stage, @covers, rings + @troupe.poses.values())
+  overview.draw(canvas, stage, @covers, @drifts, rings + @troupe.poses.values())
 }
 
 // The elk to paint, from far to near. A ghost that stands just where an elk does is behind it.
@@ -98,10 +103,16 @@ pub fn Painting.cast(self, attention: Attention) -> List<Pose> {
   (ghosts + @troupe.poses.values()).sorted_by(pose => pose.site.y)
 }
 
-fn Painting.draw_slope(self, edit pass: RenderPass, stage: Stage, covers: Texture) {
+fn Painting.draw_slope(
+  self,
+  edit pass: RenderPass,
+  stage: Stage,
+  covers: Texture,
+  drifted: Texture,
+) {
   pass.fill_with_alpha(
     :alpha,
-    pixel => ground.color_at(pixel.position_2d(), stage, covers) else transparent,
+    pixel => ground.color_at(pixel.position_2d(), stage, covers, drifted) else transparent,
   )
   pass.draw_quads(
     gpu.Buffer.of(@tufts.filter(tuft => stage.shows(tuft.site))),

@@ -2,10 +2,14 @@
 import shading { Rgb, Vec2, mix, random, sign, sin, smoothstep, vec2 }
 import ../rules/body
 import ../rules/elk { Elk }
+import ../rules/grid { Spot }
 import ../rules/herd { Dye }
 import ../rules/valley { Valley }
 import ./dyes
 import ./stage { middle_of, place_of }
+
+// An elk in a drift sinks by this much of its size, which hides its legs.
+const belly_height: F32 = 0.48
 
 pub data ElkId { dye: Dye, number: Int }
 
@@ -20,6 +24,7 @@ pub data Pose {
   stride: F32 = 0,
   gait: F32 = 0,
   grazing: F32 = 0,
+  sunk: F32 = 0,
   plumpness: F32 = 0,
   antlers: F32 = 0,
   spots: F32 = 0,
@@ -46,6 +51,8 @@ pub fn Troupe.follow(edit self, valley: Valley, phase: F32) {
       site = site_of(elk, phase) + id.own_corner()
       edit pose = @poses.get_or_insert(id, Pose { site, color: dyes.color_of(herd.dye) })
       pose.move(elk, site)
+      is_in_drift = valley.meadow.at(spot_under(elk)).is_drift()
+      pose.sunk = mix(pose.sunk, F32(Int(is_in_drift)), 0.15)
       pose.dress(elk, valley.tick)
       pose.is_elder = elder == elk.number
     }
@@ -58,7 +65,7 @@ pub fn Troupe.follow(edit self, valley: Valley, phase: F32) {
 pub fn Troupe.elk_at(self, place: Vec2) -> ElkId? {
   var nearest: ElkId? = none, reach: F32 = 0.6
   for id, pose in @poses {
-    distance = (place_of(pose.site) - vec2(0, 0.6) * pose.size - place).length()
+    distance = (place_of(pose.site) - vec2(0, 0.6 - pose.sinking()) * pose.size - place).length()
     if distance < reach { (nearest, reach) = (id, distance) }
   }
 
@@ -69,6 +76,12 @@ fn site_of(elk: Elk, phase: F32) -> Vec2 {
   walker = elk.forager
   way_left = max(F32(walker.ticks_left) - phase, 0) / F32(walker.pace.ticks)
   middle_of(walker.at).mix(middle_of(walker.came_from), way_left)
+}
+
+// Until it's halfway, an elk that's moving is seen on the patch that it's leaving.
+fn spot_under(elk: Elk) -> Spot {
+  walker = elk.forager
+  if walker.ticks_left * 2 > walker.pace.ticks { walker.came_from } else { walker.at }
 }
 
 // Elk that share a patch stand in different parts of it.
@@ -85,7 +98,9 @@ fn Pose.move(edit self, elk: Elk, site: Vec2) {
 
   gait = if walker.is_moving() { F32(Int(walker.pace) + 1) } else { 0 }
   @gait = mix(@gait, gait, 0.12)
-  @grazing = mix(@grazing, if walker.is_moving() { 0 } else { 1 }, 0.07)
+
+  // In a drift, its muzzle only goes down as far as the snow.
+  @grazing = mix(@grazing, if walker.is_moving() { 0 } else { 1 - @sunk * 0.7 }, 0.07)
 
   climb = F32(walker.at.column - walker.came_from.column)
   @facing = mix(@facing, sign(climb + @facing * 0.5), 0.25)
@@ -106,5 +121,9 @@ fn Pose.dress(edit self, elk: Elk, tick: Int) {
   @opacity = min(@opacity + 0.04, 1)
 }
 
-// How far off the ground it is, in the middle of a bound.
-pub fn Pose.lift(self) -> F32 { smoothstep(2, 3, @gait) * (sin(@stride) + 1) * 0.2 }
+fn Pose.sinking(self) -> F32 { @sunk * belly_height }
+
+// How far off the ground it is in the middle of a bound, or below it in a drift.
+pub fn Pose.lift(self) -> F32 {
+  smoothstep(2, 3, @gait) * (sin(@stride) + 1) * 0.2 - @sinking()
+}

@@ -1,3 +1,7 @@
+import ../rules/fixtures { grass }
+import ../rules/meadow { Meadow }
+import ../rules/valley { new_valley_with }
+
 test "every elk has a puppet that keeps up with it, newborn calves included" {
   var valley = Valley()
   for _ in 0..1400 { valley.pass_tick() }
@@ -16,4 +20,12 @@ test "every elk has a puppet that keeps up with it, newborn calves included" {
   expect troupe.poses.size == valley.herds.sum(herd => herd.elk.size)
   expect troupe.poses.any((_, pose) => pose.spots == 1)
   expect troupe.poses.count((_, pose) => pose.is_elder) == 3
+}
+
+test "an elk is sunk in 601 of snow, and not in 600" {
+  id = ElkId { dye: :madder, number: 0 }
+  for (snow, lift) in [(600, 0.0), (601, -0.48)] {
+    troupe = Troupe(new_valley_with(Meadow(_ => grass(500, snow: snow))))
+    expect F64(troupe.poses[id].lift()).is_near(lift, 0.001)
+  }
 }
