@@ -55,6 +55,15 @@ fn about_painting(painted: [Int], alone: [Int]) -> Text {
 
 // Of two herds that moved as far, it's the first.
 fn most_moved(painted: [Int], alone: [Int]) -> Dye? {
+  claim (result is none) == every place in 0..3 { -5 < painted[place] - alone[place] < 5 }
+  claim if result is some(named) {
+    points = (painted[Int(named)] - alone[Int(named)]).abs()
+    every place in 0..3 {
+      moved = (painted[place] - alone[place]).abs()
+      moved < points or moved == points and place >= Int(named)
+    }
+  }
+
   var most: Dye? = none, points = telling_points - 1
   for dye in Dye.all {
     moved = (painted[Int(dye)] - alone[Int(dye)]).abs()

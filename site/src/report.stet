@@ -25,13 +25,6 @@ spec fn is_stuck(herd: Herd, meadow: Meadow) -> Bool {
   not herd.elk.is_empty() and every elk in herd.elk { laws.is_snowed_in(elk, meadow) }
 }
 
-// The mean is less than half a kilogram above the figure, and no more than half below it.
-spec fn is_nearest_mean_fat(kilograms: Int, herd: Herd) -> Bool {
-  excess = herd.elk.sum(elk => elk.forager.body.fat) - kilograms * 200_000 * herd.elk.size
-  if herd.elk.is_empty() { return kilograms == 0 }
-  -100_000 * herd.elk.size <= excess < 100_000 * herd.elk.size
-}
-
 pub fn Report.of(world: World) -> Report {
   spec painted = world.valleys.painted
   claim every place, herd in painted.herds {
@@ -47,7 +40,8 @@ pub fn Report.of(world: World) -> Report {
   }
 
   claim every place, herd in painted.herds {
-    is_nearest_mean_fat(result.herds[place].mean_fat, herd)
+    shown = result.herds[place].mean_fat
+    if herd.elk.is_empty() { shown == 0 } else { laws.is_nearest_mean_fat(shown, herd.elk) }
   }
 
   valley = world.valleys.painted

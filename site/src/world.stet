@@ -73,6 +73,7 @@ spec fn World.is_brushing(self) -> Bool { @pointer is some(pointer) and pointer.
 
 pub fn World.grant(edit self, request: Request) {
   claim laws.is_only_painted(@valleys.painted, old @valleys.painted)
+  claim laws.is_spared_by_brush(@valleys, old @valleys)
 
   // Nothing but a pressed brush changes the valley at all.
   claim identical(@valleys, old @valleys) or request is :point(pointer) and pointer.is_pressed
@@ -134,6 +135,13 @@ pub fn World.step(edit self, speed: Speed) {
     laws.valley_has_ticked(@valleys.painted, was)
   } else {
     laws.is_only_painted(@valleys.painted, was)
+  }
+
+  // The brush may be down, and the valley left alone is none the wiser.
+  claim if is_due {
+    laws.left_alone_has_ticked(@valleys, old @valleys)
+  } else {
+    laws.is_spared_by_brush(@valleys, old @valleys)
   }
 
   claim @phase == (old @phase + speed.phases_per_step) % 6

@@ -1,4 +1,5 @@
 // The record of the years that are over.
+import ./laws
 import ./tally { HerdYear }
 import ./valley { Valley }
 
@@ -13,11 +14,15 @@ pub type Almanac { pub readonly entries: List<Entry> = [] }
 pub fn Almanac.new() -> Almanac { Almanac {} }
 
 pub fn Almanac.add(edit self, take entry: Entry) {
+  claim laws.has_new_entry(@entries, old @entries) and identical(@entries[0], entry)
+
   @entries.insert(0, entry)
   @entries.truncate(most_years)
 }
 
 pub fn last_year_in(valley: Valley) -> List<HerdYear> {
+  claim laws.is_last_year_in(result, valley)
+
   valley.herds.map(herd => herd.last_year else panic("no year is over yet"))
 }
 

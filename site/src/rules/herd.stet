@@ -109,13 +109,15 @@ pub fn Herd.middle_column(self) -> F32? {
 
 // It's in kilograms, to the nearest one, with a half going up.
 pub fn mean_fat(all: [Elk]) -> Int? {
+  claim laws.is_nearest_mean_fat(result, all)
+
   if all.is_empty() { return none }
   kilogram_each = all.size * body.energy_per_kilogram
   (all.sum(elk => elk.forager.body.fat) + kilogram_each / 2).floor_div(kilogram_each)
 }
 
 pub fn Herd.pass_tick(edit self, edit meadow: Meadow, crowd: [Spot], tick: Tick) {
-  claim laws.herd_has_ticked(@elk, old @elk, old meadow, tick)
+  claim laws.herd_has_ticked(self, old self, old meadow, tick)
   claim identical(meadow, laws.grazed_by_all(old meadow, old @elk))
   claim is_no_younger(meadow, old meadow)
 
@@ -147,8 +149,9 @@ pub fn Herd.pass_tick(edit self, edit meadow: Meadow, crowd: [Spot], tick: Tick)
   leader = @leader(meadow) else return
   guide = Guide { at: leader.forager.at, memory: leader.memory, home: @dye.home }
   take_turns(edit @elk, edit meadow, guide, crowd, tick)
-  @tally.starved += @elk.count(elk => elk.forager.body.has_starved())
+  with_starved = @elk.size
   @elk.retain(elk => not elk.forager.body.has_starved())
+  @tally.starved += with_starved - @elk.size
   if tick == Month.june.first_tick { @calve() }
 }
 
@@ -176,6 +179,7 @@ fn take_turns(edit all: List<Elk>, edit meadow: Meadow, guide: Guide, crowd: [Sp
 // Only a cow that has fed well can raise a calf.
 fn Herd.calve(edit self) {
   claim laws.has_only_added_calves(@elk, old @elk, Month.june.first_tick)
+  claim @tally == Tally { ..old @tally, born: old @tally.born + @elk.size - old @elk.size }
 
   mothers = @elk.filter(elk => elk.kind() == :cow and elk.forager.body.fat >= calving_fat)
   for born, mother in mothers {
@@ -187,6 +191,7 @@ fn Herd.calve(edit self) {
 pub fn Herd.pass_winter(edit self) {
   claim @elk.size >= 3
   claim laws.herd_has_wintered(@elk, old @elk)
+  claim laws.is_counted_afresh(self, old self)
 
   (score, before_winter) = (@band.score(), @elk.size)
   @band.pass_winter()

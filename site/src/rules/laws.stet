@@ -1,12 +1,15 @@
 // What a tick, a winter and a brush may do, said once so that every level from a forager to the
 // world can claim it. Only proofs read this file. Where it calls the code's own helpers, such as
 // `next_bite` and `upkeep`, they have claims of their own.
+import ./almanac { Entry }
 import ./body { FineEnergy }
 import ./elk { Elk }
 import ./forager { Forager, effort_at, has_way_on }
 import ./herd { Herd }
 import ./meadow { Meadow, is_no_younger }
+import ./tally { HerdYear }
 import ./valley { Valley }
+import ./valleys { Valleys }
 
 // An elk eats if it has reached its patch, and isn't only passing through.
 pub spec fn grazes(was: Forager) -> Bool { was.ticks_left <= 1 and was.stops }
@@ -101,12 +104,16 @@ pub spec fn is_new(elk: Elk, years: Int, kilograms: Int) -> Bool {
 pub spec fn survivors(elk: [Elk]) -> List<Elk> { elk.filter(one => one.forager.body.fat > 0) }
 
 // Every elk goes through just one tick. Those that it leaves with no fat are gone, and no others
-// are. Nobody joins but calves, on the first of June.
-pub spec fn herd_has_ticked(now: [Elk], was: [Elk], meadow: Meadow, tick: Int) -> Bool {
+// are. Nobody joins but calves, on the first of June. The tally counts just those.
+pub spec fn herd_has_ticked(now: Herd, was: Herd, meadow: Meadow, tick: Int) -> Bool {
   opaque
 
   any ticked: List<Elk> {
-    all_have_ticked(ticked, was, meadow) and has_only_added_calves(now, survivors(ticked), tick)
+    all_have_ticked(ticked, was.elk, meadow)
+      and has_only_added_calves(now.elk, survivors(ticked), tick)
+      and now.tally.began == was.tally.began
+      and now.tally.starved == was.tally.starved + was.elk.size - survivors(ticked).size
+      and now.tally.born == was.tally.born + now.elk.size - survivors(ticked).size
   }
 }
 
@@ -131,6 +138,34 @@ pub spec fn herd_has_wintered(now: [Elk], was: [Elk]) -> Bool {
     and (every place in spared.size..now.size { is_new(now[place], 2, 24) })
 }
 
+// The mean is less than half a kilogram above the figure, and no more than half below it.
+pub spec fn is_nearest_mean_fat(kilograms: Int?, all: [Elk]) -> Bool {
+  figure = kilograms else return all.is_empty()
+  excess = all.sum(elk => elk.forager.body.fat) - figure * 200_000 * all.size
+  -100_000 * all.size <= excess < 100_000 * all.size
+}
+
+// `was` is the herd after the year's last tick, so those that starved in it are already gone.
+pub spec fn is_true_record(year: HerdYear, was: Herd) -> Bool {
+  spared = was.elk.filter(elk => elk.years < 13)
+  year.score == was.band.score()
+    and (year.began, year.born, year.starved)
+      == (was.tally.began, was.tally.born, was.tally.starved)
+    and year.died_old == was.elk.size - spared.size
+    and year.left == spared.size
+    and year.began + year.born - year.starved - year.died_old == year.left
+    and is_nearest_mean_fat(year.mean_fat, spared)
+}
+
+// The old year is written down, and the new one is begun by all who are there, strangers included.
+pub spec fn is_counted_afresh(now: Herd, was: Herd) -> Bool {
+  opaque
+
+  now.last_year is some(year)
+    and is_true_record(year, was)
+    and (now.tally.began, now.tally.born, now.tally.starved) == (now.elk.size, 0, 0)
+}
+
 // The herds take turns too.
 pub spec fn grazed_by_herds(meadow: Meadow, herds: [Herd]) -> Meadow {
   last = herds.last() else return meadow
@@ -140,12 +175,14 @@ pub spec fn grazed_by_herds(meadow: Meadow, herds: [Herd]) -> Meadow {
 pub spec fn is_last_tick(tick: Int) -> Bool { tick == 3599 }
 
 // The year's last tick is a tick like any other, and then a winter.
-pub spec fn herd_has_moved_on(now: [Elk], was: [Elk], meadow: Meadow, tick: Int) -> Bool {
+pub spec fn herd_has_moved_on(now: Herd, was: Herd, meadow: Meadow, tick: Int) -> Bool {
   opaque
 
   if not is_last_tick(tick) { return herd_has_ticked(now, was, meadow, tick) }
-  any ticked: List<Elk> {
-    herd_has_ticked(ticked, was, meadow, tick) and herd_has_wintered(now, ticked)
+  any ticked: Herd {
+    herd_has_ticked(ticked, was, meadow, tick)
+      and herd_has_wintered(now.elk, ticked.elk)
+      and is_counted_afresh(now, ticked)
   }
 }
 
@@ -154,7 +191,7 @@ pub spec fn herds_have_ticked(now: [Herd], was: Valley) -> Bool {
   pasture = was.after_weather()
   now.size == was.herds.size and every place in 0..now.size {
     found = grazed_by_herds(pasture, was.herds[..place])
-    herd_has_moved_on(now[place].elk, was.herds[place].elk, found, was.tick)
+    herd_has_moved_on(now[place], was.herds[place], found, was.tick)
   }
 }
 
@@ -178,4 +215,42 @@ pub spec fn has_same_turf(now: Meadow, was: Meadow) -> Bool {
   every index, found in now.patches {
     found.ground == was.patches[index].ground and found.leaf == was.patches[index].leaf
   }
+}
+
+// No brush has reached the valley left alone or the almanac.
+pub spec fn is_spared_by_brush(now: Valleys, was: Valleys) -> Bool {
+  identical(now.left_alone(), was.left_alone()) and identical(now.almanac, was.almanac)
+}
+
+// The valley left alone ticks as it would by itself. When the year ends, both go into the almanac,
+// and it starts again from the painted one, as the winter has left that.
+pub spec fn left_alone_has_ticked(now: Valleys, was: Valleys) -> Bool {
+  alone = was.left_alone().after_tick()
+  if not valley_has_ticked(alone, was.left_alone()) { return false }
+  if not is_last_tick(was.painted.tick) {
+    return identical(now.left_alone(), alone) and identical(now.almanac, was.almanac)
+  }
+
+  identical(now.left_alone(), was.painted.after_tick())
+    and has_new_entry(now.almanac.entries, was.almanac.entries)
+    and is_entry_for(now.almanac.entries[0], was)
+}
+
+// The older entries are as they were, and the latest forty are kept.
+pub spec fn has_new_entry(now: [Entry], was: [Entry]) -> Bool {
+  now.size == min(was.size + 1, 40)
+    and every place in 1..now.size { identical(now[place], was[place - 1]) }
+}
+
+// `ending` is at the year's last tick.
+pub spec fn is_entry_for(entry: Entry, ending: Valleys) -> Bool {
+  entry.year == ending.painted.year
+    and is_last_year_in(entry.herds, ending.painted.after_tick())
+    and (entry.alone is none) == (ending.alone is none)
+    and (entry.alone is none
+      or entry.alone is some(herds) and is_last_year_in(herds, ending.left_alone().after_tick()))
+}
+
+pub spec fn is_last_year_in(years: [HerdYear], valley: Valley) -> Bool {
+  years.size == 3 and every place in 0..3 { valley.herds[place].last_year == years[place] }
 }

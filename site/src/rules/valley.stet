@@ -43,6 +43,19 @@ pub fn Valley.after_weather(self) -> Meadow {
   pasture
 }
 
+// These two are for claims as well, and say what a valley does when it's by itself.
+pub fn Valley.after_dab(self, paint: Paint, center: Spot) -> Valley {
+  var next = self
+  next.dab(paint, center)
+  next
+}
+
+pub fn Valley.after_tick(self) -> Valley {
+  var next = self
+  next.pass_tick()
+  next
+}
+
 pub fn Valley.pass_tick(edit self) {
   claim laws.valley_has_ticked(self, old self)
   claim if old @tick + 1 < calendar.ticks_per_year { is_no_younger(@meadow, old @meadow) }
@@ -63,7 +76,7 @@ pub fn Valley.pass_tick(edit self) {
 fn take_turns(edit herds: List<Herd>, edit meadow: Meadow, crowd: [Spot], tick: Tick) {
   claim herds.size == old herds.size and every place, was in old herds {
     found = laws.grazed_by_herds(old meadow, (old herds)[..place])
-    laws.herd_has_ticked(herds[place].elk, was.elk, found, tick)
+    laws.herd_has_ticked(herds[place], was, found, tick)
   }
 
   claim identical(meadow, laws.grazed_by_herds(old meadow, old herds))
@@ -82,6 +95,7 @@ fn Valley.begin_year(edit self) {
   claim every found in @meadow.patches { found.age == 0 }
   claim @herds.size == old @herds.size
     and every place, herd in @herds { laws.herd_has_wintered(herd.elk, (old @herds)[place].elk) }
+  claim every place, herd in @herds { laws.is_counted_afresh(herd, (old @herds)[place]) }
 
   (@year, @tick) = (@year + 1, 0)
   @meadow = weather.winter_meadow()

@@ -4,6 +4,7 @@ import ./band { Timing }
 import ./brush { Paint }
 import ./calendar { Tick }
 import ./grid { Spot }
+import ./laws
 import ./margin { Margin }
 import ./valley { Valley }
 
@@ -17,10 +18,21 @@ pub type Valleys {
   pub readonly almanac: Almanac = Almanac(),
   pub readonly margin: Margin = Margin(),
 }
+  claim @alone is none
+    or @alone is some(other)
+      and other.valley.year == @painted.year
+      and other.valley.tick == @painted.tick
+
+pub spec fn Valleys.left_alone(self) -> Valley { @alone?.valley else @painted }
 
 pub fn Valleys.new() -> Valleys { Valleys { painted: Valley() } }
 
 pub fn Valleys.dab(edit self, paint: Paint, center: Spot) {
+  claim identical(@painted, (old @painted).after_dab(paint, center))
+  claim laws.is_only_painted(@painted, old @painted)
+  claim laws.is_spared_by_brush(self, old self)
+  claim @alone?.since == (old @alone?.since else @painted.tick)
+
   if @alone is none {
     @alone = LeftAlone { valley: @painted, since: @painted.tick }
   }
@@ -30,6 +42,12 @@ pub fn Valleys.dab(edit self, paint: Paint, center: Spot) {
 }
 
 pub fn Valleys.pass_tick(edit self) {
+  // The painted valley goes just as it would with no other beside it.
+  claim identical(@painted, (old @painted).after_tick())
+  claim laws.valley_has_ticked(@painted, old @painted)
+  claim laws.left_alone_has_ticked(self, old self)
+  claim @alone?.since == if laws.is_last_tick(old @painted.tick) { none } else { old @alone?.since }
+
   (year, tick, woven) = (@painted.year, @painted.tick, @woven())
   @painted.pass_tick()
   if edit @alone is some(alone) { alone.valley.pass_tick() }
