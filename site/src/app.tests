@@ -1,9 +1,9 @@
-import test_tabs { css, open_blank_tab, open_tab, wait }
+import test_tabs { BrowserTab, css, open_blank_tab, open_tab, wait }
 import ./looking {
-  brush, color_in_sky, color_on, dab_once, color_on_ribbon, color_on_strip, open_undrawn,
+  Color, brush, color_in_sky, color_on, dab_once, color_on_ribbon, color_on_strip, open_undrawn,
   open_valley, point_of, skip, stitch, thread,
 }
-import ./paint/puppets { ElkId }
+import ./paint/puppets { ElkId, Pose }
 import ./paint/tufts
 import ./rules/herd { Dye }
 import ./world
@@ -647,4 +647,41 @@ test "601 of snow is plainly unlike 600, and an elk in a drift is sunk to its be
   // The top of its blanket is now where its legs were.
   expect color_on(tab, elder.site.x + 0.1, elder.site.y, 0.3).is_dyed(:indigo)
   expect not color_on(tab, elder.site.x + 0.1, elder.site.y, 0.78).is_dyed(:indigo)
+}
+
+// Where an elk's back would be if it hadn't sunk.
+fn back_of(tab: BrowserTab, pose: Pose) -> Color {
+  color_on(tab, pose.site.x, pose.site.y, 0.7 * pose.size)
+}
+
+// Just outside its bead, on either side.
+fn rim_of(tab: BrowserTab, pose: Pose) -> List<Color> {
+  [-0.55, 0.55].map(across => color_on_ribbon(tab, pose.site.x + F32(across), pose.site.y))
+}
+
+test "the chosen herd's ghosts are pale, and every herd's are rings, until G hides them" {
+  set_time_limit(20m)
+  tab = open_undrawn()
+  tab.click("Late snow")
+  poses = world.World().painting.troupe.poses
+  (madder, indigo) = (ElkId { dye: :madder, number: 0 }, ElkId { dye: :indigo, number: 0 })
+
+  // These two sink, and their ghosts are left standing.
+  for id in [madder, indigo] {
+    for _ in 0..14 { dab_once(tab, poses[id].site.x, poses[id].site.y) }
+  }
+
+  skip(tab, 2s)
+  (ghost, unchosen) = (back_of(tab, poses[madder]), back_of(tab, poses[indigo]))
+  rings = Map.of(poses.keys(), id => (id, rim_of(tab, poses[id])))
+  labels = tab.texts(css(".herd"))
+
+  tab.press("g")
+  skip(tab, 0s)
+  behind = back_of(tab, poses[madder])
+  expect ghost.g > 190 and ghost.g > behind.g + 15 and ghost.b > ghost.r
+  expect back_of(tab, poses[indigo]) == unchosen and tab.texts(css(".herd")) == labels
+  for dye in Dye.all {
+    expect rings.any((id, ring) => id.dye == dye and ring != rim_of(tab, poses[id]))
+  }
 }
