@@ -151,6 +151,7 @@ canvas { position: absolute; inset: 0; width: 100%; height: 100%; border-radius:
 
 .guide, .almanac { width: min(44rem, 94vw); max-width: none; border: 1px solid var(--dull-brass); color: var(--linen); background: var(--walnut); }
 .guide h2, .almanac h2 { font-size: 1.5rem; font-style: italic; font-weight: 400; color: var(--brass); outline: 0; }
+.guide h3 { margin: 1rem 0 0; font-size: 1.15rem; font-style: italic; font-weight: 400; color: var(--brass); }
 .guide p, .guide dl { margin: 0.6rem 0; color: inherit; }
 .guide dl { display: block; columns: 14rem; font-size: 0.9rem; }
 .legend { display: flex; gap: 1.2rem; margin: 0; padding: 0; list-style: none; }

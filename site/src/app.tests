@@ -294,6 +294,7 @@ test "the keys choose a paint, wind the painting and open the guide" {
   expect tab.texts(css(".legend li")) == ["too early", "in step", "too late"]
   expect tab.has_text(css(".guide"), "A drift that's too deep to wade earns nothing")
   expect tab.has_text(css(".guide"), "A herd is led by its oldest elk that isn't snowed in")
+  expect tab.has_text(css(".guide"), "Even one dab can shift a score a few points")
   tab.click("Back to the valley")
   expect tab.count(css(".legend li")) == 0
 }

@@ -21,7 +21,8 @@ pub view Guide(on.close) {
     </p>
     <p>
       "Sunshine melts snow and ages grass. Late snow keeps grass as young as it is, but a deep drift "
-      "bars the way. Saffron is new to the valley, and could use your help."
+      "bars the way. A drift is blue-violet, on the ribbon too, and an elk in one is sunk to its "
+      "belly. White snow can be waded. Saffron is new to the valley, and could use your help."
     </p>
     <p>
       "In the woven strip, fuller diamonds mean fresher grass. A drift that's too deep to wade earns "
@@ -32,6 +33,22 @@ pub view Guide(on.close) {
       <li class="in-step">"in step"</li>
       <li class="late">"too late"</li>
     </ul>
+    <h3>"What did your painting change?"</h3>
+    <p>
+      "A second valley is left alone, and starts afresh from yours each March 1. Once you've painted "
+      "in a year, the chosen herd's left-alone elk walk the slope as ghosts, and all three herds' are "
+      "rings on the ribbon. Each label gives the left-alone score, and your gain or loss against it."
+    </p>
+    <p>
+      "The thin thread under each band is the wool that the herd earned left alone. Above the bands, "
+      "a gold stitch marks your sunshine, and a white one your snow. The narrator sums up as August "
+      "begins, and the almanac keeps the scores, births and deaths of the last forty years."
+    </p>
+    <p>
+      <strong>"Even one dab can shift a score a few points,"</strong>
+      " up or down, since one elk's different step changes what the next one finds. "
+      "So a small difference may be luck."
+    </p>
     <shortcuts.Sheet commands={keys.commands}/>
     <button class="primary" on.click={on.close()}>"Back to the valley"</button>
   </dialog.Dialog>
