@@ -151,6 +151,17 @@ test "the narrator says nothing of a painting that wasn't begun before August" {
   }
 }
 
+test "a painting that's wiped off at once makes little difference, and a wipe alone isn't told of" {
+  set_time_limit(4m)
+  var valleys = opening_valleys()
+  valleys.wipe(spot(8, 7))
+  expect verdicts(valleys) == []
+
+  for _ in 0..10 { valleys.dab(:snow, spot(8, 7)) }
+  valleys.wipe(spot(8, 7))
+  expect verdicts(valleys) == [(2400, "Your painting made little difference this spring.")]
+}
+
 test about_painting {
   [54, 45, 55], [50, 50, 50] => "Your painting took Indigo from 50% to 45%."
   [55, 45, 55], [50, 50, 50] => "Your painting took Madder from 50% to 55%."

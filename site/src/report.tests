@@ -133,3 +133,14 @@ test "a first dab on August 2 leaves every score the same" {
   expect comparisons(valleys)
     == ["left alone 92% (same)", "left alone 73% (same)", "left alone 51% (same)"]
 }
+
+test "after a painting is wiped off at once, the labels read the same all year" {
+  set_time_limit(4m)
+  var valleys = opening_valleys()
+  for _ in 0..10 { valleys.dab(:snow, fixtures.spot(8, 7)) }
+  valleys.wipe(fixtures.spot(8, 7))
+  while valleys.painted.year == 1 {
+    expect comparisons(valleys).count(label => label.ends_with("(same)")) == 3
+    valleys.pass_tick()
+  }
+}

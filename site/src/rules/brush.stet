@@ -1,4 +1,4 @@
-// The weather that the viewer paints onto the slope.
+// The weather that the viewer paints onto the slope, and wipes off it.
 import ./grid { Spot }
 import ./laws
 import ./meadow { Meadow, is_no_younger }
@@ -60,6 +60,14 @@ pub fn dab(edit meadow: Meadow, paint: Paint, center: Spot) {
       :sunshine if meadow.at(spot).snow > 0 => meadow.warm(spot, snow_melted * percent / 100)
       :sunshine => meadow.warm(spot, warmth_added * percent / 100)
     }
+  }
+}
+
+// A wipe reaches as far as a dab does, and is as thorough at its edge as at its center.
+pub fn wipe(edit meadow: Meadow, unpainted: Meadow, center: Spot) {
+  for index in 0..grid.spot_count {
+    spot = grid.spot_of(index)
+    if strength(spot, center) > 0 { meadow.wipe(spot, unpainted.at(spot)) }
   }
 }
 

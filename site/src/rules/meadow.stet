@@ -31,6 +31,12 @@ pub fn Meadow.add_snow(edit self, spot: Spot, depth: Size) {
   @patches[spot.index()].add_snow(depth)
 }
 
+pub fn Meadow.wipe(edit self, spot: Spot, unpainted: Patch) {
+  claim is_no_younger(self, old self)
+
+  @patches[spot.index()].wipe(unpainted)
+}
+
 pub fn Meadow.regrow(edit self, spot: Spot) {
   claim is_no_younger(self, old self)
 

@@ -73,6 +73,11 @@ pub fn Patch.warm(edit self, warmth: Size) {
 
 pub fn Patch.add_snow(edit self, depth: Size) { @snow = min(@snow + depth, deepest_snow) }
 
+// It takes the snow and the age of `unpainted`, except that grass never grows younger.
+pub fn Patch.wipe(edit self, unpainted: Patch) {
+  (@snow, @age) = (unpainted.snow, max(@age, unpainted.age))
+}
+
 // Cropped grass fills out again, but it's as old as it was.
 pub fn Patch.regrow(edit self) { @leaf = min(@leaf + 6, full_leaf) }
 

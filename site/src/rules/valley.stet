@@ -34,6 +34,12 @@ pub fn Valley.dab(edit self, paint: Paint, center: Spot) {
   brush.dab(edit @meadow, paint, center)
 }
 
+pub fn Valley.wipe(edit self, unpainted: Meadow, center: Spot) {
+  claim laws.is_only_painted(self, old self)
+
+  brush.wipe(edit @meadow, unpainted, center)
+}
+
 // The meadow as the first elk will find it in the coming tick. It's for claims, which can't edit.
 pub fn Valley.after_weather(self) -> Meadow {
   claim never panics

@@ -246,4 +246,6 @@ test "a year of heavy meddling meets every event" {
 // Only the clock is set forward, which spares a test the wait for the year's end.
 pub fn new_valley_at(tick: Tick) -> Valley { Valley { ..Valley(), tick } }
 
+pub fn with_meadow(valley: Valley, meadow: Meadow) -> Valley { Valley { ..valley, meadow } }
+
 pub fn new_valley_with(meadow: Meadow) -> Valley { Valley { ..Valley(), meadow } }

@@ -41,6 +41,14 @@ pub fn Valleys.dab(edit self, paint: Paint, center: Spot) {
   @margin.note_dab(paint)
 }
 
+// Until the year is painted, there's nothing to wipe off.
+pub fn Valleys.wipe(edit self, center: Spot) {
+  claim laws.is_only_painted(@painted, old @painted)
+  claim laws.is_spared_by_brush(self, old self)
+
+  if @alone is some(alone) { @painted.wipe(alone.valley.meadow, center) }
+}
+
 pub fn Valleys.pass_tick(edit self) {
   // The painted valley goes just as it would with no other beside it.
   claim identical(@painted, (old @painted).after_tick())

@@ -1,8 +1,11 @@
 import ./fixtures { opening_valleys, paint_wall_until, pass_until, shine_uphill, spot }
 import ./herd { Dye }
 import ./margin { Mark, Stitches }
+import ./meadow { Meadow }
+import ./patch { with_snow_and_age }
 import ./tally { HerdYear }
-import ./valley { new_valley_at }
+import ./valley { new_valley_at, with_meadow }
+import ./weather
 
 fn scores(valley: Valley) -> List<Int> { valley.herds.map(herd => herd.band.score()) }
 
@@ -91,17 +94,40 @@ test "careful sunshine lifts Saffron by ten points, and even one dab lifts Indig
   expect once.both_scores() == ([92, 76, 51], [92, 73, 51])
 }
 
-// It lands on a herd's first elk, where it can make a difference, and then some ticks pass.
-data Stroke { dye: Dye, paint: Paint, dabs: Dabs, ticks: Ticks }
+// It lands on a herd's first elk, where it can make a difference. Then some ticks pass, and it may
+// be wiped, from a little way off.
+data Stroke { dye: Dye, paint: Paint, dabs: Dabs, ticks: Ticks, wipe: (Nudge, Nudge)? }
+type Nudge = Int where -2 <= it <= 2
 type Dabs = Int where 0 <= it <= 12
 type Ticks = Int where 0 <= it <= 30
 
-// The model runs both valleys all the time, as README.md describes them.
-test "two plain valleys agree with these, whatever is painted around the new year" (
+// `ungrazed` is a meadow that has had the weather, and no elk or brush.
+fn plainly_wiped(valley: Valley, ungrazed: Meadow, center: Spot) -> Valley {
+  with_meadow(valley, Meadow(at => {
+    (was, unpainted) = (valley.meadow.at(at), ungrazed.at(at))
+    if (at.column - center.column).abs() > 1 or (at.row - center.row).abs() > 2 { return was }
+    age = if unpainted.age < was.age { was.age } else { unpainted.age }
+    with_snow_and_age(was, unpainted.snow, age)
+  }))
+}
+
+test "two plain valleys agree with these, whatever is painted and wiped around the new year" (
   strokes: [Stroke; 8],
 ) {
   set_time_limit(10m)
-  var valleys = Valleys { painted: new_valley_at(3540) }, is_painted = false
+  expect_plain_valleys_agree(Valleys { painted: new_valley_at(3540) }, strokes)
+}
+
+test "two plain valleys agree with these, whatever is painted and wiped as the grass comes up" (
+  strokes: [Stroke; 8],
+) {
+  set_time_limit(10m)
+  expect_plain_valleys_agree(opening_valleys(), strokes)
+}
+
+// The model runs both valleys all the time, as README.md describes them.
+fn expect_plain_valleys_agree(take valleys: Valleys, strokes: [Stroke]) {
+  var ungrazed = copy valleys.painted.meadow, is_painted = false
   var painted = copy valleys.painted, alone = copy valleys.painted
   for stroke in strokes {
     center = painted.herd(stroke.dye).elk[0].forager.at
@@ -112,6 +138,7 @@ test "two plain valleys agree with these, whatever is painted around the new yea
     }
 
     for _ in 0..stroke.ticks {
+      weather.pass_tick(edit ungrazed, painted.tick, weather.spring_of(painted.year))
       valleys.pass_tick()
       painted.pass_tick()
       alone.pass_tick()
@@ -120,7 +147,13 @@ test "two plain valleys agree with these, whatever is painted around the new yea
       expect entry.herds == painted.herds.filter_map(herd => herd.last_year)
       expect entry.alone
         == if is_painted { alone.herds.filter_map(herd => herd.last_year) } else { none }
-      (alone, is_painted) = (copy painted, false)
+      (alone, ungrazed, is_painted) = (copy painted, weather.winter_meadow(), false)
+    }
+
+    if stroke.wipe is some((across, down)) {
+      wiped = grid.nearest_spot(center.column + across, center.row + down)
+      valleys.wipe(wiped)
+      painted = plainly_wiped(painted, ungrazed, wiped)
     }
 
     expect valleys.painted == painted and (valleys.alone is not none) == is_painted
@@ -172,4 +205,107 @@ test "the margin keeps a mark for each pick, as the oldest are dropped" {
   // Seven years have 1,155 picks, so the first 155 are gone.
   first = valleys.margin.marks[0]
   expect (valleys.margin.marks.size, first.year, first.tick) == (1000, 1, 155 * 15)
+}
+
+fn Valleys.dab_often(edit self, dabs: Int, paint: Paint, center: Spot) {
+  for _ in 0..dabs { @dab(paint, center) }
+}
+
+// The snow in rows 5 to 9 of a column.
+fn Valleys.snow_down(self, column: grid.Column) -> List<Int> {
+  List.filled_by(5, k => Int(@painted.meadow.at(spot(column, 5 + k)).snow))
+}
+
+test "a year that's only ever wiped isn't painted, and goes as one that's never touched" {
+  set_time_limit(4m)
+  var valleys = opening_valleys(), untouched = opening_valleys()
+  while valleys.painted.year == 1 {
+    valleys.wipe(grid.spot_of(valleys.painted.tick * 7 % grid.spot_count))
+    for herd in copy valleys.painted.herds { valleys.wipe(herd.elk[0].forager.at) }
+    expect valleys.alone is none
+    valleys.pass_tick()
+  }
+
+  pass_until(edit untouched, 2, 0)
+  expect valleys == untouched
+  entry = valleys.almanac.entries[0]
+  expect entry.herds.map(herd => herd.score) == [92, 73, 51] and entry.alone is none
+}
+
+test "ten dabs of snow are wiped off by one, and their stitch and their painted year stay" {
+  set_time_limit(4m)
+  var valleys = opening_valleys()
+  valleys.dab_often(10, :snow, spot(8, 7))
+  valleys.wipe(spot(8, 7))
+  for column in 7..=9 { expect valleys.snow_down(column) == [0, 0, 0, 0, 0] }
+  center = valleys.painted.meadow.at(spot(8, 7))
+  expect (center.age, center.leaf) == (2824, 2725)
+
+  while valleys.painted.year == 1 {
+    expect valleys.alone?.valley == valleys.painted
+    valleys.pass_tick()
+  }
+
+  expect valleys.ticks_where(mark => mark.stitches.snow) == [570]
+  expect valleys.ticks_where(mark => mark.stitches.sunshine) == []
+  entry = valleys.almanac.entries[0]
+  expect entry.alone == entry.herds
+}
+
+test "a wipe reaches one column and two rows, and a second changes nothing more" {
+  var beside = opening_valleys()
+  beside.dab_often(10, :snow, spot(8, 7))
+  var above = copy beside
+  beside.wipe(spot(9, 7))
+  expect beside.snow_down(7) == [90, 510, 650, 510, 90]
+  for column in 8..=9 { expect beside.snow_down(column) == [0, 0, 0, 0, 0] }
+
+  above.wipe(spot(8, 4))
+  expect above.snow_down(8) == [0, 0, 1000, 860, 440]
+  once = above
+  above.wipe(spot(8, 4))
+  expect above == once
+}
+
+test "a wipe puts back the drift that sunshine melted" {
+  var valleys = opening_valleys()
+  valleys.dab_often(5, :sunshine, spot(40, 7))
+  expect valleys.painted.meadow.at(spot(40, 7)).snow == 450
+  valleys.wipe(spot(40, 7))
+  for column in 39..=41 { expect valleys.snow_down(column) == List.filled(5, 1000) }
+  expect valleys.painted.meadow.at(spot(40, 7)).is_drift()
+}
+
+test "a wipe never makes grass younger, though it puts the snow back" {
+  var valleys = opening_valleys()
+
+  // Ten dabs bare the patch, and each after that ages its grass by 11.
+  valleys.dab_often(40, :sunshine, spot(40, 7))
+  valleys.dab_often(10, :sunshine, spot(8, 7))
+  for center in [spot(40, 7), spot(8, 7)] { valleys.wipe(center) }
+  (high, low) = (valleys.painted.meadow.at(spot(40, 7)), valleys.painted.meadow.at(spot(8, 7)))
+  expect (high.snow, high.age) == (1000, 330) and (low.snow, low.age) == (0, 2824 + 110)
+}
+
+test "wiping a wall off in May ages its grass, leaves its leaf, and wins back some of the scores" {
+  set_time_limit(4m)
+  var valleys = opening_valleys()
+  paint_wall_until(edit valleys, 1100)
+  var unwiped = copy valleys
+  was = unwiped.painted.meadow.at(spot(30, 5))
+  expect (was.snow, was.age, was.leaf) == (1624, 0, 3000)
+
+  for row in [2, 7, 11] { valleys.wipe(spot(30, row)) }
+  now = valleys.painted.meadow.at(spot(30, 5))
+  expect (now.snow, now.age, now.leaf) == (0, 2560, 3000)
+  expect valleys.alone?.valley.meadow.at(spot(30, 5)).leaf == 1698
+  expect valleys.painted.herds == unwiped.painted.herds and valleys.margin == unwiped.margin
+
+  pass_until(edit valleys, 1, 2400)
+  pass_until(edit unwiped, 1, 2400)
+  expect scores(valleys.painted) == [87, 70, 50] and scores(unwiped.painted) == [82, 68, 48]
+  expect valleys.alone == unwiped.alone
+
+  pass_until(edit valleys, 2, 100)
+  expect valleys.ticks_where(mark => mark.stitches != Stitches {}) == [570, 750, 930]
 }
