@@ -78,6 +78,7 @@ canvas { position: absolute; inset: 0; width: 100%; height: 100%; border-radius:
 .toolbar [aria-pressed="true"] { color: var(--shadow); background: var(--paint, var(--linen)); }
 .paint-sunshine { --paint: #f7cd55; }
 .paint-snow { --paint: #d3e5fb; }
+.paint-wipe { --paint: #ffb8c8; }
 
 /* The loom */
 
@@ -172,16 +173,27 @@ canvas { position: absolute; inset: 0; width: 100%; height: 100%; border-radius:
 
 /* Buttons shed their words or their icons, so that the toolbar needn't take a row from the painting. */
 
-@media (max-width: 74rem) {
+@media (max-width: 84rem) {
+  .paints button, .comparing button { padding-inline: 0.6rem; }
+}
+
+@media (max-width: 78rem) {
   .comparing button { aspect-ratio: 1; padding-inline: 0; }
   .comparing span { display: none; }
 }
 
-@media (44.01rem <= width <= 62rem) {
+@media (44.01rem <= width <= 69rem) {
   h1 { flex: 1 1 6.5rem; line-height: 1; }
   .toolbar, .paints, .comparing { gap: 0.2rem; margin: 0; }
   .paints button { padding-inline: 0.5rem; }
   .paints svg { display: none; }
+}
+
+@media (44.01rem <= width <= 54rem) {
+  .theater > header { column-gap: 0.4rem; }
+  .date { min-width: 11rem; }
+  .date strong { font-size: 1rem; }
+  .paints button { padding-inline: 0.4rem; font-size: 0.9rem; }
 }
 
 /* On a phone, the strip gets the whole width, below the herds' labels and the crank. */
@@ -218,11 +230,20 @@ canvas { position: absolute; inset: 0; width: 100%; height: 100%; border-radius:
   .almanac th:first-child { height: 0; padding: 0; overflow: hidden; }
 }
 
-@media (max-width: 25.5rem) {
-  .theater { grid-template-columns: minmax(0, 1fr) 4rem; }
+@media (max-width: 31rem) {
   .toolbar, .paints, .comparing { gap: 0.2rem; margin: 0; }
   .paints button { padding-inline: 0.5rem; font-size: 0.9rem; }
   .paints svg { display: none; }
+}
+
+/* Where it's tightest, "Late snow" takes two lines, and the toolbar still takes one. */
+
+@media (max-width: 25.5rem) {
+  .theater { grid-template-columns: minmax(0, 1fr) 4rem; }
+  .toolbar { flex-wrap: nowrap; }
+  .toolbar > .icon { flex: none; }
+  .paints button { flex: 0 1 auto; padding: 0 0.3rem; font-size: 0.85rem; line-height: 1; white-space: normal; }
+  .paint-snow, .paint-wipe { min-width: 2.75rem; }
 }
 
 /* Where the stitches are small, March is too short to have its year beside it. */

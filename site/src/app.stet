@@ -19,6 +19,7 @@ import ./world { World }
 claim never uses Valley.new except [World.new]
 claim never uses Valley.pass_tick except [World.new, World.step]
 claim never uses Valley.dab except [World.grant, World.step]
+claim never uses Valley.wipe except [World.grant, World.step]
 
 view Page() {
   <main class="theater dark" on.keydown={keys.press(event)}>

@@ -294,6 +294,7 @@ test "the keys choose a paint, wind the painting and open the guide" {
   expect tab.texts(css(".legend li")) == ["too early", "in step", "too late"]
   expect tab.has_text(css(".guide"), "A drift that's too deep to wade earns nothing")
   expect tab.has_text(css(".guide"), "A herd is led by its oldest elk that isn't snowed in")
+  expect tab.has_text(css(".guide"), "Wipe takes your painting off again.")
   expect tab.has_text(css(".guide"), "Even one dab can shift a score a few points")
   tab.click("Back to the valley")
   expect tab.count(css(".legend li")) == 0
@@ -684,5 +685,79 @@ test "the chosen herd's ghosts are pale, and every herd's are rings, until G hid
   expect back_of(tab, poses[indigo]) == unchosen and tab.texts(css(".herd")) == labels
   for dye in Dye.all {
     expect rings.any((id, ring) => id.dye == dye and ring != rim_of(tab, poses[id]))
+  }
+}
+
+test "the keys alone can wipe off a drift, and then only Wipe shows as chosen" {
+  set_time_limit(20m)
+  tab = open_undrawn()
+  tab.press("l")
+  for _ in 0..14 { tab.press("shift+left") }
+  for _ in 0..2 { tab.press("shift+down") }
+  for _ in 0..4 { tab.press("b") }
+  skip(tab, 2s)
+  expect color_on(tab, 4.5, 6.5).is_drift()
+
+  tab.press("w")
+  tab.press("b")
+  skip(tab, 2s)
+  expect color_on(tab, 4.5, 6.5).is_old_grass()
+  expect tab.texts(css(".paints [aria-pressed=true]")) == ["Wipe"]
+  expect tab.texts(css(".left-alone"))
+    == ["left alone 72% (same)", "left alone 55% (same)", "left alone 55% (same)"]
+}
+
+test "Wipe's ring has corners, where the other brushes' are round" {
+  set_time_limit(20m)
+  tab = open_undrawn()
+  (x, y) = point_of(tab, 6, 6)
+  var corners = List<Color>()
+  for label in ["Sunshine", "Late snow", "Wipe"] {
+    tab.click(label)
+    tab.point_at(css(".painting"), x, y)
+    skip(tab, 0s)
+    corners.push(color_on(tab, 7.35, 6, 0.9))
+  }
+
+  expect corners[..2].all(grass => grass.g > grass.b + 40)
+  expect corners[2].r > corners[2].b > corners[2].g
+}
+
+test "a year that's only wiped has no comparison or August line, and isn't painted in the almanac" {
+  set_time_limit(20m)
+  tab = open_undrawn()
+  tab.click("Wipe")
+  tab.click("Hurry the days")
+  for column in [8.5, 19.5, 26.5] { dab_once(tab, F32(column), 6.5) }
+  tab.point_at(css(".painting"), 600.0, 260.0)
+  tab.pointer_down()
+  wait(47s)
+  expect tab.has_text(css(".date"), "August") and not tab.has_text(css("body"), "Your painting")
+  expect tab.texts(css(".herd > b")) == ["92% fresh", "73% fresh", "51% fresh"]
+  expect tab.count(css(".left-alone")) == 0
+
+  wait(30s)
+  tab.pointer_up()
+  tab.press("a")
+  expect tab.texts(css(".almanac header")) == ["Year 1 · a steady spring Not painted"]
+}
+
+test "all three brushes can be chosen at 320 pixels wide, and the toolbar keeps to one row" {
+  set_time_limit(20m)
+  tab = open_blank_tab()
+  tab.add_touch_screen()
+  tab.visit("/")
+  for width in [1280, 1120, 780, 500, 412, 320] {
+    tab.resize(width, 640)
+    expect tab.bounding_box(css(".toolbar")).height < 50.0
+    expect width < 780 or tab.bounding_box(css(".toolbar")).y < 20.0
+  }
+
+  expect not tab.overflows_horizontally(css("html, .paints button"))
+  for label in ["Wipe", "Late snow", "Sunshine"] {
+    box = tab.bounding_box(label)
+    expect box.x >= 0.0 and box.x + box.width <= 320.0 and min(box.width, box.height) >= 44.0
+    tab.tap(label)
+    expect tab.texts(css(".paints [aria-pressed=true]")) == [label]
   }
 }

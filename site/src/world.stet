@@ -7,7 +7,7 @@ import ./paint/puppets { ElkId }
 import ./paint/sparkles { Ring }
 import ./paint/stage { Stage, site_at, spot_near, view_size }
 import ./reel { Reel }
-import ./rules/brush { Paint }
+import ./rules/brush { Brush }
 import ./rules/herd { Dye }
 import ./rules/laws
 import ./rules/meadow { is_no_younger }
@@ -35,7 +35,7 @@ pub type Request =
   | wind_by(F32)
   | wind_to(F32)
   | follow(Dye)
-  | load_brush(Paint)
+  | load_brush(Brush)
   | point(Pointer)
   | stop_pointing
   | watch_next
@@ -46,7 +46,7 @@ pub type World {
   pub readonly valleys: Valleys,
   pub readonly painting: Painting,
   pub readonly reel: Reel = Reel(),
-  paint: Paint = :sunshine,
+  brush: Brush = :sunshine,
   pointer: Pointer? = none,
   watched: ElkId? = none,
   shows_ghosts: Bool = true,
@@ -87,7 +87,7 @@ pub fn World.grant(edit self, request: Request) {
     :wind_by(columns) => @reel.wind_by(columns)
     :wind_to(column) => @reel.wind_to(column)
     :follow(dye) => @reel.follow(dye)
-    :load_brush(paint) => @paint = paint
+    :load_brush(chosen) => @brush = chosen
     :point(pointer) => @move_brush(pointer)
     :stop_pointing => @pointer = none
     :watch_next => @watched = @next_to_watch()
@@ -122,8 +122,9 @@ fn World.move_brush(edit self, pointer: Pointer) {
 }
 
 fn World.dab(edit self, place: Vec2) {
-  @painting.add_sparkle(place, @paint)
-  if spot_near(site_at(place)) is some(spot) { @valleys.dab(@paint, spot) }
+  if @brush.paint is some(paint) { @painting.add_sparkle(place, paint) }
+  spot = spot_near(site_at(place)) else return
+  if @brush.paint is some(paint) { @valleys.dab(paint, spot) } else { @valleys.wipe(spot) }
 }
 
 // The brush and the crank still work while the valley is paused.
@@ -175,7 +176,7 @@ pub fn World.attention(self) -> Attention {
 
 fn World.ring(self) -> Ring? {
   pointer = try @pointer
-  Ring { place: @stage().place_at(pointer.uv), paint: @paint, is_pressed: pointer.is_pressed }
+  Ring { place: @stage().place_at(pointer.uv), paint: @brush.paint, is_pressed: pointer.is_pressed }
 }
 
 pub fn World.field_notes(self) -> FieldNotes? {

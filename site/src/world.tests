@@ -32,6 +32,40 @@ test "one quick stroke of snow leaves an unbroken drift" {
   }
 }
 
+test "one quick stroke of Wipe takes a drift off, but not by hovering or from the sky" {
+  var world = World()
+  before = world.valleys.painted
+
+  // The view would otherwise glide after Madder, and take the brush with it.
+  world.grant(:wind_to(15))
+  world.grant(:load_brush(:snow))
+  world.point_at(8.5, -1, true)
+  world.point_at(8.5, 13, true)
+  painted = world.valleys
+
+  world.grant(:load_brush(:wipe))
+  world.point_at(8.5, 5, false)
+  world.run(1, :paused)
+  world.point_at(8.5, -6, true)
+  world.run(1, :paused)
+  expect world.valleys == painted
+
+  world.point_at(8.5, 13, true)
+  expect world.valleys.painted == before and world.valleys.alone == painted.alone
+}
+
+test "a Wipe that's held down as the days pass doesn't paint the year, or bring any ghost" {
+  var world = World(), untouched = World()
+  world.grant(:load_brush(:wipe))
+  for column in [8.5, 19.5, 26.5] {
+    world.point_at(F32(column), 6.5, true)
+    world.run(1, :fast)
+    untouched.run(1, :fast)
+  }
+
+  expect world.valleys == untouched.valleys and world.painting.ghosts.poses(_ => true) == []
+}
+
 test "hovering over the slope or brushing the sky changes nothing" {
   var world = World()
   before = world.valleys.painted.meadow
@@ -48,7 +82,7 @@ type Steps = Int where 0 <= it <= 40
 
 type Act =
   | stroke(across: Percent, down: Percent, is_pressed: Bool)
-  | load(Paint)
+  | load(Brush)
   | wind(i16)
   | choose(Dye)
   | leave
@@ -61,7 +95,7 @@ fn World.act(edit self, act: Act) {
     :stroke(across, down, is_pressed) => {
       @grant(:point(Pointer { uv: vec2(F32(across), F32(down)) / 100, is_pressed }))
     }
-    :load(paint) => @grant(:load_brush(paint))
+    :load(chosen) => @grant(:load_brush(chosen))
     :wind(columns) => @grant(:wind_by(F32(columns)))
     :choose(dye) => @grant(:follow(dye))
     :leave => @grant(:stop_pointing)

@@ -1,6 +1,6 @@
 // What the viewer has chosen, and what they've asked for since the last frame.
 import shading { Vec2, saturate, vec2 }
-import ../rules/brush { Paint }
+import ../rules/brush { Brush }
 import ../world { Pointer, Request, Speed }
 import ./grip { Grip }
 
@@ -10,7 +10,7 @@ const dabs_per_key = 3
 // One at most is open.
 pub type Booklet = guide | almanac
 
-pub var paint = Paint.sunshine
+pub var chosen_brush = Brush.sunshine
 
 pub var speed: Speed = if Window.matches_media("(prefers-reduced-motion: reduce)") {
   :paused
@@ -32,8 +32,8 @@ pub fn open(chosen: Booklet) { @booklet = chosen }
 
 pub fn close_booklet() { @booklet = none }
 
-pub fn choose_paint(chosen: Paint) {
-  @paint = chosen
+pub fn choose_brush(chosen: Brush) {
+  @chosen_brush = chosen
   ask(:load_brush(chosen))
 }
 

@@ -25,6 +25,12 @@ pub view Guide(on.close) {
       "belly. White snow can be waded. Saffron is new to the valley, and could use your help."
     </p>
     <p>
+      "Wipe takes your painting off again. Each patch that it touches gets the snow, and the age of "
+      "grass, that the weather alone would have given it by now. But grass never grows younger, so "
+      "grass that your sunshine has aged stays as old as it is. What the elk have eaten, and what's "
+      "been woven, stay too. Wipe leaves no stitch, and a painted year stays painted."
+    </p>
+    <p>
       "In the woven strip, fuller diamonds mean fresher grass. A drift that's too deep to wade earns "
       "nothing, whatever lies beneath it. The wool behind the diamonds shows a herd that was:"
     </p>

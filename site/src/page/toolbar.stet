@@ -1,19 +1,19 @@
 // The buttons above the painting.
 import icons { Icon }
-import ../rules/brush { Paint }
+import ../rules/brush { Brush }
 import ./controls
 
 pub view Toolbar() {
   <div class="toolbar">
     <div class="paints" role="group" aria-label="Brush">
-      for paint in Paint.all {
+      for kind in Brush.all {
         <button
-          class="paint-{paint.name}"
-          aria-pressed={controls.paint == paint}
-          on.click={controls.choose_paint(paint)}
+          class="paint-{kind.name}"
+          aria-pressed={controls.chosen_brush == kind}
+          on.click={controls.choose_brush(kind)}
         >
-          <Icon name={if paint == :snow { icons.snowflake } else { icons.sun }}/>
-          {paint.label}
+          <Icon name={icon_for(kind)}/>
+          {kind.label}
         </button>
       }
     </div>
@@ -54,6 +54,12 @@ pub view Toolbar() {
       </button>
     </div>
   </div>
+}
+
+table icon_for(kind: Brush) -> icons.Drawing {
+  :sunshine => icons.sun
+  :snow     => icons.snowflake
+  :wipe     => icons.eraser
 }
 
 view IconButton(label: Str, children: view(), ...button) {

@@ -15,8 +15,11 @@ const sunlight = srgb(0xffd84a)
 const amber = srgb(0xd9820f)
 const frost = srgb(0xffffff)
 const ice_blue = srgb(0x5f8fd6)
+const charcoal = srgb(0x2e1c14)
+const rag = srgb(0xffb8c8)
 
-pub data Ring { place: Vec2, paint: Paint, is_pressed: Bool }
+// The brush that wipes has no `paint`.
+pub data Ring { place: Vec2, paint: Paint?, is_pressed: Bool }
 
 data Sparkle { place: Vec2, paint: Paint, seed: F32, life: F32 = 1 }
 
@@ -68,11 +71,21 @@ pub fn Ring.draw(self, edit pass: RenderPass, stage: Stage) {
     ring => Quad.square(ring.place, brush_radius * 1.5),
     (pixel, ring) => {
       at = pixel.position_2d() - ring.place
+      press: F32 = if ring.is_pressed { 0.3 } else { 0 }
+      paint = ring.paint else return wiping_ring(at, press, stage)
       dash = smoothstep(-0.3, 0.1, cos(at.y.atan2(at.x + 0.0001) * 22 - stage.time * 3))
       line = stage.cover(abs(at.length() - brush_radius) - 0.025)
-      glow =
-        smoothstep(brush_radius * 1.5, 0, at.length()) * (if ring.is_pressed { 0.3 } else { 0 })
-      tint(ring.paint, line * dash).with_alpha(max(line, glow))
+      glow = smoothstep(brush_radius * 1.5, 0, at.length()) * press
+      tint(paint, line * dash).with_alpha(max(line, glow))
     },
   )
+}
+
+// It's square and unbroken, since a wipe is as thorough at its corners as at its center.
+fn wiping_ring(at: Vec2, press: F32, stage: Stage) -> Rgba {
+  corner: F32 = 0.3
+  outside = at.map(part => max(abs(part) - brush_radius + corner, 0)).length() - corner
+  line = stage.cover(abs(outside) - max(0.06, stage.pixel * 2))
+  rag.mix(charcoal, stage.cover(-outside))
+    .with_alpha(max(line, stage.cover(outside) * press))
 }

@@ -4,9 +4,12 @@ import ./laws
 import ./meadow { Meadow, is_no_younger }
 import ./patch { Patch }
 
-pub table Paint | label: Str {
-  sunshine      | "Sunshine"
-  snow          | "Late snow"
+pub type Paint = sunshine | snow
+
+pub table Brush | label: Str  | paint: Paint? {
+  sunshine      | "Sunshine"  | :sunshine
+  snow          | "Late snow" | :snow
+  wipe          | "Wipe"      | none
 }
 
 // What one dab does at its center. Sunshine is gentle on bare grass, so that there's time to lift

@@ -32,4 +32,6 @@ test "crags, water and deep snow can't be crossed" {
   expect not Patch(:water, 0).is_passable()
 }
 
-pub fn with_snow_and_age(found: Patch, snow: Snow, age: Age) -> Patch { Patch { ..found, snow, age } }
+pub fn with_snow_and_age(found: Patch, snow: Snow, age: Age) -> Patch {
+  Patch { ..found, snow, age }
+}
