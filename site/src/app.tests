@@ -3,8 +3,9 @@ import ./looking {
   Color, brush, color_in_sky, color_on, dab_once, color_on_ribbon, color_on_strip, open_undrawn,
   open_valley, point_of, skip, stitch, thread,
 }
-import ./paint/puppets { ElkId, Pose }
+import ./paint/puppets { ElkId, Pose, Troupe }
 import ./paint/tufts
+import ./rules/fixtures { opening_valleys, pass_until }
 import ./rules/herd { Dye }
 import ./world
 
@@ -646,9 +647,32 @@ test "601 of snow is plainly unlike 600, and an elk in a drift is sunk to its be
 
   expect color_on(tab, 6.5, 4.5).is_drift() and color_on_ribbon(tab, 6.5, 4.5).is_drift()
 
+  // Only the drift has a dark edge.
+  for (column, has_edge) in [(2.5, false), (6.5, true)] {
+    rows = List.filled_by(13, k => 4.5 - F32(k) / 12)
+    for colors in [
+      rows.map(row => color_on(tab, F32(column), row)),
+      rows.map(row => color_on_ribbon(tab, F32(column), row)),
+    ] {
+      expect colors.any(color => color.lightness() < 140 and color.b > color.r) == has_edge
+    }
+  }
+
   // The top of its blanket is now where its legs were.
   expect color_on(tab, elder.site.x + 0.1, elder.site.y, 0.3).is_dyed(:indigo)
   expect not color_on(tab, elder.site.x + 0.1, elder.site.y, 0.78).is_dyed(:indigo)
+}
+
+test "the upper slope is mostly white in spring, and so is its part of the ribbon" {
+  set_time_limit(20m)
+  tab = open_undrawn()
+  tab.resize(1280, 760)
+  tab.type("Place in the valley", "27")
+  skip(tab, 1s)
+  slope = List.filled_by(60, k => color_on(tab, 26.2 + F32(k % 10) / 2, 4.5 + F32(k / 10) * 1.2))
+  expect slope.count(color => color.is_white()) > 36
+  expect slope.count(color => color.is_drift()) > 54
+  expect color_on_ribbon(tab, 30, 6).is_white()
 }
 
 // Where an elk's back would be if it hadn't sunk.
@@ -681,7 +705,7 @@ test "the chosen herd's ghosts are pale, and every herd's are rings, until G hid
   tab.press("g")
   skip(tab, 0s)
   behind = back_of(tab, poses[madder])
-  expect ghost.g > 190 and ghost.g > behind.g + 15 and ghost.b > ghost.r
+  expect ghost.g > 190 and ghost.r < behind.r - 40 and ghost.b > ghost.r
   expect back_of(tab, poses[indigo]) == unchosen and tab.texts(css(".herd")) == labels
   for dye in Dye.all {
     expect rings.any((id, ring) => id.dye == dye and ring != rim_of(tab, poses[id]))
@@ -759,5 +783,45 @@ test "all three brushes can be chosen at 320 pixels wide, and the toolbar keeps 
     expect box.x >= 0.0 and box.x + box.width <= 320.0 and min(box.width, box.height) >= 44.0
     tab.tap(label)
     expect tab.texts(css(".paints [aria-pressed=true]")) == [label]
+  }
+}
+
+// From below its belly to above its back.
+fn down_through(tab: BrowserTab, pose: Pose) -> List<Color> {
+  List.filled_by(16, k => color_on(tab, pose.site.x, pose.site.y, (0.35 + F32(k) / 27) * pose.size))
+}
+
+test "a ghost stands out from grass, from snow that can be waded, and from a drift" {
+  set_time_limit(20m)
+  tab = open_undrawn()
+  tab.type("Place in the valley", "27")
+  wait(1s)
+
+  // A wall holds Madder back for 240 ticks, while its ghosts climb on.
+  tab.click("Late snow")
+  for row in 0..12 {
+    for _ in 0..10 { dab_once(tab, 22.5, F32(row) + 0.5) }
+  }
+
+  tab.click("Hurry the days")
+  wait(6s)
+  tab.click("Pause")
+  var alone = opening_valleys()
+  pass_until(edit alone, 1, 800)
+  ghost = copy Troupe(alone.painted).poses[ElkId { dye: :madder, number: 0 }]
+  (column, row) = (ghost.site.x, ghost.site.y - 1.2)
+  for (dabs, is_snow, is_drift) in [(0, false, false), (5, true, false), (9, true, true)] {
+    for _ in 0..dabs { dab_once(tab, column, row) }
+    skip(tab, 2s)
+    shown = down_through(tab, ghost)
+    tab.press("g")
+    skip(tab, 0s)
+    behind = down_through(tab, ghost)
+    tab.press("g")
+    expect (behind[8].is_snow(), behind[8].is_drift()) == (is_snow, is_drift)
+
+    // Its body is another color, and its outline is much darker.
+    expect (shown[8].r - behind[8].r).abs() + (shown[8].b - behind[8].b).abs() > 50
+    expect shown.any(color => color.lightness() < behind[8].lightness() - 50)
   }
 }

@@ -7,10 +7,16 @@ import ./rules/herd { Dye }
 pub data Color { r: Int, g: Int, b: Int }
 
 pub fn Color.is_snow(self) -> Bool { @r > 165 and @g > 175 and @b > 195 }
-pub fn Color.is_drift(self) -> Bool { @r > 140 and @g < @r + 10 and @b > @g + 20 }
+pub fn Color.is_white(self) -> Bool { min(@r, min(@g, @b)) > 240 }
+
+// A drift is whiter than other snow where it's lit, and bluer where it's in shadow.
+pub fn Color.is_drift(self) -> Bool { @is_snow() and (@b > 240 or @b > 220 and @b > @r + 15) }
 pub fn Color.is_tender_grass(self) -> Bool { @g > 170 and @g > @r + 12 and @r > @b + 45 }
 pub fn Color.is_old_grass(self) -> Bool { (@r - @g).abs() < 25 and @g > @b + 40 }
 pub fn Color.is_blue(self) -> Bool { @b > @r + 50 and @b > @g }
+
+// From 0 to 255, by eye.
+pub fn Color.lightness(self) -> Int { (@r * 3 + @g * 6 + @b) / 10 }
 
 pub fn Color.is_dyed(self, dye: Dye) -> Bool {
   match dye {

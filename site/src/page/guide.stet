@@ -21,8 +21,9 @@ pub view Guide(on.close) {
     </p>
     <p>
       "Sunshine melts snow and ages grass. Late snow keeps grass as young as it is, but a deep drift "
-      "bars the way. A drift is blue-violet, on the ribbon too, and an elk in one is sunk to its "
-      "belly. White snow can be waded. Saffron is new to the valley, and could use your help."
+      "bars the way. A drift is bright white with a dark edge, on the ribbon too, and an elk in one "
+      "is sunk to its belly. Duller snow, with stalks showing through, can be waded. "
+      "Saffron is new to the valley, and could use your help."
     </p>
     <p>
       "Wipe takes your painting off again. Each patch that it touches gets the snow, and the age of "

@@ -2,9 +2,10 @@
 import gpu
 import graphics { RenderPass }
 import shading {
-  Quad, Rgba, Vec2, abs, black, cos, direction, fract, mix, saturate, sin, smoothstep, srgb, vec2,
+  Quad, Rgb, Rgba, Vec2, abs, black, cos, direction, fract, mix, saturate, sin, smoothstep, srgb,
+  vec2,
 }
-import ./drifts { drift_crest, drift_edge }
+import ./drifts { drift_edge, drift_white }
 import ./puppets { Pose }
 import ./shapes { blend, disc, limb, oval }
 import ./stage { Stage, coat, place_of }
@@ -14,8 +15,8 @@ const belly = srgb(0x8f5a32)
 const mane = srgb(0x573420)
 const ink = srgb(0x2e1c14)
 const cream = srgb(0xfaedcb)
-const mist = srgb(0xe4f8ff)
-const slate = srgb(0x4f8aa8)
+const mist = srgb(0xa4ecf4)
+const slate = srgb(0x0c4a62)
 
 pub fn quad(pose: Pose) -> Quad {
   Quad.rectangle(place_of(pose.site) - vec2(0, 1) * pose.size, vec2(2.7, 2.4) * pose.size, 0)
@@ -43,11 +44,13 @@ pub fn color_at(pose: Pose, place: Vec2, stage: Stage) -> Rgba {
   pitch = smoothstep(2, 3, pose.gait) * cos(pose.stride) * 0.2
   at = (on_ground - vec2(0, pose.lift())).rotate(direction(-pitch))
 
-  var paint = black.with_alpha(stage.cover(oval(on_ground, vec2(0.05, 0), vec2(0.55, 0.08))) * 0.25)
-  paint = coat(paint, ink, stage.cover(legs(pose, at, mix(3.14, 0.5, smoothstep(2, 3, pose.gait)))))
+  shadow = stage.cover(oval(on_ground, vec2(0.05, 0), vec2(0.55, 0.08)))
+  var paint = black.with_alpha(if pose.is_ghost { 0 } else { shadow * 0.25 })
+  far_legs = legs(pose, at, mix(3.14, 0.5, smoothstep(2, 3, pose.gait)))
+  paint = coat(paint, if pose.is_ghost { slate } else { ink }, stage.cover(far_legs))
   paint = with_trunk(paint, pose, at, stage)
   paint = with_snow(with_head(paint, pose, at, stage), pose, on_ground, stage)
-  (if pose.is_ghost { paled(paint) } else { paint }) * pose.opacity
+  paint * pose.opacity * (if pose.is_ghost { 0.92 } else { 1 })
 }
 
 // A drift hides whatever has sunk below it, and is heaped up round the rest.
@@ -56,13 +59,13 @@ fn with_snow(under: Rgba, pose: Pose, on_ground: Vec2, stage: Stage) -> Rgba {
   heap = oval(on_ground, vec2(0, sin(on_ground.x * 14) * 0.015 - 0.04), vec2(0.6, 0.1))
   shown = under * stage.cover(-on_ground.y)
   shaded = coat(shown, drift_edge, stage.cover(heap - 0.02) * pose.sunk)
-  coat(shaded, drift_crest, stage.cover(heap) * pose.sunk)
+  coat(shaded, drift_white, stage.cover(heap) * pose.sunk)
 }
 
-// A ghost keeps a trace of its outline and legs, or it would be lost against the snow.
-fn paled(paint: Rgba) -> Rgba {
-  brightness = (paint.r + paint.g + paint.b) / max(paint.a, 0.001)
-  slate.mix(mist, smoothstep(0.03, 0.3, brightness)).opaque() * (paint.a * 0.6)
+// A ghost's pale body shows against grass, and its dark outline against snow. The outline is drawn
+// inward from the `shape`, so that an elk in the same place still hides it.
+fn ghostly(shape: F32, stage: Stage) -> Rgb {
+  slate.mix(mist, stage.cover(shape + max(0.035, stage.pixel * 0.8)))
 }
 
 // The two legs on one side. `lag` is how far behind the near side's they swing.
@@ -85,6 +88,9 @@ fn with_trunk(under: Rgba, pose: Pose, at: Vec2, stage: Stage) -> Rgba {
   quarters = min(disc(at, vec2(-0.28, 0.68), 0.15), disc(at, vec2(0.2, 0.69), 0.17))
   barrel = blend(oval(at, vec2(-0.02, 0.8 - girth), vec2(0.4, girth)), quarters, 0.08)
   shape = blend(barrel, legs(pose, at, 0), 0.05)
+  if pose.is_ghost {
+    return coat(under, ghostly(shape, stage), stage.cover(shape - 0.014))
+  }
 
   dapples = (vec2(fract(at.x * 8 + at.y * 4), fract(at.y * 8)) - 0.5).length()
   color = mane
@@ -122,9 +128,12 @@ fn with_head(under: Rgba, pose: Pose, at: Vec2, stage: Stage) -> Rgba {
     .mix(pose.color, stage.cover(max(collar, neck - 0.02)) * pose.spots)
     .mix(ink, stage.cover(eye_and_nose))
 
-  var paint = coat(under, color, stage.cover(min(blend(neck, skull, 0.04), ear)))
+  shape = min(blend(neck, skull, 0.04), ear)
+  var paint =
+    coat(under, if pose.is_ghost { ghostly(shape, stage) } else { color }, stage.cover(shape))
   if pose.antlers > 0.1 {
     rack = antler((on_head - vec2(0, 0.05)) / pose.antlers) * pose.antlers - 0.006
+    if pose.is_ghost { return coat(paint, slate, stage.cover(rack - 0.013)) }
     paint = coat(coat(paint, mane, stage.cover(rack - 0.013)), cream, stage.cover(rack))
   }
 

@@ -5,16 +5,20 @@ import shading {
 }
 import ./cover { Cover }
 import ./drifts
+import ./shapes { limb }
 import ./stage { Stage, row_height, site_at, valley_depth }
 
 const earth = srgb(0xa89060)
-const sunlit_snow = srgb(0xfffcf2)
+const sunlit_snow = srgb(0xeeeff1)
+const thin_snow = srgb(0xc2cad6)
+const stalk = srgb(0x8a6c3c)
 const shaded_snow = srgb(0xb9c9e6)
 const shallows = srgb(0x7cc8c4)
 const deeps = srgb(0x2b76a3)
 const ice = srgb(0xc2e0ea)
 const sand = srgb(0xe6d5a4)
 const bank = srgb(0x35624c)
+const snowy_bank = srgb(0xd6deec)
 
 pub fn color_at(place: Vec2, stage: Stage, covers: Texture, drifted: Texture) -> Rgba? {
   site = site_at(place)
@@ -25,12 +29,13 @@ pub fn color_at(place: Vec2, stage: Stage, covers: Texture, drifted: Texture) ->
   here = cover.at(covers, site)
   shade = fold_shade(site + vec2(0, strokes * 0.12))
   var color = turf(here, shade, strokes, stage)
-  color = with_snow(color, here, site, shade, strokes)
-  color = drifts.painted_over(color, drifted, site, shade)
+  color = with_snow(color, here, site, shade, strokes, stage)
+  color = drifts.painted_over(color, drifted, site)
   color = with_lake(color, here, site, stage)
 
   bank_edge = valley_depth + 0.5 + sin(site.x * 0.6) * 0.25 + strokes * 0.25
-  bank_color = bank.mix(shaded_snow * 0.9, smoothstep(0.1, 0.9, here.snow)) * (1 + strokes * 0.4)
+  bank_color =
+    (bank * (1 + strokes * 0.4)).mix(snowy_bank, smoothstep(0.3, 0.4, here.snow + strokes * 0.3))
   color = color.mix(bank_color, stage.cover((bank_edge - site.y) * row_height))
   color.with_alpha(stage.cover((skyline(site.x) - site.y) * row_height))
 }
@@ -58,12 +63,24 @@ fn turf(here: Cover, shade: F32, strokes: F32, stage: Stage) -> Rgb {
   grazed * rgb(1.14, 1.1, 0.95).mix(rgb(0.62, 0.74, 0.8), shade) * (1 + strokes * 0.16)
 }
 
-// Shallow snow is broken by bare ground, and deeper snow is whole.
-fn with_snow(under: Rgb, here: Cover, site: Vec2, shade: F32, strokes: F32) -> Rgb {
+// Shallow snow is broken by bare ground, and deeper snow is whole. All that can be waded is duller
+// than a drift, and has dry stalks showing through it.
+fn with_snow(under: Rgb, here: Cover, site: Vec2, shade: F32, strokes: F32, stage: Stage) -> Rgb {
   depth = here.snow - 0.04 - noise(site * vec2(1.1, 1.9) + 7).powi(2) * 0.7 - strokes * 0.06
   wet = under * (1 - smoothstep(-0.12, 0, depth) * smoothstep(0, 0.05, here.snow) * 0.3)
   shadow = max(shade * 0.8 + strokes * 0.35, smoothstep(0.07, 0.02, depth) * 0.7)
-  wet.mix(sunlit_snow.mix(shaded_snow, shadow), smoothstep(0, 0.015, depth))
+  snow = sunlit_snow.mix(thin_snow, shadow).mix(stalk, stage.cover(stalks(site)) * 0.85)
+  wet.mix(snow, smoothstep(0, 0.015, depth))
+}
+
+// The distance to the nearest pair of stalks. There are about two on each patch.
+fn stalks(site: Vec2) -> F32 {
+  rank = floor(site.y * 1.2)
+  along = site.x * 1.8 + rank * 0.382
+  seed = noise(vec2(floor(along), rank) * 7)
+  across = (fract(along) - 0.25 - seed * 0.5) / 1.8
+  up = (0.55 + fract(seed * 9) * 0.4 - fract(site.y * 1.2)) / 1.2 * row_height
+  limb(vec2(abs(across), up), vec2(0.015, 0), vec2(0.07, 0.1 + seed * 0.1), 0.014, 0.002)
 }
 
 fn with_lake(under: Rgb, here: Cover, site: Vec2, stage: Stage) -> Rgb {

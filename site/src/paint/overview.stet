@@ -4,11 +4,11 @@ import gpu
 import graphics { Frame, Texture }
 import shading { Quad, Rgb, Rgba, Vec2, abs, black, saturate, smoothstep, srgb, vec2, white }
 import ./cover { Cover }
-import ./drifts { Drifts, drift_blue }
+import ./drifts { Drifts, drift_edge, drift_white }
 import ./puppets { Pose }
 import ./stage { Stage, valley_depth, valley_length }
 
-const snow = srgb(0xf2f4fa)
+const snow = srgb(0xcdd0d6)
 const water = srgb(0x4a94b8)
 const brass = srgb(0xf0c868)
 
@@ -49,10 +49,15 @@ fn ring_color(pose: Pose, reach: F32, pixels: F32) -> Rgba {
 // The part that's in view is lit, and has a brass mark at each end.
 fn ribbon_color(site: Vec2, stage: Stage, covers: Texture, drifted: Texture) -> Rgb {
   here = cover.at(covers, site)
+
+  // A row is only two pixels high, so a drift's edge is drawn outside it.
+  inside = drifts.at(drifted, site)
+  beside = max(drifts.at(drifted, site - vec2(0, 0.7)), drifts.at(drifted, site + vec2(0, 0.7)))
+  drift = drift_edge.mix(drift_white, smoothstep(0.45, 0.7, inside))
   land = cover.grass_color(here.age)
     .mix(water, smoothstep(0.4, 0.6, here.water))
     .mix(snow, smoothstep(0.05, 0.4, here.snow) * (1 - here.water * 0.35))
-    .mix(drift_blue, smoothstep(0.4, 0.6, drifts.at(drifted, site)) * (1 - here.water * 0.35))
+    .mix(drift, smoothstep(0.1, 0.3, max(inside, beside)) * (1 - here.water * 0.35))
   past_view = abs(site.x - stage.center) - stage.size.x / 2
   (land * (if past_view > 0 { 0.42 } else { 1 })).mix(brass, smoothstep(0.22, 0.12, abs(past_view)))
 }

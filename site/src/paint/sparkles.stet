@@ -86,6 +86,5 @@ fn wiping_ring(at: Vec2, press: F32, stage: Stage) -> Rgba {
   corner: F32 = 0.3
   outside = at.map(part => max(abs(part) - brush_radius + corner, 0)).length() - corner
   line = stage.cover(abs(outside) - max(0.06, stage.pixel * 2))
-  rag.mix(charcoal, stage.cover(-outside))
-    .with_alpha(max(line, stage.cover(outside) * press))
+  rag.mix(charcoal, stage.cover(-outside)).with_alpha(max(line, stage.cover(outside) * press))
 }
