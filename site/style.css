@@ -147,6 +147,7 @@ canvas { position: absolute; inset: 0; width: 100%; height: 100%; border-radius:
 .toast { padding: 0.1rem 0.3rem 0.1rem 0.7rem; border: 0; border-radius: 3px; font-size: 0.95rem; font-style: italic; color: var(--walnut); background: var(--linen); pointer-events: none; }
 :root:has(dialog[open]) .toasts { display: none; }
 .toast button { color: inherit; pointer-events: auto; }
+.toast :is(button:empty, kbd) { display: none; }
 
 /* The guide and the almanac */
 
@@ -236,7 +237,8 @@ canvas { position: absolute; inset: 0; width: 100%; height: 100%; border-radius:
   .paints svg { display: none; }
 }
 
-/* Where it's tightest, "Late snow" takes two lines, and the toolbar still takes one. */
+/* Where it's tightest, "Late snow" takes two lines so that the toolbar needn't, and the narrator's
+   lines take turns at the top of the painting. captions.stet has the same width. */
 
 @media (max-width: 25.5rem) {
   .theater { grid-template-columns: minmax(0, 1fr) 4rem; }
@@ -244,6 +246,8 @@ canvas { position: absolute; inset: 0; width: 100%; height: 100%; border-radius:
   .toolbar > .icon { flex: none; }
   .paints button { flex: 0 1 auto; padding: 0 0.3rem; font-size: 0.85rem; line-height: 1; white-space: normal; }
   .paint-snow, .paint-wipe { min-width: 2.75rem; }
+  .toasts { --toasts-inset: 7.4rem 0 auto; }
+  .toast { font-size: 0.85rem; line-height: 1.15; }
 }
 
 /* Where the stitches are small, March is too short to have its year beside it. */

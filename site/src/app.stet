@@ -1,8 +1,8 @@
 // The page is a little theater: a painting on rolls, with its crank, its map and a loom below.
 import browser
-import widgets/toasts
 import widgets/tooltips
 import ./page/almanac { Almanac }
+import ./page/captions { Captions }
 import ./page/controls
 import ./page/crank { Crank }
 import ./page/elk_card { ElkCard }
@@ -39,7 +39,7 @@ view Page() {
     if controls.booklet == :almanac {
       <Almanac entries={show.almanac} on.close={controls.close_booklet()}/>
     }
-    <toasts.ToastList/>
+    <Captions/>
     <tooltips.Tooltips/>
   </main>
 }

@@ -543,9 +543,14 @@ test "a year with one dab and a year with none are told of, and go into the alma
     .all(cell => box.x <= cell.x and cell.x + cell.width <= box.x + box.width <= 320.0)
 }
 
-test "three of the narrator's lines cover neither the guide nor the almanac" {
-  set_time_limit(20m)
-  tab = open_undrawn()
+const three_lines: List<Text> = [
+  "Drag on the slope to paint the thaw. Turn the crank to see what lies ahead.",
+  "Madder's elder is snowed in. Sunshine would open a way.",
+  "Indigo's elder is snowed in. Sunshine would open a way.",
+]
+
+// Gives the narrator those three to say, and leaves the days going by.
+fn bury_two_elders(tab: BrowserTab) {
   tab.click("Late snow")
   for dye in [Dye.madder, :indigo] {
     at = world.World().valleys.painted.herd(dye).elk[0].forager.at
@@ -554,21 +559,86 @@ test "three of the narrator's lines cover neither the guide nor the almanac" {
 
   tab.click("Pause")
   wait(1.5s)
-  lines: List<Text> = [
-    "Drag on the slope to paint the thaw. Turn the crank to see what lies ahead.",
-    "Madder's elder is snowed in. Sunshine would open a way.",
-    "Indigo's elder is snowed in. Sunshine would open a way.",
-  ]
+}
 
-  for width in [1280, 320] {
+fn lines_showing(tab: BrowserTab) -> List<Text> { three_lines.filter(line => tab.is_visible(line)) }
+
+test "three of the narrator's lines cover neither the guide nor the almanac" {
+  set_time_limit(20m)
+  tab = open_undrawn()
+  bury_two_elders(tab)
+  for (width, together) in [(1280, 3), (320, 1)] {
     tab.resize(width, 640)
     for key in ["?", "a"] {
-      expect lines.all(line => tab.is_visible(line))
+      expect lines_showing(tab) == three_lines[..together]
       tab.press(key)
-      expect tab.count(css("dialog")) == 1 and not lines.any(line => tab.is_visible(line))
+      expect tab.count(css("dialog")) == 1 and lines_showing(tab) == []
       tab.press("escape")
     }
   }
+}
+
+// What's said at each second, if it's whole on the screen and clear of the toolbar and of the
+// painting's lower two thirds.
+fn listen_on_phone(tab: BrowserTab, seconds: Int) -> List<Text> {
+  var said = List<Text>()
+  for _ in 0..seconds {
+    (toolbar, painting) = (tab.bounding_box(css(".toolbar")), tab.bounding_box(css(".painting")))
+    for text in tab.texts(css(".toast")) {
+      box = tab.bounding_box(css(".toast"))
+      expect box.x >= 0.0 and box.x + box.width <= 320.0 and not box.overlaps(toolbar)
+      expect box.y + box.height <= painting.y + painting.height / 3.0
+      said.push(text.replace(" ×", ""))
+    }
+
+    wait(1s)
+  }
+
+  said
+}
+
+test "at 320 by 640, the narrator's lines take turns in the painting's top third" {
+  set_time_limit(20m)
+  tab = open_undrawn(has_touch_screen: each(false, true))
+  tab.resize(320, 640)
+  wait(200ms)
+  bury_two_elders(tab)
+  said = listen_on_phone(tab, 34)
+  expect said[0] == three_lines[0]
+  for line in three_lines[1..] { expect said.count(other => other == line) == 8 }
+
+  // The longest of its lines came while those were waiting.
+  expect said.has("Saffron has fallen behind. Sunshine would toughen its grass, and hurry it on.")
+}
+
+test "no line is lost to a phone that's turned upright or to the guide, and one can be dismissed" {
+  set_time_limit(20m)
+  tab = open_undrawn(has_touch_screen: true)
+  bury_two_elders(tab)
+  tab.click("Pause")
+  tab.resize(320, 640)
+  expect listen_on_phone(tab, 1) == three_lines[..1]
+  tab.tap("Dismiss")
+  expect lines_showing(tab) == three_lines[1..2]
+  wait(9s)
+  expect lines_showing(tab) == three_lines[2..]
+
+  tab.press("?")
+  wait(30s)
+  tab.press("escape")
+  wait(500ms)
+  expect listen_on_phone(tab, 10) == List.filled(8, three_lines[2])
+}
+
+test "in a wide window, the narrator's lines show together, and go after eight seconds" {
+  set_time_limit(20m)
+  tab = open_undrawn()
+  bury_two_elders(tab)
+  tab.click("Pause")
+  wait(5s)
+  expect lines_showing(tab) == three_lines
+  wait(3.2s)
+  expect tab.count(css(".toast")) == 0
 }
 
 test "what happens while the almanac is open is told when it closes" {

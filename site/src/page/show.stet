@@ -2,12 +2,12 @@
 import browser
 import gpu
 import graphics
-import widgets/toasts
 import ../narrator { Narrator }
 import ../paint/weaving { MonthStart }
 import ../report { Report }
 import ../rules/almanac { Entry }
 import ../world { World, steps_per_second }
+import ./captions
 import ./controls
 
 const step_seconds = 1.0 / F64(steps_per_second)
@@ -66,7 +66,7 @@ task play {
     // Its lines are hidden while a booklet is open, so it keeps them until they can be read.
     if controls.booklet is none {
       for line in narrator.news(world.valleys.painted, alone: world.valleys.alone) {
-        toasts.show(line, duration: 8s)
+        captions.say(line)
       }
     }
 
