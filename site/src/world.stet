@@ -122,6 +122,8 @@ fn World.move_brush(edit self, pointer: Pointer) {
 }
 
 fn World.dab(edit self, place: Vec2) {
+  claim if old @brush == :wipe { Valleys.dab never called } else { Valleys.wipe never called }
+
   if @brush.paint is some(paint) { @painting.add_sparkle(place, paint) }
   spot = spot_near(site_at(place)) else return
   if @brush.paint is some(paint) { @valleys.dab(paint, spot) } else { @valleys.wipe(spot) }

@@ -66,16 +66,41 @@ pub fn dab(edit meadow: Meadow, paint: Paint, center: Spot) {
   }
 }
 
+spec fn is_wiped_at(
+  index: grid.Index,
+  now: Meadow,
+  was: Meadow,
+  unpainted: Meadow,
+  center: Spot,
+) -> Bool {
+  wanted = unpainted.patches[index].snow_and_age()
+  laws.is_wiped(now.patches[index], was.patches[index], wanted, grid.spot_of(index), center)
+}
+
 // A wipe reaches as far as a dab does, and is as thorough at its edge as at its center.
 pub fn wipe(edit meadow: Meadow, unpainted: Meadow, center: Spot) {
+  claim every index in 0..grid.spot_count {
+    is_wiped_at(index, meadow, old meadow, unpainted, center)
+  }
+
   for index in 0..grid.spot_count {
+    invariant every done in 0..index { is_wiped_at(done, meadow, old meadow, unpainted, center) }
+    invariant every later in index..grid.spot_count {
+      meadow.patches[later] == (old meadow).patches[later]
+    }
+
     spot = grid.spot_of(index)
+    prove spot.index() == index
     if strength(spot, center) > 0 { meadow.wipe(spot, unpainted.at(spot)) }
+    prove is_wiped_at(index, meadow, old meadow, unpainted, center)
   }
 }
 
 // The brush reaches over more rows than columns, since the painting foreshortens the rows.
 fn strength(spot: Spot, center: Spot) -> Size {
+  claim (result > 0)
+    == ((spot.column - center.column).abs() <= 1 and (spot.row - center.row).abs() <= 2)
+
   (across, down) = (spot.column - center.column, spot.row - center.row)
   max(100 - across * across * 35 - down * down * 14, 0)
 }

@@ -120,6 +120,7 @@ pub fn Herd.pass_tick(edit self, edit meadow: Meadow, crowd: [Spot], tick: Tick)
   claim laws.herd_has_ticked(self, old self, old meadow, tick)
   claim identical(meadow, laws.grazed_by_all(old meadow, old @elk))
   claim is_no_younger(meadow, old meadow)
+  claim laws.has_same_snow_and_age(meadow, old meadow)
 
   // Every elk goes by the leader's place and the leader's own memory.
   claim before Elk.pass_tick(guide: shown) {
@@ -159,6 +160,7 @@ fn take_turns(edit all: List<Elk>, edit meadow: Meadow, guide: Guide, crowd: [Sp
   claim laws.all_have_ticked(all, old all, old meadow)
   claim identical(meadow, laws.grazed_by_all(old meadow, old all))
   claim is_no_younger(meadow, old meadow)
+  claim laws.has_same_snow_and_age(meadow, old meadow)
 
   for place, edit elk in all {
     invariant identical(meadow, laws.grazed_by_all(old meadow, (old all)[..place]))

@@ -5,11 +5,14 @@ import ./almanac { Entry }
 import ./body { FineEnergy }
 import ./elk { Elk }
 import ./forager { Forager, effort_at, has_way_on }
+import ./grid { Spot }
 import ./herd { Herd }
 import ./meadow { Meadow, is_no_younger }
+import ./patch { Patch }
 import ./tally { HerdYear }
 import ./valley { Valley }
 import ./valleys { Valleys }
+import ./weather
 
 // An elk eats if it has reached its patch, and isn't only passing through.
 pub spec fn grazes(was: Forager) -> Bool { was.ticks_left <= 1 and was.stops }
@@ -214,6 +217,45 @@ pub spec fn is_only_painted(now: Valley, was: Valley) -> Bool {
 pub spec fn has_same_turf(now: Meadow, was: Meadow) -> Bool {
   every index, found in now.patches {
     found.ground == was.patches[index].ground and found.leaf == was.patches[index].leaf
+  }
+}
+
+// Its snow and the age of its grass follow from the date, whatever its elk have done.
+pub spec fn has_only_had_weather(valley: Valley) -> Bool {
+  weather.is_left_to_itself(valley.meadow, weather.spring_of(valley.year), valley.tick)
+}
+
+pub spec fn has_same_snow_and_age(now: Meadow, was: Meadow) -> Bool {
+  every index in 0..grid.spot_count {
+    now.patches[index].snow_and_age() == was.patches[index].snow_and_age()
+  }
+}
+
+// Within a column and two rows of the center, a patch gets the `unpainted` snow and age, unless its
+// grass is older already. Beyond that, nothing changes.
+pub spec fn is_wiped(
+  now: Patch,
+  was: Patch,
+  unpainted: (Int, Int),
+  spot: Spot,
+  center: Spot,
+) -> Bool {
+  if (spot.column - center.column).abs() > 1 or (spot.row - center.row).abs() > 2 {
+    return now == was
+  }
+
+  (snow, age) = unpainted
+  now.snow == snow
+    and now.age == (if was.age > age { was.age } else { age })
+    and (now.ground, now.leaf) == (was.ground, was.leaf)
+}
+
+// Only the date says what's put back, so no elk of either valley has any part in it.
+pub spec fn is_wiped_to_the_weather(now: Valley, was: Valley, center: Spot) -> Bool {
+  every index in 0..grid.spot_count {
+    spot = grid.spot_of(index)
+    unpainted = weather.left_to_itself(spot, weather.spring_of(was.year), was.tick)
+    is_wiped(now.meadow.patches[index], was.meadow.patches[index], unpainted, spot, center)
   }
 }
 

@@ -54,6 +54,8 @@ pub proof fn shoots_improve_until_tender(younger: Age, older: Age) {
   claim if younger <= older <= tender_age { quality(younger) <= quality(older) }
 }
 
+pub spec fn Patch.snow_and_age(self) -> (Int, Int) { (@snow, @age) }
+
 pub fn Patch.is_drift(self) -> Bool { @snow > wading_depth }
 
 // The leaving rule rests on this, so its claim spells out the depth and shares nothing with it.

@@ -36,6 +36,9 @@ pub fn Valley.dab(edit self, paint: Paint, center: Spot) {
 
 pub fn Valley.wipe(edit self, unpainted: Meadow, center: Spot) {
   claim laws.is_only_painted(self, old self)
+  claim if weather.is_left_to_itself(unpainted, weather.spring_of(@year), @tick) {
+    laws.is_wiped_to_the_weather(self, old self, center)
+  }
 
   brush.wipe(edit @meadow, unpainted, center)
 }
@@ -64,6 +67,10 @@ pub fn Valley.after_tick(self) -> Valley {
 
 pub fn Valley.pass_tick(edit self) {
   claim laws.valley_has_ticked(self, old self)
+  claim if laws.is_last_tick(old @tick) or laws.has_only_had_weather(old self) {
+    laws.has_only_had_weather(self)
+  }
+
   claim if old @tick + 1 < calendar.ticks_per_year { is_no_younger(@meadow, old @meadow) }
 
   // The meadow loses just the bites that were eaten, until it's replaced by a crop yet to sprout.
@@ -87,6 +94,7 @@ fn take_turns(edit herds: List<Herd>, edit meadow: Meadow, crowd: [Spot], tick: 
 
   claim identical(meadow, laws.grazed_by_herds(old meadow, old herds))
   claim is_no_younger(meadow, old meadow)
+  claim laws.has_same_snow_and_age(meadow, old meadow)
 
   for place, edit herd in herds {
     invariant identical(meadow, laws.grazed_by_herds(old meadow, (old herds)[..place]))
@@ -98,6 +106,7 @@ fn take_turns(edit herds: List<Herd>, edit meadow: Meadow, crowd: [Spot], tick: 
 // The old grass has died under the snow, and a new crop takes its place.
 fn Valley.begin_year(edit self) {
   claim @year == old @year + 1 and @tick == 0
+  claim laws.has_only_had_weather(self)
   claim every found in @meadow.patches { found.age == 0 }
   claim @herds.size == old @herds.size
     and every place, herd in @herds { laws.herd_has_wintered(herd.elk, (old @herds)[place].elk) }

@@ -22,6 +22,7 @@ pub type Valleys {
     or @alone is some(other)
       and other.valley.year == @painted.year
       and other.valley.tick == @painted.tick
+  claim laws.has_only_had_weather(@alone?.valley else @painted)
 
 pub spec fn Valleys.left_alone(self) -> Valley { @alone?.valley else @painted }
 
@@ -45,8 +46,24 @@ pub fn Valleys.dab(edit self, paint: Paint, center: Spot) {
 pub fn Valleys.wipe(edit self, center: Spot) {
   claim laws.is_only_painted(@painted, old @painted)
   claim laws.is_spared_by_brush(self, old self)
+  claim laws.is_wiped_to_the_weather(@painted, old @painted, center)
+
+  // It leaves no stitch, and the year is painted or not, as it was.
+  claim identical(@margin, old @margin) and identical(@alone, old @alone)
+  claim if @alone is none { identical(self, old self) }
 
   if @alone is some(alone) { @painted.wipe(alone.valley.meadow, center) }
+}
+
+// It's for the claim below, which can't edit.
+fn Valleys.after_wipe(self, center: Spot) -> Valleys {
+  var next = self
+  next.wipe(center)
+  next
+}
+
+pub proof fn second_wipe_changes_nothing(valleys: Valleys, center: Spot) {
+  claim identical(valleys.after_wipe(center).after_wipe(center), valleys.after_wipe(center))
 }
 
 pub fn Valleys.pass_tick(edit self) {
@@ -72,6 +89,8 @@ fn Valleys.latest_threads(self) -> List<Timing> {
 }
 
 fn Valleys.close_year(edit self) {
+  proved require laws.has_only_had_weather(@painted)
+
   @almanac.add(Entry {
     year: @painted.year - 1,
     herds: last_year_in(@painted),

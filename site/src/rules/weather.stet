@@ -22,6 +22,8 @@ pub fn spring_of(year: Int) -> Spring { Spring.all[(year - 1).floor_mod(Spring.a
 
 // A new year's meadow, with its grass still to sprout under the winter's snow.
 pub fn winter_meadow() -> Meadow {
+  claim every spring: Spring { is_left_to_itself(result, spring, 0) }
+
   Meadow(spot => Patch(terrain.ground_at(spot), winter_snow(spot)))
 }
 
@@ -53,8 +55,31 @@ spec fn is_weathered(now: Patch, was: Patch, tick: Tick) -> Bool {
     and (tick < 2400 or tick >= 2800 or has_thawed)
 }
 
+// The snow and the age of grass that the weather alone has given a spot, `ticks` into a year.
+pub spec fn left_to_itself(spot: Spot, spring: Spring, ticks: Int) -> (Int, Int) {
+  if ticks <= 0 { return (winter_snow(spot), 0) }
+  after_tick(left_to_itself(spot, spring, ticks - 1), spot, spring, ticks - 1)
+}
+
+spec fn after_tick(was: (Int, Int), spot: Spot, spring: Spring, tick: Int) -> (Int, Int) {
+  (snow, age) = was
+  if tick >= first_snow(spot.column) { return (max(snow, min(snow + 4, winter_snow(spot))), age) }
+  if tick < thaw_begins(spot, spring) { return was }
+  if snow > 0 { (max(snow - 8, 0), age) } else { (0, min(age + 8, 8000)) }
+}
+
+pub spec fn is_left_to_itself(meadow: Meadow, spring: Spring, ticks: Int) -> Bool {
+  every index in 0..grid.spot_count {
+    meadow.patches[index].snow_and_age() == left_to_itself(grid.spot_of(index), spring, ticks)
+  }
+}
+
 pub fn pass_tick(edit meadow: Meadow, tick: Tick, spring: Spring) {
   claim is_no_younger(meadow, old meadow)
+  claim if is_left_to_itself(old meadow, spring, tick) {
+    is_left_to_itself(meadow, spring, tick + 1)
+  }
+
   claim every index in 0..grid.spot_count {
     is_weathered(meadow.patches[index], (old meadow).patches[index], tick)
   }
@@ -62,6 +87,11 @@ pub fn pass_tick(edit meadow: Meadow, tick: Tick, spring: Spring) {
   for index in 0..grid.spot_count {
     invariant every done in 0..index {
       is_weathered(meadow.patches[done], (old meadow).patches[done], tick)
+    }
+
+    invariant every done in 0..index {
+      meadow.patches[done].snow_and_age()
+        == after_tick((old meadow).patches[done].snow_and_age(), grid.spot_of(done), spring, tick)
     }
 
     invariant every later in index..grid.spot_count {
