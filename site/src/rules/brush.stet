@@ -84,15 +84,14 @@ pub fn wipe(edit meadow: Meadow, unpainted: Meadow, center: Spot) {
   }
 
   for index in 0..grid.spot_count {
+    // The patches so far are done, and the rest are untouched.
     invariant every done in 0..index { is_wiped_at(done, meadow, old meadow, unpainted, center) }
     invariant every later in index..grid.spot_count {
       meadow.patches[later] == (old meadow).patches[later]
     }
 
     spot = grid.spot_of(index)
-    prove spot.index() == index
     if strength(spot, center) > 0 { meadow.wipe(spot, unpainted.at(spot)) }
-    prove is_wiped_at(index, meadow, old meadow, unpainted, center)
   }
 }
 
