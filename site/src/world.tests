@@ -207,3 +207,48 @@ test "the chosen herd's ghosts walk on past the wall, and the card and the view 
   world.step(:paused)
   expect world.painting.ghosts.poses(_ => true) == []
 }
+
+// The paintings of windows that are 1280 by 760, and 320 by 640.
+const laptop = (1242, 471)
+const phone = (301, 216)
+
+fn World.shows(self, id: ElkId) -> Bool {
+  camera = @stage().camera()
+  uv = (place_of(@painting.troupe.poses[id].site) - camera.top_left) / camera.size
+  0 <= uv.x <= 1 and 0 <= uv.y <= 1
+}
+
+fn World.followed_in_view(self) -> List<Int> {
+  herd = @valleys.painted.herd(@reel.herd)
+  herd.elk.map(elk => elk.number).filter(number => @shows(ElkId { dye: herd.dye, number }))
+}
+
+fn World.expect_herd_kept_until(edit self, year: Int, tick: Int, speed: Speed) {
+  var steps_unseen = 0
+  while (@valleys.painted.year, Int(@valleys.painted.tick)) < (year, tick) {
+    @step(speed)
+    steps_unseen = if @followed_in_view().is_empty() { steps_unseen + 1 } else { 0 }
+    expect steps_unseen <= 5 * 60
+  }
+}
+
+test "with two of Madder buried at the summit, the view goes home with the other seven" {
+  set_time_limit(10m)
+  (window, speed) = (each(laptop, phone), each(Speed.gentle, :fast))
+  var world = World()
+  world.resize(window.0, window.1)
+  pass_until(edit world.valleys, 1, 2560)
+  world.run(10, :paused)
+  for _ in 0..120 { world.valleys.dab(:snow, spot(94, 10)) }
+
+  // It's November 24.
+  world.expect_herd_kept_until(1, 3280, speed)
+  madder = copy world.valleys.painted.herd(:madder)
+  at_home = madder.elk.filter(elk => elk.forager.at.column < 15).map(elk => elk.number)
+  expect at_home.size == 7 and madder.elk.count(elk => elk.forager.at.column == 94) == 2
+  leader = madder.leader(world.valleys.painted.meadow)?.number else panic("Madder has elk")
+  expect world.followed_in_view().has(leader)
+  if window == laptop { expect world.followed_in_view() == at_home }
+
+  world.expect_herd_kept_until(2, 2400, speed)
+}
