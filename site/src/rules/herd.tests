@@ -143,3 +143,10 @@ test "a year that no elk comes through has no mean fat, and its strangers begin 
   expect herd.last_year
     == HerdYear { score: 0, began: 3, born: 0, starved: 0, died_old: 0, left: 3, mean_fat: 24 }
 }
+
+// The oldest comes first. Each has a row of its own, well clear of a drift around any other.
+pub fn herd_in_columns(columns: [grid.Column; 4]) -> Herd {
+  var herd = Herd { dye: :madder }
+  for place, column in columns { herd.add(9 - place, spot(column, 1 + place * 3)) }
+  herd
+}

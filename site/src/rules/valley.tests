@@ -249,3 +249,5 @@ pub fn new_valley_at(tick: Tick) -> Valley { Valley { ..Valley(), tick } }
 pub fn with_meadow(valley: Valley, meadow: Meadow) -> Valley { Valley { ..valley, meadow } }
 
 pub fn new_valley_with(meadow: Meadow) -> Valley { Valley { ..Valley(), meadow } }
+
+pub fn put_herd(edit valley: Valley, take herd: Herd) { valley.herds[Int(herd.dye)] = herd }
