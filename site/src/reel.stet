@@ -1,9 +1,19 @@
 // Which part of the painting is wound into view. It keeps up with a herd until the viewer takes the
 // crank.
 import shading { mix }
-import ./paint/stage { clamp_center }
-import ./rules/herd { Dye }
+import ./paint/stage { clamp_center, middle_of }
+import ./rules/grid { Spot }
+import ./rules/herd { Dye, Herd }
+import ./rules/meadow { Meadow }
 import ./rules/valley { Valley }
+
+// The share of the way to its herd that the reel's target goes in a step.
+const gliding_share: F32 = 0.018
+const chasing_share: F32 = 0.08
+
+// In hurried days, a herd can outrun the glide. Once it has been out of view for three seconds, the
+// reel gives chase, and keeps that up until it has caught up.
+const steps_before_chase = 180
 
 // `center` glides toward `target`.
 pub type Reel {
@@ -11,6 +21,7 @@ pub type Reel {
   pub readonly target: F32 = 15,
   pub readonly herd: Dye = :madder,
   pub readonly is_following: Bool = true,
+  steps_lost: Int = 0,
 }
 
 pub fn Reel.new() -> Reel { Reel {} }
@@ -22,12 +33,35 @@ pub fn Reel.wind_to(edit self, column: F32) { (@target, @is_following) = (column
 pub fn Reel.wind_by(edit self, columns: F32) { @wind_to(@target + columns) }
 
 pub fn Reel.step(edit self, valley: Valley, view_width: F32) {
-  if @is_following and valley.herd(@herd).middle_column() is some(column) {
-    @target = mix(@target, column, 0.018)
+  herd = valley.herd(@herd)
+  if @is_following and column_to_follow(herd, valley.meadow, view_width) is some(column) {
+    is_chasing = @steps_lost >= steps_before_chase
+    is_found = if is_chasing {
+      (clamp_center(column, view_width) - @center).abs() < 1
+    } else {
+      herd.elk.any(elk => @shows_whole(elk.forager.at, view_width))
+    }
+
+    @steps_lost = if is_found { 0 } else { @steps_lost + 1 }
+    @target = mix(@target, column, if is_chasing { chasing_share } else { gliding_share })
+  } else {
+    @steps_lost = 0
   }
 
   @target = clamp_center(@target, view_width)
   @center = clamp_center(mix(@center, @target, 0.15), view_width)
+}
+
+fn Reel.shows_whole(self, patch: Spot, view_width: F32) -> Bool {
+  (middle_of(patch).x - @center).abs() + 0.5 <= view_width / 2
+}
+
+// There may be no elk near the middle of a herd that's too spread out to show whole.
+fn column_to_follow(herd: Herd, meadow: Meadow, view_width: F32) -> F32? {
+  columns = herd.elk.map(elk => elk.forager.at.column)
+  spread = (try columns.max()) - (try columns.min()) + 1
+  if F32(spread) <= view_width { return herd.middle_column() }
+  middle_of((try herd.leader(meadow)).forager.at).x
 }
 
 fn Reel.settle(edit self, view_width: F32) {

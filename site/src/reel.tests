@@ -85,3 +85,13 @@ test "a herd that just fits is followed by its middle, and one a column longer b
 
   expect_herd_followed(13, [40, each(52, 53), 41, 42], [rest])
 }
+
+test "the view glides to a herd at the valley's far end, and needn't give chase" {
+  var valley = Valley(), reel = Reel(), target: F32 = 15
+  put_herd(edit valley, herd_in_columns([90, 91, 92, 93]))
+  for _ in 0..600 {
+    reel.step(valley, 13)
+    target = min(target + (92 - target) * 0.018, 91.1)
+    expect reel.target.is_near(target, 0.001)
+  }
+}
