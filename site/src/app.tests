@@ -641,6 +641,79 @@ test "in a wide window, the narrator's lines show together, and go after eight s
   expect tab.count(css(".toast")) == 0
 }
 
+// The oldest comes first.
+fn lines_in_sight(tab: BrowserTab) -> List<Text> {
+  tab.texts(css(".toast")).reversed().map(text => text.replace(" ×", ""))
+}
+
+// What's in sight at each second.
+fn listen(tab: BrowserTab, seconds: Int) -> List<List<Text>> {
+  var heard = List<List<Text>>()
+  for _ in 0..seconds {
+    heard.push(lines_in_sight(tab))
+    wait(1s)
+  }
+
+  heard
+}
+
+// A hurried frame is four ticks long here.
+fn hurry_for(tab: BrowserTab, ticks: Int) {
+  tab.press("h")
+  wait(25ms * ticks)
+  tab.press("p")
+}
+
+test "after two springs behind the wall, the fourth of year 3's lines waits for its turn" {
+  set_time_limit(20m)
+  tab = open_undrawn()
+  tab.click("Late snow")
+  tab.type("Place in the valley", "30")
+  wait(1s)
+
+  // Strokes are much quicker here than the 2,400 dabs that narrator.tests builds the wall with.
+  ((x, top), (_, bottom)) = (point_of(tab, 30.5, -1.5), point_of(tab, 30.5, 13.5))
+  for ticks_after in [1760, 1196] {
+    for _ in 0..10 {
+      tab.point_at(css(".painting"), x, top)
+      tab.pointer_down()
+      for y in [bottom, top, bottom, top] { tab.point_at(css(".painting"), x, y) }
+      tab.pointer_up()
+      hurry_for(tab, 184)
+    }
+
+    hurry_for(tab, ticks_after)
+  }
+
+  wait(20s)
+  expect tab.has_text(css(".date"), "February 27") and lines_in_sight(tab) == []
+  hurry_for(tab, 4)
+  wait(500ms)
+  expect tab.has_text(css(".date"), "March 1") and tab.has_text(css(".date"), "Year 3")
+  starving = Dye.all.map(dye => "Some of {dye.title} are close to starving.")
+  first: List<Text> = ["Year 3 brings a sudden spring.", starving[0], starving[1]]
+  expect listen(tab, 17) == List.filled(8, first) + List.filled(8, [starving[2]]) + [[]]
+}
+
+test "in a wide window, the lines that the guide or the almanac hides are said after it closes" {
+  set_time_limit(20m)
+  tab = open_undrawn()
+  tab.click("Late snow")
+  for (column, row) in [(20.5, 5.5), (10.5, 7.5), (12.5, 0.5)] {
+    for _ in 0..20 { dab_once(tab, F32(column), F32(row)) }
+  }
+
+  tab.press("p")
+  wait(1.5s)
+  tab.press("p")
+  tab.press(each("?", "a"))
+  wait(10s)
+  tab.press("escape")
+  wait(500ms)
+  last: List<Text> = ["Saffron's elder is snowed in. Sunshine would open a way."]
+  expect listen(tab, 17) == List.filled(8, three_lines) + List.filled(8, last) + [[]]
+}
+
 test "what happens while the almanac is open is told when it closes" {
   set_time_limit(20m)
   tab = open_undrawn()

@@ -162,6 +162,23 @@ test "a painting that's wiped off at once makes little difference, and a wipe al
   expect verdicts(valleys) == [(2400, "Your painting made little difference this spring.")]
 }
 
+test "after two springs behind the wall, the narrator has four things to say as year 3 begins" {
+  set_time_limit(4m)
+  var valleys = opening_valleys(), narrator = Narrator()
+  for year in [2, 3] {
+    paint_wall_until(edit valleys, 2400)
+    _ = narrator.news(valleys.painted, alone: valleys.alone)
+    pass_until(edit valleys, year, 0)
+  }
+
+  expect narrator.news(valleys.painted) == [
+    "Year 3 brings a sudden spring.",
+    "Some of Madder are close to starving.",
+    "Some of Indigo are close to starving.",
+    "Some of Saffron are close to starving.",
+  ]
+}
+
 test about_painting {
   [54, 45, 55], [50, 50, 50] => "Your painting took Indigo from 50% to 45%."
   [55, 45, 55], [50, 50, 50] => "Your painting took Madder from 50% to 55%."
