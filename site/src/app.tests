@@ -714,6 +714,59 @@ test "in a wide window, the lines that the guide or the almanac hides are said a
   expect listen(tab, 17) == List.filled(8, three_lines) + List.filled(8, last) + [[]]
 }
 
+// Whatever can take a line out of sight.
+type Interruption = guide | almanac | another_tab | small_window
+
+fn interrupt(tab: BrowserTab, interruption: Interruption, width: Int) {
+  match interruption {
+    :guide | :almanac => {
+      tab.press(if interruption == :guide { "?" } else { "a" })
+      wait(9s)
+      tab.press("escape")
+    }
+    :another_tab => {
+      tab.hide()
+      wait(9s)
+      tab.show()
+    }
+    :small_window => {
+      tab.resize(320, 640)
+      wait(1s)
+      tab.resize(width, 640)
+    }
+  }
+}
+
+test "whatever interrupts the narrator, its lines come in order and each has its eight seconds" {
+  set_time_limit(20m)
+  (width, together) = each((940, 3), (320, 1))
+  tab = open_undrawn()
+  tab.click("Late snow")
+  for (column, row) in [(20.5, 5.5), (10.5, 7.5), (12.5, 0.5)] {
+    (x, y) = point_of(tab, F32(column), F32(row))
+    tab.point_at(css(".painting"), x, y)
+    tab.pointer_down()
+    wait(400ms)
+    tab.pointer_up()
+  }
+
+  tab.press("p")
+  wait(1.5s)
+  tab.press("p")
+  tab.resize(width, 640)
+
+  // No line has its eight seconds before the last of these.
+  for interruption in [Interruption.another_tab, :small_window, :guide, :almanac, :another_tab] {
+    interrupt(tab, interruption, width)
+    wait(500ms)
+    expect lines_in_sight(tab) == three_lines[..together]
+  }
+
+  lines = three_lines + ["Saffron's elder is snowed in. Sunshine would open a way."]
+  for turn in lines.chunks(together) { expect listen(tab, 8).all(heard => heard == turn) }
+  expect lines_in_sight(tab) == []
+}
+
 test "what happens while the almanac is open is told when it closes" {
   set_time_limit(20m)
   tab = open_undrawn()

@@ -17,6 +17,9 @@ live room = if @must_take_turns { Int(controls.booklet is none) } else { most_to
 
 // Where lines show together, a fourth replaces the oldest.
 pub fn say(line: Str) {
+  // It joins the end of the queue, and no line is dropped to make room.
+  claim @unread == if (old @unread).has(line) { old @unread } else { old @unread + [line] }
+
   if @unread.has(line) { return }
   if not @must_take_turns and @unread.size == most_together { _ = @unread.remove(0) }
   @unread.push(line)
