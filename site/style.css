@@ -145,7 +145,6 @@ canvas { position: absolute; inset: 0; width: 100%; height: 100%; border-radius:
 
 .toasts { --toasts-inset: 3.9rem 0 auto; width: min(34rem, 92vw); margin: 0 auto; pointer-events: none; }
 .toast { padding: 0.1rem 0.3rem 0.1rem 0.7rem; border: 0; border-radius: 3px; font-size: 0.95rem; font-style: italic; color: var(--walnut); background: var(--linen); pointer-events: none; }
-:root:has(dialog[open]) .toasts { display: none; }
 .toast button { color: inherit; pointer-events: auto; }
 .toast :is(button:empty, kbd) { display: none; }
 

@@ -1,5 +1,6 @@
-// The narrator's lines, as toasts. On a small phone there's only room for one in the painting's top
-// third, so there they take turns.
+// The narrator's lines, as toasts. A few show together, and the rest wait their turn. On a small
+// phone there's only room for one in the painting's top third.
+import tab
 import viewport
 import widgets/toasts
 import ./controls
@@ -10,19 +11,17 @@ const most_together = 3
 var unread: List<Text> = []
 
 // style.css has the same width.
-live must_take_turns = viewport.width <= 408
+live is_small_phone = viewport.width <= 408
 
-// A line that's taking its turn steps back while a booklet hides it, and has its whole turn after.
-live room = if @must_take_turns { Int(controls.booklet is none) } else { most_together }
+// A line steps back while it can't be seen, and has its whole turn after.
+live can_be_seen = tab.visible and controls.booklet is none
+live room = if not @can_be_seen { 0 } else if @is_small_phone { 1 } else { most_together }
 
-// Where lines show together, a fourth replaces the oldest.
 pub fn say(line: Str) {
   // It joins the end of the queue, and no line is dropped to make room.
   claim @unread == if (old @unread).has(line) { old @unread } else { old @unread + [line] }
 
-  if @unread.has(line) { return }
-  if not @must_take_turns and @unread.size == most_together { _ = @unread.remove(0) }
-  @unread.push(line)
+  if not @unread.has(line) { @unread.push(line) }
 }
 
 pub view Captions() {
