@@ -1,6 +1,6 @@
 import ./paint/puppets { Pose }
 import ./paint/stage { place_of }
-import ./rules/fixtures { paint_wall_until, pass_until, spot }
+import ./rules/fixtures { paint_wall_until, pass_until, spot, spots_in }
 
 fn World.run(edit self, seconds: Int, speed: Speed = :gentle) {
   for _ in 0..seconds * steps_per_second { @step(speed) }
@@ -251,4 +251,69 @@ test "with two of Madder buried at the summit, the view goes home with the other
   if window == laptop { expect world.followed_in_view() == at_home }
 
   world.expect_herd_kept_until(2, 2400, speed)
+}
+
+// It's paused and at rest, in the painting of a window that's 940 by 665.
+fn wound_to(column: F32) -> World {
+  var world = World()
+  world.resize(902, 376)
+  world.grant(:wind_to(column))
+  world.run(2, :paused)
+  world
+}
+
+fn World.click(edit self, brush: Brush, column: Int, row: Int) {
+  @grant(:load_brush(brush))
+  for is_pressed in [true, false] { @point_at(F32(column) + 0.5, F32(row) + 0.5, is_pressed) }
+}
+
+// Each patch whose snow differs from the left-alone valley's, by its column, its row and how much.
+fn World.snow_added(self) -> List<(Int, Int, Int)> {
+  alone = @valleys.alone else return []
+  spots_in(0, 95)
+    .map(at => {
+      added = @valleys.painted.meadow.at(at).snow - alone.valley.meadow.at(at).snow
+      (Int(at.column), Int(at.row), Int(added))
+    })
+    .filter(patch => patch.2 != 0)
+}
+
+test "Wipe from two rows above a wall takes off its top row alone" {
+  var world = wound_to(15)
+  for row in [0, 2, 4] {
+    for _ in 0..10 { world.click(:snow, 7, row) }
+  }
+
+  world.click(:wipe, 7, -2)
+  meadow = world.valleys.painted.meadow
+  expect [0, 1, 2].map(row => [6, 7, 8].map(column => Int(meadow.at(spot(column, row)).snow)))
+    == [[0, 0, 0], [1020, 1720, 1020], [830, 1880, 830]]
+}
+
+fn snow_from_one_dab(column: Int, row: Int, wound: F32) -> List<(Int, Int, Int)> {
+  var world = wound_to(wound)
+  world.click(:snow, column, row)
+  world.snow_added()
+}
+
+test "late snow from just off the slope only reaches its edge, and thinly" {
+  expect snow_from_one_dab(8, -2, 15) == [(7, 0, 9), (8, 0, 44), (9, 0, 9)]
+  expect snow_from_one_dab(8, 13, 15) == [(7, 11, 9), (8, 11, 44), (9, 11, 9)]
+  expect snow_from_one_dab(8, -1, 15)
+    == [(7, 0, 51), (8, 0, 86), (9, 0, 51), (7, 1, 9), (8, 1, 44), (9, 1, 9)]
+  expect snow_from_one_dab(-1, 6, 0) == [(0, 4, 9), (0, 5, 51), (0, 6, 65), (0, 7, 51), (0, 8, 9)]
+}
+
+test "one quick stroke from two rows above the slope to two below leaves a drift in every row" {
+  var world = wound_to(15)
+  world.grant(:load_brush(:snow))
+  world.point_at(8.5, -1.5, true)
+  world.point_at(8.5, 13.5, true)
+  expect spots_in(8, 8).all(at => world.valleys.painted.meadow.at(at).is_drift())
+}
+
+test "a dab two columns below the valley's foot changes nothing, and doesn't paint the year" {
+  var world = wound_to(0), untouched = wound_to(0)
+  world.click(:snow, -2, 6)
+  expect world.valleys == untouched.valleys
 }
