@@ -1,6 +1,7 @@
 import ./paint/puppets { Pose }
 import ./paint/stage { place_of }
 import ./rules/fixtures { paint_wall_until, pass_until, spot, spots_in }
+import ./rules/grid { Spot }
 
 fn World.run(edit self, seconds: Int, speed: Speed = :gentle) {
   for _ in 0..seconds * steps_per_second { @step(speed) }
@@ -316,4 +317,53 @@ test "a dab two columns below the valley's foot changes nothing, and doesn't pai
   var world = wound_to(0), untouched = wound_to(0)
   world.click(:snow, -2, 6)
   expect world.valleys == untouched.valleys
+}
+
+// The percent of a dab that lands 0, 1 or 2 rows from its center, in its own column and the next.
+const strengths = [[100, 86, 44], [65, 51, 9]]
+
+fn strength_at(at: Spot, column: Int, row: Int) -> Int {
+  in_column = strengths.get((at.column - column).abs()) else return 0
+  in_column.get((at.row - row).abs()) else 0
+}
+
+test "every brush is centered where it's pointed, all round the slope's edges and beyond" {
+  set_time_limit(10m)
+  brush = each(Brush.sunshine, :snow, :wipe)
+  (first_column, last_column) = each((-2, 2), (48, 48), (93, 97))
+
+  // A tall painting shows all of these rows. Under fresh snow, every brush leaves a mark.
+  var fresh = World()
+  fresh.resize(400, 800)
+  fresh.grant(:wind_to(F32(first_column)))
+  fresh.run(2, :paused)
+  var snowy = copy fresh
+  for at in spots_in(0, 95) { snowy.valleys.dab(:snow, at) }
+
+  for column in first_column..=last_column {
+    for row in -4..=15 {
+      var world = copy snowy
+      world.click(brush, column, row)
+      for at in spots_in(0, 95) {
+        (was, percent) = (snowy.valleys.painted.meadow.at(at), strength_at(at, column, row))
+        now = world.valleys.painted.meadow.at(at)
+        expect if percent == 0 {
+          now == was
+        } else {
+          now.snow == match brush {
+            :sunshine => was.snow - 110 * percent / 100
+            :snow => min(was.snow + percent, 3000)
+            :wipe => fresh.valleys.painted.meadow.at(at).snow
+          }
+        }
+      }
+
+      // One that reaches no patch leaves no stitch, and doesn't paint the year.
+      world = copy fresh
+      world.click(brush, column, row)
+      lands = brush != :wipe and spots_in(0, 95).any(at => strength_at(at, column, row) > 0)
+      expect (world.valleys.alone is not none) == lands
+      expect (world.valleys.margin != fresh.valleys.margin) == lands
+    }
+  }
 }
