@@ -1,5 +1,5 @@
 import ./rules/fixtures {
-  bury_madder, opening_day, opening_valleys, paint_wall_until, pass_until, shine_uphill, spot,
+  bury_madder, opening_day, opening_valleys, over, paint_wall_until, pass_until, shine_uphill, spot,
   spots_in,
 }
 import ./rules/grid
@@ -29,7 +29,7 @@ test "a herd that's kept snowed in starves, and the valley goes on without it" {
   set_time_limit(4m)
   var valley = Valley(), narrator = Narrator(), story = List<Text>()
   while valley.herd(:saffron).elk.size > 0 and valley.year < 4 {
-    for elk in copy valley.herd(:saffron).elk { valley.dab(:snow, elk.forager.at) }
+    for elk in copy valley.herd(:saffron).elk { valley.dab(:snow, over(elk.forager.at)) }
     valley.pass_tick()
     story.append(narrator.news(valley))
   }
@@ -51,7 +51,7 @@ test "a herd that's being dug out of a drift isn't told to toughen its tender gr
   herd = copy valley.herd(:madder)
   elder = herd.elk[0].forager
   beside = grid.nearest_spot(elder.at.column + 2, elder.at.row)
-  while elder.is_snowbound(valley.meadow) { valley.dab(:sunshine, beside) }
+  while elder.is_snowbound(valley.meadow) { valley.dab(:sunshine, over(beside)) }
 
   underfoot = valley.meadow.at(elder.at)
   expect underfoot.is_drift() and patch.quality(underfoot.age) == 100
@@ -62,7 +62,7 @@ test "a herd that's being dug out of a drift isn't told to toughen its tender gr
 test "a leap that a drift cuts short is still told of the place that's remembered" {
   var valley = opening_day(), narrator = Narrator(), story = List<Text>()
   while valley.tick < 1500 {
-    for center in spots_in(38, 38) { valley.dab(:snow, center) }
+    for center in spots_in(38, 38) { valley.dab(:snow, over(center)) }
     valley.pass_tick()
     story.append(narrator.news(valley))
   }
@@ -87,7 +87,7 @@ test "whatever bars its way, an elder is only said to remember places on its rou
         continue
       }
 
-      for center in spots_in(wall.column, wall.column) { valley.dab(:snow, center) }
+      for center in spots_in(wall.column, wall.column) { valley.dab(:snow, over(center)) }
     }
 
     valley.pass_tick()
@@ -136,7 +136,7 @@ test "as August begins, the narrator says once what the painting did" {
   shine_uphill(edit sunned)
   expect verdicts(sunned) == [(2400, "Your painting took Saffron from 51% to 61%.")]
 
-  dabbed.dab(:sunshine, spot(23, 9))
+  dabbed.dab(:sunshine, over(spot(23, 9)))
   expect verdicts(dabbed) == [(2400, "Your painting made little difference this spring.")]
 }
 
@@ -146,7 +146,7 @@ test "the narrator says nothing of a painting that wasn't begun before August" {
   for (tick, lines) in [(2399, 1), (2400, 0), (2406, 0)] {
     var valleys = opening_valleys()
     pass_until(edit valleys, 1, tick)
-    valleys.dab(:snow, spot(90, 6))
+    valleys.dab(:snow, over(spot(90, 6)))
     expect verdicts(valleys).size == lines
   }
 }
@@ -154,11 +154,11 @@ test "the narrator says nothing of a painting that wasn't begun before August" {
 test "a painting that's wiped off at once makes little difference, and a wipe alone isn't told of" {
   set_time_limit(4m)
   var valleys = opening_valleys()
-  valleys.wipe(spot(8, 7))
+  valleys.wipe(over(spot(8, 7)))
   expect verdicts(valleys) == []
 
-  for _ in 0..10 { valleys.dab(:snow, spot(8, 7)) }
-  valleys.wipe(spot(8, 7))
+  for _ in 0..10 { valleys.dab(:snow, over(spot(8, 7))) }
+  valleys.wipe(over(spot(8, 7)))
   expect verdicts(valleys) == [(2400, "Your painting made little difference this spring.")]
 }
 

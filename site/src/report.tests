@@ -1,7 +1,7 @@
 import ./narrator { Narrator }
 import ./rules/body
 import ./rules/fixtures {
-  bury_madder, lawn, opening_day, opening_valleys, paint_wall_until, pass_until, shine_uphill,
+  bury_madder, lawn, opening_day, opening_valleys, over, paint_wall_until, pass_until, shine_uphill,
   spots_in,
 }
 import ./rules/herd { drifts_around, herd_of_four, herd_with_fat }
@@ -21,7 +21,7 @@ test "a buried herd's label says so, until sunshine melts the drift" {
   // A dab at a time all over, so that no grass is bared early and aged.
   while spots_in(16, 22).any(spot => valley.meadow.at(spot).is_drift()) {
     for spot in spots_in(16, 22) {
-      if valley.meadow.at(spot).is_drift() { valley.dab(:sunshine, spot) }
+      if valley.meadow.at(spot).is_drift() { valley.dab(:sunshine, over(spot)) }
     }
   }
 
@@ -51,7 +51,10 @@ test "a herd that's buried on the move keeps its mood until its elder stands" {
 fn strand_elder_until(edit valley: Valley, year: Int, tick: calendar.Tick) {
   drift = valley.herd(:madder).elk[0].forager.at
   while (valley.year, valley.tick) < (year, tick) {
-    while drift.around().any(next => valley.meadow.at(next).snow < 700) { valley.dab(:snow, drift) }
+    while drift.around().any(next => valley.meadow.at(next).snow < 700) {
+      valley.dab(:snow, over(drift))
+    }
+
     valley.pass_tick()
     expect valley.herd(:madder).elk[0].forager.at == drift
     expect madder_in(valley).doing != "Snowed in"
@@ -128,7 +131,7 @@ test "a first dab on August 2 leaves every score the same" {
   var valleys = opening_valleys()
   pass_until(edit valleys, 1, 2406)
   expect calendar.date(valleys.painted.tick) == "August 2"
-  valleys.dab(:snow, valleys.painted.herd(:madder).elk[0].forager.at)
+  valleys.dab(:snow, over(valleys.painted.herd(:madder).elk[0].forager.at))
   pass_until(edit valleys, 1, 2600)
   expect comparisons(valleys)
     == ["left alone 92% (same)", "left alone 73% (same)", "left alone 51% (same)"]
@@ -137,8 +140,8 @@ test "a first dab on August 2 leaves every score the same" {
 test "after a painting is wiped off at once, the labels read the same all year" {
   set_time_limit(4m)
   var valleys = opening_valleys()
-  for _ in 0..10 { valleys.dab(:snow, fixtures.spot(8, 7)) }
-  valleys.wipe(fixtures.spot(8, 7))
+  for _ in 0..10 { valleys.dab(:snow, over(fixtures.spot(8, 7))) }
+  valleys.wipe(over(fixtures.spot(8, 7)))
   while valleys.painted.year == 1 {
     expect comparisons(valleys).count(label => label.ends_with("(same)")) == 3
     valleys.pass_tick()

@@ -5,7 +5,7 @@ import ./field_notes { FieldNotes }
 import ./paint/painting { Attention, Painting }
 import ./paint/puppets { ElkId }
 import ./paint/sparkles { Ring }
-import ./paint/stage { Stage, site_at, spot_near, view_size }
+import ./paint/stage { Stage, dab_center_at, site_at, view_size }
 import ./reel { Reel }
 import ./rules/brush { Brush }
 import ./rules/herd { Dye }
@@ -125,8 +125,8 @@ fn World.dab(edit self, place: Vec2) {
   claim if old @brush == :wipe { Valleys.dab never called } else { Valleys.wipe never called }
 
   if @brush.paint is some(paint) { @painting.add_sparkle(place, paint) }
-  spot = spot_near(site_at(place)) else return
-  if @brush.paint is some(paint) { @valleys.dab(paint, spot) } else { @valleys.wipe(spot) }
+  center = dab_center_at(site_at(place)) else return
+  if @brush.paint is some(paint) { @valleys.dab(paint, center) } else { @valleys.wipe(center) }
 }
 
 // The brush and the crank still work while the valley is paused.

@@ -1,6 +1,6 @@
 import ./paint/puppets { Pose }
 import ./paint/stage { place_of }
-import ./rules/fixtures { paint_wall_until, pass_until, spot, spots_in }
+import ./rules/fixtures { over, paint_wall_until, pass_until, spot, spots_in }
 import ./rules/grid { Spot }
 
 fn World.run(edit self, seconds: Int, speed: Speed = :gentle) {
@@ -240,7 +240,7 @@ test "with two of Madder buried at the summit, the view goes home with the other
   world.resize(window.0, window.1)
   pass_until(edit world.valleys, 1, 2560)
   world.run(10, :paused)
-  for _ in 0..120 { world.valleys.dab(:snow, spot(94, 10)) }
+  for _ in 0..120 { world.valleys.dab(:snow, over(spot(94, 10))) }
 
   // It's November 24.
   world.expect_herd_kept_until(1, 3280, speed)
@@ -338,7 +338,7 @@ test "every brush is centered where it's pointed, all round the slope's edges an
   fresh.grant(:wind_to(F32(first_column)))
   fresh.run(2, :paused)
   var snowy = copy fresh
-  for at in spots_in(0, 95) { snowy.valleys.dab(:snow, at) }
+  for at in spots_in(0, 95) { snowy.valleys.dab(:snow, over(at)) }
 
   for column in first_column..=last_column {
     for row in -4..=15 {

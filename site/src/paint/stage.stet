@@ -1,6 +1,7 @@
 // Where things are in the painting, and which part of it is in view. A patch is one unit wide, and
 // y runs down. A place on the ground is a `site`, whose x counts columns and whose y counts rows.
 import shading { Camera2d, Rgb, Rgba, Vec2, saturate, sin, smoothstep, vec2 }
+import ../rules/brush { Center }
 import ../rules/calendar
 import ../rules/grid { Spot }
 
@@ -34,10 +35,9 @@ pub fn place_of(site: Vec2) -> Vec2 { vec2(site.x, site.y * row_height - rise(si
 
 pub fn site_at(place: Vec2) -> Vec2 { vec2(place.x, (place.y + rise(place.x)) / row_height) }
 
-// It's none for a site that's well off the slope, in the sky or on the bank.
-pub fn spot_near(site: Vec2) -> Spot? {
-  if not (-2 <= site.y <= valley_depth + 2) { return none }
-  grid.nearest_spot(site.x.to_int_clamped(), site.y.to_int_clamped())
+// It's none for a site that's so far off the slope that a brush there reaches no patch.
+pub fn dab_center_at(site: Vec2) -> Center? {
+  Center.at(site.x.floor().to_int_clamped(), site.y.floor().to_int_clamped())
 }
 
 // The view climbs steadily with the valley, and ignores its bumps.

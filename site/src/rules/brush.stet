@@ -12,6 +12,23 @@ pub table Brush | label: Str  | paint: Paint? {
   wipe          | "Wipe"      | none
 }
 
+// Where a dab is centered. That may be off the slope, but some patch is always within its reach.
+pub data Center { column: Int, row: Int }
+  where -1 <= column < grid.columns + 1 and -2 <= row < grid.rows + 2
+
+pub fn Center.at(column: Int, row: Int) -> Center? {
+  claim (result is not none) == any spot: Spot {
+    (spot.column - column).abs() <= 1 and (spot.row - row).abs() <= 2
+  }
+
+  claim if result is some(center) { center.column == column and center.row == row }
+
+  nearest = grid.nearest_spot(column, row)
+  is_in_reach =
+    nearest.column - 1 <= column <= nearest.column + 1 and nearest.row - 2 <= row <= nearest.row + 2
+  if is_in_reach { Center { column, row } } else { none }
+}
+
 // What one dab does at its center. Sunshine is gentle on bare grass, so that there's time to lift
 // the brush while the grass is still tender.
 const snow_added = 100
@@ -20,7 +37,7 @@ const warmth_added = 11
 
 // A dab only reaches a column and two rows from its center, and always does something there if it
 // can. Snow only deepens the snow. Sunshine only melts it, or ages grass that's bare.
-spec fn is_dabbed(now: Patch, was: Patch, paint: Paint, spot: Spot, center: Spot) -> Bool {
+spec fn is_dabbed(now: Patch, was: Patch, paint: Paint, spot: Spot, center: Center) -> Bool {
   if (spot.column - center.column).abs() > 1 or (spot.row - center.row).abs() > 2 {
     return now == was
   }
@@ -30,10 +47,11 @@ spec fn is_dabbed(now: Patch, was: Patch, paint: Paint, spot: Spot, center: Spot
   }
 
   if was.snow > 0 { return now.age == was.age and now.snow < was.snow }
-  now.snow == 0 and (now.age > was.age or now.age == 8000 or spot != center)
+  is_center = spot.column == center.column and spot.row == center.row
+  now.snow == 0 and (now.age > was.age or now.age == 8000 or not is_center)
 }
 
-pub fn dab(edit meadow: Meadow, paint: Paint, center: Spot) {
+pub fn dab(edit meadow: Meadow, paint: Paint, center: Center) {
   claim is_no_younger(meadow, old meadow)
   claim laws.has_same_turf(meadow, old meadow)
   claim every index in 0..grid.spot_count {
@@ -71,14 +89,14 @@ spec fn is_wiped_at(
   now: Meadow,
   was: Meadow,
   unpainted: Meadow,
-  center: Spot,
+  center: Center,
 ) -> Bool {
   wanted = unpainted.patches[index].snow_and_age()
   laws.is_wiped(now.patches[index], was.patches[index], wanted, grid.spot_of(index), center)
 }
 
 // A wipe reaches as far as a dab does, and is as thorough at its edge as at its center.
-pub fn wipe(edit meadow: Meadow, unpainted: Meadow, center: Spot) {
+pub fn wipe(edit meadow: Meadow, unpainted: Meadow, center: Center) {
   claim every index in 0..grid.spot_count {
     is_wiped_at(index, meadow, old meadow, unpainted, center)
   }
@@ -96,7 +114,7 @@ pub fn wipe(edit meadow: Meadow, unpainted: Meadow, center: Spot) {
 }
 
 // The brush reaches over more rows than columns, since the painting foreshortens the rows.
-fn strength(spot: Spot, center: Spot) -> Size {
+fn strength(spot: Spot, center: Center) -> Size {
   claim (result > 0)
     == ((spot.column - center.column).abs() <= 1 and (spot.row - center.row).abs() <= 2)
 

@@ -1,4 +1,5 @@
 // Simple meadows and valleys for other tests to use.
+import ./brush { Center }
 import ./calendar { Tick }
 import ./grid { Spot }
 import ./meadow { Meadow }
@@ -7,6 +8,8 @@ import ./valley { Valley }
 import ./valleys { Valleys }
 
 pub fn spot(column: grid.Column, row: grid.Row) -> Spot { Spot { column, row } }
+
+pub fn over(at: Spot) -> Center { Center { column: at.column, row: at.row } }
 
 pub fn grass(age: Age, snow: Snow = 0) -> Patch {
   var found = Patch(:turf, 0)
@@ -34,7 +37,7 @@ pub fn spots_in(first: grid.Column, last: grid.Column) -> List<Spot> {
 // Brushes the deepest of drifts right across the valley, where Madder is on the opening day.
 pub fn bury_madder(edit valley: Valley) {
   while spots_in(16, 22).any(found => valley.meadow.at(found).snow < patch.deepest_snow) {
-    for center in spots_in(17, 21) { valley.dab(:snow, center) }
+    for center in spots_in(17, 21) { valley.dab(:snow, over(center)) }
   }
 }
 
@@ -53,7 +56,7 @@ pub fn paint_wall_until(edit valleys: Valleys, end: Tick) {
   for tick in valleys.painted.tick..end {
     if 560 <= tick < 2400 and (tick - 560) % 184 == 0 {
       for center in spots_in(30, 30) {
-        for _ in 0..10 { valleys.dab(:snow, center) }
+        for _ in 0..10 { valleys.dab(:snow, over(center)) }
       }
     }
 
@@ -65,7 +68,7 @@ pub fn paint_wall_until(edit valleys: Valleys, end: Tick) {
 pub fn shine_uphill(edit valleys: Valleys) {
   for column in 12..=91 {
     for row in [1, 5] {
-      for _ in 0..30 { valleys.dab(:sunshine, spot(column, row)) }
+      for _ in 0..30 { valleys.dab(:sunshine, over(spot(column, row))) }
     }
 
     for _ in 0..23 { valleys.pass_tick() }

@@ -3,6 +3,7 @@
 // `next_bite` and `upkeep`, they have claims of their own.
 import ./almanac { Entry }
 import ./body { FineEnergy }
+import ./brush { Center }
 import ./elk { Elk }
 import ./forager { Forager, effort_at, has_way_on }
 import ./grid { Spot }
@@ -238,7 +239,7 @@ pub spec fn is_wiped(
   was: Patch,
   unpainted: (Int, Int),
   spot: Spot,
-  center: Spot,
+  center: Center,
 ) -> Bool {
   if (spot.column - center.column).abs() > 1 or (spot.row - center.row).abs() > 2 {
     return now == was
@@ -251,7 +252,7 @@ pub spec fn is_wiped(
 }
 
 // Only the date says what's put back, so no elk of either valley has any part in it.
-pub spec fn is_wiped_to_the_weather(now: Valley, was: Valley, center: Spot) -> Bool {
+pub spec fn is_wiped_to_the_weather(now: Valley, was: Valley, center: Center) -> Bool {
   every index in 0..grid.spot_count {
     spot = grid.spot_of(index)
     unpainted = weather.left_to_itself(spot, weather.spring_of(was.year), was.tick)

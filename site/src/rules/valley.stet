@@ -1,5 +1,5 @@
 // The whole valley, as it goes from tick to tick and from year to year.
-import ./brush { Paint }
+import ./brush { Center, Paint }
 import ./calendar { Tick }
 import ./grid { Spot }
 import ./herd { Dye, Herd }
@@ -26,7 +26,7 @@ pub fn Valley.herd(self, dye: Dye) -> read Herd {
   @herds[Int(dye)]
 }
 
-pub fn Valley.dab(edit self, paint: Paint, center: Spot) {
+pub fn Valley.dab(edit self, paint: Paint, center: Center) {
   claim is_no_younger(@meadow, old @meadow)
   claim identical(@herds, old @herds)
   claim laws.is_only_painted(self, old self)
@@ -34,7 +34,7 @@ pub fn Valley.dab(edit self, paint: Paint, center: Spot) {
   brush.dab(edit @meadow, paint, center)
 }
 
-pub fn Valley.wipe(edit self, unpainted: Meadow, center: Spot) {
+pub fn Valley.wipe(edit self, unpainted: Meadow, center: Center) {
   claim laws.is_only_painted(self, old self)
   claim if weather.is_left_to_itself(unpainted, weather.spring_of(@year), @tick) {
     laws.is_wiped_to_the_weather(self, old self, center)
@@ -53,7 +53,7 @@ pub fn Valley.after_weather(self) -> Meadow {
 }
 
 // These two are for claims as well, and say what a valley does when it's by itself.
-pub fn Valley.after_dab(self, paint: Paint, center: Spot) -> Valley {
+pub fn Valley.after_dab(self, paint: Paint, center: Center) -> Valley {
   var next = self
   next.dab(paint, center)
   next

@@ -1,6 +1,6 @@
 import ./audit { Event, pass_audited_tick }
 import ./band { Pick }
-import ./fixtures { bury_madder, opening_day, spots_in }
+import ./fixtures { bury_madder, opening_day, over, spots_in }
 import ./patch
 
 fn Valley.pass_ticks(edit self, ticks: Int) {
@@ -51,7 +51,7 @@ test "sunshine under a lagging herd hurries it on to better grass" {
   for _ in 0..calendar.spring_ends / 10 {
     spots = helped.herd(:saffron).elk.map(elk => elk.forager.at)
     if spots.first_where(spot => 1500 < helped.meadow.at(spot).age < 2700) is some(spot) {
-      for _ in 0..60 { helped.dab(:sunshine, spot) }
+      for _ in 0..60 { helped.dab(:sunshine, over(spot)) }
     }
 
     helped.pass_ticks(10)
@@ -65,7 +65,7 @@ test "late snow on the tender grass keeps it young for a lagging herd" {
   alone.pass_ticks(calendar.spring_ends)
   for _ in 0..calendar.spring_ends / 200 {
     column = helped.herd(:saffron).elk[0].forager.at.column + 7
-    for row in 0..grid.rows * 3 { helped.dab(:snow, grid.nearest_spot(column, row / 3)) }
+    for row in 0..grid.rows * 3 { helped.dab(:snow, over(grid.nearest_spot(column, row / 3))) }
     helped.pass_ticks(200)
   }
 
@@ -119,7 +119,7 @@ test "a herd that has been buried for weeks sets out as soon as it's dug out" {
   valley.pass_ticks(290)
   buried = valley.herd(:madder).elk.map(elk => elk.forager.at)
   for spot in spots_in(16, 22) {
-    while valley.meadow.at(spot).is_drift() { valley.dab(:sunshine, spot) }
+    while valley.meadow.at(spot).is_drift() { valley.dab(:sunshine, over(spot)) }
   }
 
   valley.pass_tick()
@@ -131,7 +131,7 @@ test "a straggler that's freed in August doesn't run on to the summit all throug
   drift = valley.herd(:indigo).elk[6].forager.at
   while valley.tick < 2450 {
     if valley.meadow.at(drift).snow < 2000 {
-      for _ in 0..20 { valley.dab(:snow, drift) }
+      for _ in 0..20 { valley.dab(:snow, over(drift)) }
     }
 
     valley.pass_tick()
@@ -160,7 +160,7 @@ test "left alone, the valley keeps its rules on every tick until the first elder
 
 fn Valley.snow_in(edit self, dye: Dye) {
   for spot in @herd(dye).elk.map(elk => elk.forager.at) {
-    while spot.around().any(next => @meadow.at(next).snow < 1500) { @dab(:snow, spot) }
+    while spot.around().any(next => @meadow.at(next).snow < 1500) { @dab(:snow, over(spot)) }
   }
 }
 
@@ -183,7 +183,7 @@ type Count = Int where 0 <= it <= 30
 fn Valley.meddle(edit self, meddling: Meddling) {
   near = @herd(meddling.dye).elk.first()?.forager.at else meddling.dye.home
   center = grid.nearest_spot(near.column + meddling.offset.0, near.row + meddling.offset.1)
-  for _ in 0..meddling.dabs { @dab(meddling.paint, center) }
+  for _ in 0..meddling.dabs { @dab(meddling.paint, over(center)) }
 }
 
 test "the three rules hold for every elk, however the viewer meddles" (meddlings: [Meddling; 5]) {

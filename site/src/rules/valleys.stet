@@ -1,9 +1,8 @@
 // The valley that the viewer paints, and beside it the same valley left alone.
 import ./almanac { Almanac, Entry, last_year_in }
 import ./band { Timing }
-import ./brush { Paint }
+import ./brush { Center, Paint }
 import ./calendar { Tick }
-import ./grid { Spot }
 import ./laws
 import ./margin { Margin }
 import ./valley { Valley }
@@ -28,7 +27,7 @@ pub spec fn Valleys.left_alone(self) -> Valley { @alone?.valley else @painted }
 
 pub fn Valleys.new() -> Valleys { Valleys { painted: Valley() } }
 
-pub fn Valleys.dab(edit self, paint: Paint, center: Spot) {
+pub fn Valleys.dab(edit self, paint: Paint, center: Center) {
   claim identical(@painted, (old @painted).after_dab(paint, center))
   claim laws.is_only_painted(@painted, old @painted)
   claim laws.is_spared_by_brush(self, old self)
@@ -43,7 +42,7 @@ pub fn Valleys.dab(edit self, paint: Paint, center: Spot) {
 }
 
 // Until the year is painted, there's nothing to wipe off.
-pub fn Valleys.wipe(edit self, center: Spot) {
+pub fn Valleys.wipe(edit self, center: Center) {
   claim laws.is_only_painted(@painted, old @painted)
   claim laws.is_spared_by_brush(self, old self)
   claim laws.is_wiped_to_the_weather(@painted, old @painted, center)
@@ -56,13 +55,13 @@ pub fn Valleys.wipe(edit self, center: Spot) {
 }
 
 // It's for the claim below, which can't edit.
-fn Valleys.after_wipe(self, center: Spot) -> Valleys {
+fn Valleys.after_wipe(self, center: Center) -> Valleys {
   var next = self
   next.wipe(center)
   next
 }
 
-pub proof fn second_wipe_changes_nothing(valleys: Valleys, center: Spot) {
+pub proof fn second_wipe_changes_nothing(valleys: Valleys, center: Center) {
   claim identical(valleys.after_wipe(center).after_wipe(center), valleys.after_wipe(center))
 }
 

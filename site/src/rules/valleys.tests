@@ -1,4 +1,5 @@
-import ./fixtures { opening_valleys, paint_wall_until, pass_until, shine_uphill, spot }
+import ./fixtures { opening_valleys, over, paint_wall_until, pass_until, shine_uphill, spot }
+import ./grid { Spot }
 import ./herd { Dye }
 import ./margin { Mark, Stitches }
 import ./meadow { Meadow }
@@ -79,7 +80,7 @@ test "the almanac gives both valleys for two years of the wall, and counts the s
 test "a year that's first painted on August 2 has both valleys in the almanac" {
   var valleys = opening_valleys()
   pass_until(edit valleys, 1, 2406)
-  valleys.dab(:snow, spot(0, 0))
+  valleys.dab(:snow, over(spot(0, 0)))
   pass_until(edit valleys, 2, 0)
   expect valleys.almanac.entries[0].rows(:madder) == List.filled(2, [92, 7, 2, 0, 0, 9, 23])
 }
@@ -89,7 +90,7 @@ test "careful sunshine lifts Saffron by ten points, and even one dab lifts Indig
   shine_uphill(edit careful)
   expect careful.both_scores() == ([92, 79, 61], [92, 73, 51])
 
-  once.dab(:sunshine, spot(23, 9))
+  once.dab(:sunshine, over(spot(23, 9)))
   pass_until(edit once, 1, 2400)
   expect once.both_scores() == ([92, 76, 51], [92, 73, 51])
 }
@@ -102,7 +103,7 @@ type Dabs = Int where 0 <= it <= 12
 type Ticks = Int where 0 <= it <= 30
 
 // `ungrazed` is a meadow that has had the weather, and no elk or brush.
-fn plainly_wiped(valley: Valley, ungrazed: Meadow, center: Spot) -> Valley {
+fn plainly_wiped(valley: Valley, ungrazed: Meadow, center: Center) -> Valley {
   with_meadow(valley, Meadow(at => {
     (was, unpainted) = (valley.meadow.at(at), ungrazed.at(at))
     if (at.column - center.column).abs() > 1 or (at.row - center.row).abs() > 2 { return was }
@@ -132,8 +133,8 @@ fn expect_plain_valleys_agree(take valleys: Valleys, strokes: [Stroke]) {
   for stroke in strokes {
     center = painted.herd(stroke.dye).elk[0].forager.at
     for _ in 0..stroke.dabs {
-      valleys.dab(stroke.paint, center)
-      painted.dab(stroke.paint, center)
+      valleys.dab(stroke.paint, over(center))
+      painted.dab(stroke.paint, over(center))
       is_painted = true
     }
 
@@ -150,8 +151,8 @@ fn expect_plain_valleys_agree(take valleys: Valleys, strokes: [Stroke]) {
       (alone, ungrazed, is_painted) = (copy painted, weather.winter_meadow(), false)
     }
 
-    if stroke.wipe is some((across, down)) {
-      wiped = grid.nearest_spot(center.column + across, center.row + down)
+    if stroke.wipe is some((across, down))
+        and Center.at(center.column + across, center.row + down) is some(wiped) {
       valleys.wipe(wiped)
       painted = plainly_wiped(painted, ungrazed, wiped)
     }
@@ -183,11 +184,11 @@ test "the wall leaves ten white stitches, and a thread from its first pick to th
 
 test "a pick has a stitch for each brush that landed since the one before, even last year" {
   var valleys = opening_valleys()
-  for paint in Paint.all { valleys.dab(paint, spot(90, 6)) }
+  for paint in Paint.all { valleys.dab(paint, over(spot(90, 6))) }
   pass_until(edit valleys, 1, 585)
-  valleys.dab(:sunshine, spot(90, 6))
+  valleys.dab(:sunshine, over(spot(90, 6)))
   pass_until(edit valleys, 1, 3590)
-  valleys.dab(:snow, spot(90, 6))
+  valleys.dab(:snow, over(spot(90, 6)))
   pass_until(edit valleys, 2, 100)
   expect valleys.ticks_where(mark => mark.stitches.sunshine) == [570, 585]
   expect valleys.ticks_where(mark => mark.stitches.snow) == [570, 0]
@@ -208,7 +209,7 @@ test "the margin keeps a mark for each pick, as the oldest are dropped" {
 }
 
 fn Valleys.dab_often(edit self, dabs: Int, paint: Paint, center: Spot) {
-  for _ in 0..dabs { @dab(paint, center) }
+  for _ in 0..dabs { @dab(paint, over(center)) }
 }
 
 // The snow in rows 5 to 9 of a column.
@@ -220,8 +221,8 @@ test "a year that's only ever wiped isn't painted, and goes as one that's never 
   set_time_limit(4m)
   var valleys = opening_valleys(), untouched = opening_valleys()
   while valleys.painted.year == 1 {
-    valleys.wipe(grid.spot_of(valleys.painted.tick * 7 % grid.spot_count))
-    for herd in copy valleys.painted.herds { valleys.wipe(herd.elk[0].forager.at) }
+    valleys.wipe(over(grid.spot_of(valleys.painted.tick * 7 % grid.spot_count)))
+    for herd in copy valleys.painted.herds { valleys.wipe(over(herd.elk[0].forager.at)) }
     expect valleys.alone is none
     valleys.pass_tick()
   }
@@ -236,7 +237,7 @@ test "ten dabs of snow are wiped off by one, and their stitch and their painted 
   set_time_limit(4m)
   var valleys = opening_valleys()
   valleys.dab_often(10, :snow, spot(8, 7))
-  valleys.wipe(spot(8, 7))
+  valleys.wipe(over(spot(8, 7)))
   for column in 7..=9 { expect valleys.snow_down(column) == [0, 0, 0, 0, 0] }
   center = valleys.painted.meadow.at(spot(8, 7))
   expect (center.age, center.leaf) == (2824, 2725)
@@ -256,14 +257,14 @@ test "a wipe reaches one column and two rows, and a second changes nothing more"
   var beside = opening_valleys()
   beside.dab_often(10, :snow, spot(8, 7))
   var above = copy beside
-  beside.wipe(spot(9, 7))
+  beside.wipe(over(spot(9, 7)))
   expect beside.snow_down(7) == [90, 510, 650, 510, 90]
   for column in 8..=9 { expect beside.snow_down(column) == [0, 0, 0, 0, 0] }
 
-  above.wipe(spot(8, 4))
+  above.wipe(over(spot(8, 4)))
   expect above.snow_down(8) == [0, 0, 1000, 860, 440]
   once = above
-  above.wipe(spot(8, 4))
+  above.wipe(over(spot(8, 4)))
   expect above == once
 }
 
@@ -271,7 +272,7 @@ test "a wipe puts back the drift that sunshine melted" {
   var valleys = opening_valleys()
   valleys.dab_often(5, :sunshine, spot(40, 7))
   expect valleys.painted.meadow.at(spot(40, 7)).snow == 450
-  valleys.wipe(spot(40, 7))
+  valleys.wipe(over(spot(40, 7)))
   for column in 39..=41 { expect valleys.snow_down(column) == List.filled(5, 1000) }
   expect valleys.painted.meadow.at(spot(40, 7)).is_drift()
 }
@@ -282,7 +283,7 @@ test "a wipe never makes grass younger, though it puts the snow back" {
   // Ten dabs bare the patch, and each after that ages its grass by 11.
   valleys.dab_often(40, :sunshine, spot(40, 7))
   valleys.dab_often(10, :sunshine, spot(8, 7))
-  for center in [spot(40, 7), spot(8, 7)] { valleys.wipe(center) }
+  for center in [spot(40, 7), spot(8, 7)] { valleys.wipe(over(center)) }
   (high, low) = (valleys.painted.meadow.at(spot(40, 7)), valleys.painted.meadow.at(spot(8, 7)))
   expect (high.snow, high.age) == (1000, 330) and (low.snow, low.age) == (0, 2824 + 110)
 }
@@ -295,7 +296,7 @@ test "wiping a wall off in May ages its grass, leaves its leaf, and wins back so
   was = unwiped.painted.meadow.at(spot(30, 5))
   expect (was.snow, was.age, was.leaf) == (1624, 0, 3000)
 
-  for row in [2, 7, 11] { valleys.wipe(spot(30, row)) }
+  for row in [2, 7, 11] { valleys.wipe(over(spot(30, row))) }
   now = valleys.painted.meadow.at(spot(30, 5))
   expect (now.snow, now.age, now.leaf) == (0, 2560, 3000)
   expect valleys.alone?.valley.meadow.at(spot(30, 5)).leaf == 1698
