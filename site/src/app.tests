@@ -349,6 +349,27 @@ test "a second finger on the painting doesn't paint the slope between the two" {
   expect color_on(tab, 2.5, 5.5).is_drift()
 }
 
+test "a drag paints nothing outside the painting, and goes on when it comes back" {
+  set_time_limit(20m)
+  tab = open_undrawn()
+  tab.type("Place in the valley", "30")
+  wait(1s)
+  tab.click("Late snow")
+
+  // From the sky, out by the side, and down the cabinet beside the slope.
+  tab.point_at(css(".painting"), 41.0, 100.0)
+  tab.pointer_down()
+  for (x, y) in [(-15.0, 100.0), (-15.0, 317.0)] {
+    tab.point_at(css(".painting"), x, y)
+    wait(500ms)
+  }
+
+  expect tab.count(css(".left-alone")) == 0
+  tab.point_at(css(".painting"), 41.0, 317.0)
+  wait(500ms)
+  expect tab.count(css(".left-alone")) == 3
+}
+
 test "a second finger on the crank neither turns it nor lets go of it" {
   set_time_limit(20m)
   tab = open_tab("/")

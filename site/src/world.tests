@@ -367,3 +367,34 @@ test "every brush is centered where it's pointed, all round the slope's edges an
     }
   }
 }
+
+// It's in pixels of that window, where the painting begins at (19, 63).
+fn World.point_in_window(edit self, x: F32, y: F32, is_pressed: Bool) {
+  @grant(:point(Pointer { uv: vec2((x - 19) / 902, (y - 63) / 376), is_pressed }))
+}
+
+test "late snow that's dragged out past the window's side stops at the painting's edge" {
+  var world = wound_to(30)
+  world.grant(:load_brush(:snow))
+  world.point_in_window(60, 380, true)
+  world.point_in_window(-280, 380, true)
+  for _ in 0..30 { world.step(:paused) }
+  world.point_in_window(-280, 380, false)
+
+  expect world.snow_added().map(patch => patch.0).min() == 14
+  expect world.snow_added().any(patch => patch.0 == 15)
+  valley = world.valleys.painted
+  expect not valley.herd(:indigo).elk[0].forager.is_snowbound(valley.meadow)
+}
+
+test "a stroke that leaves by the sky, and goes down beside the slope, doesn't paint the year" {
+  var world = wound_to(30)
+  before = world.valleys
+  for (x, y) in [(60, 90), (-40, 90), (-40, 380)] {
+    world.point_in_window(F32(x), F32(y), true)
+    world.run(1, :paused)
+  }
+
+  world.point_in_window(-40, 380, false)
+  expect world.valleys == before
+}
