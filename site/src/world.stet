@@ -5,7 +5,7 @@ import ./field_notes { FieldNotes }
 import ./paint/painting { Attention, Painting }
 import ./paint/puppets { ElkId }
 import ./paint/sparkles { Ring }
-import ./paint/stage { Stage, dab_center_at, site_at, view_size }
+import ./paint/stage { Stage, dab_center_at, is_in_view, site_at, view_size }
 import ./reel { Reel }
 import ./rules/brush { Brush }
 import ./rules/herd { Dye }
@@ -105,7 +105,7 @@ fn World.next_to_watch(self) -> ElkId? {
 }
 
 fn World.move_brush(edit self, pointer: Pointer) {
-  before = @ring()
+  before = @pointer
   to = @stage().place_at(pointer.uv)
   @pointer = pointer
 
@@ -114,16 +114,20 @@ fn World.move_brush(edit self, pointer: Pointer) {
   if not pointer.is_pressed { return }
 
   if before is some(from) and from.is_pressed {
-    dabs = ((to - from.place).length() * dabs_per_unit).round().to_int_clamped(0, 300)
-    for dab in 1..=dabs { @dab(from.place.mix(to, F32(dab) / F32(dabs))) }
+    length = (to - @stage().place_at(from.uv)).length()
+    dabs = (length * dabs_per_unit).round().to_int_clamped(0, 300)
+    for dab in 1..=dabs { @dab(from.uv.mix(pointer.uv, F32(dab) / F32(dabs))) }
   } else {
-    @dab(to)
+    @dab(pointer.uv)
   }
 }
 
-fn World.dab(edit self, place: Vec2) {
+fn World.dab(edit self, uv: Vec2) {
+  // No brush does anything where it can't be seen.
+  proved require is_in_view(uv)
   claim if old @brush == :wipe { Valleys.dab never called } else { Valleys.wipe never called }
 
+  place = @stage().place_at(uv)
   if @brush.paint is some(paint) { @painting.add_sparkle(place, paint) }
   center = dab_center_at(site_at(place)) else return
   if @brush.paint is some(paint) { @valleys.dab(paint, center) } else { @valleys.wipe(center) }
@@ -167,7 +171,7 @@ pub fn World.step(edit self, speed: Speed) {
     @valleys.pass_tick()
   }
 
-  if @ring() is some(ring) and ring.is_pressed { @dab(ring.place) }
+  if @pointer is some(pointer) and pointer.is_pressed { @dab(pointer.uv) }
   @reel.step(@valleys.painted, @stage().size.x)
   @painting.follow(@valleys, F32(@phase) / F32(phases_per_tick))
 }

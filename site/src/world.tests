@@ -1,5 +1,5 @@
 import ./paint/puppets { Pose }
-import ./paint/stage { place_of }
+import ./paint/stage { middle_of, place_of }
 import ./rules/fixtures { over, paint_wall_until, pass_until, spot, spots_in }
 import ./rules/grid { Spot }
 
@@ -397,4 +397,57 @@ test "a stroke that leaves by the sky, and goes down beside the slope, doesn't p
 
   world.point_in_window(-40, 380, false)
   expect world.valleys == before
+}
+
+// A pressed pointer can be anywhere, and far off if the window is small.
+data Move { across: Percent, down: Percent, is_flung: Bool, is_held: Bool }
+
+fn Move.uv(self) -> Vec2 {
+  vec2(F32(@across), F32(@down)) * if @is_flung { 0.4 } else { 0.01 }
+}
+
+// The sites that a straight stroke crosses in the painting, a small part of a patch apart.
+fn World.sites_between(self, from: Vec2, to: Vec2) -> List<Vec2> {
+  parts = 1 + ((to - from).length() * 1000).to_int_clamped()
+  var sites = List<Vec2>()
+  for part in 0..=parts {
+    uv = from.mix(to, F32(part) / F32(parts))
+    if -0.0001 <= uv.x <= 1.0001 and -0.0001 <= uv.y <= 1.0001 {
+      sites.push(site_at(@stage().place_at(uv)))
+    }
+  }
+
+  sites
+}
+
+fn is_within(at: Spot, site: Vec2, columns: F32, rows: F32) -> Bool {
+  gap = middle_of(at) - site
+  gap.x.abs() <= columns and gap.y.abs() <= rows
+}
+
+test "wherever a stroke goes, it covers all of its way in the painting, and reaches nothing else" (
+  moves: [Move; 5],
+) {
+  set_time_limit(10m)
+  var world = wound_to(30), from = moves[0].uv()
+  world.grant(:load_brush(:snow))
+  unpainted = world.valleys.painted.meadow
+  var crossed = List<Vec2>()
+  for move in moves {
+    before = world.valleys.painted.meadow
+    world.grant(:point(Pointer { uv: move.uv(), is_pressed: true }))
+    if move.is_held { world.step(:paused) }
+    sites = world.sites_between(from, move.uv())
+    for at in spots_in(0, 95) {
+      if world.valleys.painted.meadow.at(at) == before.at(at) { continue }
+      expect sites.any(site => is_within(at, site, 1.55, 2.55))
+    }
+
+    crossed.append(sites)
+    from = move.uv()
+  }
+
+  for at in spots_in(14, 45).filter(at => crossed.any(site => is_within(at, site, 0.5, 0.5))) {
+    expect world.valleys.painted.meadow.at(at).snow > unpainted.at(at).snow
+  }
 }
