@@ -5,13 +5,14 @@ import ./field_notes { FieldNotes }
 import ./paint/painting { Attention, Painting }
 import ./paint/puppets { ElkId }
 import ./paint/sparkles { Ring }
-import ./paint/stage { Stage, dab_center_at, is_in_view, site_at, view_size }
+import ./paint/stage { Stage, dab_center_at, site_at, view_size }
 import ./reel { Reel }
 import ./rules/brush { Brush }
 import ./rules/herd { Dye }
 import ./rules/laws
 import ./rules/meadow { is_no_younger }
 import ./rules/valleys { Valleys }
+import ./stroke { along, is_in_view, part_in_view }
 
 pub const steps_per_second = 60
 const phases_per_tick = 6
@@ -28,8 +29,10 @@ pub table Speed | phases_per_step: Int {
   fast          | 4
 }
 
-// `uv` runs from (0, 0) to (1, 1) across the view.
+// `uv` runs from (0, 0) to (1, 1) across the view, and a pointer that's pressed can go beyond it.
 pub data Pointer { uv: Vec2, is_pressed: Bool }
+
+fn Pointer.is_painting(self) -> Bool { @is_pressed and is_in_view(@uv) }
 
 pub type Request =
   | wind_by(F32)
@@ -106,20 +109,21 @@ fn World.next_to_watch(self) -> ElkId? {
 
 fn World.move_brush(edit self, pointer: Pointer) {
   before = @pointer
-  to = @stage().place_at(pointer.uv)
   @pointer = pointer
 
   // An elk is watched until the pointer next moves, so it can walk off and still be watched.
-  @watched = if pointer.is_pressed { none } else { @painting.troupe.elk_at(to) }
+  place = @stage().place_at(pointer.uv)
+  @watched = if pointer.is_pressed { none } else { @painting.troupe.elk_at(place) }
   if not pointer.is_pressed { return }
 
-  if before is some(from) and from.is_pressed {
-    length = (to - @stage().place_at(from.uv)).length()
-    dabs = (length * dabs_per_unit).round().to_int_clamped(0, 300)
-    for dab in 1..=dabs { @dab(from.uv.mix(pointer.uv, F32(dab) / F32(dabs))) }
-  } else {
-    @dab(pointer.uv)
-  }
+  from = if before is some(held) and held.is_pressed { held.uv } else { pointer.uv }
+  (start, end) = part_in_view(from, pointer.uv) else return
+
+  // A stroke begins with a dab where it's pressed, and again wherever it comes back into view.
+  if not (before is some(last) and last.is_painting()) { @dab(start) }
+  length = ((end - start) * @stage().size).length()
+  dabs = (length * dabs_per_unit).round().to_int_clamped(0, 300)
+  for dab in 1..=dabs { @dab(along(start, end, F32(dab) / F32(dabs))) }
 }
 
 fn World.dab(edit self, uv: Vec2) {
@@ -171,7 +175,7 @@ pub fn World.step(edit self, speed: Speed) {
     @valleys.pass_tick()
   }
 
-  if @pointer is some(pointer) and pointer.is_pressed { @dab(pointer.uv) }
+  if @pointer is some(pointer) and pointer.is_painting() { @dab(pointer.uv) }
   @reel.step(@valleys.painted, @stage().size.x)
   @painting.follow(@valleys, F32(@phase) / F32(phases_per_tick))
 }
@@ -182,6 +186,7 @@ pub fn World.attention(self) -> Attention {
 
 fn World.ring(self) -> Ring? {
   pointer = try @pointer
+  if not is_in_view(pointer.uv) { return none }
   Ring { place: @stage().place_at(pointer.uv), paint: @brush.paint, is_pressed: pointer.is_pressed }
 }
 

@@ -451,3 +451,26 @@ test "wherever a stroke goes, it covers all of its way in the painting, and reac
     expect world.valleys.painted.meadow.at(at).snow > unpainted.at(at).snow
   }
 }
+
+test "a brush that's held outside the painting, on any side, has no ring and does nothing" {
+  brush = each(Brush.sunshine, :snow, :wipe)
+  var world = wound_to(30)
+
+  // This painting is so low that the slope runs off its top and its bottom.
+  world.resize(1200, 100)
+  for at in spots_in(0, 95) { world.valleys.dab(:snow, over(at)) }
+  world.run(1, :paused)
+  before = world.valleys
+  world.grant(:load_brush(brush))
+  for uv in [vec2(-0.001, 0.8), vec2(1.001, 0.2), vec2(0.5, -0.001), vec2(0.5, 1.001)] {
+    world.grant(:point(Pointer { uv, is_pressed: true }))
+    world.run(1, :paused)
+    expect world.valleys == before and world.attention().ring is none
+    world.grant(:stop_pointing)
+
+    // On the edge itself, where the keys can aim it, it works.
+    var on_edge = copy world
+    on_edge.grant(:point(Pointer { uv: uv.map(part => part.clamp(0, 1)), is_pressed: true }))
+    expect on_edge.valleys != before and on_edge.attention().ring is not none
+  }
+}

@@ -54,8 +54,6 @@ pub fn Stage.shows(self, site: Vec2) -> Bool { (site.x - @center).abs() < @size.
 // `uv` runs from (0, 0) to (1, 1) across the view.
 pub fn Stage.place_at(self, uv: Vec2) -> Vec2 { @camera().top_left + uv * @size }
 
-pub fn is_in_view(uv: Vec2) -> Bool { 0 <= uv.x <= 1 and 0 <= uv.y <= 1 }
-
 // How much of a pixel a shape covers, given the distance to its edge, which is negative inside.
 pub fn Stage.cover(self, distance: F32) -> F32 { saturate(0.5 - distance / (@pixel * 1.3)) }
 
