@@ -662,6 +662,26 @@ test "in a wide window, the narrator's lines show together, and go after eight s
   expect tab.count(css(".toast")) == 0
 }
 
+// The opening line is whole on the screen, and below all eight buttons.
+fn expect_line_clear_of_toolbar(tab: BrowserTab, width: Int, height: Int) {
+  tab.resize(width, height)
+  (line, buttons) = (tab.bounding_box(css(".toast")), tab.bounding_boxes(css(".toolbar button")))
+  expect line.x >= 0.0 and line.x + line.width <= F64(width) and line.y + line.height <= F64(height)
+  expect buttons.size == 8 and buttons.all(button => button.y + button.height <= line.y)
+}
+
+test "on a small tablet, the opening line is clear of the toolbar's second row" {
+  set_time_limit(20m)
+  tab = open_undrawn(has_touch_screen: true)
+  for (width, height) in [(705, 1026), (744, 1026), (760, 1026), (740, 360), (320, 640)] {
+    expect_line_clear_of_toolbar(tab, width, height)
+    expect lines_in_sight(tab) == three_lines[..1] and not tab.overflows_horizontally(css(".toast"))
+  }
+
+  (line, painting) = (tab.bounding_box(css(".toast")), tab.bounding_box(css(".painting")))
+  expect line.y + line.height <= painting.y + painting.height / 3.0
+}
+
 // The oldest comes first.
 fn lines_in_sight(tab: BrowserTab) -> List<Text> {
   tab.texts(css(".toast")).reversed().map(text => text.replace(" ×", ""))
