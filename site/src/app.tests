@@ -682,6 +682,20 @@ test "on a small tablet, the opening line is clear of the toolbar's second row" 
   expect line.y + line.height <= painting.y + painting.height / 3.0
 }
 
+test "no line covers the toolbar at any width, in a tall window or a low one" {
+  set_time_limit(20m)
+  tab = open_undrawn(has_touch_screen: each(false, true))
+
+  // The style sheet changes just past each of these.
+  edges = [408, 496, 704, 864, 1104, 1248, 1344]
+  for width in List.filled_by(45, k => 320 + k * 24)
+      + edges
+      + edges.map(edge => edge + 1)
+      + [2560] {
+    for height in [1026, 360] { expect_line_clear_of_toolbar(tab, width, height) }
+  }
+}
+
 // The oldest comes first.
 fn lines_in_sight(tab: BrowserTab) -> List<Text> {
   tab.texts(css(".toast")).reversed().map(text => text.replace(" ×", ""))
