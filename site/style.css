@@ -38,7 +38,7 @@ body { margin: 0; background: var(--walnut); }
   user-select: none;
 }
 
-.theater > header { grid-area: header; display: flex; flex-wrap: wrap; align-items: center; gap: 0.3rem 0.8rem; }
+.theater > header { grid-area: header; anchor-name: --header; display: flex; flex-wrap: wrap; align-items: center; gap: 0.3rem 0.8rem; }
 h1 { margin: 0; font-size: clamp(1.1rem, 2.2vw, 1.8rem); font-style: italic; font-weight: 400; color: var(--brass); }
 .date { display: grid; margin: 0 auto; min-width: 13rem; text-align: center; line-height: 1.15; }
 .date strong { font-size: 1.15rem; }
@@ -143,10 +143,17 @@ canvas { position: absolute; inset: 0; width: 100%; height: 100%; border-radius:
 
 /* The narrator's captions, which hang in the sky and let the brush through */
 
-.toasts { --toasts-inset: 3.9rem 0 auto; width: min(34rem, 92vw); margin: 0 auto; pointer-events: none; }
+.toasts { --top: 3.9rem; --toasts-inset: var(--top) 0 auto; width: min(34rem, 92vw); margin: 0 auto; pointer-events: none; }
 .toast { padding: 0.1rem 0.3rem 0.1rem 0.7rem; border: 0; border-radius: 3px; font-size: 0.95rem; font-style: italic; color: var(--walnut); background: var(--linen); pointer-events: none; }
 .toast button { color: inherit; pointer-events: auto; }
 .toast :is(button:empty, kbd) { display: none; }
+
+/* They keep below the header, however many rows it takes. Going by its height, and not its place,
+   leaves them in sight when a low window is scrolled. */
+
+@supports (top: anchor-size(--header height)) {
+  .toasts { --toasts-inset: max(var(--top), anchor-size(--header height) + 0.7rem) 0 auto; }
+}
 
 /* The guide and the almanac */
 
@@ -218,7 +225,7 @@ canvas { position: absolute; inset: 0; width: 100%; height: 100%; border-radius:
   .loom { display: contents; }
   .herds { grid-area: herds; background: var(--shadow); }
   .strip { --bands: 4.5rem; grid-area: strip; background: var(--shadow); }
-  .toasts { --toasts-inset: 8.4rem 0 auto; }
+  .toasts { --top: 8.4rem; }
 
   /* A herd's name goes above its figures, so that the two valleys still line up in columns. */
   .almanac { padding-inline: 0.6rem; }
@@ -245,7 +252,7 @@ canvas { position: absolute; inset: 0; width: 100%; height: 100%; border-radius:
   .toolbar > .icon { flex: none; }
   .paints button { flex: 0 1 auto; padding: 0 0.3rem; font-size: 0.85rem; line-height: 1; white-space: normal; }
   .paint-snow, .paint-wipe { min-width: 2.75rem; }
-  .toasts { --toasts-inset: 7.4rem 0 auto; }
+  .toasts { --top: 7.4rem; }
   .toast { font-size: 0.85rem; line-height: 1.15; }
 }
 
