@@ -21,6 +21,10 @@ claim never uses Valley.pass_tick except [World.new, World.step]
 claim never uses Valley.dab except [World.grant, World.step]
 claim never uses Valley.wipe except [World.grant, World.step]
 
+// Nor does any brush go round the one that keeps it inside the painting.
+claim never uses Valley.dab except [World.dab]
+claim never uses Valley.wipe except [World.dab]
+
 view Page() {
   <main class="theater dark" on.keydown={keys.press(event)}>
     <header>
