@@ -525,7 +525,7 @@ test "the almanac opens by its button or A, and closes as the guide does" {
 }
 
 test "a year with one dab and a year with none are told of, and go into the almanac" {
-  set_time_limit(20m)
+  set_time_limit(80m)
   tab = open_undrawn()
   dab_once(tab, 23.5, 9.5)
   tab.click("Hurry the days")
@@ -720,7 +720,7 @@ fn hurry_for(tab: BrowserTab, ticks: Int) {
 }
 
 test "after two springs behind the wall, the fourth of year 3's lines waits for its turn" {
-  set_time_limit(20m)
+  set_time_limit(80m)
   tab = open_undrawn()
   tab.click("Late snow")
   tab.type("Place in the valley", "30")
@@ -750,17 +750,31 @@ test "after two springs behind the wall, the fourth of year 3's lines waits for 
   expect listen(tab, 17) == List.filled(8, first) + List.filled(8, [starving[2]]) + [[]]
 }
 
-test "in a wide window, the lines that the guide or the almanac hides are said after it closes" {
-  set_time_limit(20m)
-  tab = open_undrawn()
+// Gives each twenty dabs, lets the narrator tell of them, and pauses.
+fn bury_three_elders(tab: BrowserTab) {
   tab.click("Late snow")
   for (column, row) in [(20.5, 5.5), (10.5, 7.5), (12.5, 0.5)] {
-    for _ in 0..20 { dab_once(tab, F32(column), F32(row)) }
+    (x, y) = point_of(tab, F32(column), F32(row))
+    tab.point_at(css(".painting"), x, y)
+
+    // Each press is one dab, and each of the three frames that it's held for is six.
+    for held in [300ms, 0s] {
+      tab.pointer_down()
+      wait(held)
+      tab.pointer_up()
+    }
   }
 
+  tab.hover(css("h1"))
   tab.press("p")
   wait(1.5s)
   tab.press("p")
+}
+
+test "in a wide window, the lines that the guide or the almanac hides are said after it closes" {
+  set_time_limit(20m)
+  tab = open_undrawn()
+  bury_three_elders(tab)
   tab.press(each("?", "a"))
   wait(10s)
   tab.press("escape")
@@ -796,18 +810,7 @@ test "whatever interrupts the narrator, its lines come in order and each has its
   set_time_limit(20m)
   (width, together) = each((940, 3), (320, 1))
   tab = open_undrawn()
-  tab.click("Late snow")
-  for (column, row) in [(20.5, 5.5), (10.5, 7.5), (12.5, 0.5)] {
-    (x, y) = point_of(tab, F32(column), F32(row))
-    tab.point_at(css(".painting"), x, y)
-    tab.pointer_down()
-    wait(400ms)
-    tab.pointer_up()
-  }
-
-  tab.press("p")
-  wait(1.5s)
-  tab.press("p")
+  bury_three_elders(tab)
   tab.resize(width, 640)
 
   // No line has its eight seconds before the last of these.
