@@ -25,6 +25,25 @@ test "the story of a year that's left alone" {
   ]
 }
 
+test "the third unpainted year has just five lines, each on its day" {
+  set_time_limit(4m)
+  var valleys = opening_valleys(), narrator = Narrator(), story = List<Text>()
+  pass_until(edit valleys, 3, 0)
+  while valleys.painted.year == 3 {
+    date = calendar.date(valleys.painted.tick)
+    for line in narrator.news(valleys.painted) { story.push("{date}: {line}") }
+    valleys.pass_tick()
+  }
+
+  expect story == [
+    "March 1: Year 3 brings a sudden spring.",
+    "May 21: Saffron has fallen behind. Sunshine would toughen its grass, and hurry it on.",
+    "June 30: Indigo has fallen behind. Sunshine would toughen its grass, and hurry it on.",
+    "September 1: The aspens turn, and the herds start for home.",
+    "January 22: Some of Saffron are close to starving.",
+  ]
+}
+
 test "a herd that's kept snowed in starves, and the valley goes on without it" {
   set_time_limit(4m)
   var valley = Valley(), narrator = Narrator(), story = List<Text>()

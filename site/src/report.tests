@@ -101,6 +101,18 @@ test "a label gives the mean fat to the nearest kilogram, and a half goes up" {
   }
 }
 
+test "in year 5, the labels give the almanac's scores for year 4 as last year's" {
+  set_time_limit(4m)
+  var valleys = opening_valleys()
+  expect madder_in(valleys.painted).last_score is none
+
+  pass_until(edit valleys, 5, each(0, 3599))
+  (valley, entry) = (valleys.painted, valleys.almanac.entries[0])
+  labels = valley.herds.map(herd => HerdReport.of(herd, valley.meadow, false))
+  expect labels.filter_map(label => label.last_score) == [84, 79, 65]
+  expect entry.year == 4 and entry.herds.map(herd => herd.score) == [84, 79, 65]
+}
+
 fn comparisons(valleys: Valleys) -> List<Text> {
   Dye.all.filter_map(dye => comparison(valleys, dye))
 }

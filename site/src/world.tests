@@ -291,6 +291,15 @@ test "Wipe from two rows above a wall takes off its top row alone" {
     == [[0, 0, 0], [1020, 1720, 1020], [830, 1880, 830]]
 }
 
+test "Wipe from two rows below the slope puts back the snow of its bottom row alone" {
+  var world = wound_to(40)
+  for _ in 0..5 { world.click(:sunshine, 40, 10) }
+  world.click(:wipe, 40, 13)
+  meadow = world.valleys.painted.meadow
+  expect [39, 40, 41].map(column => meadow.at(spot(column, 11)).snow) == [1000, 1000, 1000]
+  expect [8, 9, 10].map(row => meadow.at(spot(40, row)).snow) == [760, 530, 450]
+}
+
 fn snow_from_one_dab(column: Int, row: Int, wound: F32) -> List<(Int, Int, Int)> {
   var world = wound_to(wound)
   world.click(:snow, column, row)
@@ -385,6 +394,19 @@ test "late snow that's dragged out past the window's side stops at the painting'
   expect world.snow_added().any(patch => patch.0 == 15)
   valley = world.valleys.painted
   expect not valley.herd(:indigo).elk[0].forager.is_snowbound(valley.meadow)
+}
+
+test "late snow that leaves by the uphill side and comes back lower down stops at that edge" {
+  var world = wound_to(30)
+  world.grant(:load_brush(:snow))
+  world.point_in_window(880, 250, true)
+  world.point_in_window(1500, 250, true)
+  world.run(1, :paused)
+  world.point_in_window(1500, 380, true)
+  world.point_in_window(880, 380, true)
+
+  expect world.snow_added().map(patch => patch.0).max() == 45
+  expect world.snow_added().all(patch => patch.2 > 0)
 }
 
 test "a stroke that leaves by the sky, and goes down beside the slope, doesn't paint the year" {

@@ -60,6 +60,16 @@ test "the almanac gives one set of figures for each year that wasn't painted" {
   expect entries[0].rows(:madder) == [[87, 11, 0, 0, 1, 10, 17]]
 }
 
+test "the almanac's fifth unpainted year has every herd whole" {
+  set_time_limit(4m)
+  var valleys = opening_valleys()
+  pass_until(edit valleys, 6, 0)
+  entry = valleys.almanac.entries[0]
+  expect entry.year == 5 and entry.rows(:madder) == [[90, 11, 0, 0, 0, 11, 17]]
+  expect entry.rows(:indigo) == [[86, 10, 0, 0, 0, 10, 13]]
+  expect entry.rows(:saffron) == [[80, 6, 0, 0, 0, 6, 7]]
+}
+
 test "the almanac gives both valleys for two years of the wall, and counts the strangers after" {
   set_time_limit(4m)
   var valleys = opening_valleys()
