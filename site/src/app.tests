@@ -1,13 +1,15 @@
 import test_tabs { BrowserTab, css, open_blank_tab, open_tab, wait }
-import ./looking {
-  Color, brush, color_in_sky, color_on, dab_once, color_on_ribbon, color_on_strip, open_undrawn,
-  open_valley, point_of, skip, stitch, thread,
+import ./page_tests/looking {
+  Color, color_in_sky, color_on, color_on_ribbon, color_on_strip, stitch, thread,
+}
+import ./page_tests/viewer {
+  dab, hold_brush, open_undrawn, open_valley, opening_poses, opening_sites, point_at_site, point_of,
+  skip,
 }
 import ./paint/puppets { ElkId, Pose, Troupe }
 import ./paint/tufts
-import ./rules/fixtures { opening_valleys, pass_until }
+import ./rules/fixtures { opening_day, opening_valleys, pass_until }
 import ./rules/herd { Dye }
-import ./world
 
 with test_tabs
 
@@ -31,7 +33,7 @@ test "the slope goes from old grass through tender grass to snow, and the thaw c
 test "elk stand where the world has them, and wear their herd's color" {
   set_time_limit(20m)
   tab = open_valley()
-  poses = world.World().painting.troupe.poses
+  poses = opening_poses()
   for dye in Dye.all {
     expect poses.any((id, pose) => {
       id.dye == dye and color_on(tab, pose.site.x, pose.site.y, 0.72 * pose.size).is_dyed(dye)
@@ -126,12 +128,14 @@ test "sunshine opens green grass in the snow, and late snow covers old grass" {
   set_time_limit(20m)
   tab = open_valley()
   expect tab.has_text(css(".toast"), "Drag on the slope to paint the thaw.")
-  brush(tab, 26.5, 7.5)
+  hold_brush(tab, 26.5, 7.5, 1s)
+  skip(tab, 1s)
   expect color_on(tab, 26.5, 7.5).is_tender_grass()
   expect color_on(tab, 26.5, 3).is_drift()
 
   tab.click("Late snow")
-  brush(tab, 5.5, 5.5)
+  hold_brush(tab, 5.5, 5.5, 1s)
+  skip(tab, 1s)
   expect color_on(tab, 5.5, 5.5).is_drift()
   expect tab.is_visible("Beaver Meadow, April 12")
 }
@@ -160,15 +164,7 @@ test "a herd that's brushed under a drift is labeled snowed in, and woven in bar
   set_time_limit(20m)
   tab = open_valley()
   tab.click("Late snow")
-  tab.set_gpu_drawing(false)
-  for elk in world.World().valleys.painted.herd(:madder).elk {
-    (x, y) = point_of(tab, F32(elk.forager.at.column) + 0.5, F32(elk.forager.at.row) + 0.5)
-    tab.point_at(css(".painting"), x, y)
-    tab.pointer_down()
-    wait(1s)
-    tab.pointer_up()
-  }
-
+  for (column, row) in opening_sites(:madder) { hold_brush(tab, column, row, 1s) }
   tab.click("Hurry the days")
   skip(tab, 3.3s)
   expect tab.texts(css(".dye-madder > *"))[..2] == ["Madder Snowed in", "58% fresh"]
@@ -184,15 +180,10 @@ test "a buried elder keeps its title and is told of, while the label gives the n
   set_time_limit(20m)
   tab = open_valley()
   tab.click("Late snow")
-  madder = copy world.World().valleys.painted.herd(:madder).elk
+  madder = copy opening_day().herd(:madder).elk
   expect (madder[0].errand.mood, madder[1].errand.mood) == (:linger, :hurry)
-  at = madder[0].forager.at
-  tab.set_gpu_drawing(false)
-  (x, y) = point_of(tab, F32(at.column) + 0.5, F32(at.row) + 0.5)
-  tab.point_at(css(".painting"), x, y)
-  tab.pointer_down()
-  wait(1s)
-  tab.pointer_up()
+  (column, row) = opening_sites(:madder)[0]
+  hold_brush(tab, column, row, 1s)
 
   // Another elk has sunk to where the pointer is, and E would go on from that one.
   tab.hover(css("h1"))
@@ -216,13 +207,12 @@ test "a remembered stopover has a pennant, and the followed herd's route is sewn
 test "pointing at an elk shows its card, until the pointer leaves" {
   set_time_limit(20m)
   tab = open_valley()
-  site = world.World().painting.troupe.poses[ElkId { dye: :saffron, number: 0 }].site
-  (x, y) = point_of(tab, site.x, site.y, 0.6)
-  tab.point_at(css(".painting"), x, y)
+  site = opening_poses()[ElkId { dye: :saffron, number: 0 }].site
+  point_at_site(tab, site.x, site.y, 0.6)
   wait(200ms)
   expect color_on(tab, site.x, site.y, 1.25).b > 170
   expect tab.is_visible("Saffron elder, aged 11") and tab.is_visible("Remembers 0 stopovers")
-  body = world.World().valleys.painted.herd(:saffron).elk[0].forager.body
+  body = opening_day().herd(:saffron).elk[0].forager.body
   expect tab.attribute(css("[aria-label=Intake]"), "aria-valuenow") == "{body.intake / 100}"
   expect tab.attribute(css("[aria-label^=Recent]"), "aria-valuenow")
     == "{body.average.to_int(:floor) / 100}"
@@ -235,9 +225,8 @@ test "pointing at an elk shows its card, until the pointer leaves" {
 test "the sum on an elk's card adds up as it's shown" {
   set_time_limit(20m)
   tab = open_valley()
-  site = world.World().painting.troupe.poses[ElkId { dye: :madder, number: 6 }].site
-  (x, y) = point_of(tab, site.x, site.y, 0.6)
-  tab.point_at(css(".painting"), x, y)
+  site = opening_poses()[ElkId { dye: :madder, number: 6 }].site
+  point_at_site(tab, site.x, site.y, 0.6)
   wait(200ms)
   expect tab.is_visible("Madder cow, aged 1")
   expect tab.is_visible("24.0 + 7.7 eaten − 6.0 spent = 25.7 kg of fat")
@@ -315,7 +304,8 @@ test "the valley is as it was left after the browser takes its GPU away" {
   set_time_limit(20m)
   tab = open_valley()
   tab.click("Late snow")
-  brush(tab, 5.5, 5.5)
+  hold_brush(tab, 5.5, 5.5, 1s)
+  skip(tab, 1s)
   tab.lose_gpu(missing_for: 1s)
   skip(tab, 3s)
   expect color_on(tab, 5.5, 5.5).is_drift()
@@ -324,7 +314,7 @@ test "the valley is as it was left after the browser takes its GPU away" {
 test "an elk that a finger taps keeps its card" {
   set_time_limit(20m)
   tab = open_valley(has_touch_screen: true)
-  site = world.World().painting.troupe.poses[ElkId { dye: :indigo, number: 0 }].site
+  site = opening_poses()[ElkId { dye: :indigo, number: 0 }].site
   (x, y) = point_of(tab, site.x, site.y, 0.6)
   tab.finger_down(css(".painting"), x, y)
   tab.finger_up()
@@ -427,10 +417,9 @@ test "the brush does nothing while there's no GPU to show it" {
   tab.lose_gpu(missing_for: 3s)
   wait(2.5s)
   expect tab.is_visible("This page needs WebGPU.")
-  ((x, y), (other_x, other_y)) = (point_of(tab, 2.5, 5.5), point_of(tab, 9.5, 5.5))
-  tab.point_at(css(".painting"), x, y)
+  point_at_site(tab, 2.5, 5.5)
   tab.pointer_down()
-  tab.point_at(css(".painting"), other_x, other_y)
+  point_at_site(tab, 9.5, 5.5)
   tab.pointer_up()
   skip(tab, 3s)
   expect color_on(tab, 6, 5.5).is_old_grass()
@@ -527,7 +516,7 @@ test "the almanac opens by its button or A, and closes as the guide does" {
 test "a year with one dab and a year with none are told of, and go into the almanac" {
   set_time_limit(80m)
   tab = open_undrawn()
-  dab_once(tab, 23.5, 9.5)
+  dab(tab, 23.5, 9.5)
   tab.click("Hurry the days")
   wait(47s)
   expect tab.has_text(css(".toasts"), "Your painting made little difference this spring.")
@@ -574,8 +563,8 @@ const three_lines: List<Text> = [
 fn bury_two_elders(tab: BrowserTab) {
   tab.click("Late snow")
   for dye in [Dye.madder, :indigo] {
-    at = world.World().valleys.painted.herd(dye).elk[0].forager.at
-    for _ in 0..20 { dab_once(tab, F32(at.column) + 0.5, F32(at.row) + 0.5) }
+    at = opening_day().herd(dye).elk[0].forager.at
+    dab(tab, F32(at.column) + 0.5, F32(at.row) + 0.5, times: 20)
   }
 
   tab.click("Pause")
@@ -828,7 +817,7 @@ test "whatever interrupts the narrator, its lines come in order and each has its
 test "what happens while the almanac is open is told when it closes" {
   set_time_limit(20m)
   tab = open_undrawn()
-  dab_once(tab, 23.5, 9.5)
+  dab(tab, 23.5, 9.5)
   tab.click("Hurry the days")
   tab.press("a")
   wait(56s)
@@ -857,14 +846,9 @@ test "the strip names its months, and has stitches and a thread once the year is
   expect april.x.is_near(strip.x + 24.0 * strip.height / 40.0, 1.0)
 
   // Madder is buried, so its own wool is brown where its thread is green.
-  dab_once(tab, 3.5, 3.5)
+  dab(tab, 3.5, 3.5)
   tab.click("Late snow")
-  for elk in world.World().valleys.painted.herd(:madder).elk {
-    for _ in 0..14 {
-      dab_once(tab, F32(elk.forager.at.column) + 0.5, F32(elk.forager.at.row) + 0.5)
-    }
-  }
-
+  for (column, row) in opening_sites(:madder) { dab(tab, column, row, times: 14) }
   tab.click("Hurry the days")
   skip(tab, 1.6s)
   (gold, white) = (color_on_strip(tab, 38, 1.0), color_on_strip(tab, 38, 3.0))
@@ -886,13 +870,13 @@ test "601 of snow is plainly unlike 600, and an elk in a drift is sunk to its be
   tab.click("Late snow")
 
   // A dab leaves 100 at its center, 65 beside it, and 9 at its corners.
-  for _ in 0..6 { dab_once(tab, 2.5, 4.5) }
-  for _ in 0..5 { dab_once(tab, 6.5, 4.5) }
-  dab_once(tab, 7.5, 4.5)
-  for _ in 0..4 { dab_once(tab, 7.5, 6.5) }
+  dab(tab, 2.5, 4.5, times: 6)
+  dab(tab, 6.5, 4.5, times: 5)
+  dab(tab, 7.5, 4.5)
+  dab(tab, 7.5, 6.5, times: 4)
 
-  elder = copy world.World().painting.troupe.poses[ElkId { dye: :indigo, number: 0 }]
-  for _ in 0..14 { dab_once(tab, elder.site.x, elder.site.y) }
+  elder = copy opening_poses()[ElkId { dye: :indigo, number: 0 }]
+  dab(tab, elder.site.x, elder.site.y, times: 14)
   tab.press("g")
   skip(tab, 2s)
   for wadable in [color_on(tab, 2.5, 4.5), color_on_ribbon(tab, 2.5, 4.5)] {
@@ -943,13 +927,11 @@ test "the chosen herd's ghosts are pale, and every herd's are rings, until G hid
   set_time_limit(20m)
   tab = open_undrawn()
   tab.click("Late snow")
-  poses = world.World().painting.troupe.poses
+  poses = opening_poses()
   (madder, indigo) = (ElkId { dye: :madder, number: 0 }, ElkId { dye: :indigo, number: 0 })
 
   // These two sink, and their ghosts are left standing.
-  for id in [madder, indigo] {
-    for _ in 0..14 { dab_once(tab, poses[id].site.x, poses[id].site.y) }
-  }
+  for id in [madder, indigo] { dab(tab, poses[id].site.x, poses[id].site.y, times: 14) }
 
   skip(tab, 2s)
   (ghost, unchosen) = (back_of(tab, poses[madder]), back_of(tab, poses[indigo]))
@@ -988,11 +970,10 @@ test "the keys alone can wipe off a drift, and then only Wipe shows as chosen" {
 test "Wipe's ring has corners, where the other brushes' are round" {
   set_time_limit(20m)
   tab = open_undrawn()
-  (x, y) = point_of(tab, 6, 6)
   var corners = List<Color>()
   for label in ["Sunshine", "Late snow", "Wipe"] {
     tab.click(label)
-    tab.point_at(css(".painting"), x, y)
+    point_at_site(tab, 6, 6)
     skip(tab, 0s)
     corners.push(color_on(tab, 7.35, 6, 0.9))
   }
@@ -1006,7 +987,7 @@ test "a year that's only wiped has no comparison or August line, and isn't paint
   tab = open_undrawn()
   tab.click("Wipe")
   tab.click("Hurry the days")
-  for column in [8.5, 19.5, 26.5] { dab_once(tab, F32(column), 6.5) }
+  for column in [8.5, 19.5, 26.5] { dab(tab, F32(column), 6.5) }
   tab.point_at(css(".painting"), 600.0, 260.0)
   tab.pointer_down()
   wait(47s)
@@ -1053,9 +1034,7 @@ test "a ghost stands out from grass, from snow that can be waded, and from a dri
 
   // A wall holds Madder back for 240 ticks, while its ghosts climb on.
   tab.click("Late snow")
-  for row in 0..12 {
-    for _ in 0..10 { dab_once(tab, 22.5, F32(row) + 0.5) }
-  }
+  for row in 0..12 { dab(tab, 22.5, F32(row) + 0.5, times: 10) }
 
   tab.click("Hurry the days")
   wait(6s)
@@ -1065,7 +1044,7 @@ test "a ghost stands out from grass, from snow that can be waded, and from a dri
   ghost = copy Troupe(alone.painted).poses[ElkId { dye: :madder, number: 0 }]
   (column, row) = (ghost.site.x, ghost.site.y - 1.2)
   for (dabs, is_snow, is_drift) in [(0, false, false), (5, true, false), (9, true, true)] {
-    for _ in 0..dabs { dab_once(tab, column, row) }
+    dab(tab, column, row, times: dabs)
     skip(tab, 2s)
     shown = down_through(tab, ghost)
     tab.press("g")

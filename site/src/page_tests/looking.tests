@@ -1,8 +1,8 @@
 // Helpers for page tests, which look at what the GPU drew.
-import shading { vec2 }
-import test_tabs { BrowserTab, css, open_blank_tab, wait }
-import ./paint/stage { Stage, place_of, rise, view_size }
-import ./rules/herd { Dye }
+import test_tabs { BrowserTab, css }
+import ../paint/stage { rise }
+import ../rules/herd { Dye }
+import ./viewer { point_of }
 
 pub data Color { r: Int, g: Int, b: Int }
 
@@ -26,48 +26,6 @@ pub fn Color.is_dyed(self, dye: Dye) -> Bool {
   }
 }
 
-// Opens the page paused at its first tick, with column 15 in the middle. Shaders run in software
-// here, so the window is small and its frames are few.
-pub fn open_valley(has_touch_screen: Bool = false) -> BrowserTab {
-  tab = open_undrawn(has_touch_screen: has_touch_screen)
-  skip(tab, 0s)
-  tab
-}
-
-// The same, for a test that only reads text, and so needn't wait for any shader.
-pub fn open_undrawn(has_touch_screen: Bool = false) -> BrowserTab {
-  tab = open_blank_tab()
-  if has_touch_screen { tab.add_touch_screen() }
-  tab.add_gpu()
-  tab.set_gpu_drawing(false)
-  tab.set_reduced_motion(true)
-  tab.resize(940, 665)
-  tab.set_frame_rate(10)
-  tab.visit("/")
-  tab.type("Place in the valley", "14")
-  tab.type("Place in the valley", "15")
-  wait(400ms)
-  tab
-}
-
-// Lets time pass, and only draws the end of it.
-pub fn skip(tab: BrowserTab, time: Duration) {
-  tab.set_gpu_drawing(false)
-  wait(time)
-  tab.set_gpu_drawing(true)
-  wait(200ms)
-}
-
-// Where a site on the ground is on the canvas, or a point that's `height` above it.
-pub fn point_of(tab: BrowserTab, column: F32, row: F32, height: F32 = 0) -> (F64, F64) {
-  box = tab.bounding_box(css(".painting"))
-  size = vec2(F32(box.width), F32(box.height))
-  center = tab.value("Place in the valley").to_int() else panic("a slider has a number")
-  camera = Stage { center: F32(center), size: view_size(size.x / size.y) }.camera()
-  at = (place_of(vec2(column, row)) - vec2(0, height) - camera.top_left) / camera.size * size
-  (F64(at.x), F64(at.y))
-}
-
 // A point in the sky, measured across from the middle of the view and up from its horizon.
 pub fn color_in_sky(tab: BrowserTab, across: F32, altitude: F32) -> Color {
   color_on(tab, 15 + across, 0, altitude + 15 * 0.085 - rise(15 + across))
@@ -84,26 +42,6 @@ pub fn color_on_ribbon(tab: BrowserTab, column: F32, row: F32) -> Color {
   box = tab.bounding_box(ribbon)
   found = tab.color_at(ribbon, F64(column) / 96.0 * box.width, F64(row) / 12.0 * box.height)
   Color { r: found.r, g: found.g, b: found.b }
-}
-
-// The pointer goes down and up between two frames.
-pub fn dab_once(tab: BrowserTab, column: F32, row: F32) {
-  (x, y) = point_of(tab, column, row)
-  tab.point_at(css(".painting"), x, y)
-  tab.pointer_down()
-  tab.pointer_up()
-  tab.hover(css("h1"))
-}
-
-// Holds the brush down for a second, and waits for the air to clear.
-pub fn brush(tab: BrowserTab, column: F32, row: F32) {
-  (x, y) = point_of(tab, column, row)
-  tab.set_gpu_drawing(false)
-  tab.point_at(css(".painting"), x, y)
-  tab.pointer_down()
-  wait(1s)
-  tab.pointer_up()
-  skip(tab, 1s)
 }
 
 // The three bands have 11 rows each, counted from 0 to 32.
