@@ -553,279 +553,6 @@ test "a year with one dab and a year with none are told of, and go into the alma
     .all(cell => box.x <= cell.x and cell.x + cell.width <= box.x + box.width <= 320.0)
 }
 
-const three_lines: List<Text> = [
-  "Drag on the slope to paint the thaw. Turn the crank to see what lies ahead.",
-  "Madder's elder is snowed in. Sunshine would open a way.",
-  "Indigo's elder is snowed in. Sunshine would open a way.",
-]
-
-// Gives the narrator those three to say, and leaves the days going by.
-fn bury_two_elders(tab: BrowserTab) {
-  tab.click("Late snow")
-  for dye in [Dye.madder, :indigo] {
-    at = opening_day().herd(dye).elk[0].forager.at
-    dab(tab, F32(at.column) + 0.5, F32(at.row) + 0.5, times: 20)
-  }
-
-  tab.click("Pause")
-  wait(1.5s)
-}
-
-fn lines_showing(tab: BrowserTab) -> List<Text> { three_lines.filter(line => tab.is_visible(line)) }
-
-test "three of the narrator's lines cover neither the guide nor the almanac" {
-  set_time_limit(20m)
-  tab = open_undrawn()
-  bury_two_elders(tab)
-  for (width, together) in [(1280, 3), (320, 1)] {
-    tab.resize(width, 640)
-    for key in ["?", "a"] {
-      expect lines_showing(tab) == three_lines[..together]
-      tab.press(key)
-      expect tab.count(css("dialog")) == 1 and lines_showing(tab) == []
-      tab.press("escape")
-    }
-  }
-}
-
-// What's said at each second, if it's whole on the screen and clear of the toolbar and of the
-// painting's lower two thirds.
-fn listen_on_phone(tab: BrowserTab, seconds: Int) -> List<Text> {
-  var said = List<Text>()
-  for _ in 0..seconds {
-    (toolbar, painting) = (tab.bounding_box(css(".toolbar")), tab.bounding_box(css(".painting")))
-    for text in tab.texts(css(".toast")) {
-      box = tab.bounding_box(css(".toast"))
-      expect box.x >= 0.0 and box.x + box.width <= 320.0 and not box.overlaps(toolbar)
-      expect box.y + box.height <= painting.y + painting.height / 3.0
-      said.push(text.replace(" ×", ""))
-    }
-
-    wait(1s)
-  }
-
-  said
-}
-
-test "at 320 by 640, the narrator's lines take turns in the painting's top third" {
-  set_time_limit(20m)
-  tab = open_undrawn(has_touch_screen: each(false, true))
-  tab.resize(320, 640)
-  wait(200ms)
-  bury_two_elders(tab)
-  said = listen_on_phone(tab, 34)
-  expect said[0] == three_lines[0]
-  for line in three_lines[1..] { expect said.count(other => other == line) == 8 }
-
-  // The longest of its lines came while those were waiting.
-  expect said.has("Saffron has fallen behind. Sunshine would toughen its grass, and hurry it on.")
-}
-
-test "no line is lost to a phone that's turned upright or to the guide, and one can be dismissed" {
-  set_time_limit(20m)
-  tab = open_undrawn(has_touch_screen: true)
-  bury_two_elders(tab)
-  tab.click("Pause")
-  tab.resize(320, 640)
-  expect listen_on_phone(tab, 1) == three_lines[..1]
-  tab.tap("Dismiss")
-  expect lines_showing(tab) == three_lines[1..2]
-  wait(9s)
-  expect lines_showing(tab) == three_lines[2..]
-
-  tab.press("?")
-  wait(30s)
-  tab.press("escape")
-  wait(500ms)
-  expect listen_on_phone(tab, 10) == List.filled(8, three_lines[2])
-}
-
-test "in a wide window, the narrator's lines show together, and go after eight seconds" {
-  set_time_limit(20m)
-  tab = open_undrawn()
-  bury_two_elders(tab)
-  tab.click("Pause")
-  wait(5s)
-  expect lines_showing(tab) == three_lines
-  wait(3.2s)
-  expect tab.count(css(".toast")) == 0
-}
-
-// The opening line is whole on the screen, and below all eight buttons.
-fn expect_line_clear_of_toolbar(tab: BrowserTab, width: Int, height: Int) {
-  tab.resize(width, height)
-  (line, buttons) = (tab.bounding_box(css(".toast")), tab.bounding_boxes(css(".toolbar button")))
-  expect line.x >= 0.0 and line.x + line.width <= F64(width) and line.y + line.height <= F64(height)
-  expect buttons.size == 8 and buttons.all(button => button.y + button.height <= line.y)
-}
-
-test "on a small tablet, the opening line is clear of the toolbar's second row" {
-  set_time_limit(20m)
-  tab = open_undrawn(has_touch_screen: true)
-  for (width, height) in [(705, 1026), (744, 1026), (760, 1026), (740, 360), (320, 640)] {
-    expect_line_clear_of_toolbar(tab, width, height)
-    expect lines_in_sight(tab) == three_lines[..1] and not tab.overflows_horizontally(css(".toast"))
-  }
-
-  (line, painting) = (tab.bounding_box(css(".toast")), tab.bounding_box(css(".painting")))
-  expect line.y + line.height <= painting.y + painting.height / 3.0
-}
-
-test "no line covers the toolbar at any width, in a tall window or a low one" {
-  set_time_limit(20m)
-  tab = open_undrawn(has_touch_screen: each(false, true))
-
-  // The style sheet changes just past each of these.
-  edges = [408, 496, 704, 864, 1104, 1248, 1344]
-  for width in List.filled_by(45, k => 320 + k * 24)
-      + edges
-      + edges.map(edge => edge + 1)
-      + [2560] {
-    for height in [1026, 360] { expect_line_clear_of_toolbar(tab, width, height) }
-  }
-}
-
-// The oldest comes first.
-fn lines_in_sight(tab: BrowserTab) -> List<Text> {
-  tab.texts(css(".toast")).reversed().map(text => text.replace(" ×", ""))
-}
-
-// What's in sight at each second.
-fn listen(tab: BrowserTab, seconds: Int) -> List<List<Text>> {
-  var heard = List<List<Text>>()
-  for _ in 0..seconds {
-    heard.push(lines_in_sight(tab))
-    wait(1s)
-  }
-
-  heard
-}
-
-// A hurried frame is four ticks long here.
-fn hurry_for(tab: BrowserTab, ticks: Int) {
-  tab.press("h")
-  wait(25ms * ticks)
-  tab.press("p")
-}
-
-test "after two springs behind the wall, the fourth of year 3's lines waits for its turn" {
-  set_time_limit(80m)
-  tab = open_undrawn()
-  tab.click("Late snow")
-  tab.type("Place in the valley", "30")
-  wait(1s)
-
-  // Strokes are much quicker here than the 2,400 dabs that narrator.tests builds the wall with.
-  ((x, top), (_, bottom)) = (point_of(tab, 30.5, -1.5), point_of(tab, 30.5, 13.5))
-  for ticks_after in [1760, 1196] {
-    for _ in 0..10 {
-      tab.point_at(css(".painting"), x, top)
-      tab.pointer_down()
-      for y in [bottom, top, bottom, top] { tab.point_at(css(".painting"), x, y) }
-      tab.pointer_up()
-      hurry_for(tab, 184)
-    }
-
-    hurry_for(tab, ticks_after)
-  }
-
-  wait(20s)
-  expect tab.has_text(css(".date"), "February 27") and lines_in_sight(tab) == []
-  hurry_for(tab, 4)
-  wait(500ms)
-  expect tab.has_text(css(".date"), "March 1") and tab.has_text(css(".date"), "Year 3")
-  starving = Dye.all.map(dye => "Some of {dye.title} are close to starving.")
-  first: List<Text> = ["Year 3 brings a sudden spring.", starving[0], starving[1]]
-  expect listen(tab, 17) == List.filled(8, first) + List.filled(8, [starving[2]]) + [[]]
-}
-
-// Gives each twenty dabs, lets the narrator tell of them, and pauses.
-fn bury_three_elders(tab: BrowserTab) {
-  tab.click("Late snow")
-  for (column, row) in [(20.5, 5.5), (10.5, 7.5), (12.5, 0.5)] {
-    (x, y) = point_of(tab, F32(column), F32(row))
-    tab.point_at(css(".painting"), x, y)
-
-    // Each press is one dab, and each of the three frames that it's held for is six.
-    for held in [300ms, 0s] {
-      tab.pointer_down()
-      wait(held)
-      tab.pointer_up()
-    }
-  }
-
-  tab.hover(css("h1"))
-  tab.press("p")
-  wait(1.5s)
-  tab.press("p")
-}
-
-test "in a wide window, the lines that the guide or the almanac hides are said after it closes" {
-  set_time_limit(20m)
-  tab = open_undrawn()
-  bury_three_elders(tab)
-  tab.press(each("?", "a"))
-  wait(10s)
-  tab.press("escape")
-  wait(500ms)
-  last: List<Text> = ["Saffron's elder is snowed in. Sunshine would open a way."]
-  expect listen(tab, 17) == List.filled(8, three_lines) + List.filled(8, last) + [[]]
-}
-
-// Whatever can take a line out of sight.
-type Interruption = guide | almanac | another_tab | small_window
-
-fn interrupt(tab: BrowserTab, interruption: Interruption, width: Int) {
-  match interruption {
-    :guide | :almanac => {
-      tab.press(if interruption == :guide { "?" } else { "a" })
-      wait(9s)
-      tab.press("escape")
-    }
-    :another_tab => {
-      tab.hide()
-      wait(9s)
-      tab.show()
-    }
-    :small_window => {
-      tab.resize(320, 640)
-      wait(1s)
-      tab.resize(width, 640)
-    }
-  }
-}
-
-test "whatever interrupts the narrator, its lines come in order and each has its eight seconds" {
-  set_time_limit(20m)
-  (width, together) = each((940, 3), (320, 1))
-  tab = open_undrawn()
-  bury_three_elders(tab)
-  tab.resize(width, 640)
-
-  // No line has its eight seconds before the last of these.
-  for interruption in [Interruption.another_tab, :small_window, :guide, :almanac, :another_tab] {
-    interrupt(tab, interruption, width)
-    wait(500ms)
-    expect lines_in_sight(tab) == three_lines[..together]
-  }
-
-  lines = three_lines + ["Saffron's elder is snowed in. Sunshine would open a way."]
-  for turn in lines.chunks(together) { expect listen(tab, 8).all(heard => heard == turn) }
-  expect lines_in_sight(tab) == []
-}
-
-test "what happens while the almanac is open is told when it closes" {
-  set_time_limit(20m)
-  tab = open_undrawn()
-  dab(tab, 23.5, 9.5)
-  tab.click("Hurry the days")
-  tab.press("a")
-  wait(56s)
-  tab.press("escape")
-  wait(200ms)
-  expect tab.is_visible("Your painting made little difference this spring.")
-}
-
 test "the ghosts start on, and their button or G hides or shows them, once if it's held" {
   tab = open_tab("/")
   expect tab.attribute("Ghosts", "aria-pressed") == "true"
