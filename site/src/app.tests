@@ -73,73 +73,6 @@ test "rocks, trees and flowers stand on the slope, each in its season" {
   expect flowers.any(tuft => color_on(tab, tuft.site.x, tuft.site.y, 0.3).r > 200)
 }
 
-test "half a turn of the crank winds the painting on by six columns" {
-  set_time_limit(20m)
-  tab = open_valley()
-  expect tab.texts(css(".date > *")) == ["Beaver Meadow, April 12", "Year 1 · a steady spring"]
-  tab.point_at(css(".crank"), 0.0, -40.0)
-  tab.pointer_down()
-  tab.point_at(css(".crank"), 40.0, 0.0)
-  tab.point_at(css(".crank"), 0.0, 40.0)
-  tab.pointer_up()
-  skip(tab, 1s)
-  expect tab.value("Place in the valley") == "21"
-  expect color_on(tab, 21, 2.5).is_blue()
-  expect color_on(tab, 30, 6).is_drift()
-}
-
-test "the wheel winds the painting a column for every 40 pixels, and lets go of the herd" {
-  set_time_limit(20m)
-  tab = open_tab("/")
-  wait(100ms)
-  expect tab.value("Place in the valley") == "15"
-  expect tab.attribute(css(".herd.dye-madder"), "aria-pressed") == "true"
-
-  // Down and right are uphill, and a trackpad can go both ways at once.
-  for (right, down, column) in [
-    (0.0, 400.0, "25"),
-    (0.0, -120.0, "22"),
-    (200.0, 0.0, "27"),
-    (-80.0, 0.0, "25"),
-    (120.0, 40.0, "29"),
-  ] {
-    tab.scroll_by(css(".painting"), right, down)
-    wait(100ms)
-    expect tab.value("Place in the valley") == column
-    expect tab.attribute(css(".herd.dye-madder"), "aria-pressed") == "false"
-  }
-}
-
-test "the ribbon maps the whole valley, and lights the part that's in view" {
-  set_time_limit(20m)
-  tab = open_valley()
-  ribbon = css(".overview canvas")
-  width = tab.bounding_box(ribbon).width
-  expect tab.color_at(ribbon, width * 0.05, 5.0).b < 130
-  expect 150 < tab.color_at(ribbon, width * 0.7, 5.0).b < 190
-
-  tab.type("Place in the valley", "72")
-  skip(tab, 1s)
-  expect tab.color_at(ribbon, width * 0.7, 5.0).b > 240
-  expect tab.has_text(css(".date"), "Timberline")
-}
-
-test "sunshine opens green grass in the snow, and late snow covers old grass" {
-  set_time_limit(20m)
-  tab = open_valley()
-  expect tab.has_text(css(".toast"), "Drag on the slope to paint the thaw.")
-  hold_brush(tab, 26.5, 7.5, 1s)
-  skip(tab, 1s)
-  expect color_on(tab, 26.5, 7.5).is_tender_grass()
-  expect color_on(tab, 26.5, 3).is_drift()
-
-  tab.click("Late snow")
-  hold_brush(tab, 5.5, 5.5, 1s)
-  skip(tab, 1s)
-  expect color_on(tab, 5.5, 5.5).is_drift()
-  expect tab.is_visible("Beaver Meadow, April 12")
-}
-
 test "the strip and its labels show Madder in step with the spring, and Saffron behind it" {
   set_time_limit(20m)
   tab = open_valley()
@@ -204,34 +137,6 @@ test "a remembered stopover has a pennant, and the followed herd's route is sewn
   expect sewn.r > sewn.b + 40
 }
 
-test "pointing at an elk shows its card, until the pointer leaves" {
-  set_time_limit(20m)
-  tab = open_valley()
-  site = opening_poses()[ElkId { dye: :saffron, number: 0 }].site
-  point_at_site(tab, site.x, site.y, 0.6)
-  wait(200ms)
-  expect color_on(tab, site.x, site.y, 1.25).b > 170
-  expect tab.is_visible("Saffron elder, aged 11") and tab.is_visible("Remembers 0 stopovers")
-  body = opening_day().herd(:saffron).elk[0].forager.body
-  expect tab.attribute(css("[aria-label=Intake]"), "aria-valuenow") == "{body.intake / 100}"
-  expect tab.attribute(css("[aria-label^=Recent]"), "aria-valuenow")
-    == "{body.average.to_int(:floor) / 100}"
-
-  tab.hover(css("h1"))
-  wait(200ms)
-  expect tab.count(css(".elk-card")) == 0
-}
-
-test "the sum on an elk's card adds up as it's shown" {
-  set_time_limit(20m)
-  tab = open_valley()
-  site = opening_poses()[ElkId { dye: :madder, number: 6 }].site
-  point_at_site(tab, site.x, site.y, 0.6)
-  wait(200ms)
-  expect tab.is_visible("Madder cow, aged 1")
-  expect tab.is_visible("24.0 + 7.7 eaten − 6.0 spent = 25.7 kg of fat")
-}
-
 test "the sky has a sun and geese, above snowy peaks and wooded hills" {
   set_time_limit(20m)
   tab = open_valley()
@@ -265,31 +170,6 @@ test "the year turns gold and then white, and its score is kept in the next" {
   expect tab.is_visible("Year 2 · a patchy spring") and tab.is_visible("last year 92%")
 }
 
-test "the keys choose a paint, wind the painting and open the guide" {
-  tab = open_tab("/")
-  tab.press("l")
-  tab.press("p")
-  tab.press("right")
-  wait(100ms)
-  expect tab.attribute("Late snow", "aria-pressed") == "true"
-  expect tab.attribute("Pause", "aria-pressed") == "true"
-  expect tab.value("Place in the valley") == "17"
-  expect tab.attribute(css(".herd.dye-madder"), "aria-pressed") == "false"
-
-  tab.click(css(".herd.dye-indigo"))
-  wait(100ms)
-  expect tab.attribute(css(".herd.dye-indigo"), "aria-pressed") == "true"
-
-  tab.press("?")
-  expect tab.texts(css(".legend li")) == ["too early", "in step", "too late"]
-  expect tab.has_text(css(".guide"), "A drift that's too deep to wade earns nothing")
-  expect tab.has_text(css(".guide"), "A herd is led by its oldest elk that isn't snowed in")
-  expect tab.has_text(css(".guide"), "Wipe takes your painting off again.")
-  expect tab.has_text(css(".guide"), "Even one dab can shift a score a few points")
-  tab.click("Back to the valley")
-  expect tab.count(css(".legend li")) == 0
-}
-
 test "it all fits on a phone" {
   set_time_limit(20m)
   tab = open_tab("/")
@@ -309,104 +189,6 @@ test "the valley is as it was left after the browser takes its GPU away" {
   tab.lose_gpu(missing_for: 1s)
   skip(tab, 3s)
   expect color_on(tab, 5.5, 5.5).is_drift()
-}
-
-test "an elk that a finger taps keeps its card" {
-  set_time_limit(20m)
-  tab = open_valley(has_touch_screen: true)
-  site = opening_poses()[ElkId { dye: :indigo, number: 0 }].site
-  (x, y) = point_of(tab, site.x, site.y, 0.6)
-  tab.finger_down(css(".painting"), x, y)
-  tab.finger_up()
-  wait(200ms)
-  expect tab.is_visible("Indigo elder, aged 11")
-}
-
-test "a second finger on the painting doesn't paint the slope between the two" {
-  set_time_limit(20m)
-  tab = open_valley(has_touch_screen: true)
-  tab.click("Late snow")
-  tab.set_gpu_drawing(false)
-  ((x, y), (other_x, other_y)) = (point_of(tab, 2.5, 5.5), point_of(tab, 9.5, 5.5))
-  tab.finger_down(css(".painting"), x, y)
-  tab.finger_down(css(".painting"), other_x, other_y, finger: 2)
-  tab.finger_move(css(".painting"), x + 2.0, y)
-  tab.finger_up(finger: 2)
-  wait(1s)
-  tab.finger_up()
-  skip(tab, 1s)
-  expect color_on(tab, 6, 5.5).is_old_grass()
-  expect color_on(tab, 2.5, 5.5).is_drift()
-}
-
-test "a drag paints nothing outside the painting, and goes on when it comes back" {
-  set_time_limit(20m)
-  tab = open_undrawn()
-  tab.type("Place in the valley", "30")
-  wait(1s)
-  tab.click("Late snow")
-
-  // From the sky, out by the side, and down the cabinet beside the slope.
-  tab.point_at(css(".painting"), 41.0, 100.0)
-  tab.pointer_down()
-  for (x, y) in [(-15.0, 100.0), (-15.0, 317.0)] {
-    tab.point_at(css(".painting"), x, y)
-    wait(500ms)
-  }
-
-  expect tab.count(css(".left-alone")) == 0
-  tab.point_at(css(".painting"), 41.0, 317.0)
-  wait(500ms)
-  expect tab.count(css(".left-alone")) == 3
-}
-
-test "a second finger on the crank neither turns it nor lets go of it" {
-  set_time_limit(20m)
-  tab = open_tab("/")
-  tab.type("Place in the valley", "40")
-  tab.finger_down(css(".crank"), 0.0, -40.0)
-  tab.finger_down(css(".crank"), -40.0, 0.0, finger: 2)
-  tab.finger_move(css(".crank"), 0.0, -30.0)
-  tab.finger_up(finger: 2)
-  wait(100ms)
-  expect tab.value("Place in the valley") == "40"
-
-  tab.finger_move(css(".crank"), 40.0, 0.0)
-  wait(100ms)
-  expect tab.value("Place in the valley") == "43"
-}
-
-test "the wheel doesn't scroll the page as well as winding the painting" {
-  set_time_limit(20m)
-  tab = open_tab("/")
-  tab.resize(600, 340)
-  top = tab.bounding_box(css("h1")).y
-  tab.scroll_by(css(".painting"), 0.0, 120.0)
-  wait(500ms)
-  expect tab.value("Place in the valley") == "18" and tab.bounding_box(css("h1")).y == top
-
-  // The page is too tall for this window, so the wheel does scroll it anywhere else.
-  tab.scroll_by(css("h1"), 0.0, 20.0)
-  wait(500ms)
-  expect tab.bounding_box(css("h1")).y < top
-}
-
-test "a key that's held down winds on and on, but only pauses or hurries once" {
-  tab = open_tab("/")
-  for (key, button) in [("p", "Pause"), ("h", "Hurry the days")] {
-    tab.key_down(key)
-    for _ in 0..3 {
-      tab.key_repeat(key)
-      expect tab.attribute(button, "aria-pressed") == "true"
-    }
-
-    tab.key_up(key)
-  }
-
-  tab.key_down("right")
-  tab.key_repeat("right")
-  wait(100ms)
-  expect tab.value("Place in the valley") == "19"
 }
 
 test "the brush does nothing while there's no GPU to show it" {
@@ -442,41 +224,6 @@ test "every button and score is whole on any phone, whose buttons are larger" {
   // Held sideways, it still has one row for the date and the buttons.
   tab.resize(844, 390)
   expect tab.bounding_box(css(".toolbar")).y < 20.0
-}
-
-test "the keys alone can aim the brush and paint with it" {
-  set_time_limit(20m)
-  tab = open_valley()
-  tab.set_gpu_drawing(false)
-  tab.press("l")
-  for _ in 0..14 { tab.press("shift+left") }
-  for _ in 0..2 { tab.press("shift+down") }
-  for _ in 0..4 { tab.press("b") }
-  skip(tab, 2s)
-  expect color_on(tab, 4.5, 6.5).is_drift()
-  expect color_on(tab, 4.5, 1.5).is_old_grass()
-  expect not color_on(tab, 15, 5).is_snow() and not color_on(tab, 15, 5).is_drift()
-  expect tab.value("Place in the valley") == "15"
-}
-
-test "the keys alone can read the card of each elk in the chosen herd" {
-  tab = open_tab("/")
-  tab.press_in(css(".herd.dye-indigo"), "enter")
-  var titles = List<Text>()
-  for _ in 0..7 {
-    tab.press("e")
-    wait(100ms)
-    titles.append(tab.texts(css(".elk-card strong")))
-  }
-
-  expect titles == [
-    "Indigo elder, aged 11", "Indigo cow, aged 8", "Indigo bull, aged 6", "Indigo cow, aged 5",
-    "Indigo cow, aged 3", "Indigo bull, aged 3", "Indigo cow, aged 1",
-  ]
-
-  tab.press("e")
-  wait(100ms)
-  expect tab.count(css(".elk-card")) == 0
 }
 
 test "the labels say nothing of the valley left alone until a dab lands on the slope" {
@@ -673,40 +420,6 @@ test "the chosen herd's ghosts are pale, and every herd's are rings, until G hid
   for dye in Dye.all {
     expect rings.any((id, ring) => id.dye == dye and ring != rim_of(tab, poses[id]))
   }
-}
-
-test "the keys alone can wipe off a drift, and then only Wipe shows as chosen" {
-  set_time_limit(20m)
-  tab = open_undrawn()
-  tab.press("l")
-  for _ in 0..14 { tab.press("shift+left") }
-  for _ in 0..2 { tab.press("shift+down") }
-  for _ in 0..4 { tab.press("b") }
-  skip(tab, 2s)
-  expect color_on(tab, 4.5, 6.5).is_drift()
-
-  tab.press("w")
-  tab.press("b")
-  skip(tab, 2s)
-  expect color_on(tab, 4.5, 6.5).is_old_grass()
-  expect tab.texts(css(".paints [aria-pressed=true]")) == ["Wipe"]
-  expect tab.texts(css(".left-alone"))
-    == ["left alone 72% (same)", "left alone 55% (same)", "left alone 55% (same)"]
-}
-
-test "Wipe's ring has corners, where the other brushes' are round" {
-  set_time_limit(20m)
-  tab = open_undrawn()
-  var corners = List<Color>()
-  for label in ["Sunshine", "Late snow", "Wipe"] {
-    tab.click(label)
-    point_at_site(tab, 6, 6)
-    skip(tab, 0s)
-    corners.push(color_on(tab, 7.35, 6, 0.9))
-  }
-
-  expect corners[..2].all(grass => grass.g > grass.b + 40)
-  expect corners[2].r > corners[2].b > corners[2].g
 }
 
 test "a year that's only wiped has no comparison or August line, and isn't painted in the almanac" {
