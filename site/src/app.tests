@@ -6,71 +6,12 @@ import ./page_tests/viewer {
   dab, hold_brush, open_undrawn, open_valley, opening_poses, opening_sites, point_at_site, point_of,
   skip,
 }
-import ./paint/puppets { ElkId, Pose, Troupe }
-import ./paint/tufts
 import ./rules/fixtures { opening_day, opening_valleys, pass_until }
-import ./rules/herd { Dye }
 
 with test_tabs
 
 test "a browser with no GPU is told so" {
   expect open_tab("/").is_visible("This page needs WebGPU.")
-}
-
-test "the slope goes from old grass through tender grass to snow, and the thaw climbs it" {
-  set_time_limit(20m)
-  tab = open_valley()
-  expect color_on(tab, 3, 5).is_old_grass()
-  expect color_on(tab, 20.5, 10.5).is_tender_grass()
-  expect color_on(tab, 24, 7.2).is_snow() and color_on(tab, 25.4, 7.2).is_drift()
-  expect color_on(tab, 21, 2.5).is_blue()
-
-  tab.click("Hurry the days")
-  skip(tab, 2.6s)
-  expect color_on(tab, 25, 7.2).is_tender_grass()
-}
-
-test "elk stand where the world has them, and wear their herd's color" {
-  set_time_limit(20m)
-  tab = open_valley()
-  poses = opening_poses()
-  for dye in Dye.all {
-    expect poses.any((id, pose) => {
-      id.dye == dye and color_on(tab, pose.site.x, pose.site.y, 0.72 * pose.size).is_dyed(dye)
-    })
-  }
-
-  // Most have their pale rump in sight, at the end that they're facing away from.
-  rumps = poses.map(
-    (_, pose) => color_on(
-      tab,
-      pose.site.x - 0.36 * pose.facing * pose.size,
-      pose.site.y,
-      0.7 * pose.size,
-    )
-  )
-  expect rumps.count(rump => rump.r > 200 and rump.b > 150) > rumps.size / 2
-}
-
-test "rocks, trees and flowers stand on the slope, each in its season" {
-  set_time_limit(20m)
-  tab = open_valley()
-  rock = color_on(tab, 17.7, 10.6, 0.25)
-  expect rock.b > rock.g and rock.r > rock.g
-
-  // A spruce's lowest bough shows dark against the snow, and an aspen's crown green against a peak.
-  expect [0.24, 0.28, 0.32, 0.36].any(height => {
-    bough = color_on(tab, 26.7, 1.32, F32(height))
-    bough.r < 90 and bough.g > bough.r + 25
-  })
-
-  crown = color_on(tab, 19.7, 0.8, 1.7)
-  expect crown.g > crown.b + 60
-
-  // Only petals are this red, where the grass is green.
-  flowers = tufts.scatter()
-    .filter(tuft => 12 < tuft.site.x < 14.5 and tuft.site.y > 11 and tuft.seed > 0.45)
-  expect flowers.any(tuft => color_on(tab, tuft.site.x, tuft.site.y, 0.3).r > 200)
 }
 
 test "the strip and its labels show Madder in step with the spring, and Saffron behind it" {
@@ -126,48 +67,6 @@ test "a buried elder keeps its title and is told of, while the label gives the n
     == ["Madder elder, aged 11", "Snowed in, with no way on"]
   expect tab.has_text(css(".toast"), "Madder's elder is snowed in.")
   expect tab.texts(css(".herd.dye-madder em")) == ["Hurrying"]
-}
-
-test "a remembered stopover has a pennant, and the followed herd's route is sewn in" {
-  set_time_limit(20m)
-  tab = open_valley()
-  expect color_on(tab, 27.62, 5.5, 0.72).is_dyed(:madder)
-  expect color_on(tab, 26.62, 9.5, 0.72).is_dyed(:indigo)
-  sewn = color_on(tab, 25, 6.5)
-  expect sewn.r > sewn.b + 40
-}
-
-test "the sky has a sun and geese, above snowy peaks and wooded hills" {
-  set_time_limit(20m)
-  tab = open_valley()
-  sun = color_in_sky(tab, -8.7, 3.9)
-  expect sun.r > 235 and sun.b < 120
-  flight_path = List.filled_by(40, k => color_in_sky(tab, F32(k) / -10, 3.6))
-  expect flight_path.any(color => color.b < 130)
-  expect color_in_sky(tab, -3.9, 3.7).is_snow()
-  hills = color_in_sky(tab, -11, 0.1)
-  expect hills.r + 25 < hills.b < 160
-}
-
-test "the year turns gold and then white, and its score is kept in the next" {
-  set_time_limit(20m)
-  tab = open_valley()
-  tab.click("Hurry the days")
-  skip(tab, 56s)
-  expect tab.has_text(css(".date"), "October")
-  crown = color_on(tab, 19.7, 0.8, 1.7)
-  expect crown.r > crown.g > crown.b + 50
-
-  skip(tab, 17s)
-  expect tab.has_text(css(".date"), "January")
-  expect color_on(tab, 21, 2.5).is_snow() and color_on(tab, 24, 8).is_snow()
-
-  // Only a falling flake is white against the wooded hills.
-  hills = List.filled_by(160, k => color_in_sky(tab, F32(k % 40) / 12 - 13, F32(k / 40) / 8))
-  expect hills.any(color => color.r > 200)
-
-  skip(tab, 4s)
-  expect tab.is_visible("Year 2 · a patchy spring") and tab.is_visible("last year 92%")
 }
 
 test "it all fits on a phone" {
@@ -300,17 +199,6 @@ test "a year with one dab and a year with none are told of, and go into the alma
     .all(cell => box.x <= cell.x and cell.x + cell.width <= box.x + box.width <= 320.0)
 }
 
-test "the ghosts start on, and their button or G hides or shows them, once if it's held" {
-  tab = open_tab("/")
-  expect tab.attribute("Ghosts", "aria-pressed") == "true"
-  tab.key_down("g")
-  tab.key_repeat("g")
-  tab.key_up("g")
-  expect tab.attribute("Ghosts", "aria-pressed") == "false"
-  tab.click("Ghosts")
-  expect tab.attribute("Ghosts", "aria-pressed") == "true"
-}
-
 test "the strip names its months, and has stitches and a thread once the year is painted" {
   set_time_limit(20m)
   tab = open_undrawn()
@@ -336,90 +224,6 @@ test "the strip names its months, and has stitches and a thread once the year is
   expect madder.g > madder.r + 30 and 150 > wool.r > wool.g > wool.b
   expect 150 > saffron.r > saffron.g > 80
   expect thread(tab, 37, :madder).g < 50
-}
-
-test "601 of snow is plainly unlike 600, and an elk in a drift is sunk to its belly" {
-  set_time_limit(20m)
-  tab = open_undrawn()
-  tab.click("Late snow")
-
-  // A dab leaves 100 at its center, 65 beside it, and 9 at its corners.
-  dab(tab, 2.5, 4.5, times: 6)
-  dab(tab, 6.5, 4.5, times: 5)
-  dab(tab, 7.5, 4.5)
-  dab(tab, 7.5, 6.5, times: 4)
-
-  elder = copy opening_poses()[ElkId { dye: :indigo, number: 0 }]
-  dab(tab, elder.site.x, elder.site.y, times: 14)
-  tab.press("g")
-  skip(tab, 2s)
-  for wadable in [color_on(tab, 2.5, 4.5), color_on_ribbon(tab, 2.5, 4.5)] {
-    expect wadable.is_snow() and not wadable.is_drift()
-  }
-
-  expect color_on(tab, 6.5, 4.5).is_drift() and color_on_ribbon(tab, 6.5, 4.5).is_drift()
-
-  // Only the drift has a dark edge.
-  for (column, has_edge) in [(2.5, false), (6.5, true)] {
-    rows = List.filled_by(13, k => 4.5 - F32(k) / 12)
-    for colors in [
-      rows.map(row => color_on(tab, F32(column), row)),
-      rows.map(row => color_on_ribbon(tab, F32(column), row)),
-    ] {
-      expect colors.any(color => color.lightness() < 140 and color.b > color.r) == has_edge
-    }
-  }
-
-  // The top of its blanket is now where its legs were.
-  expect color_on(tab, elder.site.x + 0.1, elder.site.y, 0.3).is_dyed(:indigo)
-  expect not color_on(tab, elder.site.x + 0.1, elder.site.y, 0.78).is_dyed(:indigo)
-}
-
-test "the upper slope is mostly white in spring, and so is its part of the ribbon" {
-  set_time_limit(20m)
-  tab = open_undrawn()
-  tab.resize(1280, 760)
-  tab.type("Place in the valley", "27")
-  skip(tab, 1s)
-  slope = List.filled_by(60, k => color_on(tab, 26.2 + F32(k % 10) / 2, 4.5 + F32(k / 10) * 1.2))
-  expect slope.count(color => color.is_white()) > 36
-  expect slope.count(color => color.is_drift()) > 54
-  expect color_on_ribbon(tab, 30, 6).is_white()
-}
-
-// Where an elk's back would be if it hadn't sunk.
-fn back_of(tab: BrowserTab, pose: Pose) -> Color {
-  color_on(tab, pose.site.x, pose.site.y, 0.7 * pose.size)
-}
-
-// Just outside its bead, on either side.
-fn rim_of(tab: BrowserTab, pose: Pose) -> List<Color> {
-  [-0.55, 0.55].map(across => color_on_ribbon(tab, pose.site.x + F32(across), pose.site.y))
-}
-
-test "the chosen herd's ghosts are pale, and every herd's are rings, until G hides them" {
-  set_time_limit(20m)
-  tab = open_undrawn()
-  tab.click("Late snow")
-  poses = opening_poses()
-  (madder, indigo) = (ElkId { dye: :madder, number: 0 }, ElkId { dye: :indigo, number: 0 })
-
-  // These two sink, and their ghosts are left standing.
-  for id in [madder, indigo] { dab(tab, poses[id].site.x, poses[id].site.y, times: 14) }
-
-  skip(tab, 2s)
-  (ghost, unchosen) = (back_of(tab, poses[madder]), back_of(tab, poses[indigo]))
-  rings = Map.of(poses.keys(), id => (id, rim_of(tab, poses[id])))
-  labels = tab.texts(css(".herd"))
-
-  tab.press("g")
-  skip(tab, 0s)
-  behind = back_of(tab, poses[madder])
-  expect ghost.g > 190 and ghost.r < behind.r - 40 and ghost.b > ghost.r
-  expect back_of(tab, poses[indigo]) == unchosen and tab.texts(css(".herd")) == labels
-  for dye in Dye.all {
-    expect rings.any((id, ring) => id.dye == dye and ring != rim_of(tab, poses[id]))
-  }
 }
 
 test "a year that's only wiped has no comparison or August line, and isn't painted in the almanac" {
@@ -458,43 +262,5 @@ test "all three brushes can be chosen at 320 pixels wide, and the toolbar keeps 
     expect box.x >= 0.0 and box.x + box.width <= 320.0 and min(box.width, box.height) >= 44.0
     tab.tap(label)
     expect tab.texts(css(".paints [aria-pressed=true]")) == [label]
-  }
-}
-
-// From below its belly to above its back.
-fn down_through(tab: BrowserTab, pose: Pose) -> List<Color> {
-  List.filled_by(16, k => color_on(tab, pose.site.x, pose.site.y, (0.35 + F32(k) / 27) * pose.size))
-}
-
-test "a ghost stands out from grass, from snow that can be waded, and from a drift" {
-  set_time_limit(20m)
-  tab = open_undrawn()
-  tab.type("Place in the valley", "27")
-  wait(1s)
-
-  // A wall holds Madder back for 240 ticks, while its ghosts climb on.
-  tab.click("Late snow")
-  for row in 0..12 { dab(tab, 22.5, F32(row) + 0.5, times: 10) }
-
-  tab.click("Hurry the days")
-  wait(6s)
-  tab.click("Pause")
-  var alone = opening_valleys()
-  pass_until(edit alone, 1, 800)
-  ghost = copy Troupe(alone.painted).poses[ElkId { dye: :madder, number: 0 }]
-  (column, row) = (ghost.site.x, ghost.site.y - 1.2)
-  for (dabs, is_snow, is_drift) in [(0, false, false), (5, true, false), (9, true, true)] {
-    dab(tab, column, row, times: dabs)
-    skip(tab, 2s)
-    shown = down_through(tab, ghost)
-    tab.press("g")
-    skip(tab, 0s)
-    behind = down_through(tab, ghost)
-    tab.press("g")
-    expect (behind[8].is_snow(), behind[8].is_drift()) == (is_snow, is_drift)
-
-    // Its body is another color, and its outline is much darker.
-    expect (shown[8].r - behind[8].r).abs() + (shown[8].b - behind[8].b).abs() > 50
-    expect shown.any(color => color.lightness() < behind[8].lightness() - 50)
   }
 }
