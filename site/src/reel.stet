@@ -63,23 +63,3 @@ fn column_to_follow(herd: Herd, meadow: Meadow, view_width: F32) -> F32? {
   if F32(spread) <= view_width { return herd.middle_column() }
   middle_of((try herd.leader(meadow)).forager.at).x
 }
-
-fn Reel.settle(edit self, view_width: F32) {
-  unmoving = Valley()
-  for _ in 0..900 { @step(unmoving, view_width) }
-}
-
-test "the reel follows a herd until it's cranked, and stops at the painting's ends" {
-  var reel = Reel()
-  reel.settle(13)
-  expect reel.center.is_near(8.5, 0.01)
-
-  reel.wind_by(500)
-  reel.settle(30)
-  expect not reel.is_following and reel.center.is_near(82.6, 0.01)
-
-  // The turns that went past the end don't have to be undone.
-  reel.wind_by(-10)
-  reel.settle(30)
-  expect reel.center.is_near(72.6, 0.01)
-}

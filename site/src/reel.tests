@@ -1,7 +1,7 @@
+import ./rules/fixtures { drifts_around, herd_in_columns }
 import ./rules/forager { Pace }
 import ./rules/grid { Column }
-import ./rules/herd { drifts_around, herd_in_columns }
-import ./rules/valley { new_valley_with, put_herd }
+import ./rules/valley { with_herd, with_meadow }
 
 // These are the narrowest view and the widest.
 type Width = Int where 13 <= it <= 60
@@ -10,6 +10,11 @@ type Width = Int where 13 <= it <= 60
 // stand where they are, and may be snowed in.
 type Part = goes | stands | is_buried
 data Leg { parts: [Part; 4], goal: Column, pace: Pace, is_hurried: Bool }
+
+fn Reel.settle(edit self, view_width: F32) {
+  unmoving = Valley()
+  for _ in 0..900 { @step(unmoving, view_width) }
+}
 
 fn Reel.sees(self, column: Column, width: Width) -> Bool {
   (F32(column) + 0.5 - @center).abs() < F32(width) / 2
@@ -20,7 +25,7 @@ fn expect_herd_followed(width: Width, start: [Column; 4], legs: [Leg]) {
   var reel = Reel(), columns = start, steps_unseen = 0
   for leg in legs {
     buried = [0, 1, 2, 3].filter(place => leg.parts[place] == :is_buried)
-    var valley = new_valley_with(drifts_around(herd_in_columns(columns), buried))
+    var valley = with_meadow(Valley(), drifts_around(herd_in_columns(columns), buried))
     var sixths = 0, steps_rested = 0
     while steps_rested < 600 {
       sixths += if leg.is_hurried { 4 } else { 1 }
@@ -34,7 +39,7 @@ fn expect_herd_followed(width: Width, start: [Column; 4], legs: [Leg]) {
         }
       }
 
-      put_herd(edit valley, herd_in_columns(columns))
+      valley = with_herd(valley, herd_in_columns(columns))
       reel.step(valley, F32(width))
       steps_unseen = if columns.any(column => reel.sees(column, width)) {
         0
@@ -52,6 +57,21 @@ fn expect_herd_followed(width: Width, start: [Column; 4], legs: [Leg]) {
     wanted = 0.5 + if is_too_spread { F32(columns[leader]) } else { middle }
     expect reel.center.is_near(clamp_center(wanted, F32(width)), 0.05)
   }
+}
+
+test "the reel follows a herd until it's cranked, and stops at the painting's ends" {
+  var reel = Reel()
+  reel.settle(13)
+  expect reel.center.is_near(8.5, 0.01)
+
+  reel.wind_by(500)
+  reel.settle(30)
+  expect not reel.is_following and reel.center.is_near(82.6, 0.01)
+
+  // The turns that went past the end don't have to be undone.
+  reel.wind_by(-10)
+  reel.settle(30)
+  expect reel.center.is_near(72.6, 0.01)
 }
 
 test "however a herd splits and runs, it's never unseen for over five seconds, and the view settles" (
@@ -87,8 +107,8 @@ test "a herd that just fits is followed by its middle, and one a column longer b
 }
 
 test "the view glides to a herd at the valley's far end, and needn't give chase" {
-  var valley = Valley(), reel = Reel(), target: F32 = 15
-  put_herd(edit valley, herd_in_columns([90, 91, 92, 93]))
+  valley = with_herd(Valley(), herd_in_columns([90, 91, 92, 93]))
+  var reel = Reel(), target: F32 = 15
   for _ in 0..600 {
     reel.step(valley, 13)
     target = min(target + (92 - target) * 0.018, 91.1)

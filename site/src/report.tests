@@ -1,10 +1,9 @@
 import ./narrator { Narrator }
 import ./rules/body
 import ./rules/fixtures {
-  bury_madder, lawn, opening_day, opening_valleys, over, paint_wall_until, pass_until, shine_uphill,
-  spots_in,
+  bury_madder, drifts_around, herd_of_four, herd_with_fat, lawn, opening_day, opening_valleys, over,
+  paint_wall_until, pass_until, shine_uphill, spots_in,
 }
-import ./rules/herd { drifts_around, herd_of_four, herd_with_fat }
 import ./rules/patch
 import ./rules/valley { Valley }
 

@@ -1,6 +1,6 @@
 import ../rules/fixtures { grass }
 import ../rules/meadow { Meadow }
-import ../rules/valley { new_valley_with }
+import ../rules/valley { with_meadow }
 
 test "every elk has a puppet that keeps up with it, newborn calves included" {
   var valley = Valley()
@@ -25,7 +25,7 @@ test "every elk has a puppet that keeps up with it, newborn calves included" {
 test "an elk is sunk in 601 of snow, and not in 600" {
   id = ElkId { dye: :madder, number: 0 }
   for (snow, lift) in [(600, 0.0), (601, -0.48)] {
-    troupe = Troupe(new_valley_with(Meadow(_ => grass(500, snow: snow))))
+    troupe = Troupe(with_meadow(Valley(), Meadow(_ => grass(500, snow: snow))))
     expect F64(troupe.poses[id].lift()).is_near(lift, 0.001)
   }
 }

@@ -1,13 +1,23 @@
-// Simple meadows and valleys for other tests to use.
+// Meadows, herds and valleys for other tests to use. The few builders that need a type's private
+// fields, such as `herd_of` and `with_meadow`, are at the top of that type's own tests.
 import ./brush { Center }
 import ./calendar { Tick }
+import ./elk { Elk, with_fat }
 import ./grid { Spot }
+import ./herd { Herd, herd_of }
 import ./meadow { Meadow }
+import ./memory { Stopover }
 import ./patch { Age, Patch, Snow }
 import ./valley { Valley }
 import ./valleys { Valleys }
 
 pub fn spot(column: grid.Column, row: grid.Row) -> Spot { Spot { column, row } }
+
+pub fn spots_in(first: grid.Column, last: grid.Column) -> List<Spot> {
+  List
+    .filled_by(grid.spot_count, index => grid.spot_of(index))
+    .filter(found => first <= found.column <= last)
+}
 
 pub fn over(at: Spot) -> Center { Center { column: at.column, row: at.row } }
 
@@ -21,17 +31,40 @@ pub fn grass(age: Age, snow: Snow = 0) -> Patch {
 // Bare turf from end to end, with grass that's all of one age.
 pub fn lawn(age: Age) -> Meadow { Meadow(_ => grass(age)) }
 
+// Flowering grass, with a drift around each of these elk.
+pub fn drifts_around(herd: Herd, numbers: [Int]) -> Meadow {
+  var field = lawn(1200)
+  for number in numbers {
+    for next in herd.elk[number].forager.at.around() { field.add_snow(next, 1000) }
+  }
+
+  field
+}
+
+// Elk aged 11, 8, 8 and 3, at columns 10, 20, 30 and 40. Only the third remembers a stopover.
+pub fn herd_of_four() -> Herd {
+  herd_of([
+    Elk(0, 11, spot(10, 5)),
+    Elk(1, 8, spot(20, 5)),
+    Elk(2, 8, spot(30, 5), route: [Stopover { at: spot(70, 5), tick: 600 }]),
+    Elk(3, 3, spot(40, 5)),
+  ])
+}
+
+pub fn herd_with_fat(fats: [Int; 4]) -> Herd {
+  herd_of(herd_of_four().elk.map(elk => with_fat(elk, fats[elk.number])))
+}
+
+// The oldest comes first. Each has a row of its own, well clear of a drift around any other.
+pub fn herd_in_columns(columns: [grid.Column; 4]) -> Herd {
+  herd_of(List.filled_by(4, place => Elk(place, 9 - place, spot(columns[place], 1 + place * 3))))
+}
+
 // April 12 of the first year.
 pub fn opening_day() -> Valley {
   var valley = Valley()
   for _ in 0..560 { valley.pass_tick() }
   valley
-}
-
-pub fn spots_in(first: grid.Column, last: grid.Column) -> List<Spot> {
-  List
-    .filled_by(grid.spot_count, index => grid.spot_of(index))
-    .filter(found => first <= found.column <= last)
 }
 
 // Brushes the deepest of drifts right across the valley, where Madder is on the opening day.

@@ -1,7 +1,12 @@
 import ./elk { with_fat }
-import ./fixtures { lawn, spot }
+import ./fixtures { drifts_around, herd_of_four, lawn, spot }
 import ./grid
 import ./patch
+
+// Madder, with just these elk, whose numbers have to count up from 0.
+pub fn herd_of(take elk: List<Elk>) -> Herd {
+  Herd { dye: :madder, tally: Tally { began: elk.size }, next_number: elk.size, elk }
+}
 
 fn live_through(edit herd: Herd, age: patch.Age, ticks: Int) {
   var field = lawn(age)
@@ -9,6 +14,13 @@ fn live_through(edit herd: Herd, age: patch.Age, ticks: Int) {
     for index in 0..grid.spot_count { field.regrow(grid.spot_of(index)) }
     herd.pass_tick(edit field, herd.elk.map(elk => elk.errand.goal), tick % calendar.ticks_per_year)
   }
+}
+
+fn mood_of_youngest(buried: [Int]) -> instinct.Mood {
+  var herd = herd_of_four()
+  var field = drifts_around(herd, buried)
+  while not herd.elk[3].forager.is_moving() { herd.pass_tick(edit field, [], 600) }
+  herd.elk[3].errand.mood
 }
 
 test "cows calve on the first of June if they've fed well, and not otherwise" {
@@ -65,26 +77,6 @@ test "the elk that are free go on just as if those that are snowed in weren't th
   }
 }
 
-// Elk aged 11, 8, 8 and 3, at columns 10, 20, 30 and 40. Only the third remembers a stopover.
-pub fn herd_of_four() -> Herd {
-  var herd = Herd { dye: :madder }
-  herd.add(11, spot(10, 5))
-  herd.add(8, spot(20, 5))
-  herd.add(8, spot(30, 5), [Stopover { at: spot(70, 5), tick: 600 }])
-  herd.add(3, spot(40, 5))
-  herd
-}
-
-// Flowering grass, with a drift around each of these elk.
-pub fn drifts_around(herd: Herd, numbers: [Int]) -> Meadow {
-  var field = lawn(1200)
-  for number in numbers {
-    for next in herd.elk[number].forager.at.around() { field.add_snow(next, 1000) }
-  }
-
-  field
-}
-
 test "the oldest elk that isn't snowed in leads, or the first of two, or else the elder" {
   herd = herd_of_four()
   cases: List<(List<Int>, Int)> = [
@@ -101,22 +93,9 @@ test "the oldest elk that isn't snowed in leads, or the first of two, or else th
   }
 }
 
-fn mood_of_youngest(buried: [Int]) -> instinct.Mood {
-  var herd = herd_of_four()
-  var field = drifts_around(herd, buried)
-  while not herd.elk[3].forager.is_moving() { herd.pass_tick(edit field, [], 600) }
-  herd.elk[3].errand.mood
-}
-
 test "a herd goes by its leader's own memory" {
   expect mood_of_youngest([0]) == :linger
   expect mood_of_youngest([0, 1]) == :leap
-}
-
-pub fn herd_with_fat(fats: [Int; 4]) -> Herd {
-  var herd = herd_of_four()
-  for place, edit elk in herd.elk { elk = with_fat(elk, fats[place]) }
-  herd
 }
 
 test "an elk that starves on the year's last tick starved, whatever its age" {
@@ -142,11 +121,4 @@ test "a year that no elk comes through has no mean fat, and its strangers begin 
   herd.pass_winter()
   expect herd.last_year
     == HerdYear { score: 0, began: 3, born: 0, starved: 0, died_old: 0, left: 3, mean_fat: 24 }
-}
-
-// The oldest comes first. Each has a row of its own, well clear of a drift around any other.
-pub fn herd_in_columns(columns: [grid.Column; 4]) -> Herd {
-  var herd = Herd { dye: :madder }
-  for place, column in columns { herd.add(9 - place, spot(column, 1 + place * 3)) }
-  herd
 }

@@ -1,3 +1,7 @@
+pub fn with_snow_and_age(found: Patch, snow: Snow, age: Age) -> Patch {
+  Patch { ..found, snow, age }
+}
+
 expect [0, 150, 300, 1100, 1850, 2600, 8000].map(age => quality(age))
   == [15, 57, 100, 100, 70, 40, 15]
 
@@ -30,8 +34,4 @@ test "crags, water and deep snow can't be crossed" {
   expect not Patch(:turf, 601).is_passable()
   expect not Patch(:crag, 0).is_passable()
   expect not Patch(:water, 0).is_passable()
-}
-
-pub fn with_snow_and_age(found: Patch, snow: Snow, age: Age) -> Patch {
-  Patch { ..found, snow, age }
 }

@@ -3,6 +3,20 @@ import ./band { Pick }
 import ./fixtures { bury_madder, opening_day, over, spots_in }
 import ./patch
 
+// Only the date is changed, which spares a test the wait for it.
+pub fn with_date(take valley: Valley, year: Int, tick: Tick) -> Valley {
+  Valley { ..valley, year, tick }
+}
+
+pub fn with_meadow(take valley: Valley, take meadow: Meadow) -> Valley {
+  Valley { ..valley, meadow }
+}
+
+pub fn with_herd(take valley: Valley, take herd: Herd) -> Valley {
+  valley.herds[Int(herd.dye)] = herd
+  valley
+}
+
 fn Valley.pass_ticks(edit self, ticks: Int) {
   for _ in 0..ticks { @pass_tick() }
 }
@@ -242,12 +256,3 @@ test "a year of heavy meddling meets every event" {
   met = meddle_for_a_year(Start { spring: :late, hungry: :saffron, fasted: 3600 }, [heavy; 12])
   expect Event.all.filter(event => not met.has(event)) == []
 }
-
-// Only the clock is set forward, which spares a test the wait for the year's end.
-pub fn new_valley_at(tick: Tick) -> Valley { Valley { ..Valley(), tick } }
-
-pub fn with_meadow(valley: Valley, meadow: Meadow) -> Valley { Valley { ..valley, meadow } }
-
-pub fn new_valley_with(meadow: Meadow) -> Valley { Valley { ..Valley(), meadow } }
-
-pub fn put_herd(edit valley: Valley, take herd: Herd) { valley.herds[Int(herd.dye)] = herd }

@@ -5,7 +5,7 @@ import ./margin { Mark, Stitches }
 import ./meadow { Meadow }
 import ./patch { with_snow_and_age }
 import ./tally { HerdYear }
-import ./valley { new_valley_at, with_meadow }
+import ./valley { with_date, with_meadow }
 import ./weather
 
 fn scores(valley: Valley) -> List<Int> { valley.herds.map(herd => herd.band.score()) }
@@ -126,7 +126,7 @@ test "two plain valleys agree with these, whatever is painted and wiped around t
   strokes: [Stroke; 8],
 ) {
   set_time_limit(10m)
-  expect_plain_valleys_agree(Valleys { painted: new_valley_at(3540) }, strokes)
+  expect_plain_valleys_agree(Valleys { painted: with_date(Valley(), 1, 3540) }, strokes)
 }
 
 test "two plain valleys agree with these, whatever is painted and wiped as the grass comes up" (
