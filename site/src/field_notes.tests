@@ -26,7 +26,7 @@ fn energy_in(figure: Str) -> Int {
 }
 
 test "the sums on the opening day's cards are right as printed" {
-  valley = opening_day()
+  valley = opening_day().painted
   cards = Map.of(
     valley.herds.flat_map(herd => herd.elk.map(elk => FieldNotes.of(elk, herd, valley.meadow))),
     notes => (notes.title, notes.fat),

@@ -1,16 +1,16 @@
 import ./rules/fixtures {
-  bury_madder, opening_day, opening_valleys, over, paint_wall_until, pass_until, shine_uphill, spot,
-  spots_in,
+  bury_madder, dab_all_over, dab_often, opening_day, over, paint_wall_until, pass_until,
+  shine_uphill, spot,
 }
 import ./rules/grid
 import ./rules/patch
 import ./rules/valleys { Valleys }
 
 test "the story of a year that's left alone" {
-  var valley = Valley(), narrator = Narrator(), story = List<Text>()
+  var valleys = Valleys(), narrator = Narrator(), story = List<Text>()
   for _ in 0..=calendar.ticks_per_year {
-    story.append(narrator.news(valley))
-    valley.pass_tick()
+    story.append(narrator.news(valleys.painted))
+    valleys.pass_tick()
   }
 
   expect story == [
@@ -27,7 +27,7 @@ test "the story of a year that's left alone" {
 
 test "the third unpainted year has just five lines, each on its day" {
   set_time_limit(4m)
-  var valleys = opening_valleys(), narrator = Narrator(), story = List<Text>()
+  var valleys = opening_day(), narrator = Narrator(), story = List<Text>()
   pass_until(edit valleys, 3, 0)
   while valleys.painted.year == 3 {
     date = calendar.date(valleys.painted.tick)
@@ -46,44 +46,45 @@ test "the third unpainted year has just five lines, each on its day" {
 
 test "a herd that's kept snowed in starves, and the valley goes on without it" {
   set_time_limit(4m)
-  var valley = Valley(), narrator = Narrator(), story = List<Text>()
-  while valley.herd(:saffron).elk.size > 0 and valley.year < 4 {
-    for elk in copy valley.herd(:saffron).elk { valley.dab(:snow, over(elk.forager.at)) }
-    valley.pass_tick()
-    story.append(narrator.news(valley))
+  var valleys = Valleys(), narrator = Narrator(), story = List<Text>()
+  while valleys.painted.herd(:saffron).elk.size > 0 and valleys.painted.year < 4 {
+    for elk in copy valleys.painted.herd(:saffron).elk { valleys.dab(:snow, over(elk.forager.at)) }
+    valleys.pass_tick()
+    story.append(narrator.news(valleys.painted))
   }
 
   expect story.has("Saffron's elder is snowed in. Sunshine would open a way.")
   expect story.last() == "Saffron has starved. Strangers will take its place in March."
 
-  while valley.tick != 0 { valley.pass_tick() }
-  expect valley.herd(:saffron).elk.size == 3
+  next_year = valleys.painted.year + 1
+  pass_until(edit valleys, next_year, 0)
+  expect valleys.painted.herd(:saffron).elk.size == 3
 }
 
 test "a herd that's being dug out of a drift isn't told to toughen its tender grass" {
-  var valley = opening_day()
-  for _ in 0..3 {
-    bury_madder(edit valley)
-    for _ in 0..130 { valley.pass_tick() }
+  var valleys = opening_day()
+  for tick in [690, 820, 950] {
+    bury_madder(edit valleys)
+    pass_until(edit valleys, 1, tick)
   }
 
-  herd = copy valley.herd(:madder)
+  herd = copy valleys.painted.herd(:madder)
   elder = herd.elk[0].forager
   beside = grid.nearest_spot(elder.at.column + 2, elder.at.row)
-  while elder.is_snowbound(valley.meadow) { valley.dab(:sunshine, over(beside)) }
+  while elder.is_snowbound(valleys.painted.meadow) { valleys.dab(:sunshine, over(beside)) }
 
-  underfoot = valley.meadow.at(elder.at)
+  underfoot = valleys.painted.meadow.at(elder.at)
   expect underfoot.is_drift() and patch.quality(underfoot.age) == 100
   expect herd.band.has_been_late_for(lagging_picks)
-  expect about_herd(herd, valley) is none
+  expect about_herd(herd, valleys.painted) is none
 }
 
 test "a leap that a drift cuts short is still told of the place that's remembered" {
-  var valley = opening_day(), narrator = Narrator(), story = List<Text>()
-  while valley.tick < 1500 {
-    for center in spots_in(38, 38) { valley.dab(:snow, over(center)) }
-    valley.pass_tick()
-    story.append(narrator.news(valley))
+  var valleys = opening_day(), narrator = Narrator(), story = List<Text>()
+  while valleys.painted.tick < 1500 {
+    dab_all_over(edit valleys, :snow, 38, 38)
+    valleys.pass_tick()
+    story.append(narrator.news(valleys.painted))
   }
 
   expect story.filter(line => line.starts_with("Indigo's elder remembers")) == [
@@ -99,20 +100,22 @@ test "whatever bars its way, an elder is only said to remember places on its rou
   walls: [Wall; 6],
 ) {
   set_time_limit(10m)
-  var valley = Valley(), narrator = Narrator()
-  while valley.tick < calendar.spring_ends {
+  var valleys = Valleys(), narrator = Narrator()
+  while valleys.painted.tick < calendar.spring_ends {
     for wall in walls {
-      if not (0 <= valley.tick - wall.from < Int(wall.ticks) * 8) or valley.tick % 8 > 0 {
+      if not (0 <= valleys.painted.tick - wall.from < Int(wall.ticks) * 8)
+          or valleys.painted.tick % 8 > 0 {
         continue
       }
 
-      for center in spots_in(wall.column, wall.column) { valley.dab(:snow, over(center)) }
+      dab_all_over(edit valleys, :snow, wall.column, wall.column)
     }
 
-    valley.pass_tick()
-    for line in narrator.news(valley) {
+    valleys.pass_tick()
+    for line in narrator.news(valleys.painted) {
       (name, some(rest)) = line.cut_text("'s elder remembers ") else continue
-      herd = valley.herds.first_where(herd => herd.dye.title == name) else panic("no {name}")
+      herd =
+        valleys.painted.herds.first_where(herd => herd.dye.title == name) else panic("no {name}")
       route = herd.elder()?.memory.route else []
       expect route.any(stopover => rest.starts_with("{terrain.place_name(stopover.at.column)},"))
     }
@@ -120,15 +123,15 @@ test "whatever bars its way, an elder is only said to remember places on its rou
 }
 
 test "an elder that's buried on the move isn't called snowed in until it stands" {
-  var valley = opening_day()
-  while not valley.herd(:madder).elk[0].forager.is_moving() { valley.pass_tick() }
-  bury_madder(edit valley)
-  while valley.herd(:madder).elk[0].forager.is_moving() {
-    expect about_herd(valley.herd(:madder), valley) is none
-    valley.pass_tick()
+  var valleys = opening_day()
+  while not valleys.painted.herd(:madder).elk[0].forager.is_moving() { valleys.pass_tick() }
+  bury_madder(edit valleys)
+  while valleys.painted.herd(:madder).elk[0].forager.is_moving() {
+    expect about_herd(valleys.painted.herd(:madder), valleys.painted) is none
+    valleys.pass_tick()
   }
 
-  expect about_herd(valley.herd(:madder), valley)
+  expect about_herd(valleys.painted.herd(:madder), valleys.painted)
     == "Madder's elder is snowed in. Sunshine would open a way."
 }
 
@@ -148,7 +151,7 @@ fn verdicts(take valleys: Valleys) -> List<(Int, Text)> {
 
 test "as August begins, the narrator says once what the painting did" {
   set_time_limit(4m)
-  var walled = opening_valleys(), sunned = opening_valleys(), dabbed = opening_valleys()
+  var walled = opening_day(), sunned = opening_day(), dabbed = opening_day()
   paint_wall_until(edit walled, 2300)
   expect verdicts(walled) == [(2400, "Your painting took Madder from 92% to 45%.")]
 
@@ -161,9 +164,9 @@ test "as August begins, the narrator says once what the painting did" {
 
 test "the narrator says nothing of a painting that wasn't begun before August" {
   set_time_limit(4m)
-  expect verdicts(opening_valleys()) == []
+  expect verdicts(opening_day()) == []
   for (tick, lines) in [(2399, 1), (2400, 0), (2406, 0)] {
-    var valleys = opening_valleys()
+    var valleys = opening_day()
     pass_until(edit valleys, 1, tick)
     valleys.dab(:snow, over(spot(90, 6)))
     expect verdicts(valleys).size == lines
@@ -172,18 +175,18 @@ test "the narrator says nothing of a painting that wasn't begun before August" {
 
 test "a painting that's wiped off at once makes little difference, and a wipe alone isn't told of" {
   set_time_limit(4m)
-  var valleys = opening_valleys()
+  var valleys = opening_day()
   valleys.wipe(over(spot(8, 7)))
   expect verdicts(valleys) == []
 
-  for _ in 0..10 { valleys.dab(:snow, over(spot(8, 7))) }
+  dab_often(edit valleys, 10, :snow, spot(8, 7))
   valleys.wipe(over(spot(8, 7)))
   expect verdicts(valleys) == [(2400, "Your painting made little difference this spring.")]
 }
 
 test "after two springs behind the wall, the narrator has four things to say as year 3 begins" {
   set_time_limit(4m)
-  var valleys = opening_valleys(), narrator = Narrator()
+  var valleys = opening_day(), narrator = Narrator()
   for year in [2, 3] {
     paint_wall_until(edit valleys, 2400)
     _ = narrator.news(valleys.painted, alone: valleys.alone)

@@ -1,8 +1,8 @@
 import ./narrator { Narrator }
 import ./rules/body
 import ./rules/fixtures {
-  bury_madder, drifts_around, herd_of_four, herd_with_fat, lawn, opening_day, opening_valleys, over,
-  paint_wall_until, pass_until, shine_uphill, spots_in,
+  bury_madder, dab_often, drifts_around, herd_of_four, herd_with_fat, lawn, opening_day, over,
+  paint_wall_until, pass_until, shine_uphill, snow_in, spots_in,
 }
 import ./rules/patch
 import ./rules/valley { Valley }
@@ -12,69 +12,67 @@ fn madder_in(valley: Valley) -> HerdReport {
 }
 
 test "a buried herd's label says so, until sunshine melts the drift" {
-  var valley = opening_day()
-  bury_madder(edit valley)
-  for _ in 0..100 { valley.pass_tick() }
-  expect madder_in(valley).doing == "Snowed in" and madder_in(valley).score == 62
+  var valleys = opening_day()
+  bury_madder(edit valleys)
+  pass_until(edit valleys, 1, 660)
+  expect madder_in(valleys.painted).doing == "Snowed in" and madder_in(valleys.painted).score == 62
 
   // A dab at a time all over, so that no grass is bared early and aged.
-  while spots_in(16, 22).any(spot => valley.meadow.at(spot).is_drift()) {
+  while spots_in(16, 22).any(spot => valleys.painted.meadow.at(spot).is_drift()) {
     for spot in spots_in(16, 22) {
-      if valley.meadow.at(spot).is_drift() { valley.dab(:sunshine, over(spot)) }
+      if valleys.painted.meadow.at(spot).is_drift() { valleys.dab(:sunshine, over(spot)) }
     }
   }
 
-  for elk in valley.herd(:madder).elk {
-    expect patch.tender_age <= valley.meadow.at(elk.forager.at).age <= patch.flowering_age
+  for elk in valleys.painted.herd(:madder).elk {
+    expect patch.tender_age <= valleys.painted.meadow.at(elk.forager.at).age <= patch.flowering_age
   }
 
-  expect madder_in(valley).doing == "Lingering"
-  woven = valley.herd(:madder).band.woven
-  while valley.herd(:madder).band.woven == woven { valley.pass_tick() }
-  expect valley.herd(:madder).band.picks.last()?.timing == :in_step
+  expect madder_in(valleys.painted).doing == "Lingering"
+  woven = valleys.painted.herd(:madder).band.woven
+  while valleys.painted.herd(:madder).band.woven == woven { valleys.pass_tick() }
+  expect valleys.painted.herd(:madder).band.picks.last()?.timing == :in_step
 }
 
 test "a herd that's buried on the move keeps its mood until its elder stands" {
-  var valley = opening_day()
-  while not valley.herd(:madder).elk[0].forager.is_moving() { valley.pass_tick() }
-  bury_madder(edit valley)
-  while valley.herd(:madder).elk[0].forager.is_moving() {
-    expect madder_in(valley).doing == "Lingering"
-    valley.pass_tick()
+  var valleys = opening_day()
+  while not valleys.painted.herd(:madder).elk[0].forager.is_moving() { valleys.pass_tick() }
+  bury_madder(edit valleys)
+  while valleys.painted.herd(:madder).elk[0].forager.is_moving() {
+    expect madder_in(valleys.painted).doing == "Lingering"
+    valleys.pass_tick()
   }
 
-  expect madder_in(valley).doing == "Snowed in"
+  expect madder_in(valleys.painted).doing == "Snowed in"
 }
 
 // Passes the days with Madder's elder, and no other elk, kept snowed in.
-fn strand_elder_until(edit valley: Valley, year: Int, tick: calendar.Tick) {
-  drift = valley.herd(:madder).elk[0].forager.at
-  while (valley.year, valley.tick) < (year, tick) {
-    while drift.around().any(next => valley.meadow.at(next).snow < 700) {
-      valley.dab(:snow, over(drift))
-    }
-
-    valley.pass_tick()
-    expect valley.herd(:madder).elk[0].forager.at == drift
-    expect madder_in(valley).doing != "Snowed in"
+fn strand_elder_until(edit valleys: Valleys, year: Int, tick: calendar.Tick) {
+  drift = valleys.painted.herd(:madder).elk[0].forager.at
+  while (valleys.painted.year, valleys.painted.tick) < (year, tick) {
+    snow_in(edit valleys, drift, 700)
+    valleys.pass_tick()
+    expect valleys.painted.herd(:madder).elk[0].forager.at == drift
+    expect madder_in(valleys.painted).doing != "Snowed in"
   }
 }
 
 test "a herd goes home without an elder that's snowed in, and climbs again in the spring" {
   set_time_limit(4m)
-  var valley = Valley(), narrator = Narrator()
-  for _ in 0..2700 { valley.pass_tick() }
-  expect calendar.date(valley.tick) == "September 18"
+  var valleys = Valleys(), narrator = Narrator()
+  pass_until(edit valleys, 1, 2700)
+  expect calendar.date(valleys.painted.tick) == "September 18"
 
-  strand_elder_until(edit valley, 1, calendar.Month.december.first_tick)
-  in_december = valley.herd(:madder).elk.map(elk => elk.forager.at.column)
+  strand_elder_until(edit valleys, 1, calendar.Month.december.first_tick)
+  in_december = valleys.painted.herd(:madder).elk.map(elk => elk.forager.at.column)
   expect in_december.size == 9 and in_december[0] == 72
   expect in_december[1..].all(column => column <= 16)
-  expect narrator.news(valley).has("Madder's elder is snowed in. Sunshine would open a way.")
+  expect narrator.news(valleys.painted)
+    .has("Madder's elder is snowed in. Sunshine would open a way.")
 
-  strand_elder_until(edit valley, 2, 600)
-  expect calendar.date(valley.tick) == "April 14"
-  in_april = valley.herd(:madder).elk.map(elk => elk.forager.at.column)
+  strand_elder_until(edit valleys, 2, 600)
+  expect calendar.date(valleys.painted.tick) == "April 14"
+  in_april = valleys.painted.herd(:madder).elk.map(elk => elk.forager.at.column)
   expect in_april.size == 9 and in_april[1..].all(column => 12 <= column <= 30)
 }
 
@@ -102,7 +100,7 @@ test "a label gives the mean fat to the nearest kilogram, and a half goes up" {
 
 test "in year 5, the labels give the almanac's scores for year 4 as last year's" {
   set_time_limit(4m)
-  var valleys = opening_valleys()
+  var valleys = opening_day()
   expect madder_in(valleys.painted).last_score is none
 
   pass_until(edit valleys, 5, each(0, 3599))
@@ -117,7 +115,7 @@ fn comparisons(valleys: Valleys) -> List<Text> {
 }
 
 test "behind the wall, Madder's label gives its loss until the year is over" {
-  var valleys = opening_valleys()
+  var valleys = opening_day()
   expect comparisons(valleys) == []
 
   paint_wall_until(edit valleys, 1500)
@@ -132,14 +130,14 @@ test "behind the wall, Madder's label gives its loss until the year is over" {
 }
 
 test "after a spring of careful sunshine, the labels give each herd's gain" {
-  var valleys = opening_valleys()
+  var valleys = opening_day()
   shine_uphill(edit valleys)
   expect comparisons(valleys)
     == ["left alone 92% (same)", "left alone 73% (+6)", "left alone 51% (+10)"]
 }
 
 test "a first dab on August 2 leaves every score the same" {
-  var valleys = opening_valleys()
+  var valleys = opening_day()
   pass_until(edit valleys, 1, 2406)
   expect calendar.date(valleys.painted.tick) == "August 2"
   valleys.dab(:snow, over(valleys.painted.herd(:madder).elk[0].forager.at))
@@ -150,8 +148,8 @@ test "a first dab on August 2 leaves every score the same" {
 
 test "after a painting is wiped off at once, the labels read the same all year" {
   set_time_limit(4m)
-  var valleys = opening_valleys()
-  for _ in 0..10 { valleys.dab(:snow, over(fixtures.spot(8, 7))) }
+  var valleys = opening_day()
+  dab_often(edit valleys, 10, :snow, fixtures.spot(8, 7))
   valleys.wipe(over(fixtures.spot(8, 7)))
   while valleys.painted.year == 1 {
     expect comparisons(valleys).count(label => label.ends_with("(same)")) == 3

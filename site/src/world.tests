@@ -1,6 +1,6 @@
 import ./paint/puppets { Pose }
 import ./paint/stage { middle_of, place_of }
-import ./rules/fixtures { over, paint_wall_until, pass_until, spot, spots_in }
+import ./rules/fixtures { dab_all_over, dab_often, paint_wall_until, pass_until, spot, spots_in }
 import ./rules/grid { Spot }
 
 fn World.run(edit self, seconds: Int, speed: Speed = :gentle) {
@@ -240,7 +240,7 @@ test "with two of Madder buried at the summit, the view goes home with the other
   world.resize(window.0, window.1)
   pass_until(edit world.valleys, 1, 2560)
   world.run(10, :paused)
-  for _ in 0..120 { world.valleys.dab(:snow, over(spot(94, 10))) }
+  dab_often(edit world.valleys, 120, :snow, spot(94, 10))
 
   // It's November 24.
   world.expect_herd_kept_until(1, 3280, speed)
@@ -347,7 +347,7 @@ test "every brush is centered where it's pointed, all round the slope's edges an
   fresh.grant(:wind_to(F32(first_column)))
   fresh.run(2, :paused)
   var snowy = copy fresh
-  for at in spots_in(0, 95) { snowy.valleys.dab(:snow, over(at)) }
+  dab_all_over(edit snowy.valleys, :snow, 0, 95)
 
   for column in first_column..=last_column {
     for row in -4..=15 {
@@ -480,7 +480,7 @@ test "a brush that's held outside the painting, on any side, has no ring and doe
 
   // This painting is so low that the slope runs off its top and its bottom.
   world.resize(1200, 100)
-  for at in spots_in(0, 95) { world.valleys.dab(:snow, over(at)) }
+  dab_all_over(edit world.valleys, :snow, 0, 95)
   world.run(1, :paused)
   before = world.valleys
   world.grant(:load_brush(brush))

@@ -15,7 +15,7 @@ test "pointing at an elk shows its card, until the pointer leaves" {
   wait(200ms)
   expect color_on(tab, site.x, site.y, 1.25).b > 170
   expect tab.is_visible("Saffron elder, aged 11") and tab.is_visible("Remembers 0 stopovers")
-  body = opening_day().herd(:saffron).elk[0].forager.body
+  body = opening_day().painted.herd(:saffron).elk[0].forager.body
   expect tab.attribute(css("[aria-label=Intake]"), "aria-valuenow") == "{body.intake / 100}"
   expect tab.attribute(css("[aria-label^=Recent]"), "aria-valuenow")
     == "{body.average.to_int(:floor) / 100}"

@@ -1,7 +1,7 @@
 // The elk of the valley left alone, on the painting and on the ribbon.
 import test_tabs { BrowserTab, css, open_tab, wait }
 import ../paint/puppets { ElkId, Pose, Troupe }
-import ../rules/fixtures { opening_valleys, pass_until }
+import ../rules/fixtures { opening_day, pass_until }
 import ../rules/herd { Dye }
 import ./looking { Color, color_on, color_on_ribbon }
 import ./viewer { dab, open_undrawn, opening_poses, skip }
@@ -72,7 +72,7 @@ test "a ghost stands out from grass, from snow that can be waded, and from a dri
   tab.click("Hurry the days")
   wait(6s)
   tab.click("Pause")
-  var alone = opening_valleys()
+  var alone = opening_day()
   pass_until(edit alone, 1, 800)
   ghost = copy Troupe(alone.painted).poses[ElkId { dye: :madder, number: 0 }]
   (column, row) = (ghost.site.x, ghost.site.y - 1.2)

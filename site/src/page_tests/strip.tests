@@ -73,7 +73,7 @@ test "a buried elder keeps its title and is told of, while the label gives the n
   set_time_limit(20m)
   tab = open_valley()
   tab.click("Late snow")
-  madder = copy opening_day().herd(:madder).elk
+  madder = copy opening_day().painted.herd(:madder).elk
   expect (madder[0].errand.mood, madder[1].errand.mood) == (:linger, :hurry)
   (column, row) = opening_sites(:madder)[0]
   hold_brush(tab, column, row, 1s)

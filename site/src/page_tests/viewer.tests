@@ -75,11 +75,11 @@ pub fn hold_brush(tab: BrowserTab, column: F32, row: F32, time: Duration) {
 
 // The middle of each elk's patch as the page opens, with the elder's first.
 pub fn opening_sites(dye: Dye) -> List<(F32, F32)> {
-  opening_day().herd(dye).elk.map(elk => {
+  opening_day().painted.herd(dye).elk.map(elk => {
     site = middle_of(elk.forager.at)
     (site.x, site.y)
   })
 }
 
 // How each elk is drawn as the page opens.
-pub fn opening_poses() -> Map<ElkId, Pose> { Troupe(opening_day()).poses }
+pub fn opening_poses() -> Map<ElkId, Pose> { Troupe(opening_day().painted).poses }

@@ -1,13 +1,15 @@
-import ../rules/fixtures { grass }
+import ../rules/fixtures { grass, pass_until }
 import ../rules/meadow { Meadow }
 import ../rules/valley { with_meadow }
+import ../rules/valleys { Valleys }
 
 test "every elk has a puppet that keeps up with it, newborn calves included" {
-  var valley = Valley()
-  for _ in 0..1400 { valley.pass_tick() }
-  var troupe = Troupe(valley)
+  var valleys = Valleys()
+  pass_until(edit valleys, 1, 1400)
+  var troupe = Troupe(valleys.painted)
   for _ in 0..100 {
-    valley.pass_tick()
+    valleys.pass_tick()
+    valley = valleys.painted
     for step in 0..6 { troupe.follow(valley, F32(step) / 6) }
     for herd in valley.herds {
       for elk in herd.elk {
@@ -17,7 +19,7 @@ test "every elk has a puppet that keeps up with it, newborn calves included" {
     }
   }
 
-  expect troupe.poses.size == valley.herds.sum(herd => herd.elk.size)
+  expect troupe.poses.size == valleys.painted.herds.sum(herd => herd.elk.size)
   expect troupe.poses.any((_, pose) => pose.spots == 1)
   expect troupe.poses.count((_, pose) => pose.is_elder) == 3
 }

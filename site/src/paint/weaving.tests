@@ -1,4 +1,4 @@
-import ../rules/fixtures { opening_valleys, pass_until }
+import ../rules/fixtures { opening_day, pass_until }
 
 fn named_picks(margin: Margin, width: F32) -> List<(Int, Text, Int)> {
   months_within(margin, width).map(start => {
@@ -7,7 +7,7 @@ fn named_picks(margin: Margin, width: F32) -> List<(Int, Text, Int)> {
 }
 
 test "March to July are named at their first picks, and move along with them" {
-  var valleys = opening_valleys()
+  var valleys = opening_day()
   expect named_picks(valleys.margin, 200) == [(1, "March", 0), (1, "April", 24)]
 
   // There are 166 picks by now, and a strip that's 116 wide has room for the last 106.

@@ -7,15 +7,16 @@ import ./grid { Spot }
 import ./herd { Herd }
 import ./patch { Patch }
 import ./tally { Tally }
-import ./valley { Valley }
+import ./valleys { Valleys }
 
 // What a test can show that it has met.
 pub type Event = leap | snowed_in | calving | starving | way_home | new_year | old_age | stranger
 
 // Passes one tick, and adds what happened in it to `met`.
-pub fn pass_audited_tick(edit valley: Valley, edit met: Set<Event>) {
-  before = valley
-  valley.pass_tick()
+pub fn pass_audited_tick(edit valleys: Valleys, edit met: Set<Event>) {
+  before = valleys.painted
+  valleys.pass_tick()
+  valley = valleys.painted
   is_new_year = before.tick == 3599
   expect (valley.year, valley.tick)
     == if is_new_year { (before.year + 1, 0) } else { (before.year, before.tick + 1) }

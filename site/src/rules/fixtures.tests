@@ -1,6 +1,6 @@
 // Meadows, herds and valleys for other tests to use. The few builders that need a type's private
 // fields, such as `herd_of` and `with_meadow`, are at the top of that type's own tests.
-import ./brush { Center }
+import ./brush { Center, Paint }
 import ./calendar { Tick }
 import ./elk { Elk, with_fat }
 import ./grid { Spot }
@@ -60,21 +60,8 @@ pub fn herd_in_columns(columns: [grid.Column; 4]) -> Herd {
   herd_of(List.filled_by(4, place => Elk(place, 9 - place, spot(columns[place], 1 + place * 3))))
 }
 
-// April 12 of the first year.
-pub fn opening_day() -> Valley {
-  var valley = Valley()
-  for _ in 0..560 { valley.pass_tick() }
-  valley
-}
-
-// Brushes the deepest of drifts right across the valley, where Madder is on the opening day.
-pub fn bury_madder(edit valley: Valley) {
-  while spots_in(16, 22).any(found => valley.meadow.at(found).snow < patch.deepest_snow) {
-    for center in spots_in(17, 21) { valley.dab(:snow, over(center)) }
-  }
-}
-
-pub fn opening_valleys() -> Valleys {
+// April 12 of the first year, when the page opens.
+pub fn opening_day() -> Valleys {
   var valleys = Valleys()
   pass_until(edit valleys, 1, 560)
   valleys
@@ -84,13 +71,36 @@ pub fn pass_until(edit valleys: Valleys, year: Int, tick: Tick) {
   while (valleys.painted.year, valleys.painted.tick) < (year, tick) { valleys.pass_tick() }
 }
 
+pub fn scores(valley: Valley) -> List<Int> { valley.herds.map(herd => herd.band.score()) }
+
+pub fn dab_often(edit valleys: Valleys, dabs: Int, paint: Paint, center: Spot) {
+  for _ in 0..dabs { valleys.dab(paint, over(center)) }
+}
+
+// One dab on each patch of these columns.
+pub fn dab_all_over(edit valleys: Valleys, paint: Paint, first: grid.Column, last: grid.Column) {
+  for center in spots_in(first, last) { valleys.dab(paint, over(center)) }
+}
+
+// Brushes the deepest of drifts right across the valley, where Madder is on the opening day.
+pub fn bury_madder(edit valleys: Valleys) {
+  while spots_in(16, 22).any(at => valleys.painted.meadow.at(at).snow < patch.deepest_snow) {
+    dab_all_over(edit valleys, :snow, 17, 21)
+  }
+}
+
+// Dabs late snow on a patch until there's this much all round it.
+pub fn snow_in(edit valleys: Valleys, center: Spot, depth: Snow) {
+  while center.around().any(next => valleys.painted.meadow.at(next).snow < depth) {
+    valleys.dab(:snow, over(center))
+  }
+}
+
 // The wall is ten dabs of late snow on each patch of column 30, every 184 ticks from 560 to August.
 pub fn paint_wall_until(edit valleys: Valleys, end: Tick) {
   for tick in valleys.painted.tick..end {
     if 560 <= tick < 2400 and (tick - 560) % 184 == 0 {
-      for center in spots_in(30, 30) {
-        for _ in 0..10 { valleys.dab(:snow, over(center)) }
-      }
+      for center in spots_in(30, 30) { dab_often(edit valleys, 10, :snow, center) }
     }
 
     valleys.pass_tick()
@@ -100,10 +110,7 @@ pub fn paint_wall_until(edit valleys: Valleys, end: Tick) {
 // From the opening day to August, sunshine climbs a column every 23 ticks.
 pub fn shine_uphill(edit valleys: Valleys) {
   for column in 12..=91 {
-    for row in [1, 5] {
-      for _ in 0..30 { valleys.dab(:sunshine, over(spot(column, row))) }
-    }
-
-    for _ in 0..23 { valleys.pass_tick() }
+    for row in [1, 5] { dab_often(edit valleys, 30, :sunshine, spot(column, row)) }
+    pass_until(edit valleys, 1, 560 + (column - 11) * 23)
   }
 }

@@ -1,5 +1,7 @@
-import ./fixtures { opening_valleys, over, paint_wall_until, pass_until, shine_uphill, spot }
-import ./grid { Spot }
+import ./fixtures {
+  dab_often, opening_day, over, paint_wall_until, pass_until, scores, shine_uphill, spot,
+}
+import ./grid
 import ./herd { Dye }
 import ./margin { Mark, Stitches }
 import ./meadow { Meadow }
@@ -8,34 +10,12 @@ import ./tally { HerdYear }
 import ./valley { with_date, with_meadow }
 import ./weather
 
-fn scores(valley: Valley) -> List<Int> { valley.herds.map(herd => herd.band.score()) }
+// A valley that has been set up by hand, in a year that is yet to be painted.
+pub fn valleys_from(take painted: Valley) -> Valleys { Valleys { painted } }
 
 fn Valleys.both_scores(self) -> (List<Int>, List<Int>) {
   alone = @alone else panic("the year isn't painted")
   (scores(@painted), scores(alone.valley))
-}
-
-test "behind the wall, Madder is held up while its left-alone herd climbs on and calves" {
-  var valleys = opening_valleys()
-  paint_wall_until(edit valleys, 1500)
-  expect valleys.painted.herd(:madder).elk.map(elk => Int(elk.forager.at.column))
-    == List.filled(7, 28)
-
-  alone = valleys.alone else panic("the year isn't painted")
-  ghosts = alone.valley.herd(:madder).elk
-  expect ghosts.size == 9 and ghosts.all(elk => 54 <= elk.forager.at.column <= 58)
-}
-
-test "each year's left-alone valley starts from the painted one" {
-  set_time_limit(4m)
-  var valleys = opening_valleys()
-  paint_wall_until(edit valleys, 2400)
-  expect valleys.both_scores() == ([45, 39, 36], [92, 73, 51])
-
-  pass_until(edit valleys, 2, 0)
-  expect valleys.alone is none
-  paint_wall_until(edit valleys, 2400)
-  expect valleys.both_scores() == ([50, 42, 45], [94, 72, 63])
 }
 
 // Score, began, born, starved, old age, left and fat.
@@ -47,9 +27,41 @@ fn Entry.rows(self, dye: Dye) -> List<List<Int>> {
   [some(@herds), @alone].filter_map(all => row((try all)[Int(dye)]))
 }
 
+fn Valleys.ticks_where(self, is_wanted: fn(Mark) -> Bool) -> List<Int> {
+  @margin.marks.filter(is_wanted).map(mark => Int(mark.tick))
+}
+
+// The snow in rows 5 to 9 of a column.
+fn Valleys.snow_down(self, column: grid.Column) -> List<Int> {
+  List.filled_by(5, k => Int(@painted.meadow.at(spot(column, 5 + k)).snow))
+}
+
+test "behind the wall, Madder is held up while its left-alone herd climbs on and calves" {
+  var valleys = opening_day()
+  paint_wall_until(edit valleys, 1500)
+  expect valleys.painted.herd(:madder).elk.map(elk => Int(elk.forager.at.column))
+    == List.filled(7, 28)
+
+  alone = valleys.alone else panic("the year isn't painted")
+  ghosts = alone.valley.herd(:madder).elk
+  expect ghosts.size == 9 and ghosts.all(elk => 54 <= elk.forager.at.column <= 58)
+}
+
+test "each year's left-alone valley starts from the painted one" {
+  set_time_limit(4m)
+  var valleys = opening_day()
+  paint_wall_until(edit valleys, 2400)
+  expect valleys.both_scores() == ([45, 39, 36], [92, 73, 51])
+
+  pass_until(edit valleys, 2, 0)
+  expect valleys.alone is none
+  paint_wall_until(edit valleys, 2400)
+  expect valleys.both_scores() == ([50, 42, 45], [94, 72, 63])
+}
+
 test "the almanac gives one set of figures for each year that wasn't painted" {
   set_time_limit(4m)
-  var valleys = opening_valleys()
+  var valleys = opening_day()
   pass_until(edit valleys, 1, 3599)
   expect valleys.almanac.entries == []
 
@@ -62,7 +74,7 @@ test "the almanac gives one set of figures for each year that wasn't painted" {
 
 test "the almanac's fifth unpainted year has every herd whole" {
   set_time_limit(4m)
-  var valleys = opening_valleys()
+  var valleys = opening_day()
   pass_until(edit valleys, 6, 0)
   entry = valleys.almanac.entries[0]
   expect entry.year == 5 and entry.rows(:madder) == [[90, 11, 0, 0, 0, 11, 17]]
@@ -72,7 +84,7 @@ test "the almanac's fifth unpainted year has every herd whole" {
 
 test "the almanac gives both valleys for two years of the wall, and counts the strangers after" {
   set_time_limit(4m)
-  var valleys = opening_valleys()
+  var valleys = opening_day()
   paint_wall_until(edit valleys, 2400)
   pass_until(edit valleys, 2, 0)
   first = copy valleys.almanac.entries[0]
@@ -88,7 +100,7 @@ test "the almanac gives both valleys for two years of the wall, and counts the s
 }
 
 test "a year that's first painted on August 2 has both valleys in the almanac" {
-  var valleys = opening_valleys()
+  var valleys = opening_day()
   pass_until(edit valleys, 1, 2406)
   valleys.dab(:snow, over(spot(0, 0)))
   pass_until(edit valleys, 2, 0)
@@ -96,7 +108,7 @@ test "a year that's first painted on August 2 has both valleys in the almanac" {
 }
 
 test "careful sunshine lifts Saffron by ten points, and even one dab lifts Indigo by three" {
-  var careful = opening_valleys(), once = opening_valleys()
+  var careful = opening_day(), once = opening_day()
   shine_uphill(edit careful)
   expect careful.both_scores() == ([92, 79, 61], [92, 73, 51])
 
@@ -126,14 +138,14 @@ test "two plain valleys agree with these, whatever is painted and wiped around t
   strokes: [Stroke; 8],
 ) {
   set_time_limit(10m)
-  expect_plain_valleys_agree(Valleys { painted: with_date(Valley(), 1, 3540) }, strokes)
+  expect_plain_valleys_agree(valleys_from(with_date(Valley(), 1, 3540)), strokes)
 }
 
 test "two plain valleys agree with these, whatever is painted and wiped as the grass comes up" (
   strokes: [Stroke; 8],
 ) {
   set_time_limit(10m)
-  expect_plain_valleys_agree(opening_valleys(), strokes)
+  expect_plain_valleys_agree(opening_day(), strokes)
 }
 
 // The model runs both valleys all the time, as README.md describes them.
@@ -172,12 +184,8 @@ fn expect_plain_valleys_agree(take valleys: Valleys, strokes: [Stroke]) {
   }
 }
 
-fn Valleys.ticks_where(self, is_wanted: fn(Mark) -> Bool) -> List<Int> {
-  @margin.marks.filter(is_wanted).map(mark => Int(mark.tick))
-}
-
 test "the wall leaves ten white stitches, and a thread from its first pick to the year's end" {
-  var valleys = opening_valleys(), alone = opening_valleys()
+  var valleys = opening_day(), alone = opening_day()
   expect valleys.ticks_where(mark => mark.stitches != Stitches {} or mark.threads != []) == []
   paint_wall_until(edit valleys, 2400)
   pass_until(edit valleys, 2, 100)
@@ -193,7 +201,7 @@ test "the wall leaves ten white stitches, and a thread from its first pick to th
 }
 
 test "a pick has a stitch for each brush that landed since the one before, even last year" {
-  var valleys = opening_valleys()
+  var valleys = opening_day()
   for paint in Paint.all { valleys.dab(paint, over(spot(90, 6))) }
   pass_until(edit valleys, 1, 585)
   valleys.dab(:sunshine, over(spot(90, 6)))
@@ -218,18 +226,9 @@ test "the margin keeps a mark for each pick, as the oldest are dropped" {
   expect (valleys.margin.marks.size, first.year, first.tick) == (1000, 1, 155 * 15)
 }
 
-fn Valleys.dab_often(edit self, dabs: Int, paint: Paint, center: Spot) {
-  for _ in 0..dabs { @dab(paint, over(center)) }
-}
-
-// The snow in rows 5 to 9 of a column.
-fn Valleys.snow_down(self, column: grid.Column) -> List<Int> {
-  List.filled_by(5, k => Int(@painted.meadow.at(spot(column, 5 + k)).snow))
-}
-
 test "a year that's only ever wiped isn't painted, and goes as one that's never touched" {
   set_time_limit(4m)
-  var valleys = opening_valleys(), untouched = opening_valleys()
+  var valleys = opening_day(), untouched = opening_day()
   while valleys.painted.year == 1 {
     valleys.wipe(over(grid.spot_of(valleys.painted.tick * 7 % grid.spot_count)))
     for herd in copy valleys.painted.herds { valleys.wipe(over(herd.elk[0].forager.at)) }
@@ -245,8 +244,8 @@ test "a year that's only ever wiped isn't painted, and goes as one that's never 
 
 test "ten dabs of snow are wiped off by one, and their stitch and their painted year stay" {
   set_time_limit(4m)
-  var valleys = opening_valleys()
-  valleys.dab_often(10, :snow, spot(8, 7))
+  var valleys = opening_day()
+  dab_often(edit valleys, 10, :snow, spot(8, 7))
   valleys.wipe(over(spot(8, 7)))
   for column in 7..=9 { expect valleys.snow_down(column) == [0, 0, 0, 0, 0] }
   center = valleys.painted.meadow.at(spot(8, 7))
@@ -264,8 +263,8 @@ test "ten dabs of snow are wiped off by one, and their stitch and their painted 
 }
 
 test "a wipe reaches one column and two rows, and a second changes nothing more" {
-  var beside = opening_valleys()
-  beside.dab_often(10, :snow, spot(8, 7))
+  var beside = opening_day()
+  dab_often(edit beside, 10, :snow, spot(8, 7))
   var above = copy beside
   beside.wipe(over(spot(9, 7)))
   expect beside.snow_down(7) == [90, 510, 650, 510, 90]
@@ -279,8 +278,8 @@ test "a wipe reaches one column and two rows, and a second changes nothing more"
 }
 
 test "a wipe puts back the drift that sunshine melted" {
-  var valleys = opening_valleys()
-  valleys.dab_often(5, :sunshine, spot(40, 7))
+  var valleys = opening_day()
+  dab_often(edit valleys, 5, :sunshine, spot(40, 7))
   expect valleys.painted.meadow.at(spot(40, 7)).snow == 450
   valleys.wipe(over(spot(40, 7)))
   for column in 39..=41 { expect valleys.snow_down(column) == List.filled(5, 1000) }
@@ -288,11 +287,11 @@ test "a wipe puts back the drift that sunshine melted" {
 }
 
 test "a wipe never makes grass younger, though it puts the snow back" {
-  var valleys = opening_valleys()
+  var valleys = opening_day()
 
   // Ten dabs bare the patch, and each after that ages its grass by 11.
-  valleys.dab_often(40, :sunshine, spot(40, 7))
-  valleys.dab_often(10, :sunshine, spot(8, 7))
+  dab_often(edit valleys, 40, :sunshine, spot(40, 7))
+  dab_often(edit valleys, 10, :sunshine, spot(8, 7))
   for center in [spot(40, 7), spot(8, 7)] { valleys.wipe(over(center)) }
   (high, low) = (valleys.painted.meadow.at(spot(40, 7)), valleys.painted.meadow.at(spot(8, 7)))
   expect (high.snow, high.age) == (1000, 330) and (low.snow, low.age) == (0, 2824 + 110)
@@ -300,7 +299,7 @@ test "a wipe never makes grass younger, though it puts the snow back" {
 
 test "wiping a wall off in May ages its grass, leaves its leaf, and wins back some of the scores" {
   set_time_limit(4m)
-  var valleys = opening_valleys()
+  var valleys = opening_day()
   paint_wall_until(edit valleys, 1100)
   var unwiped = copy valleys
   was = unwiped.painted.meadow.at(spot(30, 5))
