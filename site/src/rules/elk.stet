@@ -65,7 +65,6 @@ pub fn Elk.pass_tick(edit self, edit meadow: Meadow, guide: Guide, crowd: [Spot]
 }
 
 pub fn Elk.pass_winter(edit self) {
-  claim identical(@forager, old @forager)
   claim laws.is_a_year_older(self, old self)
 
   @years += 1

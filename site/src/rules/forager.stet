@@ -65,25 +65,15 @@ pub fn Forager.is_snowbound(self, meadow: Meadow) -> Bool {
 
 // `choose` is only asked for a step when the elk wants to leave.
 pub fn Forager.pass_tick(edit self, edit meadow: Meadow, choose: fn(Meadow) -> Step) {
-  spec start = old @at
-  spec can_leave = old @arrives() and has_way_on(old meadow, start)
-  spec grazes = old @arrives() and old @stops
-
-  claim (@at != start) == (FineEnergy(@body.intake) < old @body.average and can_leave)
-  claim @body.intake == (if grazes { (old meadow).at(start).next_bite() } else { 0 })
-  claim @body.fat == old @body.fat + @body.intake - (old @body.upkeep() + @effort())
-  claim is_no_younger(meadow, old meadow)
-
-  // The same in the terms that an elk, a herd and the valley go on to use.
   claim laws.keeps_leaving_rule(self, old self, old meadow)
   claim laws.keeps_pace(self, old self)
   claim laws.keeps_accounts(self, old self, old meadow)
   claim identical(meadow, laws.grazed_by(old meadow, old self))
+  claim is_no_younger(meadow, old meadow)
 
-  // It never skips a patch or steps into one that's impassable, never stays where it gets nothing
-  // if it could leave, and never keeps its fat without eating.
-  claim if @at != start { start.steps_to(@at) == 1 and meadow.at(@at).is_passable() }
-  claim if @body.intake == 0 and can_leave { @at != start }
+  // It never stays where it gets nothing if it could leave, and never keeps its fat without eating.
+  spec can_leave = old @arrives() and has_way_on(old meadow, old @at)
+  claim if @body.intake == 0 and can_leave { @at != old @at }
   claim if @body.intake == 0 { @body.fat < old @body.fat }
 
   // One that's kept from leaving still wants to, so it will go unless its next meal is better.

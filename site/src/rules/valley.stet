@@ -27,8 +27,6 @@ pub fn Valley.herd(self, dye: Dye) -> read Herd {
 }
 
 pub fn Valley.dab(edit self, paint: Paint, center: Center) {
-  claim is_no_younger(@meadow, old @meadow)
-  claim identical(@herds, old @herds)
   claim laws.is_only_painted(self, old self)
 
   brush.dab(edit @meadow, paint, center)
@@ -70,8 +68,6 @@ pub fn Valley.pass_tick(edit self) {
   claim if laws.is_last_tick(old @tick) or laws.has_only_had_weather(old self) {
     laws.has_only_had_weather(self)
   }
-
-  claim if old @tick + 1 < calendar.ticks_per_year { is_no_younger(@meadow, old @meadow) }
 
   // The meadow loses just the bites that were eaten, until it's replaced by a crop yet to sprout.
   claim if laws.is_last_tick(old @tick) {
