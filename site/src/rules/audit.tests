@@ -9,6 +9,9 @@ import ./patch { Patch }
 import ./tally { Tally }
 import ./valleys { Valleys }
 
+const june_1 = 1440
+const last_tick = 3599
+
 // What a test can show that it has met.
 pub type Event = leap | snowed_in | calving | starving | way_home | new_year | old_age | stranger
 
@@ -17,7 +20,7 @@ pub fn pass_audited_tick(edit valleys: Valleys, edit met: Set<Event>) {
   before = valleys.painted
   valleys.pass_tick()
   valley = valleys.painted
-  is_new_year = before.tick == 3599
+  is_new_year = before.tick == last_tick
   expect (valley.year, valley.tick)
     == if is_new_year { (before.year + 1, 0) } else { (before.year, before.tick + 1) }
   if is_new_year { met.add(:new_year) }
@@ -53,7 +56,7 @@ pub fn pass_audited_tick(edit valleys: Valleys, edit met: Set<Event>) {
     }
 
     for elk in herd.elk.filter(elk => earlier.all(was => was.number != elk.number)) {
-      expect if is_new_year { herd.elk.size == 3 } else { before.tick == 1440 }
+      expect if is_new_year { herd.elk.size == 3 } else { before.tick == june_1 }
       expect (elk.years, elk.forager.body.fat)
         == if is_new_year { (2, 4_800_000) } else { (0, 2_400_000) }
       expect elk.forager.body.average == 1500

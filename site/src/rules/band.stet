@@ -1,5 +1,6 @@
 // One herd's band of the woven strip, which records how well it has kept up with the spring.
 import ./calendar { Tick }
+import ./laws
 import ./patch { Age, Patch, Percent }
 
 // A pick is one pass of the shuttle. The rest of the year only gets a few, to part the springs.
@@ -26,26 +27,15 @@ pub fn Band.new() -> Band { Band {} }
 
 // `underfoot` has the patch that each elk is on.
 pub fn Band.pass_tick(edit self, tick: Tick, underfoot: [Patch]) {
-  // The score only counts what's woven.
-  claim @this_spring == old @this_spring
-    or @picks.last() is some(pick) and @this_spring == old @this_spring + [pick.freshness]
-  claim if underfoot.all(found => found.snow > patch.wading_depth) { @score() <= old @score() }
+  claim laws.band_has_ticked(self, old self, underfoot, tick)
 
-  // In spring, every fifteenth tick is woven and scored with all that was earned, and no more.
-  spec clear = underfoot.filter(found => found.snow <= patch.wading_depth)
-  spec earned = clear.sum(found => patch.quality(found.age)) / max(underfoot.size, 1)
-  claim if tick < 2400 and tick % 15 == 0 {
-    @woven == old @woven + 1
-      and @picks.last()?.freshness == earned
-      and @this_spring == old @this_spring + [earned]
-  } else {
-    @this_spring == old @this_spring
-  }
-
-  claim if @woven > old @woven and @picks.last() is some(pick) {
-    pick.freshness * underfoot.size <= clear.sum(found => patch.quality(found.age))
-      and (pick.timing != :in_step or not clear.is_empty())
-  }
+  // The score counts each of the spring's picks, and nothing else.
+  claim @this_spring
+    == if laws.is_spring_pick(tick) {
+      old @this_spring + [laws.earned_on(underfoot)]
+    } else {
+      old @this_spring
+    }
 
   if tick >= calendar.spring_ends {
     if tick % ticks_per_resting_pick == 0 { @weave(Pick { timing: :resting }) }
@@ -75,9 +65,7 @@ pub fn Band.pass_winter(edit self) {
 }
 
 fn judge(underfoot: [Patch]) -> Pick {
-  spec within_reach = underfoot.filter(found => found.snow <= patch.wading_depth)
-  claim result.freshness
-    == within_reach.sum(found => patch.quality(found.age)) / max(underfoot.size, 1)
+  claim result.freshness == laws.earned_on(underfoot)
 
   timings = underfoot.map(timing_on)
   commonest = timings.max_by(timing => timings.count(other => other == timing))

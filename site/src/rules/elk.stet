@@ -40,7 +40,7 @@ pub fn Elk.pass_tick(edit self, edit meadow: Meadow, guide: Guide, crowd: [Spot]
   claim is_no_younger(meadow, old meadow)
 
   // The only errand that it carries on with in the fall is the way home.
-  claim if tick >= 2560 and @forager.at != old @forager.at {
+  claim if tick >= laws.september_1 and @forager.at != old @forager.at {
     instinct.suits_the_fall(@errand, old @forager.at)
       or @errand == old @errand and @errand.mood is :linger | :descend
   }

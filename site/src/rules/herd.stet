@@ -8,7 +8,6 @@ import ./instinct { Guide }
 import ./laws
 import ./meadow { Meadow, is_no_younger }
 import ./memory { Stopover }
-import ./patch
 import ./tally { HerdYear, Tally }
 
 const most_elk = 11
@@ -131,20 +130,9 @@ pub fn Herd.pass_tick(edit self, edit meadow: Meadow, crowd: [Spot], tick: Tick)
     }
   }
 
-  // Only the elk that are clear of the drifts can earn the herd anything.
+  // Its band goes by the patches that its elk are on as the tick begins.
   spec underfoot = (old @elk).map(elk => (old meadow).at(elk.forager.at))
-  spec clear = underfoot.filter(found => found.snow <= patch.wading_depth)
-  claim if clear.is_empty() { @band.score() <= old @band.score() }
-  claim if @band.woven > old @band.woven and @band.picks.last() is some(pick) {
-    pick.freshness * underfoot.size <= clear.sum(found => patch.quality(found.age))
-      and (pick.timing != :in_step or not clear.is_empty())
-  }
-
-  // It gets all that they've earned.
-  claim if tick < 2400 and tick % 15 == 0 {
-    earned = clear.sum(found => patch.quality(found.age)) / max(underfoot.size, 1)
-    @band.woven == old @band.woven + 1 and @band.picks.last()?.freshness == earned
-  }
+  claim laws.band_has_ticked(@band, old @band, underfoot, tick)
 
   @band.pass_tick(tick, @elk.map(elk => meadow.at(elk.forager.at)))
   leader = @leader(meadow) else return

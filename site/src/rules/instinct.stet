@@ -3,6 +3,7 @@
 import ./calendar { Tick }
 import ./forager { Pace, Step }
 import ./grid { Spot, nearest_spot }
+import ./laws
 import ./meadow { Meadow }
 import ./memory { Memory, Stopover }
 import ./patch
@@ -37,7 +38,7 @@ pub spec fn suits_the_fall(errand: Errand, from: Spot) -> Bool {
 }
 
 pub fn choose_errand(elk: Situation, guide: Guide, meadow: Meadow, crowd: [Spot]) -> Errand {
-  claim if elk.tick >= 2560 { suits_the_fall(result, elk.at) }
+  claim if elk.tick >= laws.september_1 { suits_the_fall(result, elk.at) }
 
   for urge in [
     go_home(elk, guide),

@@ -2,6 +2,7 @@
 // world can claim it. Only proofs read this file. Where it calls the code's own helpers, such as
 // `next_bite` and `upkeep`, they have claims of their own.
 import ./almanac { Entry }
+import ./band { Band }
 import ./body { FineEnergy }
 import ./brush { Center }
 import ./elk { Elk }
@@ -14,6 +15,13 @@ import ./tally { HerdYear }
 import ./valley { Valley }
 import ./valleys { Valleys }
 import ./weather
+
+// The claims have their own dates, so that a slip in the calendar can't change both.
+pub const june_1 = 1440
+pub const august_1 = 2400
+pub const september_1 = 2560
+pub const october_1 = 2800
+const last_tick = 3599
 
 // An elk eats if it has reached its patch, and isn't only passing through.
 pub spec fn grazes(was: Forager) -> Bool { was.ticks_left <= 1 and was.stops }
@@ -95,6 +103,33 @@ pub spec fn all_have_ticked(now: [Elk], was: [Elk], meadow: Meadow) -> Bool {
   }
 }
 
+// `underfoot` has the patch that each elk of a herd is on.
+pub spec fn clear_of_drifts(underfoot: [Patch]) -> List<Patch> {
+  underfoot.filter(found => found.snow <= patch.wading_depth)
+}
+
+// A herd earns the mean quality of the grass under its elk, with 0 for each that's in a drift.
+pub spec fn earned_on(underfoot: [Patch]) -> Int {
+  clear_of_drifts(underfoot).sum(found => patch.quality(found.age)) / max(underfoot.size, 1)
+}
+
+pub spec fn is_spring_pick(tick: Int) -> Bool { tick < august_1 and tick % 15 == 0 }
+
+// Each of the spring's picks has all that the herd earned, and no pick has more. One that's wholly
+// in drifts is never woven as in step, and its score can't rise.
+pub spec fn band_has_ticked(now: Band, was: Band, underfoot: [Patch], tick: Int) -> Bool {
+  (earned, is_all_in_drifts) = (earned_on(underfoot), clear_of_drifts(underfoot).is_empty())
+  if is_all_in_drifts and now.score() > was.score() { return false }
+  if is_spring_pick(tick)
+      and (now.woven != was.woven + 1 or now.picks.last()?.freshness != earned) {
+    return false
+  }
+
+  if now.woven <= was.woven { return true }
+  pick = now.picks.last() else return true
+  pick.freshness <= earned and not (is_all_in_drifts and pick.timing == :in_step)
+}
+
 // It has yet to eat or spend anything.
 pub spec fn is_new(elk: Elk, years: Int, kilograms: Int) -> Bool {
   state = elk.forager.body
@@ -122,7 +157,7 @@ pub spec fn herd_has_ticked(now: Herd, was: Herd, meadow: Meadow, tick: Int) -> 
 }
 
 pub spec fn has_only_added_calves(now: [Elk], grown: [Elk], tick: Int) -> Bool {
-  grown.size <= now.size <= grown.size + (if tick == 1440 { 2 } else { 0 })
+  grown.size <= now.size <= grown.size + (if tick == june_1 { 2 } else { 0 })
     and identical(now[..grown.size], grown)
     and every place in grown.size..now.size { is_new(now[place], 0, 12) }
 }
@@ -176,7 +211,7 @@ pub spec fn grazed_by_herds(meadow: Meadow, herds: [Herd]) -> Meadow {
   grazed_by_all(grazed_by_herds(meadow, herds[..herds.size - 1]), last.elk)
 }
 
-pub spec fn is_last_tick(tick: Int) -> Bool { tick == 3599 }
+pub spec fn is_last_tick(tick: Int) -> Bool { tick == last_tick }
 
 // The year's last tick is a tick like any other, and then a winter.
 pub spec fn herd_has_moved_on(now: Herd, was: Herd, meadow: Meadow, tick: Int) -> Bool {

@@ -2,6 +2,7 @@
 // snow comes back down it in the fall.
 import ./calendar { Tick }
 import ./grid { Spot }
+import ./laws
 import ./meadow { Meadow, is_no_younger }
 import ./patch { Patch, Snow }
 import ./terrain
@@ -51,8 +52,8 @@ spec fn is_weathered(now: Patch, was: Patch, tick: Tick) -> Bool {
   now.ground == was.ground
     and now.leaf == min(was.leaf + 6, 3000)
     and (was.snow == 0 or now.age == was.age)
-    and (tick >= 2800 or now.snow <= was.snow)
-    and (tick < 2400 or tick >= 2800 or has_thawed)
+    and (tick >= laws.october_1 or now.snow <= was.snow)
+    and (tick < laws.august_1 or tick >= laws.october_1 or has_thawed)
 }
 
 // The snow and the age of grass that the weather alone has given a spot, `ticks` into a year.
