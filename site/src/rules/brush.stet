@@ -17,16 +17,13 @@ pub data Center { column: Int, row: Int }
   where -1 <= column < grid.columns + 1 and -2 <= row < grid.rows + 2
 
 pub fn Center.at(column: Int, row: Int) -> Center? {
-  claim (result is not none) == any spot: Spot {
-    (spot.column - column).abs() <= 1 and (spot.row - row).abs() <= 2
-  }
-
+  claim (result is not none) == any spot: Spot { laws.is_in_reach(spot, column, row) }
   claim if result is some(center) { center.column == column and center.row == row }
 
   nearest = grid.nearest_spot(column, row)
-  is_in_reach =
+  is_near =
     nearest.column - 1 <= column <= nearest.column + 1 and nearest.row - 2 <= row <= nearest.row + 2
-  if is_in_reach { Center { column, row } } else { none }
+  if is_near { Center { column, row } } else { none }
 }
 
 // What one dab does at its center. Sunshine is gentle on bare grass, so that there's time to lift
@@ -35,13 +32,10 @@ const snow_added = 100
 const snow_melted = 110
 const warmth_added = 11
 
-// A dab only reaches a column and two rows from its center, and always does something there if it
-// can. Snow only deepens the snow. Sunshine only melts it, or ages grass that's bare.
+// A dab changes nothing beyond its reach, and always does something within it if it can. Snow only
+// deepens the snow. Sunshine only melts it, or ages grass that's bare.
 spec fn is_dabbed(now: Patch, was: Patch, paint: Paint, spot: Spot, center: Center) -> Bool {
-  if (spot.column - center.column).abs() > 1 or (spot.row - center.row).abs() > 2 {
-    return now == was
-  }
-
+  if not laws.is_in_reach(spot, center.column, center.row) { return now == was }
   if paint == :snow {
     return now.age == was.age and (now.snow > was.snow or now.snow == 3000)
   }
@@ -115,8 +109,7 @@ pub fn wipe(edit meadow: Meadow, unpainted: Meadow, center: Center) {
 
 // The brush reaches over more rows than columns, since the painting foreshortens the rows.
 fn strength(spot: Spot, center: Center) -> Size {
-  claim (result > 0)
-    == ((spot.column - center.column).abs() <= 1 and (spot.row - center.row).abs() <= 2)
+  claim (result > 0) == laws.is_in_reach(spot, center.column, center.row)
 
   (across, down) = (spot.column - center.column, spot.row - center.row)
   max(100 - across * across * 35 - down * down * 14, 0)

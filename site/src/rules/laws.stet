@@ -267,8 +267,13 @@ pub spec fn has_same_snow_and_age(now: Meadow, was: Meadow) -> Bool {
   }
 }
 
-// Within a column and two rows of the center, a patch gets the `unpainted` snow and age, unless its
-// grass is older already. Beyond that, nothing changes.
+// Every brush reaches one column and two rows from where it's centered.
+pub spec fn is_in_reach(spot: Spot, column: Int, row: Int) -> Bool {
+  (spot.column - column).abs() <= 1 and (spot.row - row).abs() <= 2
+}
+
+// Within reach, a patch gets the `unpainted` snow and age, unless its grass is older already.
+// Beyond that, nothing changes.
 pub spec fn is_wiped(
   now: Patch,
   was: Patch,
@@ -276,10 +281,7 @@ pub spec fn is_wiped(
   spot: Spot,
   center: Center,
 ) -> Bool {
-  if (spot.column - center.column).abs() > 1 or (spot.row - center.row).abs() > 2 {
-    return now == was
-  }
-
+  if not is_in_reach(spot, center.column, center.row) { return now == was }
   (snow, age) = unpainted
   now.snow == snow
     and now.age == (if was.age > age { was.age } else { age })
