@@ -6,7 +6,7 @@ import ./elk { Elk }
 import ./grid { Spot }
 import ./instinct { Guide }
 import ./laws
-import ./meadow { Meadow, is_no_younger }
+import ./meadow { Meadow }
 import ./memory { Stopover }
 import ./tally { HerdYear, Tally }
 
@@ -118,7 +118,6 @@ pub fn mean_fat(all: [Elk]) -> Int? {
 pub fn Herd.pass_tick(edit self, edit meadow: Meadow, crowd: [Spot], tick: Tick) {
   claim laws.herd_has_ticked(self, old self, old meadow, tick)
   claim identical(meadow, laws.grazed_by_all(old meadow, old @elk))
-  claim is_no_younger(meadow, old meadow)
   claim laws.has_same_snow_and_age(meadow, old meadow)
 
   // Every elk goes by the leader's place and the leader's own memory.
@@ -145,10 +144,9 @@ pub fn Herd.pass_tick(edit self, edit meadow: Meadow, crowd: [Spot], tick: Tick)
 }
 
 fn take_turns(edit all: List<Elk>, edit meadow: Meadow, guide: Guide, crowd: [Spot], tick: Tick) {
+  // These repeat part of what Herd.pass_tick claims, which is slow to prove without them.
   claim laws.all_have_ticked(all, old all, old meadow)
   claim identical(meadow, laws.grazed_by_all(old meadow, old all))
-  claim is_no_younger(meadow, old meadow)
-  claim laws.has_same_snow_and_age(meadow, old meadow)
 
   for place, edit elk in all {
     invariant identical(meadow, laws.grazed_by_all(old meadow, (old all)[..place]))

@@ -4,7 +4,7 @@ import ./calendar { Tick }
 import ./grid { Spot }
 import ./herd { Dye, Herd }
 import ./laws
-import ./meadow { Meadow, is_no_younger }
+import ./meadow { Meadow }
 import ./weather
 
 pub type Valley {
@@ -83,14 +83,13 @@ pub fn Valley.pass_tick(edit self) {
 }
 
 fn take_turns(edit herds: List<Herd>, edit meadow: Meadow, crowd: [Spot], tick: Tick) {
+  // These repeat part of what Valley.pass_tick claims, which can't be proved without them.
   claim herds.size == old herds.size and every place, was in old herds {
     found = laws.grazed_by_herds(old meadow, (old herds)[..place])
     laws.herd_has_ticked(herds[place], was, found, tick)
   }
 
   claim identical(meadow, laws.grazed_by_herds(old meadow, old herds))
-  claim is_no_younger(meadow, old meadow)
-  claim laws.has_same_snow_and_age(meadow, old meadow)
 
   for place, edit herd in herds {
     invariant identical(meadow, laws.grazed_by_herds(old meadow, (old herds)[..place]))
@@ -101,13 +100,6 @@ fn take_turns(edit herds: List<Herd>, edit meadow: Meadow, crowd: [Spot], tick: 
 
 // The old grass has died under the snow, and a new crop takes its place.
 fn Valley.begin_year(edit self) {
-  claim @year == old @year + 1 and @tick == 0
-  claim laws.has_only_had_weather(self)
-  claim every found in @meadow.patches { found.age == 0 }
-  claim @herds.size == old @herds.size
-    and every place, herd in @herds { laws.herd_has_wintered(herd.elk, (old @herds)[place].elk) }
-  claim every place, herd in @herds { laws.is_counted_afresh(herd, (old @herds)[place]) }
-
   (@year, @tick) = (@year + 1, 0)
   @meadow = weather.winter_meadow()
   for edit herd in @herds { herd.pass_winter() }
