@@ -12,7 +12,7 @@ import ./rules/herd { Dye }
 import ./rules/laws
 import ./rules/meadow { is_no_younger }
 import ./rules/valleys { Valleys }
-import ./stroke { along, is_in_view, part_in_view }
+import ./stroke { Pointer, is_in_view }
 
 pub const steps_per_second = 60
 const phases_per_tick = 6
@@ -20,19 +20,11 @@ const phases_per_tick = 6
 // The show opens in April, when there's already some green to see.
 const opening_tick = 560
 
-// A moving brush dabs this often along its way, so that a quick stroke leaves no gaps.
-const dabs_per_unit: F32 = 4
-
 pub table Speed | phases_per_step: Int {
   paused        | 0
   gentle        | 1
   fast          | 4
 }
-
-// `uv` runs from (0, 0) to (1, 1) across the view, and a pointer that's pressed can go beyond it.
-pub data Pointer { uv: Vec2, is_pressed: Bool }
-
-fn Pointer.is_painting(self) -> Bool { @is_pressed and is_in_view(@uv) }
 
 pub type Request =
   | wind_by(F32)
@@ -72,7 +64,7 @@ pub fn World.resize(edit self, width: Int, height: Int) {
   @canvas_size = vec2(F32(max(width, 1)), F32(max(height, 1)))
 }
 
-spec fn World.is_brushing(self) -> Bool { @pointer is some(pointer) and pointer.is_pressed }
+spec fn World.is_pointer_pressed(self) -> Bool { @pointer is some(pointer) and pointer.is_pressed }
 
 pub fn World.grant(edit self, request: Request) {
   claim laws.is_only_painted(@valleys.painted, old @valleys.painted)
@@ -80,10 +72,10 @@ pub fn World.grant(edit self, request: Request) {
 
   // Nothing but a pressed brush changes the valley at all.
   claim identical(@valleys, old @valleys) or request is :point(pointer) and pointer.is_pressed
-  claim @is_brushing() == match request {
+  claim @is_pointer_pressed() == match request {
     :point(pointer) => pointer.is_pressed
     :stop_pointing => false
-    else => old @is_brushing()
+    else => old @is_pointer_pressed()
   }
 
   match request {
@@ -91,7 +83,7 @@ pub fn World.grant(edit self, request: Request) {
     :wind_to(column) => @reel.wind_to(column)
     :follow(dye) => @reel.follow(dye)
     :load_brush(chosen) => @brush = chosen
-    :point(pointer) => @move_brush(pointer)
+    :point(pointer) => @move_pointer(pointer)
     :stop_pointing => @pointer = none
     :watch_next => @watched = @next_to_watch()
     :stop_watching => @watched = none
@@ -107,23 +99,15 @@ fn World.next_to_watch(self) -> ElkId? {
   ElkId { dye, number: next.number }
 }
 
-fn World.move_brush(edit self, pointer: Pointer) {
-  before = @pointer
-  @pointer = pointer
+// An elk is watched until the pointer next moves, so it can walk off and still be watched.
+fn World.elk_under(self, pointer: Pointer) -> ElkId? {
+  if pointer.is_pressed { none } else { @painting.troupe.elk_at(@stage().place_at(pointer.uv)) }
+}
 
-  // An elk is watched until the pointer next moves, so it can walk off and still be watched.
-  place = @stage().place_at(pointer.uv)
-  @watched = if pointer.is_pressed { none } else { @painting.troupe.elk_at(place) }
-  if not pointer.is_pressed { return }
-
-  from = if before is some(held) and held.is_pressed { held.uv } else { pointer.uv }
-  (start, end) = part_in_view(from, pointer.uv) else return
-
-  // A stroke begins with a dab where it's pressed, and again wherever it comes back into view.
-  if not (before is some(last) and last.is_painting()) { @dab(start) }
-  length = ((end - start) * @stage().size).length()
-  dabs = (length * dabs_per_unit).round().to_int_clamped(0, 300)
-  for dab in 1..=dabs { @dab(along(start, end, F32(dab) / F32(dabs))) }
+fn World.move_pointer(edit self, pointer: Pointer) {
+  dabs = stroke.dabs_between(@pointer, pointer, @stage().size)
+  (@pointer, @watched) = (pointer, @elk_under(pointer))
+  for uv in dabs { @dab(uv) }
 }
 
 fn World.dab(edit self, uv: Vec2) {
@@ -159,9 +143,9 @@ pub fn World.step(edit self, speed: Speed) {
   claim if speed == :paused { identical(@valleys.painted.herds, was.herds) }
 
   // Unless the brush is down, the meadow only changes by the weather and the elk's bites.
-  claim @is_brushing() == old @is_brushing()
-  claim if not @is_brushing() and not is_due { identical(@valleys, old @valleys) }
-  claim if not @is_brushing() and is_due and not laws.is_last_tick(was.tick) {
+  claim @is_pointer_pressed() == old @is_pointer_pressed()
+  claim if not @is_pointer_pressed() and not is_due { identical(@valleys, old @valleys) }
+  claim if not @is_pointer_pressed() and is_due and not laws.is_last_tick(was.tick) {
     identical(@valleys.painted.meadow, laws.grazed_by_herds(was.after_weather(), was.herds))
   }
 
@@ -175,7 +159,7 @@ pub fn World.step(edit self, speed: Speed) {
     @valleys.pass_tick()
   }
 
-  if @pointer is some(pointer) and pointer.is_painting() { @dab(pointer.uv) }
+  if @pointer is some(pointer) and pointer.is_pressed_in_view() { @dab(pointer.uv) }
   @reel.step(@valleys.painted, @stage().size.x)
   @painting.follow(@valleys, F32(@phase) / F32(phases_per_tick))
 }

@@ -1,7 +1,8 @@
 // What the viewer has chosen, and what they've asked for since the last frame.
 import shading { Vec2, saturate, vec2 }
 import ../rules/brush { Brush }
-import ../world { Pointer, Request, Speed }
+import ../stroke { Pointer }
+import ../world { Request, Speed }
 import ./grip { Grip }
 
 // A key that's held repeats less often than a held pointer dabs.

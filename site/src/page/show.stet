@@ -52,8 +52,8 @@ task play {
     unspent = min(unspent + (now - last_frame) / 1000.0, 6.25 * step_seconds)
     last_frame = now
     for request in controls.take_requests() {
-      is_painting_blind = @has_gpu != true and request is :point(_)
-      world.grant(if is_painting_blind { :stop_pointing } else { request })
+      is_pointing_blind = @has_gpu != true and request is :point(_)
+      world.grant(if is_pointing_blind { :stop_pointing } else { request })
     }
 
     if @has_gpu != true { continue }
