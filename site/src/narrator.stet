@@ -6,7 +6,7 @@ import ./rules/herd { Dye, Herd }
 import ./rules/instinct
 import ./rules/terrain
 import ./rules/valley { Valley }
-import ./rules/valleys { LeftAlone }
+import ./rules/valleys { Valleys }
 import ./rules/weather
 
 const starving_fat = 3 * energy_per_kilogram
@@ -22,13 +22,11 @@ pub type Narrator { year: Int = 0, told: Set<Text> = Set() }
 
 pub fn Narrator.new() -> Narrator { Narrator {} }
 
-pub fn Narrator.news(edit self, valley: Valley, alone: LeftAlone? = none) -> List<Text> {
+pub fn Narrator.news(edit self, valleys: Valleys) -> List<Text> {
+  valley = valleys.painted
   if valley.year != @year { self = Narrator { year: valley.year } }
   var lines = [about_season(valley)] + valley.herds.filter_map(herd => about_herd(herd, valley))
-  if alone is some(other) and other.since < calendar.spring_ends <= valley.tick {
-    lines.push(about_painting(scores_in(valley), scores_in(other.valley)))
-  }
-
+  if verdict(valleys) is some(line) { lines.push(line) }
   untold = lines.filter(line => not @told.has(line))
   for line in untold { @told.add(line) }
   untold
@@ -44,6 +42,13 @@ fn about_season(valley: Valley) -> Text {
   }
 
   "Year {valley.year} brings {weather.spring_of(valley.year).title}."
+}
+
+// It comes from August on, in a year that was painted before then.
+fn verdict(valleys: Valleys) -> Text? {
+  alone = try valleys.alone
+  if not (alone.since < calendar.spring_ends <= valleys.painted.tick) { return none }
+  about_painting(scores_in(valleys.painted), scores_in(alone.valley))
 }
 
 fn scores_in(valley: Valley) -> List<Int> { valley.herds.map(herd => herd.band.score()) }

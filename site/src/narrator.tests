@@ -4,12 +4,11 @@ import ./rules/fixtures {
 }
 import ./rules/grid
 import ./rules/patch
-import ./rules/valleys { Valleys }
 
 test "the story of a year that's left alone" {
   var valleys = Valleys(), narrator = Narrator(), story = List<Text>()
   for _ in 0..=calendar.ticks_per_year {
-    story.append(narrator.news(valleys.painted))
+    story.append(narrator.news(valleys))
     valleys.pass_tick()
   }
 
@@ -31,7 +30,7 @@ test "the third unpainted year has just five lines, each on its day" {
   pass_until(edit valleys, 3, 0)
   while valleys.painted.year == 3 {
     date = calendar.date(valleys.painted.tick)
-    for line in narrator.news(valleys.painted) { story.push("{date}: {line}") }
+    for line in narrator.news(valleys) { story.push("{date}: {line}") }
     valleys.pass_tick()
   }
 
@@ -50,7 +49,7 @@ test "a herd that's kept snowed in starves, and the valley goes on without it" {
   while valleys.painted.herd(:saffron).elk.size > 0 and valleys.painted.year < 4 {
     for elk in copy valleys.painted.herd(:saffron).elk { valleys.dab(:snow, over(elk.forager.at)) }
     valleys.pass_tick()
-    story.append(narrator.news(valleys.painted))
+    story.append(narrator.news(valleys))
   }
 
   expect story.has("Saffron's elder is snowed in. Sunshine would open a way.")
@@ -84,7 +83,7 @@ test "a leap that a drift cuts short is still told of the place that's remembere
   while valleys.painted.tick < 1500 {
     dab_all_over(edit valleys, :snow, 38, 38)
     valleys.pass_tick()
-    story.append(narrator.news(valleys.painted))
+    story.append(narrator.news(valleys))
   }
 
   expect story.filter(line => line.starts_with("Indigo's elder remembers")) == [
@@ -112,7 +111,7 @@ test "whatever bars its way, an elder is only said to remember places on its rou
     }
 
     valleys.pass_tick()
-    for line in narrator.news(valleys.painted) {
+    for line in narrator.news(valleys) {
       (name, some(rest)) = line.cut_text("'s elder remembers ") else continue
       herd =
         valleys.painted.herds.first_where(herd => herd.dye.title == name) else panic("no {name}")
@@ -139,7 +138,7 @@ test "an elder that's buried on the move isn't called snowed in until it stands"
 fn verdicts(take valleys: Valleys) -> List<(Int, Text)> {
   var narrator = Narrator(), said = List<(Int, Text)>()
   while valleys.painted.year == 1 or valleys.painted.tick < 10 {
-    for line in narrator.news(valleys.painted, alone: valleys.alone) {
+    for line in narrator.news(valleys) {
       if line.starts_with("Your painting") { said.push((valleys.painted.tick, line)) }
     }
 
@@ -189,11 +188,11 @@ test "after two springs behind the wall, the narrator has four things to say as 
   var valleys = opening_day(), narrator = Narrator()
   for year in [2, 3] {
     paint_wall_until(edit valleys, 2400)
-    _ = narrator.news(valleys.painted, alone: valleys.alone)
+    _ = narrator.news(valleys)
     pass_until(edit valleys, year, 0)
   }
 
-  expect narrator.news(valleys.painted) == [
+  expect narrator.news(valleys) == [
     "Year 3 brings a sudden spring.",
     "Some of Madder are close to starving.",
     "Some of Indigo are close to starving.",

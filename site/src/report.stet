@@ -56,10 +56,7 @@ pub fn Report.of(world: World) -> Report {
     notes: world.field_notes(),
     herds: valley.herds.map(herd => {
       is_followed = world.reel.is_following and world.reel.herd == herd.dye
-      HerdReport {
-        ..HerdReport.of(herd, valley.meadow, is_followed),
-        left_alone: comparison(world.valleys, herd.dye),
-      }
+      HerdReport.of(world.valleys, herd.dye, is_followed)
     }),
   }
 }
@@ -73,18 +70,20 @@ pub data HerdReport {
   score: Int,
   last_score: Int?,
   is_followed: Bool,
-  left_alone: Text? = none,
+  left_alone: Text?,
 }
 
-fn HerdReport.of(herd: Herd, meadow: Meadow, is_followed: Bool) -> HerdReport {
+fn HerdReport.of(valleys: Valleys, dye: Dye, is_followed: Bool) -> HerdReport {
+  herd = valleys.painted.herd(dye)
   HerdReport {
-    dye: herd.dye,
-    doing: doing(herd, meadow),
+    dye,
+    doing: doing(herd, valleys.painted.meadow),
     size: herd.elk.size,
     mean_fat: mean_fat(herd.elk) else 0,
     score: herd.band.score(),
     last_score: herd.band.last_spring,
     is_followed,
+    left_alone: comparison(valleys, dye),
   }
 }
 

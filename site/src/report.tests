@@ -1,21 +1,20 @@
 import ./narrator { Narrator }
 import ./rules/body
 import ./rules/fixtures {
-  bury_madder, dab_often, drifts_around, herd_of_four, herd_with_fat, lawn, opening_day, over,
+  bury_madder, dab_often, drifts_around, herd_of_four, herd_with_fat, opening_day, over,
   paint_wall_until, pass_until, shine_uphill, snow_in, spots_in,
 }
 import ./rules/patch
-import ./rules/valley { Valley }
+import ./rules/valley { Valley, with_herd }
+import ./rules/valleys { valleys_from }
 
-fn madder_in(valley: Valley) -> HerdReport {
-  HerdReport.of(valley.herd(:madder), valley.meadow, false)
-}
+fn madder_in(valleys: Valleys) -> HerdReport { HerdReport.of(valleys, :madder, false) }
 
 test "a buried herd's label says so, until sunshine melts the drift" {
   var valleys = opening_day()
   bury_madder(edit valleys)
   pass_until(edit valleys, 1, 660)
-  expect madder_in(valleys.painted).doing == "Snowed in" and madder_in(valleys.painted).score == 62
+  expect madder_in(valleys).doing == "Snowed in" and madder_in(valleys).score == 62
 
   // A dab at a time all over, so that no grass is bared early and aged.
   while spots_in(16, 22).any(spot => valleys.painted.meadow.at(spot).is_drift()) {
@@ -28,7 +27,7 @@ test "a buried herd's label says so, until sunshine melts the drift" {
     expect patch.tender_age <= valleys.painted.meadow.at(elk.forager.at).age <= patch.flowering_age
   }
 
-  expect madder_in(valleys.painted).doing == "Lingering"
+  expect madder_in(valleys).doing == "Lingering"
   woven = valleys.painted.herd(:madder).band.woven
   while valleys.painted.herd(:madder).band.woven == woven { valleys.pass_tick() }
   expect valleys.painted.herd(:madder).band.picks.last()?.timing == :in_step
@@ -39,11 +38,11 @@ test "a herd that's buried on the move keeps its mood until its elder stands" {
   while not valleys.painted.herd(:madder).elk[0].forager.is_moving() { valleys.pass_tick() }
   bury_madder(edit valleys)
   while valleys.painted.herd(:madder).elk[0].forager.is_moving() {
-    expect madder_in(valleys.painted).doing == "Lingering"
+    expect madder_in(valleys).doing == "Lingering"
     valleys.pass_tick()
   }
 
-  expect madder_in(valleys.painted).doing == "Snowed in"
+  expect madder_in(valleys).doing == "Snowed in"
 }
 
 // Passes the days with Madder's elder, and no other elk, kept snowed in.
@@ -53,7 +52,7 @@ fn strand_elder_until(edit valleys: Valleys, year: Int, tick: calendar.Tick) {
     snow_in(edit valleys, drift, 700)
     valleys.pass_tick()
     expect valleys.painted.herd(:madder).elk[0].forager.at == drift
-    expect madder_in(valleys.painted).doing != "Snowed in"
+    expect madder_in(valleys).doing != "Snowed in"
   }
 }
 
@@ -67,8 +66,7 @@ test "a herd goes home without an elder that's snowed in, and climbs again in th
   in_december = valleys.painted.herd(:madder).elk.map(elk => elk.forager.at.column)
   expect in_december.size == 9 and in_december[0] == 72
   expect in_december[1..].all(column => column <= 16)
-  expect narrator.news(valleys.painted)
-    .has("Madder's elder is snowed in. Sunshine would open a way.")
+  expect narrator.news(valleys).has("Madder's elder is snowed in. Sunshine would open a way.")
 
   strand_elder_until(edit valleys, 2, 600)
   expect calendar.date(valleys.painted.tick) == "April 14"
@@ -94,18 +92,18 @@ test "a label gives the mean fat to the nearest kilogram, and a half goes up" {
   for (grams, shown) in [(26_500, 27), (26_490, 26), (26_900, 27)] {
     mean = grams * body.energy_per_kilogram / 1000
     herd = herd_with_fat([mean - 900_000, mean + 300_000, mean + 300_000, mean + 300_000])
-    expect HerdReport.of(herd, lawn(500), false).mean_fat == shown
+    expect madder_in(valleys_from(with_herd(Valley(), herd))).mean_fat == shown
   }
 }
 
 test "in year 5, the labels give the almanac's scores for year 4 as last year's" {
   set_time_limit(4m)
   var valleys = opening_day()
-  expect madder_in(valleys.painted).last_score is none
+  expect madder_in(valleys).last_score is none
 
   pass_until(edit valleys, 5, each(0, 3599))
-  (valley, entry) = (valleys.painted, valleys.almanac.entries[0])
-  labels = valley.herds.map(herd => HerdReport.of(herd, valley.meadow, false))
+  entry = valleys.almanac.entries[0]
+  labels = Dye.all.map(dye => HerdReport.of(valleys, dye, false))
   expect labels.filter_map(label => label.last_score) == [84, 79, 65]
   expect entry.year == 4 and entry.herds.map(herd => herd.score) == [84, 79, 65]
 }
@@ -119,7 +117,7 @@ test "behind the wall, Madder's label gives its loss until the year is over" {
   expect comparisons(valleys) == []
 
   paint_wall_until(edit valleys, 1500)
-  expect madder_in(valleys.painted).score == 64
+  expect madder_in(valleys).score == 64
   expect comparison(valleys, :madder) == "left alone 88% (−24)"
 
   paint_wall_until(edit valleys, 2400)

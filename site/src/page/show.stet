@@ -65,9 +65,7 @@ task play {
 
     // Its lines are hidden while a booklet is open, so it keeps them until they can be read.
     if controls.booklet is none {
-      for line in narrator.news(world.valleys.painted, alone: world.valleys.alone) {
-        captions.say(line)
-      }
+      for line in narrator.news(world.valleys) { captions.say(line) }
     }
 
     for screen, canvas in @canvases { draw(edit world, screen, canvas) }
