@@ -81,7 +81,7 @@ fn HerdReport.of(valleys: Valleys, dye: Dye, is_followed: Bool) -> HerdReport {
     size: herd.elk.size,
     mean_fat: mean_fat(herd.elk) else 0,
     score: herd.band.score(),
-    last_score: herd.band.last_spring,
+    last_score: herd.last_year?.score,
     is_followed,
     left_alone: comparison(valleys, dye),
   }

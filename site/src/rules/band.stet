@@ -19,7 +19,6 @@ pub data Pick { timing: Timing, freshness: Percent = 0 }
 pub type Band {
   pub readonly picks: List<Pick> = [],
   pub readonly woven: Int = 0,
-  pub readonly last_spring: Int? = none,
   this_spring: List<Percent> = [],
 }
 
@@ -59,10 +58,7 @@ pub fn Band.has_been_late_for(self, picks: Size) -> Bool {
   @picks.size >= picks and @picks[@picks.size - picks..].all(pick => pick.timing == :late)
 }
 
-pub fn Band.pass_winter(edit self) {
-  @last_spring = @score()
-  @this_spring.clear()
-}
+pub fn Band.pass_winter(edit self) { @this_spring.clear() }
 
 fn judge(underfoot: [Patch]) -> Pick {
   claim result.freshness == laws.earned_on(underfoot)

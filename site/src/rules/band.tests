@@ -27,7 +27,7 @@ test "only the spring counts toward a year's score" {
 
   expect (band.picks.size, band.score()) == (165, 70)
   band.pass_winter()
-  expect band.last_spring == 70 and band.score() == 0
+  expect band.score() == 0
 }
 
 test "a long band keeps its latest picks" {

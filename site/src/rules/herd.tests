@@ -98,6 +98,13 @@ test "a herd goes by its leader's own memory" {
   expect mood_of_youngest([0, 1]) == :leap
 }
 
+test "winter keeps the year's score, and the band begins the next from nothing" {
+  var herd = Herd(:madder), field = lawn(1850)
+  herd.pass_tick(edit field, [], 0)
+  herd.pass_winter()
+  expect herd.last_year?.score == 70 and herd.band.score() == 0
+}
+
 test "an elk that starves on the year's last tick starved, whatever its age" {
   var herd = Herd { dye: :madder }, field = Meadow(_ => patch.Patch(:turf, patch.deepest_snow))
   for years in [13, 13, 5, 5] { herd.add(years, spot(10, 5)) }

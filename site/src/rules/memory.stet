@@ -5,7 +5,6 @@ import ./patch { Percent }
 
 // An elk remembers one stopover at most in each stretch of the valley.
 const stretch_columns = 8
-pub const stretches = grid.columns / stretch_columns
 
 const memorable_quality = 70
 const lessons_per_year = 2
