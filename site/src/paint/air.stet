@@ -1,12 +1,12 @@
 // Geese, butterflies and falling snow. They have no state, since the time says where each one is.
 import gpu
-import graphics { RenderPass, Texture }
+import graphics { RenderPass }
 import shading {
   Quad, Rgba, Vec2, abs, fract, modulo, random, sin, smoothstep, srgb, transparent, vec2, white,
 }
 import ../rules/calendar
 import ../rules/weather
-import ./cover { flowering, overgrown }
+import ./cover { CoverMap, flowering, overgrown }
 import ./shapes { limb, oval }
 import ./stage { Stage, coat, place_of, valley_depth, valley_length }
 
@@ -46,7 +46,7 @@ fn goose(at: Vec2, flap: F32) -> F32 {
 }
 
 // Each keeps to one site, and only comes out while that's in flower.
-pub fn draw_butterflies(edit pass: RenderPass, stage: Stage, covers: Texture) {
+pub fn draw_butterflies(edit pass: RenderPass, stage: Stage, cover_map: CoverMap) {
   sites =
     List.filled_by(110, k => vec2(random(k + 900) * valley_length, random(k + 1100) * valley_depth))
   pass.draw_quads(
@@ -58,7 +58,7 @@ pub fn draw_butterflies(edit pass: RenderPass, stage: Stage, covers: Texture) {
       Quad.rectangle(place_of(site) + flit, vec2(0.36, 0.36), sin(time) * 0.6)
     },
     (pixel, site) => {
-      here = cover.at(covers, site)
+      here = cover_map.at(site)
       in_flower = smoothstep(flowering, flowering + 80, here.age)
         * smoothstep(overgrown, overgrown - 80, here.age)
       spread = 0.65 + sin(stage.time * 16 + site.x * 9) * 0.35

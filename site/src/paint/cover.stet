@@ -1,11 +1,13 @@
-// The meadow's snow and grass, in the form that shaders read.
+// The meadow's snow, drifts and grass, in the form that shaders read.
 import gpu
 import graphics { Frame, Texture }
-import shading { Rgb, Vec2, mix, noise, rgba, smoothstep, srgb, transparent, vec2 }
+import shading {
+  Rgb, Rgba, Vec2, floor, fract, mix, noise, rgba, smoothstep, srgb, transparent, vec2,
+}
 import ../rules/grid
 import ../rules/meadow { Meadow }
 import ../rules/patch { Patch }
-import ./stage
+import ./stage { valley_depth, valley_length }
 
 pub const thatch = srgb(0xb09470)
 const sprout = srgb(0xb8d95c)
@@ -21,42 +23,80 @@ pub const overgrown: F32 = F32(patch.coarse_age)
 // `snow` is 1.0 at the most that an elk can wade through, and `leaf` is 1.0 where none has grazed.
 pub data Cover { snow: F32, age: F32, leaf: F32, water: F32 }
 
-pub fn Cover.of(found: Patch) -> Cover {
-  Cover {
+// One patch as it's shown. `drift` is 1.0 for a drift, and otherwise 0.0. It doesn't go by the
+// snow's depth, since one flake more can bar the way.
+data Shown { cover: Cover, drift: F32 }
+
+fn Shown.of(found: Patch) -> Shown {
+  cover = Cover {
     snow: F32(found.snow) / F32(patch.wading_depth),
     age: F32(found.age),
     leaf: F32(found.leaf) / F32(patch.full_leaf),
     water: if found.ground == :water { 1 } else { 0 },
   }
+
+  Shown { cover, drift: F32(Int(found.is_drift())) }
 }
 
-// The meadow changes in ticks. Easing toward it lets the snow line glide.
-pub fn follow(edit covers: [Cover], meadow: Meadow) {
-  for index, found in meadow.patches {
-    (shown, real) = (covers[index], Cover.of(found))
+fn Shown.eased_toward(self, real: Shown) -> Shown {
+  share: F32 = 0.2
 
-    // A new year's crop mustn't be shown turning green on its way down to age 0.
-    age = min(mix(shown.age, real.age, 0.2), real.age)
-    covers[index] = Cover { ..real, snow: mix(shown.snow, real.snow, 0.2), age }
+  // A new year's crop mustn't be shown turning green on its way down to age 0.
+  age = min(mix(@cover.age, real.cover.age, share), real.cover.age)
+  Shown {
+    cover: Cover { ..real.cover, snow: mix(@cover.snow, real.cover.snow, share), age },
+    drift: mix(@drift, real.drift, share),
   }
 }
 
-// A texture with one pixel for each patch.
-pub fn render(edit frame: Frame, covers: [Cover]) -> Texture {
-  cells = gpu.Buffer.of(covers)
+pub type ShownMeadow { patches: List<Shown> }
+
+pub fn ShownMeadow.of(meadow: Meadow) -> ShownMeadow {
+  ShownMeadow { patches: meadow.patches.map(found => Shown.of(found)) }
+}
+
+// The meadow changes in ticks. Easing toward it lets the snow line and a drift's edge glide.
+pub fn ShownMeadow.follow(edit self, meadow: Meadow) {
+  for index, found in meadow.patches {
+    @patches[index] = @patches[index].eased_toward(Shown.of(found))
+  }
+}
+
+// The shown meadow on the GPU, for one frame. A pixel only has four channels, so it takes two
+// textures.
+pub type CoverMap { covers: Texture, drifts: Texture }
+
+pub fn ShownMeadow.render(self, edit frame: Frame) -> CoverMap {
+  patches = gpu.Buffer.of(@patches)
+  CoverMap {
+    covers: texture_of(edit frame, patches, shown => {
+      rgba(shown.cover.snow, shown.cover.age, shown.cover.leaf, shown.cover.water)
+    }),
+    drifts: texture_of(edit frame, patches, shown => rgba(shown.drift, 0, 0, 1)),
+  }
+}
+
+// It has one pixel for each patch.
+fn texture_of(edit frame: Frame, patches: gpu.Buffer<Shown>, pack: fn(Shown) -> Rgba) -> Texture {
   frame.render_to_texture(grid.columns, grid.rows, transparent, (edit pass) => {
     pass.fill_with_alpha(:replace, pixel => {
-      cell = cells.items()[grid.nearest_spot(pixel.column(), pixel.row()).index()]
-      rgba(cell.snow, cell.age, cell.leaf, cell.water)
+      pack(patches.items()[grid.nearest_spot(pixel.column(), pixel.row()).index()])
     })
   })
 }
 
 // The site is nudged about, so that the patches' square edges don't show.
-pub fn at(covers: Texture, site: Vec2) -> Cover {
+pub fn CoverMap.at(self, site: Vec2) -> Cover {
   nudge = vec2(noise(site * vec2(0.8, 1.3)), noise(site * 0.9 + 31)) - 0.5
-  found = covers.sample((site + nudge * 0.7) / vec2(stage.valley_length, stage.valley_depth))
+  found = @covers.sample((site + nudge * 0.7) / vec2(valley_length, valley_depth))
   Cover { snow: found.r, age: found.g, leaf: found.b, water: found.a }
+}
+
+// It's over 0.5 inside a drift. Corners are rounded off, but a lone patch keeps most of its area.
+pub fn CoverMap.drift_at(self, site: Vec2) -> F32 {
+  from_middle = site - 0.5 + (vec2(noise(site * 1.7), noise(site * 1.3 + 17)) - 0.5) * 0.25
+  eased = from_middle.map(floor) + from_middle.map(part => smoothstep(0, 1, fract(part)))
+  @drifts.sample((eased + 0.5) / vec2(valley_length, valley_depth)).r
 }
 
 pub fn grass_color(age: F32) -> Rgb {

@@ -1,9 +1,8 @@
 // The slope itself: rolling turf, lakes, snow, and the dark bank in front of it all.
-import graphics { Texture }
 import shading {
   Rgb, Rgba, Vec2, abs, floor, fract, noise, rgb, sin, smoothstep, srgb, vec2, white,
 }
-import ./cover { Cover }
+import ./cover { Cover, CoverMap }
 import ./drifts
 import ./shapes { limb }
 import ./stage { Stage, row_height, site_at, valley_depth }
@@ -20,17 +19,17 @@ const sand = srgb(0xe6d5a4)
 const bank = srgb(0x35624c)
 const snowy_bank = srgb(0xd6deec)
 
-pub fn color_at(place: Vec2, stage: Stage, covers: Texture, drifted: Texture) -> Rgba? {
+pub fn color_at(place: Vec2, stage: Stage, cover_map: CoverMap) -> Rgba? {
   site = site_at(place)
   if site.y < -1.5 { return none }
 
   // Long, thin noise stands in for the marks of a brush.
   strokes = noise(site * vec2(1.3, 5)) * 0.6 + noise(site * vec2(4, 13)) * 0.4 - 0.5
-  here = cover.at(covers, site)
+  here = cover_map.at(site)
   shade = fold_shade(site + vec2(0, strokes * 0.12))
   var color = turf(here, shade, strokes, stage)
   color = with_snow(color, here, site, shade, strokes, stage)
-  color = drifts.painted_over(color, drifted, site)
+  color = drifts.painted_over(color, cover_map, site)
   color = with_lake(color, here, site, stage)
 
   bank_edge = valley_depth + 0.5 + sin(site.x * 0.6) * 0.25 + strokes * 0.25

@@ -1,10 +1,10 @@
 // The whole valley in one thin ribbon, with a bead for each elk and a ring for each ghost.
 import browser
 import gpu
-import graphics { Frame, Texture }
+import graphics { Frame }
 import shading { Quad, Rgb, Rgba, Vec2, abs, black, saturate, smoothstep, srgb, vec2, white }
-import ./cover { Cover }
-import ./drifts { Drifts, drift_edge, drift_white }
+import ./cover { CoverMap, ShownMeadow }
+import ./drifts { drift_edge, drift_white }
 import ./puppets { Pose }
 import ./stage { Stage, valley_depth, valley_length }
 
@@ -15,15 +15,14 @@ const brass = srgb(0xf0c868)
 // A ring is wide enough to show round its elk's bead.
 const ring_size: F32 = 1.6
 
-pub fn draw(canvas: HTMLCanvasElement, stage: Stage, meadow: [Cover], deep: Drifts, poses: [Pose]) {
+pub fn draw(canvas: HTMLCanvasElement, stage: Stage, meadow: ShownMeadow, poses: [Pose]) {
   var frame = Frame.new(canvas)
-  covers = cover.render(edit frame, meadow)
-  drifted = deep.render(edit frame)
+  cover_map = meadow.render(edit frame)
   size = vec2(F32(frame.width), F32(frame.height))
   valley = vec2(valley_length, valley_depth)
   radius = size.y * 0.13
   frame.render_to_screen(black, (edit pass) => {
-    pass.fill(pixel => ribbon_color(pixel.uv * valley, stage, covers, drifted))
+    pass.fill(pixel => ribbon_color(pixel.uv * valley, stage, cover_map))
     pass.draw_quads(
       gpu.Buffer.of(poses),
       :alpha,
@@ -47,12 +46,12 @@ fn ring_color(pose: Pose, reach: F32, pixels: F32) -> Rgba {
 }
 
 // The part that's in view is lit, and has a brass mark at each end.
-fn ribbon_color(site: Vec2, stage: Stage, covers: Texture, drifted: Texture) -> Rgb {
-  here = cover.at(covers, site)
+fn ribbon_color(site: Vec2, stage: Stage, cover_map: CoverMap) -> Rgb {
+  here = cover_map.at(site)
 
   // A row is only two pixels high, so a drift's edge is drawn outside it.
-  inside = drifts.at(drifted, site)
-  beside = max(drifts.at(drifted, site - vec2(0, 0.7)), drifts.at(drifted, site + vec2(0, 0.7)))
+  inside = cover_map.drift_at(site)
+  beside = max(cover_map.drift_at(site - vec2(0, 0.7)), cover_map.drift_at(site + vec2(0, 0.7)))
   drift = drift_edge.mix(drift_white, smoothstep(0.45, 0.7, inside))
   land = cover.grass_color(here.age)
     .mix(water, smoothstep(0.4, 0.6, here.water))

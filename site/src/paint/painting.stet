@@ -1,7 +1,7 @@
 // The long painting, drawn from far to near.
 import browser
 import gpu
-import graphics { Frame, RenderPass, Texture }
+import graphics { Frame, RenderPass }
 import shading { Vec2, black, transparent }
 import ../rules/brush { Paint }
 import ../rules/grid
@@ -9,8 +9,7 @@ import ../rules/herd { Dye }
 import ../rules/valley { Valley }
 import ../rules/valleys { Valleys }
 import ./air
-import ./cover { Cover }
-import ./drifts { Drifts }
+import ./cover { CoverMap, ShownMeadow }
 import ./elk_figure
 import ./ghosts { Ghosts }
 import ./ground
@@ -31,8 +30,7 @@ pub data Attention { ring: Ring?, herd: Dye, elk: ElkId?, shows_ghosts: Bool }
 
 // What the painting keeps from frame to frame. None of it is on the GPU, so it outlasts losing one.
 pub type Painting {
-  covers: List<Cover>,
-  drifts: Drifts,
+  meadow: ShownMeadow,
   pub readonly troupe: Troupe,
   pub readonly ghosts: Ghosts = Ghosts(),
   routes: List<Route>,
@@ -43,8 +41,7 @@ pub type Painting {
 
 pub fn Painting.new(valley: Valley) -> Painting {
   Painting {
-    covers: valley.meadow.patches.map(patch => Cover.of(patch)),
-    drifts: Drifts.of(valley.meadow),
+    meadow: ShownMeadow.of(valley.meadow),
     troupe: Troupe(valley),
     routes: valley.herds.map(herd => Route.of(herd)),
     props: scenery.props(),
@@ -55,8 +52,7 @@ pub fn Painting.new(valley: Valley) -> Painting {
 // `phase` is how much of the present tick has passed.
 pub fn Painting.follow(edit self, valleys: Valleys, phase: F32) {
   valley = valleys.painted
-  cover.follow(edit @covers, valley.meadow)
-  @drifts.follow(valley.meadow)
+  @meadow.follow(valley.meadow)
   @ghosts.follow(valleys.alone, @troupe, phase)
   @troupe.follow(valley, phase)
   for index, herd in valley.herds { @routes[index].follow(herd) }
@@ -67,17 +63,16 @@ pub fn Painting.add_sparkle(edit self, place: Vec2, paint: Paint) { @sparkles.ad
 
 pub fn Painting.draw(self, canvas: HTMLCanvasElement, stage: Stage, attention: Attention) {
   var frame = Frame.new(canvas)
-  covers = cover.render(edit frame, @covers)
-  drifted = @drifts.render(edit frame)
+  cover_map = @meadow.render(edit frame)
   scene = frame.render_to_texture(frame.width, frame.height, transparent, (edit pass) => {
     pass.camera = stage.camera()
     sky.draw(edit pass, stage)
     air.draw_geese(edit pass, stage)
-    @draw_slope(edit pass, stage, covers, drifted)
+    @draw_slope(edit pass, stage, cover_map)
     @routes[Int(attention.herd)].draw_thread(edit pass, stage)
     for route in @routes { route.draw_pennants(edit pass, stage) }
-    @draw_figures(edit pass, stage, covers, @cast(attention))
-    air.draw_butterflies(edit pass, stage, covers)
+    @draw_figures(edit pass, stage, cover_map, @cast(attention))
+    air.draw_butterflies(edit pass, stage, cover_map)
     air.draw_snowfall(edit pass, stage)
     @sparkles.draw(edit pass, stage)
     if attention.ring is some(ring) { ring.draw(edit pass, stage) }
@@ -94,7 +89,7 @@ pub fn Painting.draw(self, canvas: HTMLCanvasElement, stage: Stage, attention: A
 
 pub fn Painting.draw_overview(self, canvas: HTMLCanvasElement, stage: Stage, attention: Attention) {
   rings = @ghosts.poses(_ => attention.shows_ghosts)
-  overview.draw(canvas, stage, @covers, @drifts, rings + @troupe.poses.values())
+  overview.draw(canvas, stage, @meadow, rings + @troupe.poses.values())
 }
 
 // The elk to paint, from far to near. A ghost that stands just where an elk does is behind it.
@@ -103,22 +98,16 @@ pub fn Painting.cast(self, attention: Attention) -> List<Pose> {
   (ghosts + @troupe.poses.values()).sorted_by(pose => pose.site.y)
 }
 
-fn Painting.draw_slope(
-  self,
-  edit pass: RenderPass,
-  stage: Stage,
-  covers: Texture,
-  drifted: Texture,
-) {
+fn Painting.draw_slope(self, edit pass: RenderPass, stage: Stage, cover_map: CoverMap) {
   pass.fill_with_alpha(
     :alpha,
-    pixel => ground.color_at(pixel.position_2d(), stage, covers, drifted) else transparent,
+    pixel => ground.color_at(pixel.position_2d(), stage, cover_map) else transparent,
   )
   pass.draw_quads(
     gpu.Buffer.of(@tufts.filter(tuft => stage.shows(tuft.site))),
     :premultiplied,
     tuft => tuft.quad(),
-    (pixel, tuft) => tuft.color_at(pixel.position_2d(), stage, covers),
+    (pixel, tuft) => tuft.color_at(pixel.position_2d(), stage, cover_map),
   )
 }
 
@@ -127,7 +116,7 @@ fn Painting.draw_figures(
   self,
   edit pass: RenderPass,
   stage: Stage,
-  covers: Texture,
+  cover_map: CoverMap,
   poses: [Pose],
 ) {
   props = @props.filter(prop => stage.shows(prop.site))
@@ -136,7 +125,7 @@ fn Painting.draw_figures(
       gpu.Buffer.of(props.filter(prop => row_of(prop.site + 0.5) == row)),
       :premultiplied,
       prop => prop_figures.quad(prop),
-      (pixel, prop) => prop_figures.color_at(prop, pixel.position_2d(), stage, covers),
+      (pixel, prop) => prop_figures.color_at(prop, pixel.position_2d(), stage, cover_map),
     )
     pass.draw_quads(
       gpu.Buffer.of(poses.filter(pose => row_of(pose.site) == row)),

@@ -1,10 +1,9 @@
 // How trees, bushes and rocks are painted. Each is 1.0 high, with its foot at (0, 0) and y up, and
 // takes its season from the ground that it stands on.
-import graphics { Texture }
 import shading {
   Quad, Rgb, Rgba, Vec2, abs, black, fract, mix, noise, saturate, sin, smoothstep, srgb, vec2,
 }
-import ./cover { Cover }
+import ./cover { Cover, CoverMap }
 import ./scenery { Prop }
 import ./shapes { disc, limb, oval }
 import ./stage { Stage, coat, place_of }
@@ -30,11 +29,11 @@ pub fn quad(prop: Prop) -> Quad {
 }
 
 // The result is premultiplied.
-pub fn color_at(prop: Prop, place: Vec2, stage: Stage, covers: Texture) -> Rgba {
+pub fn color_at(prop: Prop, place: Vec2, stage: Stage, cover_map: CoverMap) -> Rgba {
   at = (place - place_of(prop.site)) / vec2(prop.height, -prop.height)
   swayed = at + vec2(sin(stage.time * 1.1 - prop.site.x * 0.5) * at.y * at.y * 0.02, 0)
   scaled = Stage { ..stage, pixel: stage.pixel / prop.height }
-  here = cover.at(covers, prop.site)
+  here = cover_map.at(prop.site)
   match prop.kind {
     :spruce => spruce(swayed, here, scaled)
     :aspen => aspen(swayed, prop.seed, here, scaled)

@@ -1,9 +1,8 @@
 // Tufts of grass, which show a patch's age. They come up as shoots, flower, and go to seed.
-import graphics { Texture }
 import shading {
   Quad, Rgb, Rgba, Vec2, abs, cos, noise, random, sin, smoothstep, srgb, transparent, vec2,
 }
-import ./cover { flowering, overgrown, tender }
+import ./cover { CoverMap, flowering, overgrown, tender }
 import ./shapes { limb, oval }
 import ./stage { Stage, coat, place_of, valley_depth, valley_length }
 
@@ -32,8 +31,8 @@ pub fn Tuft.quad(self) -> Quad {
 }
 
 // The result is premultiplied.
-pub fn Tuft.color_at(self, place: Vec2, stage: Stage, covers: Texture) -> Rgba? {
-  here = cover.at(covers, @site)
+pub fn Tuft.color_at(self, place: Vec2, stage: Stage, cover_map: CoverMap) -> Rgba? {
+  here = cover_map.at(@site)
   grown = smoothstep(0, tender, here.age) * 0.17 + smoothstep(tender, overgrown, here.age) * 0.2
   standing = (0.35 + here.leaf * 0.65) * smoothstep(0.5, 0, here.snow) * (1 - stage.withering())
   height = grown * standing * (0.7 + @seed * 0.4)
