@@ -3,7 +3,7 @@ import gpu
 import graphics { RenderPass }
 import shading {
   Quad, Rgb, Rgba, Vec2, abs, black, cos, direction, fract, mix, saturate, sin, smoothstep, srgb,
-  vec2,
+  transparent, vec2,
 }
 import ./drifts { drift_edge, drift_white }
 import ./puppets { Pose }
@@ -36,21 +36,74 @@ pub fn draw_marker(edit pass: RenderPass, pose: Pose, stage: Stage) {
   )
 }
 
+// An elk's parts as seen from one point, which is `at` on the elk and `on_ground` beneath it. The
+// rest are that point's distances to their edges.
+data Figure { at: Vec2, on_ground: Vec2, far_legs: F32, barrel: F32, trunk: F32, head: Head }
+
+// `whole` takes in the neck, the skull and the ear.
+data Head { whole: F32, skull: F32, collar: F32, eye_and_nose: F32, antlers: F32? }
+
 // The result is premultiplied.
 pub fn color_at(pose: Pose, place: Vec2, stage: Stage) -> Rgba {
-  // It turns round as a paper cutout would, but never becomes quite edge on.
-  width = max(abs(pose.facing), 0.3).copysign(pose.facing)
-  on_ground = (place - place_of(pose.site)) / vec2(width, -1) / pose.size
-  pitch = smoothstep(2, 3, pose.gait) * cos(pose.stride) * 0.2
-  at = (on_ground - vec2(0, pose.lift())).rotate(direction(-pitch))
+  figure = figure_of(pose, place, stage)
+  if pose.is_ghost { ghost(figure, pose, stage) } else { living(figure, pose, stage) }
+}
 
-  shadow = stage.cover(oval(on_ground, vec2(0.05, 0), vec2(0.55, 0.08)))
-  var paint = black.with_alpha(if pose.is_ghost { 0 } else { shadow * 0.25 })
-  far_legs = legs(pose, at, mix(3.14, 0.5, smoothstep(2, 3, pose.gait)))
-  paint = coat(paint, if pose.is_ghost { slate } else { ink }, stage.cover(far_legs))
-  paint = with_trunk(paint, pose, at, stage)
-  paint = with_snow(with_head(paint, pose, at, stage), pose, on_ground, stage)
-  paint * pose.opacity * (if pose.is_ghost { 0.92 } else { 1 })
+// A ghost is a little transparent, and has no shadow or markings. Its pale body shows against
+// grass, and its dark outline against snow.
+fn ghost(figure: Figure, pose: Pose, stage: Stage) -> Rgba {
+  (trunk, head) = (figure.trunk, figure.head.whole)
+  var paint = coat(transparent, slate, stage.cover(figure.far_legs))
+  paint = coat(paint, outlined_mist(trunk, stage), stage.cover(trunk - 0.014))
+  paint = coat(paint, outlined_mist(head, stage), stage.cover(head))
+  if figure.head.antlers is some(rack) { paint = coat(paint, slate, stage.cover(rack - 0.013)) }
+  with_snow(paint, pose, figure.on_ground, stage) * pose.opacity * 0.92
+}
+
+// The outline is drawn inward from the `shape`, so that an elk in the same place still hides it.
+fn outlined_mist(shape: F32, stage: Stage) -> Rgb {
+  slate.mix(mist, stage.cover(shape + max(0.035, stage.pixel * 0.8)))
+}
+
+fn living(figure: Figure, pose: Pose, stage: Stage) -> Rgba {
+  shadow = stage.cover(oval(figure.on_ground, vec2(0.05, 0), vec2(0.55, 0.08)))
+  var paint = coat(black.with_alpha(shadow * 0.25), ink, stage.cover(figure.far_legs))
+  paint = with_trunk(paint, pose, figure, stage)
+  paint = with_blanket(paint, pose, figure, stage)
+  paint = with_head(paint, pose, figure.head, stage)
+  with_snow(paint, pose, figure.on_ground, stage) * pose.opacity
+}
+
+fn with_trunk(under: Rgba, pose: Pose, figure: Figure, stage: Stage) -> Rgba {
+  at = figure.at
+  dapples = (vec2(fract(at.x * 8 + at.y * 4), fract(at.y * 8)) - 0.5).length()
+  color = mane
+    .mix(belly, smoothstep(0.3, 0.48, at.y))
+    .mix(hide, smoothstep(0.48, 0.68, at.y))
+    .mix(cream, stage.cover(disc(at, vec2(-0.47, 0.71), 0.17)))
+    .mix(cream, pose.spots * smoothstep(0.32, 0.2, dapples) * smoothstep(0.58, 0.64, at.y))
+  outlined = coat(under, ink, stage.cover(figure.trunk - 0.014))
+  coat(outlined, color, stage.cover(figure.trunk))
+}
+
+// Like a carved toy, each elk wears its herd's color on its back. The elder's has a diamond on it.
+fn with_blanket(under: Rgba, pose: Pose, figure: Figure, stage: Stage) -> Rgba {
+  at = figure.at
+  radii = if pose.is_elder { vec2(0.22, 0.33) } else { vec2(0.15, 0.23) }
+  hem = oval(at, vec2(-0.03, 0.84), radii)
+  diamond = if pose.is_elder { abs(at.x + 0.03) + abs(at.y - 0.7) - 0.08 } else { 1 }
+  color = pose.color.mix(cream, max(stage.cover(diamond), stage.cover(-hem - 0.02)))
+  coat(under, color, stage.cover(max(hem, figure.barrel)) * (1 - pose.spots))
+}
+
+fn with_head(under: Rgba, pose: Pose, head: Head, stage: Stage) -> Rgba {
+  color = mane
+    .mix(belly, smoothstep(0.02, -0.03, head.skull))
+    .mix(pose.color, stage.cover(head.collar) * pose.spots)
+    .mix(ink, stage.cover(head.eye_and_nose))
+  paint = coat(under, color, stage.cover(head.whole))
+  rack = head.antlers else return paint
+  coat(coat(paint, mane, stage.cover(rack - 0.013)), cream, stage.cover(rack))
 }
 
 // A drift hides whatever has sunk below it, and is heaped up round the rest.
@@ -62,10 +115,24 @@ fn with_snow(under: Rgba, pose: Pose, on_ground: Vec2, stage: Stage) -> Rgba {
   coat(shaded, drift_white, stage.cover(heap) * pose.sunk)
 }
 
-// A ghost's pale body shows against grass, and its dark outline against snow. The outline is drawn
-// inward from the `shape`, so that an elk in the same place still hides it.
-fn ghostly(shape: F32, stage: Stage) -> Rgb {
-  slate.mix(mist, stage.cover(shape + max(0.035, stage.pixel * 0.8)))
+fn figure_of(pose: Pose, place: Vec2, stage: Stage) -> Figure {
+  // It turns round as a paper cutout would, but never becomes quite edge on.
+  width = max(abs(pose.facing), 0.3).copysign(pose.facing)
+  on_ground = (place - place_of(pose.site)) / vec2(width, -1) / pose.size
+  pitch = smoothstep(2, 3, pose.gait) * cos(pose.stride) * 0.2
+  at = (on_ground - vec2(0, pose.lift())).rotate(direction(-pitch))
+
+  girth = 0.11 + pose.plumpness * 0.1
+  quarters = min(disc(at, vec2(-0.28, 0.68), 0.15), disc(at, vec2(0.2, 0.69), 0.17))
+  barrel = blend(oval(at, vec2(-0.02, 0.8 - girth), vec2(0.4, girth)), quarters, 0.08)
+  Figure {
+    at,
+    on_ground,
+    far_legs: legs(pose, at, mix(3.14, 0.5, smoothstep(2, 3, pose.gait))),
+    barrel,
+    trunk: blend(barrel, legs(pose, at, 0), 0.05),
+    head: head_of(pose, at, stage),
+  }
 }
 
 // The two legs on one side. `lag` is how far behind the near side's they swing.
@@ -83,35 +150,7 @@ fn leg(at: Vec2, hip: Vec2, stride: F32, reach: F32, lean: F32) -> F32 {
   min(limb(at, hip, knee, 0.085, 0.03), limb(at, knee, hoof, 0.028, 0.02))
 }
 
-fn with_trunk(under: Rgba, pose: Pose, at: Vec2, stage: Stage) -> Rgba {
-  girth = 0.11 + pose.plumpness * 0.1
-  quarters = min(disc(at, vec2(-0.28, 0.68), 0.15), disc(at, vec2(0.2, 0.69), 0.17))
-  barrel = blend(oval(at, vec2(-0.02, 0.8 - girth), vec2(0.4, girth)), quarters, 0.08)
-  shape = blend(barrel, legs(pose, at, 0), 0.05)
-  if pose.is_ghost {
-    return coat(under, ghostly(shape, stage), stage.cover(shape - 0.014))
-  }
-
-  dapples = (vec2(fract(at.x * 8 + at.y * 4), fract(at.y * 8)) - 0.5).length()
-  color = mane
-    .mix(belly, smoothstep(0.3, 0.48, at.y))
-    .mix(hide, smoothstep(0.48, 0.68, at.y))
-    .mix(cream, stage.cover(disc(at, vec2(-0.47, 0.71), 0.17)))
-    .mix(cream, pose.spots * smoothstep(0.32, 0.2, dapples) * smoothstep(0.58, 0.64, at.y))
-  outlined = coat(under, ink, stage.cover(shape - 0.014))
-  with_blanket(coat(outlined, color, stage.cover(shape)), pose, at, barrel, stage)
-}
-
-// Like a carved toy, each elk wears its herd's color on its back. The elder's has a diamond on it.
-fn with_blanket(under: Rgba, pose: Pose, at: Vec2, barrel: F32, stage: Stage) -> Rgba {
-  radii = if pose.is_elder { vec2(0.22, 0.33) } else { vec2(0.15, 0.23) }
-  hem = oval(at, vec2(-0.03, 0.84), radii)
-  diamond = if pose.is_elder { abs(at.x + 0.03) + abs(at.y - 0.7) - 0.08 } else { 1 }
-  color = pose.color.mix(cream, max(stage.cover(diamond), stage.cover(-hem - 0.02)))
-  coat(under, color, stage.cover(max(hem, barrel)) * (1 - pose.spots))
-}
-
-fn with_head(under: Rgba, pose: Pose, at: Vec2, stage: Stage) -> Rgba {
+fn head_of(pose: Pose, at: Vec2, stage: Stage) -> Head {
   nibble = sin(stage.time * 7 + pose.stride) * 0.04
   angle = mix(1.0 - pose.gait * 0.1, nibble - 0.95, smoothstep(0, 1, pose.grazing))
   shoulder = vec2(0.27, 0.68)
@@ -121,23 +160,17 @@ fn with_head(under: Rgba, pose: Pose, at: Vec2, stage: Stage) -> Rgba {
   neck = limb(at, shoulder, poll, 0.15, 0.07)
   skull = limb(on_head, Vec2.zero(), vec2(0.23, -0.01), 0.08, 0.04)
   ear = limb(on_head, vec2(-0.05, 0.07), vec2(-0.14, 0.18), 0.036, 0.014)
-  eye_and_nose = min(disc(on_head, vec2(0.06, 0.02), 0.017), disc(on_head, vec2(0.27, 0), 0.035))
-  collar = abs((at - shoulder).dot(direction(angle)) - 0.2) - 0.035
-  color = mane
-    .mix(belly, smoothstep(0.02, -0.03, skull))
-    .mix(pose.color, stage.cover(max(collar, neck - 0.02)) * pose.spots)
-    .mix(ink, stage.cover(eye_and_nose))
-
-  shape = min(blend(neck, skull, 0.04), ear)
-  var paint =
-    coat(under, if pose.is_ghost { ghostly(shape, stage) } else { color }, stage.cover(shape))
-  if pose.antlers > 0.1 {
-    rack = antler((on_head - vec2(0, 0.05)) / pose.antlers) * pose.antlers - 0.006
-    if pose.is_ghost { return coat(paint, slate, stage.cover(rack - 0.013)) }
-    paint = coat(coat(paint, mane, stage.cover(rack - 0.013)), cream, stage.cover(rack))
+  Head {
+    whole: min(blend(neck, skull, 0.04), ear),
+    skull,
+    collar: max(abs((at - shoulder).dot(direction(angle)) - 0.2) - 0.035, neck - 0.02),
+    eye_and_nose: min(disc(on_head, vec2(0.06, 0.02), 0.017), disc(on_head, vec2(0.27, 0), 0.035)),
+    antlers: if pose.antlers > 0.1 {
+      antler((on_head - vec2(0, 0.05)) / pose.antlers) * pose.antlers - 0.006
+    } else {
+      none
+    },
   }
-
-  paint
 }
 
 fn antler(at: Vec2) -> F32 {
