@@ -48,7 +48,7 @@ fn kilograms(energy: Int) -> Kilograms {
 
 fn doing(elk: Elk, meadow: Meadow) -> Text {
   if elk.forager.is_moving() { return elk.errand.mood.label }
-  if elk.forager.is_snowbound(meadow) { return "Snowed in, with no way on" }
+  if elk.forager.is_snowed_in(meadow) { return "Snowed in, with no way on" }
   "Grazing on {grass_name(meadow.at(elk.forager.at).age)}"
 }
 

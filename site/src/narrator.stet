@@ -86,7 +86,7 @@ fn about_herd(herd: Herd, valley: Valley) -> Text? {
     return "{name} has fed well enough to calve."
   }
 
-  if elder.forager.is_snowbound(valley.meadow) {
+  if elder.forager.is_snowed_in(valley.meadow) {
     return "{name}'s elder is snowed in. Sunshine would open a way."
   }
 

@@ -70,7 +70,7 @@ test "a herd that's being dug out of a drift isn't told to toughen its tender gr
   herd = copy valleys.painted.herd(:madder)
   elder = herd.elk[0].forager
   beside = grid.nearest_spot(elder.at.column + 2, elder.at.row)
-  while elder.is_snowbound(valleys.painted.meadow) { valleys.dab(:sunshine, over(beside)) }
+  while elder.is_snowed_in(valleys.painted.meadow) { valleys.dab(:sunshine, over(beside)) }
 
   underfoot = valleys.painted.meadow.at(elder.at)
   expect underfoot.is_drift() and patch.quality(underfoot.age) == 100

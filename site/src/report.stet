@@ -21,19 +21,19 @@ pub data Report {
   notes: FieldNotes? = none,
 }
 
-spec fn is_stuck(herd: Herd, meadow: Meadow) -> Bool {
+spec fn is_all_snowed_in(herd: Herd, meadow: Meadow) -> Bool {
   not herd.elk.is_empty() and every elk in herd.elk { laws.is_snowed_in(elk, meadow) }
 }
 
 pub fn Report.of(world: World) -> Report {
   spec painted = world.valleys.painted
   claim every place, herd in painted.herds {
-    (result.herds[place].doing == "Snowed in") == is_stuck(herd, painted.meadow)
+    (result.herds[place].doing == "Snowed in") == is_all_snowed_in(herd, painted.meadow)
   }
 
   // Otherwise a label gives the leader's mood.
   claim every place, herd in painted.herds {
-    herd.elk.is_empty() or is_stuck(herd, painted.meadow) or any leader in herd.elk {
+    herd.elk.is_empty() or is_all_snowed_in(herd, painted.meadow) or any leader in herd.elk {
       laws.leads(leader, herd.elk, painted.meadow)
         and result.herds[place].doing == leader.errand.mood.label
     }
@@ -97,6 +97,6 @@ fn comparison(valleys: Valleys, dye: Dye) -> Text? {
 
 fn doing(herd: Herd, meadow: Meadow) -> Str {
   leader = herd.leader(meadow) else return "Gone"
-  if leader.forager.is_snowbound(meadow) { return "Snowed in" }
+  if leader.forager.is_snowed_in(meadow) { return "Snowed in" }
   leader.errand.mood.label
 }

@@ -370,7 +370,7 @@ test "late snow that's dragged out past the window's side stops at the painting'
   expect world.snow_added().map(patch => patch.0).min() == 14
   expect world.snow_added().any(patch => patch.0 == 15)
   valley = world.valleys.painted
-  expect not valley.herd(:indigo).elk[0].forager.is_snowbound(valley.meadow)
+  expect not valley.herd(:indigo).elk[0].forager.is_snowed_in(valley.meadow)
 }
 
 test "late snow that leaves by the uphill side and comes back lower down stops at that edge" {

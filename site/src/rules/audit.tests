@@ -33,7 +33,7 @@ pub fn pass_audited_tick(edit valleys: Valleys, edit met: Set<Event>) {
     var tally = copy before.herds[place].tally, too_old = 0
     for was in earlier {
       turn = take_turn(was.forager, patches, edit leaves)
-      if turn.is_stuck { met.add(:snowed_in) }
+      if turn.waits_snowed_in { met.add(:snowed_in) }
       is_too_old = is_new_year and was.years == 13
       match herd.elk.filter(elk => elk.number == was.number) {
         [now] => {
@@ -97,7 +97,7 @@ fn expect_year_counted(herd: Herd, earlier: [Elk], tally: Tally, too_old: Int) {
 }
 
 // What the rules say of one elk's tick. One that leaves may choose any pace.
-data Turn { meal: Int, upkeep: Int, most_effort: Int, leaves: Bool, is_stuck: Bool }
+data Turn { meal: Int, upkeep: Int, most_effort: Int, leaves: Bool, waits_snowed_in: Bool }
 
 fn take_turn(was: Forager, patches: [Patch], edit leaves: List<Int>) -> Turn {
   index = index_of(was.at)
@@ -116,7 +116,7 @@ fn take_turn(was: Forager, patches: [Patch], edit leaves: List<Int>) -> Turn {
     upkeep: 800 + was.body.fat / 4000,
     most_effort: if sets_out { 2600 } else if has_arrived { 0 } else { cost_of(was.pace).effort },
     leaves: sets_out,
-    is_stuck: is_restless and not sets_out,
+    waits_snowed_in: is_restless and not sets_out,
   }
 }
 
@@ -136,7 +136,7 @@ fn expect_turn_taken(now: Forager, was: Forager, turn: Turn, patches: [Patch]) {
   average = F64(was.body.average)
   expect F64(now.body.average)
     .is_near(max(average + (F64(turn.meal) - average) / 32.0, 1.0), 0.1 / 32.0)
-  if turn.is_stuck { expect F64(turn.meal) < F64(now.body.average) }
+  if turn.waits_snowed_in { expect F64(turn.meal) < F64(now.body.average) }
 }
 
 fn index_of(spot: Spot) -> Int { spot.row * 96 + spot.column }

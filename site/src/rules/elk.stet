@@ -3,7 +3,7 @@ import ./body { Body }
 import ./calendar { Tick }
 import ./forager { Forager }
 import ./grid { Spot }
-import ./instinct { Errand, Guide, Situation }
+import ./instinct { Errand, Leader, Situation }
 import ./laws
 import ./meadow { Meadow, is_no_younger }
 import ./memory { Memory, Stopover }
@@ -34,7 +34,7 @@ pub fn Elk.kind(self) -> Kind {
   if @years == 0 { :calf } else if @number % 3 == 2 { :bull } else { :cow }
 }
 
-pub fn Elk.pass_tick(edit self, edit meadow: Meadow, guide: Guide, crowd: [Spot], tick: Tick) {
+pub fn Elk.pass_tick(edit self, edit meadow: Meadow, leader: Leader, crowd: [Spot], tick: Tick) {
   claim laws.elk_has_ticked(self, old self, old meadow)
   claim identical(meadow, laws.grazed_by(old meadow, old @forager))
   claim is_no_younger(meadow, old meadow)
@@ -50,7 +50,7 @@ pub fn Elk.pass_tick(edit self, edit meadow: Meadow, guide: Guide, crowd: [Spot]
   var errand = @errand
   @forager.pass_tick(edit meadow, grazed => {
     if is_errand_over {
-      errand = instinct.choose_errand(situation, guide, grazed, crowd)
+      errand = instinct.choose_errand(situation, leader, grazed, crowd)
     }
 
     errand.next_step(situation.at, grazed)

@@ -57,7 +57,7 @@ pub spec fn has_way_on(meadow: Meadow, from: Spot) -> Bool {
   any next: Spot { from.steps_to(next) == 1 and meadow.at(next).is_passable() }
 }
 
-pub fn Forager.is_snowbound(self, meadow: Meadow) -> Bool {
+pub fn Forager.is_snowed_in(self, meadow: Meadow) -> Bool {
   claim result == (@ticks_left == 0 and not has_way_on(meadow, @at))
 
   not @is_moving() and way_on(meadow, @at, @at) is none

@@ -4,7 +4,7 @@ import ./body
 import ./calendar { Month, Tick }
 import ./elk { Elk }
 import ./grid { Spot }
-import ./instinct { Guide }
+import ./instinct { Leader }
 import ./laws
 import ./meadow { Meadow }
 import ./memory { Stopover }
@@ -90,15 +90,15 @@ pub fn Herd.leader(self, meadow: Meadow) -> read Elk? {
   claim if result is some(leader) { laws.leads(leader, @elk, meadow) }
 
   // No herd is led by an elk that can't move while any other can, and a free elder always leads.
-  claim if result is some(leader) and leader.forager.is_snowbound(meadow) {
-    every other in @elk { other.forager.is_snowbound(meadow) }
+  claim if result is some(leader) and leader.forager.is_snowed_in(meadow) {
+    every other in @elk { other.forager.is_snowed_in(meadow) }
   }
 
-  claim if @elder() is some(elder) and not elder.forager.is_snowbound(meadow) {
+  claim if @elder() is some(elder) and not elder.forager.is_snowed_in(meadow) {
     result?.number == elder.number
   }
 
-  @elk.max_by(elk => (not elk.forager.is_snowbound(meadow), elk.years, -elk.number))
+  @elk.max_by(elk => (not elk.forager.is_snowed_in(meadow), elk.years, -elk.number))
 }
 
 pub fn Herd.middle_column(self) -> F32? {
@@ -121,7 +121,7 @@ pub fn Herd.pass_tick(edit self, edit meadow: Meadow, crowd: [Spot], tick: Tick)
   claim laws.has_same_snow_and_age(meadow, old meadow)
 
   // Every elk goes by the leader's place and the leader's own memory.
-  claim before Elk.pass_tick(guide: shown) {
+  claim before Elk.pass_tick(leader: shown) {
     any leader in old @elk {
       laws.leads(leader, old @elk, old meadow)
         and shown.at == leader.forager.at
@@ -134,16 +134,16 @@ pub fn Herd.pass_tick(edit self, edit meadow: Meadow, crowd: [Spot], tick: Tick)
   claim laws.band_has_ticked(@band, old @band, underfoot, tick)
 
   @band.pass_tick(tick, @elk.map(elk => meadow.at(elk.forager.at)))
-  leader = @leader(meadow) else return
-  guide = Guide { at: leader.forager.at, memory: leader.memory, home: @dye.home }
-  take_turns(edit @elk, edit meadow, guide, crowd, tick)
+  leading = @leader(meadow) else return
+  leader = Leader { at: leading.forager.at, memory: leading.memory, home: @dye.home }
+  take_turns(edit @elk, edit meadow, leader, crowd, tick)
   with_starved = @elk.size
   @elk.retain(elk => not elk.forager.body.has_starved())
   @tally.starved += with_starved - @elk.size
   if tick == Month.june.first_tick { @calve() }
 }
 
-fn take_turns(edit all: List<Elk>, edit meadow: Meadow, guide: Guide, crowd: [Spot], tick: Tick) {
+fn take_turns(edit all: List<Elk>, edit meadow: Meadow, leader: Leader, crowd: [Spot], tick: Tick) {
   // These repeat part of what Herd.pass_tick claims, which is slow to prove without them.
   claim laws.all_have_ticked(all, old all, old meadow)
   claim identical(meadow, laws.grazed_by_all(old meadow, old all))
@@ -160,7 +160,7 @@ fn take_turns(edit all: List<Elk>, edit meadow: Meadow, guide: Guide, crowd: [Sp
       )
     }
 
-    elk.pass_tick(edit meadow, guide, crowd, tick)
+    elk.pass_tick(edit meadow, leader, crowd, tick)
   }
 }
 

@@ -39,7 +39,7 @@ test "when the elder dies of old age, the next oldest leads with the route that 
   expect herd.elder()?.memory.route.size == 9
 }
 
-test "a snowbound herd can starve, and strangers who know no route then take its place" {
+test "a snowed-in herd can starve, and strangers who know no route then take its place" {
   var herd = Herd(:indigo)
   var field = Meadow(_ => patch.Patch(:turf, patch.deepest_snow))
   for _ in 0..6000 { herd.pass_tick(edit field, [], 0) }
@@ -69,7 +69,7 @@ test "the elk that are free go on just as if those that are snowed in weren't th
   }
 
   var free = copy whole, same_field = copy field
-  free.elk.retain(elk => not elk.forager.is_snowbound(field))
+  free.elk.retain(elk => not elk.forager.is_snowed_in(field))
   for _ in 0..60 {
     whole.pass_tick(edit field, [], tick)
     free.pass_tick(edit same_field, [], tick)

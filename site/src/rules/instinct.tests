@@ -7,8 +7,8 @@ const far_off = Stopover { at: spot(45, 8), tick: 1200 }
 
 // The elk in place 6 keeps to the middle of its herd.
 fn errand_at(tick: Tick, field: Meadow, route: [Stopover], leader_at: Spot = here) -> Errand {
-  guide = Guide { at: leader_at, memory: Memory(route), home: spot(4, 5) }
-  choose_errand(Situation { at: here, place: 6, tick }, guide, field, [])
+  leader = Leader { at: leader_at, memory: Memory(route), home: spot(4, 5) }
+  choose_errand(Situation { at: here, place: 6, tick }, leader, field, [])
 }
 
 test "on tender grass, an elk lingers and strolls to the best patch beside it" {
