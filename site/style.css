@@ -91,7 +91,7 @@ canvas { position: absolute; inset: 0; width: 100%; height: 100%; border-radius:
 .months span { position: absolute; bottom: 1px; padding-left: 2px; border-left: 1px solid var(--dull-brass); }
 .months b { color: var(--brass); }
 
-/* The three bands are 36 stitches high, and the margin above them is 4 more. */
+/* The three bands are 36 squares high, and the margin above them is 4 more. */
 .strip canvas { position: static; display: block; height: calc(var(--bands) * 40 / 36); }
 .herds { align-self: end; height: var(--bands); display: grid; grid-template-rows: repeat(3, minmax(0, 1fr)); }
 .herd {
@@ -256,7 +256,7 @@ canvas { position: absolute; inset: 0; width: 100%; height: 100%; border-radius:
   .toast { font-size: 0.85rem; line-height: 1.15; }
 }
 
-/* Where the stitches are small, March is too short to have its year beside it. */
+/* Where the strip's squares are small, March is too short to have its year beside it. */
 
 @media (max-width: 44rem), (max-height: 30rem) {
   .months { height: 1.45rem; font-size: 0.68rem; line-height: 0.68rem; }

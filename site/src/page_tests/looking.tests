@@ -45,15 +45,15 @@ pub fn color_on_ribbon(tab: BrowserTab, column: F32, row: F32) -> Color {
 }
 
 // The three bands have 11 rows each, counted from 0 to 32.
-pub fn stitch(tab: BrowserTab, pick: Int, row: Int) -> Color {
+pub fn wool_at(tab: BrowserTab, pick: Int, row: Int) -> Color {
   color_on_strip(tab, pick, 4.5 + F64(row + row / 11))
 }
 
-pub fn thread(tab: BrowserTab, pick: Int, dye: Dye) -> Color {
+pub fn thread_at(tab: BrowserTab, pick: Int, dye: Dye) -> Color {
   color_on_strip(tab, pick, 15.0 + F64(Int(dye) * 12))
 }
 
-// The strip is 40 stitches high, with its margin and the threads.
+// The strip is 40 squares high, with its margin and the threads.
 pub fn color_on_strip(tab: BrowserTab, pick: Int, down: F64) -> Color {
   strip = css(".strip canvas")
   size = tab.bounding_box(strip).height / 40.0

@@ -1,7 +1,7 @@
 // The woven strip, and the herds' labels beside it.
 import test_tabs { css, wait }
 import ../rules/fixtures { opening_day }
-import ./looking { color_on_strip, stitch, thread }
+import ./looking { color_on_strip, thread_at, wool_at }
 import ./viewer { dab, hold_brush, open_undrawn, open_valley, opening_sites, skip }
 
 with test_tabs
@@ -9,15 +9,15 @@ with test_tabs
 test "the strip and its labels show Madder in step with the spring, and Saffron behind it" {
   set_time_limit(20m)
   tab = open_valley()
-  expect stitch(tab, 35, 2).is_dyed(:madder)
-  expect stitch(tab, 30, 2).g > stitch(tab, 30, 2).r + 30
-  expect stitch(tab, 35, 15).is_dyed(:indigo)
-  expect stitch(tab, 35, 27).is_dyed(:saffron)
+  expect wool_at(tab, 35, 2).is_dyed(:madder)
+  expect wool_at(tab, 30, 2).g > wool_at(tab, 30, 2).r + 30
+  expect wool_at(tab, 35, 15).is_dyed(:indigo)
+  expect wool_at(tab, 35, 27).is_dyed(:saffron)
 
   // Saffron's thin diamond leaves brown wool where Madder's has dye, and the future is bare warp.
-  late = stitch(tab, 35, 24)
+  late = wool_at(tab, 35, 24)
   expect 150 > late.r > late.g > late.b
-  expect stitch(tab, 80, 3).r < 90
+  expect wool_at(tab, 80, 3).r < 90
   expect tab.texts(css(".dye-madder > *"))
     == ["Madder Lingering", "72% fresh", "7 elk · 26 kg of fat each"]
   expect tab.texts(css(".herd > b")) == ["72% fresh", "55% fresh", "55% fresh"]
@@ -37,7 +37,7 @@ test "a herd that's brushed under a drift is labeled snowed in, and woven in bar
 
   // Pick 45 is the middle of a diamond, where any freshness would show.
   for row in 1..=9 {
-    wool = stitch(tab, 45, row)
+    wool = wool_at(tab, 45, row)
     expect 150 > wool.r > wool.g > wool.b and not wool.is_dyed(:madder)
   }
 }
@@ -63,10 +63,10 @@ test "the strip names its months, and has stitches and a thread once the year is
   }
 
   (madder, saffron, wool) =
-    (thread(tab, 38, :madder), thread(tab, 38, :saffron), stitch(tab, 38, 1))
+    (thread_at(tab, 38, :madder), thread_at(tab, 38, :saffron), wool_at(tab, 38, 1))
   expect madder.g > madder.r + 30 and 150 > wool.r > wool.g > wool.b
   expect 150 > saffron.r > saffron.g > 80
-  expect thread(tab, 37, :madder).g < 50
+  expect thread_at(tab, 37, :madder).g < 50
 }
 
 test "a buried elder keeps its title and is told of, while the label gives the next one's mood" {

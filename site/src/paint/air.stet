@@ -6,7 +6,7 @@ import shading {
 }
 import ../rules/calendar
 import ../rules/weather
-import ./cover { CoverMap, flowering, overgrown }
+import ./cover { CoverMap, flowering_age, coarse_age }
 import ./shapes { limb, oval }
 import ./stage { Stage, coat, place_of, valley_depth, valley_length }
 
@@ -34,7 +34,7 @@ pub fn draw_geese(edit pass: RenderPass, stage: Stage) {
     (pixel, center) => {
       at = (pixel.position_2d() - center) * vec2(heading, 1)
       flap = sin(stage.time * 6 + (center.y - leader.y) * 9)
-      goose_color.with_alpha(stage.cover(goose(at, flap)) * opacity)
+      goose_color.with_alpha(stage.pixel_share(goose(at, flap)) * opacity)
     },
   )
 }
@@ -59,8 +59,8 @@ pub fn draw_butterflies(edit pass: RenderPass, stage: Stage, cover_map: CoverMap
     },
     (pixel, site) => {
       here = cover_map.at(site)
-      in_flower = smoothstep(flowering, flowering + 80, here.age)
-        * smoothstep(overgrown, overgrown - 80, here.age)
+      in_flower = smoothstep(flowering_age, flowering_age + 80, here.age)
+        * smoothstep(coarse_age, coarse_age - 80, here.age)
       spread = 0.65 + sin(stage.time * 16 + site.x * 9) * 0.35
       butterfly((pixel.uv - 0.5) * 0.36, spread, stage)
         * (in_flower * smoothstep(0.1, 0, here.snow))
@@ -75,9 +75,9 @@ fn butterfly(at: Vec2, spread: F32, stage: Stage) -> Rgba {
     oval(side, vec2(0.05, 0.05), vec2(0.045, 0.05)),
   )
   coat(
-    coat(transparent, goose_color, stage.cover(wings - 0.01)),
+    coat(transparent, goose_color, stage.pixel_share(wings - 0.01)),
     wing_color,
-    stage.cover(wings + 0.008),
+    stage.pixel_share(wings + 0.008),
   )
 }
 
@@ -86,10 +86,10 @@ pub fn draw_snowfall(edit pass: RenderPass, stage: Stage) {
   if stage.tick < F32(calendar.autumn_begins) { return }
   corner = stage.camera().top_left
   flakes = List.filled_by(420, k => {
-    drift =
+    blown =
       vec2(sin(stage.time + F32(k)) * 0.2 - stage.time * 0.5, stage.time * (0.7 + random(k) * 0.7))
     stage.place_at(
-      (vec2(random(k + 2000), random(k + 3000)) + (drift - corner) / stage.size).map(fract)
+      (vec2(random(k + 2000), random(k + 3000)) + (blown - corner) / stage.size).map(fract)
     )
   })
 

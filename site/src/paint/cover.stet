@@ -16,9 +16,9 @@ const coarse = srgb(0x579060)
 const ripe = srgb(0xb4b062)
 const straw = srgb(0xd8b268)
 
-pub const tender: F32 = F32(patch.tender_age)
-pub const flowering: F32 = F32(patch.flowering_age)
-pub const overgrown: F32 = F32(patch.coarse_age)
+pub const tender_age: F32 = F32(patch.tender_age)
+pub const flowering_age: F32 = F32(patch.flowering_age)
+pub const coarse_age: F32 = F32(patch.coarse_age)
 
 // `snow` is 1.0 at the most that an elk can wade through, and `leaf` is 1.0 where none has grazed.
 pub data Cover { snow: F32, age: F32, leaf: F32, water: F32 }
@@ -101,9 +101,9 @@ pub fn CoverMap.drift_at(self, site: Vec2) -> F32 {
 
 pub fn grass_color(age: F32) -> Rgb {
   thatch
-    .mix(sprout, smoothstep(20, tender, age))
-    .mix(lush, smoothstep(flowering - 300, flowering + 500, age))
-    .mix(coarse, smoothstep(overgrown - 900, overgrown + 200, age))
-    .mix(ripe, smoothstep(overgrown, 4300, age))
+    .mix(sprout, smoothstep(20, tender_age, age))
+    .mix(lush, smoothstep(flowering_age - 300, flowering_age + 500, age))
+    .mix(coarse, smoothstep(coarse_age - 900, coarse_age + 200, age))
+    .mix(ripe, smoothstep(coarse_age, 4300, age))
     .mix(straw, smoothstep(4000, 7000, age))
 }

@@ -31,7 +31,7 @@ pub fn draw_marker(edit pass: RenderPass, pose: Pose, stage: Stage) {
     (pixel, tip) => {
       at = tip - pixel.position_2d()
       arrow = max(abs(at.x) - at.y * 0.6, at.y - 0.4)
-      ink.mix(cream, stage.cover(arrow + 0.045)).with_alpha(stage.cover(arrow))
+      ink.mix(cream, stage.pixel_share(arrow + 0.045)).with_alpha(stage.pixel_share(arrow))
     },
   )
 }
@@ -53,21 +53,24 @@ pub fn color_at(pose: Pose, place: Vec2, stage: Stage) -> Rgba {
 // grass, and its dark outline against snow.
 fn ghost(figure: Figure, pose: Pose, stage: Stage) -> Rgba {
   (trunk, head) = (figure.trunk, figure.head.whole)
-  var paint = coat(transparent, slate, stage.cover(figure.far_legs))
-  paint = coat(paint, outlined_mist(trunk, stage), stage.cover(trunk - 0.014))
-  paint = coat(paint, outlined_mist(head, stage), stage.cover(head))
-  if figure.head.antlers is some(rack) { paint = coat(paint, slate, stage.cover(rack - 0.013)) }
+  var paint = coat(transparent, slate, stage.pixel_share(figure.far_legs))
+  paint = coat(paint, outlined_mist(trunk, stage), stage.pixel_share(trunk - 0.014))
+  paint = coat(paint, outlined_mist(head, stage), stage.pixel_share(head))
+  if figure.head.antlers is some(rack) {
+    paint = coat(paint, slate, stage.pixel_share(rack - 0.013))
+  }
+
   with_snow(paint, pose, figure.on_ground, stage) * pose.opacity * 0.92
 }
 
 // The outline is drawn inward from the `shape`, so that an elk in the same place still hides it.
 fn outlined_mist(shape: F32, stage: Stage) -> Rgb {
-  slate.mix(mist, stage.cover(shape + max(0.035, stage.pixel * 0.8)))
+  slate.mix(mist, stage.pixel_share(shape + max(0.035, stage.pixel * 0.8)))
 }
 
 fn living(figure: Figure, pose: Pose, stage: Stage) -> Rgba {
-  shadow = stage.cover(oval(figure.on_ground, vec2(0.05, 0), vec2(0.55, 0.08)))
-  var paint = coat(black.with_alpha(shadow * 0.25), ink, stage.cover(figure.far_legs))
+  shadow = stage.pixel_share(oval(figure.on_ground, vec2(0.05, 0), vec2(0.55, 0.08)))
+  var paint = coat(black.with_alpha(shadow * 0.25), ink, stage.pixel_share(figure.far_legs))
   paint = with_trunk(paint, pose, figure, stage)
   paint = with_blanket(paint, pose, figure, stage)
   paint = with_head(paint, pose, figure.head, stage)
@@ -80,10 +83,10 @@ fn with_trunk(under: Rgba, pose: Pose, figure: Figure, stage: Stage) -> Rgba {
   color = mane
     .mix(belly, smoothstep(0.3, 0.48, at.y))
     .mix(hide, smoothstep(0.48, 0.68, at.y))
-    .mix(cream, stage.cover(disc(at, vec2(-0.47, 0.71), 0.17)))
+    .mix(cream, stage.pixel_share(disc(at, vec2(-0.47, 0.71), 0.17)))
     .mix(cream, pose.spots * smoothstep(0.32, 0.2, dapples) * smoothstep(0.58, 0.64, at.y))
-  outlined = coat(under, ink, stage.cover(figure.trunk - 0.014))
-  coat(outlined, color, stage.cover(figure.trunk))
+  outlined = coat(under, ink, stage.pixel_share(figure.trunk - 0.014))
+  coat(outlined, color, stage.pixel_share(figure.trunk))
 }
 
 // Like a carved toy, each elk wears its herd's color on its back. The elder's has a diamond on it.
@@ -92,27 +95,27 @@ fn with_blanket(under: Rgba, pose: Pose, figure: Figure, stage: Stage) -> Rgba {
   radii = if pose.is_elder { vec2(0.22, 0.33) } else { vec2(0.15, 0.23) }
   hem = oval(at, vec2(-0.03, 0.84), radii)
   diamond = if pose.is_elder { abs(at.x + 0.03) + abs(at.y - 0.7) - 0.08 } else { 1 }
-  color = pose.color.mix(cream, max(stage.cover(diamond), stage.cover(-hem - 0.02)))
-  coat(under, color, stage.cover(max(hem, figure.barrel)) * (1 - pose.spots))
+  color = pose.color.mix(cream, max(stage.pixel_share(diamond), stage.pixel_share(-hem - 0.02)))
+  coat(under, color, stage.pixel_share(max(hem, figure.barrel)) * (1 - pose.spots))
 }
 
 fn with_head(under: Rgba, pose: Pose, head: Head, stage: Stage) -> Rgba {
   color = mane
     .mix(belly, smoothstep(0.02, -0.03, head.skull))
-    .mix(pose.color, stage.cover(head.collar) * pose.spots)
-    .mix(ink, stage.cover(head.eye_and_nose))
-  paint = coat(under, color, stage.cover(head.whole))
+    .mix(pose.color, stage.pixel_share(head.collar) * pose.spots)
+    .mix(ink, stage.pixel_share(head.eye_and_nose))
+  paint = coat(under, color, stage.pixel_share(head.whole))
   rack = head.antlers else return paint
-  coat(coat(paint, mane, stage.cover(rack - 0.013)), cream, stage.cover(rack))
+  coat(coat(paint, mane, stage.pixel_share(rack - 0.013)), cream, stage.pixel_share(rack))
 }
 
 // A drift hides whatever has sunk below it, and is heaped up round the rest.
 fn with_snow(under: Rgba, pose: Pose, on_ground: Vec2, stage: Stage) -> Rgba {
   if pose.sunk < 0.02 { return under }
   heap = oval(on_ground, vec2(0, sin(on_ground.x * 14) * 0.015 - 0.04), vec2(0.6, 0.1))
-  shown = under * stage.cover(-on_ground.y)
-  shaded = coat(shown, drift_edge, stage.cover(heap - 0.02) * pose.sunk)
-  coat(shaded, drift_white, stage.cover(heap) * pose.sunk)
+  shown = under * stage.pixel_share(-on_ground.y)
+  shaded = coat(shown, drift_edge, stage.pixel_share(heap - 0.02) * pose.sunk)
+  coat(shaded, drift_white, stage.pixel_share(heap) * pose.sunk)
 }
 
 fn figure_of(pose: Pose, place: Vec2, stage: Stage) -> Figure {

@@ -35,8 +35,8 @@ pub fn color_at(place: Vec2, stage: Stage, cover_map: CoverMap) -> Rgba? {
   bank_edge = valley_depth + 0.5 + sin(site.x * 0.6) * 0.25 + strokes * 0.25
   bank_color =
     (bank * (1 + strokes * 0.4)).mix(snowy_bank, smoothstep(0.3, 0.4, here.snow + strokes * 0.3))
-  color = color.mix(bank_color, stage.cover((bank_edge - site.y) * row_height))
-  color.with_alpha(stage.cover((skyline(site.x) - site.y) * row_height))
+  color = color.mix(bank_color, stage.pixel_share((bank_edge - site.y) * row_height))
+  color.with_alpha(stage.pixel_share((skyline(site.x) - site.y) * row_height))
 }
 
 fn skyline(x: F32) -> F32 { -0.75 + sin(x * 0.37) * 0.35 + sin(x * 0.9) * 0.15 }
@@ -68,7 +68,7 @@ fn with_snow(under: Rgb, here: Cover, site: Vec2, shade: F32, strokes: F32, stag
   depth = here.snow - 0.04 - noise(site * vec2(1.1, 1.9) + 7).powi(2) * 0.7 - strokes * 0.06
   wet = under * (1 - smoothstep(-0.12, 0, depth) * smoothstep(0, 0.05, here.snow) * 0.3)
   shadow = max(shade * 0.8 + strokes * 0.35, smoothstep(0.07, 0.02, depth) * 0.7)
-  snow = sunlit_snow.mix(thin_snow, shadow).mix(stalk, stage.cover(stalks(site)) * 0.85)
+  snow = sunlit_snow.mix(thin_snow, shadow).mix(stalk, stage.pixel_share(stalks(site)) * 0.85)
   wet.mix(snow, smoothstep(0, 0.015, depth))
 }
 

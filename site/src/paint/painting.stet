@@ -69,7 +69,7 @@ pub fn Painting.draw(self, canvas: HTMLCanvasElement, stage: Stage, attention: A
     sky.draw(edit pass, stage)
     air.draw_geese(edit pass, stage)
     @draw_slope(edit pass, stage, cover_map)
-    @routes[Int(attention.herd)].draw_thread(edit pass, stage)
+    @routes[Int(attention.herd)].draw_dashes(edit pass, stage)
     for route in @routes { route.draw_pennants(edit pass, stage) }
     @draw_figures(edit pass, stage, cover_map, @cast(attention))
     air.draw_butterflies(edit pass, stage, cover_map)

@@ -43,20 +43,20 @@ pub fn color_at(prop: Prop, place: Vec2, stage: Stage, cover_map: CoverMap) -> R
 }
 
 fn shadow(at: Vec2, width: F32, stage: Stage) -> Rgba {
-  black.with_alpha(stage.cover(oval(at, vec2(width * 0.3, 0), vec2(1, 0.15) * width)) * 0.22)
+  black.with_alpha(stage.pixel_share(oval(at, vec2(width * 0.3, 0), vec2(1, 0.15) * width)) * 0.22)
 }
 
 fn spruce(at: Vec2, here: Cover, stage: Stage) -> Rgba {
   trunk = limb(at, vec2(0, 0.02), vec2(0, 0.2), 0.024, 0.02)
-  var paint = coat(shadow(at, 0.26, stage), twig, stage.cover(trunk))
+  var paint = coat(shadow(at, 0.26, stage), twig, stage.pixel_share(trunk))
   for tier in 0..5 {
     below_tip = 0.44 + F32(tier) * 0.14 - at.y
     hem = 0.33 - F32(tier) * 0.025 - abs(fract(at.x * 11) - 0.5) * 0.05
     bough = max((abs(at.x) - below_tip * (0.8 - F32(tier) * 0.1)) * 0.8, below_tip - hem)
-    side = stage.cover(-at.x)
-    laden = stage.cover(below_tip - hem * 0.78 * saturate(here.snow * 1.5))
+    side = stage.pixel_share(-at.x)
+    laden = stage.pixel_share(below_tip - hem * 0.78 * saturate(here.snow * 1.5))
     color = needles.mix(dark_needles, side * 0.6 + (1 - saturate(below_tip / hem)) * 0.4)
-    paint = coat(paint, color.mix(snow * (1 - side * 0.25), laden), stage.cover(bough))
+    paint = coat(paint, color.mix(snow * (1 - side * 0.25), laden), stage.pixel_share(bough))
   }
 
   paint
@@ -73,21 +73,22 @@ fn aspen(at: Vec2, seed: F32, here: Cover, stage: Stage) -> Rgba {
   }
 
   scars = smoothstep(0.68, 0.75, noise(vec2(at.x * 25, at.y * 40 + seed * 90)))
-  var paint = coat(shadow(at, 0.24, stage), twig, stage.cover(branches))
-  paint = coat(paint, bark.mix(twig, scars), stage.cover(trunk))
+  var paint = coat(shadow(at, 0.24, stage), twig, stage.pixel_share(branches))
+  paint = coat(paint, bark.mix(twig, scars), stage.pixel_share(trunk))
 
-  // Leaves open as dabs of paint, which spread until they join.
-  dabs = noise(at * 24 + seed * 70)
+  // Leaves open as flecks of paint, which spread until they join.
+  flecks = noise(at * 24 + seed * 70)
   fullness = smoothstep(0, 700, here.age) * (1 - stage.winter())
     * smoothstep(1.4, 0.2, here.snow * stage.autumn())
-  crown = oval(at, vec2(0, 0.68), vec2(0.33 - at.y * 0.17, 0.32)) + (0.5 - dabs) * 0.05
-  light = stage.cover(disc(at, vec2(-0.16, 0.78), 0.26) + (0.5 - dabs) * 0.16)
-  leaves = leaf_color(seed, here, stage) * (mix(0.5, 0.95, light) + dabs * 0.2)
-  coat(paint, leaves, stage.cover(crown) * smoothstep(0, 0.1, dabs + fullness * 1.1 - 1))
+  crown = oval(at, vec2(0, 0.68), vec2(0.33 - at.y * 0.17, 0.32)) + (0.5 - flecks) * 0.05
+  light = stage.pixel_share(disc(at, vec2(-0.16, 0.78), 0.26) + (0.5 - flecks) * 0.16)
+  leaves = leaf_color(seed, here, stage) * (mix(0.5, 0.95, light) + flecks * 0.2)
+  coat(paint, leaves, stage.pixel_share(crown) * smoothstep(0, 0.1, flecks + fullness * 1.1 - 1))
 }
 
 fn leaf_color(seed: F32, here: Cover, stage: Stage) -> Rgb {
-  green = cover.grass_color((here.age * (0.5 + seed * 0.5)).clamp(cover.tender, 1300 + seed * 700))
+  green =
+    cover.grass_color((here.age * (0.5 + seed * 0.5)).clamp(cover.tender_age, 1300 + seed * 700))
   green.mix(
     gold_leaf.mix(orange_leaf, seed * seed),
     smoothstep(2400, 2750, stage.tick + seed * 100),
@@ -95,12 +96,12 @@ fn leaf_color(seed: F32, here: Cover, stage: Stage) -> Rgb {
 }
 
 fn sage(at: Vec2, seed: F32, here: Cover, stage: Stage) -> Rgba {
-  dabs = noise(at * 9 + seed * 70)
+  flecks = noise(at * 9 + seed * 70)
   lobes = min(disc(vec2(abs(at.x), at.y), vec2(0.4, 0.22), 0.32), disc(at, vec2(0, 0.42), 0.42))
-  shape = max(lobes + (0.5 - dabs) * 0.16, -at.y)
-  color = needles.mix(sage_leaf, smoothstep(0.1, 0.9, at.y + dabs * 0.5 - at.x * 0.25))
-  laden = stage.cover(1.1 - saturate(here.snow * 2) * 0.6 - at.y - dabs * 0.2)
-  coat(shadow(at, 0.7, stage), color.mix(snow, laden), stage.cover(shape))
+  shape = max(lobes + (0.5 - flecks) * 0.16, -at.y)
+  color = needles.mix(sage_leaf, smoothstep(0.1, 0.9, at.y + flecks * 0.5 - at.x * 0.25))
+  laden = stage.pixel_share(1.1 - saturate(here.snow * 2) * 0.6 - at.y - flecks * 0.2)
+  coat(shadow(at, 0.7, stage), color.mix(snow, laden), stage.pixel_share(shape))
 }
 
 fn crag(at: Vec2, seed: F32, here: Cover, stage: Stage) -> Rgba {
@@ -110,12 +111,12 @@ fn crag(at: Vec2, seed: F32, here: Cover, stage: Stage) -> Rgba {
   flank = abs(at.x) - 0.62 + at.y * 0.36
   shape = max(max(top, flank) + chips * 0.09, abs(ridge) * 0.12 - 0.08 - at.y)
 
-  side = stage.cover(chips * 0.3 - ridge)
+  side = stage.pixel_share(chips * 0.3 - ridge)
   strata = smoothstep(0.12, 0.04, abs(fract(at.y * 3.5 + abs(ridge) + chips * 0.5 + seed) - 0.5))
-  laden = stage.cover(-top - saturate(here.snow) * 0.4 + chips * 0.25 + 0.1)
+  laden = stage.pixel_share(-top - saturate(here.snow) * 0.4 + chips * 0.25 + 0.1)
   color = (sunlit_rock.mix(shaded_rock, side) * (0.75 + at.y * 0.4 - strata * 0.15)).mix(
     snow * (1 - side * 0.25),
     laden * saturate(here.snow * 9),
   )
-  coat(shadow(at, 0.7, stage), color, stage.cover(shape))
+  coat(shadow(at, 0.7, stage), color, stage.pixel_share(shape))
 }

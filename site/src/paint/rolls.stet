@@ -18,6 +18,6 @@ pub fn color_at(pixel: Fragment, stage: Stage, scene: Texture) -> Rgb {
 }
 
 fn cloth(place: Vec2) -> Rgb {
-  threads = noise(place * vec2(26, 5)) + noise(place * vec2(5, 26))
-  rgb(1, 0.98, 0.93) * (0.95 + threads * 0.05)
+  weave = noise(place * vec2(26, 5)) + noise(place * vec2(5, 26))
+  rgb(1, 0.98, 0.93) * (0.95 + weave * 0.05)
 }

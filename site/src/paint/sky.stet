@@ -71,9 +71,9 @@ fn sky_color(place: Vec2, stage: Stage) -> Rgb {
   rays = abs(fract(from_sun.y.atan2(from_sun.x + 0.0001) * 2.5465 + stage.time * 0.05) - 0.5)
   sky
     .mix(low_sky, smoothstep(3.2, 0, reach) * 0.7)
-    .mix(sun_color, stage.cover(reach - 0.56 - rays * 0.6) * 0.5)
-    .mix(cloud_color, stage.cover(reach - 0.54))
-    .mix(sun_color, stage.cover(reach - 0.49))
+    .mix(sun_color, stage.pixel_share(reach - 0.56 - rays * 0.6) * 0.5)
+    .mix(cloud_color, stage.pixel_share(reach - 0.54))
+    .mix(sun_color, stage.pixel_share(reach - 0.49))
 }
 
 fn Peak.summit(self, stage: Stage) -> Vec2 {
@@ -94,13 +94,14 @@ fn Peak.color_at(self, at: Vec2, stage: Stage) -> Rgba? {
 
   gullies = noise(vec2(at.x / (abs(at.y) + 0.7) * 5 + @x, at.y * 0.9))
   spine = (noise(vec2(at.y * 2.2, @x)) - 0.4) * at.y * 0.7
-  shade = max(stage.cover(spine - at.x), smoothstep(0.66, 0.7, gullies) * 0.45)
+  shade = max(stage.pixel_share(spine - at.x), smoothstep(0.66, 0.7, gullies) * 0.45)
   snow_line =
     mix(1.5, 0.35, smoothstep(300, 2400, stage.tick)) * (1 - stage.winter()) + stage.winter() * 2.4
-  snow = stage.cover(at.y - snow_line * @height / 3.4 * (0.5 + gullies))
+  snow = stage.pixel_share(at.y - snow_line * @height / 3.4 * (0.5 + gullies))
   color = sunlit_rock.mix(shaded_rock, shade).mix(cloud_color.mix(shaded_snow, shade), snow)
   mist = smoothstep(@height * 0.3, @height + 0.6, at.y) * 0.8 + (0.32 - @parallax) * 1.3
-  color.mix(blue_mist.mix(haze(stage), 0.3), min(mist, 1)).with_alpha(stage.cover(outside * 0.8))
+  color.mix(blue_mist.mix(haze(stage), 0.3), min(mist, 1))
+    .with_alpha(stage.pixel_share(outside * 0.8))
 }
 
 fn Cloud.base(self, stage: Stage) -> Vec2 {
@@ -119,7 +120,7 @@ fn Cloud.color_at(self, offset: Vec2, stage: Stage) -> Rgba {
   }
 
   color = cloud_color.mix(haze(stage) * 0.9, smoothstep(-0.2, 0.02, at.y) * 0.8)
-  color.with_alpha(stage.cover(max(outside, at.y) * @width) * 0.92)
+  color.with_alpha(stage.pixel_share(max(outside, at.y) * @width) * 0.92)
 }
 
 fn foothills(place: Vec2, stage: Stage) -> Rgba {
@@ -134,8 +135,11 @@ fn foothills(place: Vec2, stage: Stage) -> Rgba {
       - noise(vec2(x * 0.22, near * 9)) * 1.0
     treetops = (0.5 - abs(fract(x * 5) - 0.5)) * noise(vec2(floor(x * 5) * 0.6, near)) * 0.75
     mist = 0.36 - near * 0.28 + smoothstep(0, 1.5, place.y - crest) * 0.35 + stage.winter() * 0.15
-    paint =
-      coat(paint, forest.mix(blue_mist, mist), stage.cover((crest - treetops - place.y) * 0.4))
+    paint = coat(
+      paint,
+      forest.mix(blue_mist, mist),
+      stage.pixel_share((crest - treetops - place.y) * 0.4),
+    )
   }
 
   paint

@@ -61,7 +61,7 @@ fn Sparkle.color_at(self, at: Vec2, stage: Stage) -> Rgba {
   points: F32 = if @paint == :snow { 6 } else { 4 }
   ray = 1 - abs(sin((at.y.atan2(at.x + 0.0001) + @life) * points / 2))
   radius = (0.06 + @seed * @seed * 0.13) * sin(@life * tau / 2) * mix(0.35, 1, ray)
-  tint(@paint, @seed * 0.45).with_alpha(stage.cover(at.length() - radius))
+  tint(@paint, @seed * 0.45).with_alpha(stage.pixel_share(at.length() - radius))
 }
 
 pub fn Ring.draw(self, edit pass: RenderPass, stage: Stage) {
@@ -74,7 +74,7 @@ pub fn Ring.draw(self, edit pass: RenderPass, stage: Stage) {
       press: F32 = if ring.is_pressed { 0.3 } else { 0 }
       paint = ring.paint else return wiping_ring(at, press, stage)
       dash = smoothstep(-0.3, 0.1, cos(at.y.atan2(at.x + 0.0001) * 22 - stage.time * 3))
-      line = stage.cover(abs(at.length() - brush_radius) - 0.025)
+      line = stage.pixel_share(abs(at.length() - brush_radius) - 0.025)
       glow = smoothstep(brush_radius * 1.5, 0, at.length()) * press
       tint(paint, line * dash).with_alpha(max(line, glow))
     },
@@ -85,6 +85,7 @@ pub fn Ring.draw(self, edit pass: RenderPass, stage: Stage) {
 fn wiping_ring(at: Vec2, press: F32, stage: Stage) -> Rgba {
   corner: F32 = 0.3
   outside = at.map(part => max(abs(part) - brush_radius + corner, 0)).length() - corner
-  line = stage.cover(abs(outside) - max(0.06, stage.pixel * 2))
-  rag.mix(charcoal, stage.cover(-outside)).with_alpha(max(line, stage.cover(outside) * press))
+  line = stage.pixel_share(abs(outside) - max(0.06, stage.pixel * 2))
+  rag.mix(charcoal, stage.pixel_share(-outside))
+    .with_alpha(max(line, stage.pixel_share(outside) * press))
 }

@@ -54,8 +54,9 @@ pub fn Stage.shows(self, site: Vec2) -> Bool { (site.x - @center).abs() < @size.
 // `uv` runs from (0, 0) to (1, 1) across the view.
 pub fn Stage.place_at(self, uv: Vec2) -> Vec2 { @camera().top_left + uv * @size }
 
-// How much of a pixel a shape covers, given the distance to its edge, which is negative inside.
-pub fn Stage.cover(self, distance: F32) -> F32 { saturate(0.5 - distance / (@pixel * 1.3)) }
+// The share of a pixel that a shape fills, given the distance to its edge, which is negative
+// inside.
+pub fn Stage.pixel_share(self, distance: F32) -> F32 { saturate(0.5 - distance / (@pixel * 1.3)) }
 
 // These two go from 0.0 to 1.0 and back as their seasons come and go.
 pub fn Stage.autumn(self) -> F32 {
@@ -69,7 +70,7 @@ pub fn Stage.winter(self) -> F32 { smoothstep(3000, 3400, @tick) + smoothstep(25
 pub fn Stage.withering(self) -> F32 { smoothstep(3400, F32(calendar.ticks_per_year), @tick) }
 
 // Lays a coat of paint over what's there. Both `under` and the result are premultiplied.
-pub fn coat(under: Rgba, color: Rgb, cover: F32) -> Rgba { under.mix(color.opaque(), cover) }
+pub fn coat(under: Rgba, color: Rgb, share: F32) -> Rgba { under.mix(color.opaque(), share) }
 
 test "a site on the ground is found again from its place in the painting" {
   for site in [vec2(0, 0), vec2(40.5, 3.25), vec2(96, 12)] {

@@ -2,7 +2,7 @@
 import shading {
   Quad, Rgb, Rgba, Vec2, abs, cos, noise, random, sin, smoothstep, srgb, transparent, vec2,
 }
-import ./cover { CoverMap, flowering, overgrown, tender }
+import ./cover { CoverMap, flowering_age, coarse_age, tender_age }
 import ./shapes { limb, oval }
 import ./stage { Stage, coat, place_of, valley_depth, valley_length }
 
@@ -33,7 +33,8 @@ pub fn Tuft.quad(self) -> Quad {
 // The result is premultiplied.
 pub fn Tuft.color_at(self, place: Vec2, stage: Stage, cover_map: CoverMap) -> Rgba? {
   here = cover_map.at(@site)
-  grown = smoothstep(0, tender, here.age) * 0.17 + smoothstep(tender, overgrown, here.age) * 0.2
+  grown =
+    smoothstep(0, tender_age, here.age) * 0.17 + smoothstep(tender_age, coarse_age, here.age) * 0.2
   standing = (0.35 + here.leaf * 0.65) * smoothstep(0.5, 0, here.snow) * (1 - stage.withering())
   height = grown * standing * (0.7 + @seed * 0.4)
   if height < 0.02 or here.water > 0.3 { return none }
@@ -45,28 +46,28 @@ pub fn Tuft.color_at(self, place: Vec2, stage: Stage, cover_map: CoverMap) -> Rg
   outer =
     limb(vec2(abs(at.x), at.y), vec2(0.02, 0), vec2(0.05 + height * 0.22, height * 0.72), 0.014, 0)
   blades = min(outer, limb(at, Vec2.zero(), tip, 0.014, 0.002))
-  green = cover.grass_color(max(here.age, tender)) * (0.4 + smoothstep(0.05, 0.35, at.y) * 0.9)
-  paint = coat(transparent, green, stage.cover(blades))
+  green = cover.grass_color(max(here.age, tender_age)) * (0.4 + smoothstep(0.05, 0.35, at.y) * 0.9)
+  paint = coat(transparent, green, stage.pixel_share(blades))
   if @seed < 0.45 { return paint }
 
-  ripeness = smoothstep(overgrown, overgrown + 900, here.age)
-  seeded = coat(paint, seed_head, stage.cover(oval(at, tip, vec2(0.018, 0.055))) * ripeness)
+  ripeness = smoothstep(coarse_age, coarse_age + 900, here.age)
+  seeded = coat(paint, seed_head, stage.pixel_share(oval(at, tip, vec2(0.018, 0.055))) * ripeness)
   @with_flower(seeded, at - tip, here.age, stage)
 }
 
 fn Tuft.with_flower(self, under: Rgba, at: Vec2, age: F32, stage: Stage) -> Rgba {
-  bloom = smoothstep(flowering - 150, flowering + 200, age)
-    * smoothstep(overgrown + 200, overgrown - 500, age)
+  bloom = smoothstep(flowering_age - 150, flowering_age + 200, age)
+    * smoothstep(coarse_age + 200, coarse_age - 500, age)
   if bloom < 0.05 { return under }
   radius = bloom * (0.068 + cos(at.y.atan2(at.x + 0.0001) * 5 + @seed * 40) * 0.016)
-  petals = coat(under, @petal_color(), stage.cover(at.length() - radius))
-  coat(petals, pollen, stage.cover(at.length() - bloom * 0.022))
+  petals = coat(under, @petal_color(), stage.pixel_share(at.length() - radius))
+  coat(petals, pollen, stage.pixel_share(at.length() - bloom * 0.022))
 }
 
-// Flowers of a kind grow together in drifts.
+// Flowers of a kind grow together in clumps.
 fn Tuft.petal_color(self) -> Rgb {
-  drift = noise(@site * 0.45) + (@seed - 0.78) * 0.8
-  if drift < 0.3 { return lupine }
-  if drift < 0.5 { return daisy }
-  if drift < 0.68 { balsamroot } else { geranium }
+  clump = noise(@site * 0.45) + (@seed - 0.78) * 0.8
+  if clump < 0.3 { return lupine }
+  if clump < 0.5 { return daisy }
+  if clump < 0.68 { balsamroot } else { geranium }
 }

@@ -14,11 +14,11 @@ import ../rules/herd { Dye, Herd }
 import ../rules/margin { Margin, Mark }
 import ./dyes
 
-// The strip is measured in stitches, and a pick is one stitch wide. Each band has one more row
-// for its thread. style.css lines the labels up by these heights.
-const margin_stitches: F32 = 4
-const band_stitches: F32 = 11
-const diamond_stitches = 10
+// The strip is measured in squares of its weave, and a pick is one square wide. Each band has one
+// more row for its thread. style.css lines the labels up by these heights.
+const margin_squares: F32 = 4
+const band_squares: F32 = 11
+const diamond_squares = 10
 const room_for_shuttle = 10
 
 const undyed = srgb(0xf2e6c8)
@@ -33,7 +33,7 @@ const resting_wool = srgb(0x383040)
 const gold_floss = srgb(0xffc830)
 const white_floss = srgb(0xffffff)
 
-// One pick of one band. `spread` is how many stitches its diamond covers from the middle outward.
+// One pick of one band. `spread` is how many squares its diamond covers from the middle outward.
 data Yarn { center: Vec2, spread: F32, dye: Rgb, ground: Rgb }
 
 // A left-alone herd's thread across one pick, or a stitch that a brush left.
@@ -47,7 +47,7 @@ fn size_of(canvas: HTMLCanvasElement) -> Vec2 {
   vec2(height * F32(canvas.width) / F32(canvas.height), height)
 }
 
-fn top_of(band: Int) -> F32 { margin_stitches + F32(band) * (band_stitches + 1) }
+fn top_of(band: Int) -> F32 { margin_squares + F32(band) * (band_squares + 1) }
 
 // The marks of the latest picks that there's room for.
 fn marks_within(margin: Margin, width: F32) -> [Mark] {
@@ -83,7 +83,7 @@ pub fn draw(canvas: HTMLCanvasElement, herds: [Herd], margin: Margin, time: F32)
     pass.draw_quads(
       gpu.Buffer.of(yarns),
       :alpha,
-      yarn => Quad.rectangle(yarn.center + vec2(0, 0.5), vec2(1, band_stitches + 1), 0),
+      yarn => Quad.rectangle(yarn.center + vec2(0, 0.5), vec2(1, band_squares + 1), 0),
       (pixel, yarn) => yarn.color_at(pixel.position_2d()).opaque(),
     )
     pass.draw_quads(
@@ -104,10 +104,9 @@ pub fn draw(canvas: HTMLCanvasElement, herds: [Herd], margin: Margin, time: F32)
 fn yarns_of(herd: Herd, latest: Int) -> List<Yarn> {
   picks = herd.band.picks[herd.band.picks.size - latest..]
   List.filled_by(picks.size, k => {
-    from_point =
-      ((herd.band.woven - picks.size + k) % diamond_stitches - diamond_stitches / 2).abs()
+    from_point = ((herd.band.woven - picks.size + k) % diamond_squares - diamond_squares / 2).abs()
     Yarn {
-      center: vec2(F32(k) + 0.5, top_of(Int(herd.dye)) + band_stitches / 2),
+      center: vec2(F32(k) + 0.5, top_of(Int(herd.dye)) + band_squares / 2),
       spread: F32((picks[k].freshness + 10) / 20 - from_point),
       dye: dyes.color_of(herd.dye),
       ground: wool_for(picks[k].timing),
@@ -129,7 +128,7 @@ fn floss_of(marks: [Mark]) -> List<Floss> {
 
     // Brown wool needs a darker ground than the band's own edge.
     for band, timing in mark.threads {
-      center = vec2(x, top_of(band) + band_stitches)
+      center = vec2(x, top_of(band) + band_squares)
       floss.push(Floss { center, height: 2, color: black })
       floss.push(Floss { center, height: 0.9, color: wool_for(timing) })
     }
@@ -152,15 +151,15 @@ fn Yarn.color_at(self, at: Vec2) -> Rgb {
   var wool = if depth > 3.5 { undyed } else if depth > 0.5 { @dye } else { @ground }
   if from_middle > 4.5 { wool = @dye * 0.12 }
 
-  in_stitch = at.map(fract) - 0.5
-  wool * (1.08 - in_stitch.x * in_stitch.x * 1.9 - in_stitch.y * in_stitch.y * 0.9)
+  in_square = at.map(fract) - 0.5
+  wool * (1.08 - in_square.x * in_square.x * 1.9 - in_square.y * in_square.y * 0.9)
     * (0.85 + noise(at * vec2(1, 0.4)) * 0.25)
 }
 
 fn warp_color(at: Vec2) -> Rgb {
-  if at.y < margin_stitches { return loom_shadow }
-  thread = smoothstep(0.35, 0, abs(fract(at.y / 1.5) - 0.5))
-  loom_shadow.mix(undyed, thread * thread * (0.08 + noise(at * vec2(0.05, 1)) * 0.1))
+  if at.y < margin_squares { return loom_shadow }
+  warp = smoothstep(0.35, 0, abs(fract(at.y / 1.5) - 0.5))
+  loom_shadow.mix(undyed, warp * warp * (0.08 + noise(at * vec2(0.05, 1)) * 0.1))
 }
 
 fn shuttle_color(at: Vec2) -> Rgba {
