@@ -20,45 +20,47 @@ pub const tender_age: F32 = F32(patch.tender_age)
 pub const flowering_age: F32 = F32(patch.flowering_age)
 pub const coarse_age: F32 = F32(patch.coarse_age)
 
+// The share of the way to the real meadow that the shown one goes in a step.
+const easing_share: F32 = 0.2
+
 // `snow` is 1.0 at the most that an elk can wade through, and `leaf` is 1.0 where none has grazed.
 pub data Cover { snow: F32, age: F32, leaf: F32, water: F32 }
 
-// One patch as it's shown. `drift` is 1.0 for a drift, and otherwise 0.0. It doesn't go by the
-// snow's depth, since one flake more can bar the way.
-data Shown { cover: Cover, drift: F32 }
-
-fn Shown.of(found: Patch) -> Shown {
-  cover = Cover {
+fn Cover.of(found: Patch) -> Cover {
+  Cover {
     snow: F32(found.snow) / F32(patch.wading_depth),
     age: F32(found.age),
     leaf: F32(found.leaf) / F32(patch.full_leaf),
     water: if found.ground == :water { 1 } else { 0 },
   }
-
-  Shown { cover, drift: F32(Int(found.is_drift())) }
 }
 
-fn Shown.eased_toward(self, real: Shown) -> Shown {
-  share: F32 = 0.2
+// It's all or nothing, and doesn't go by the snow's depth, since one flake more can bar the way.
+fn drift_on(found: Patch) -> F32 { F32(Int(found.is_drift())) }
 
-  // A new year's crop mustn't be shown turning green on its way down to age 0.
-  age = min(mix(@cover.age, real.cover.age, share), real.cover.age)
-  Shown {
-    cover: Cover { ..real.cover, snow: mix(@cover.snow, real.cover.snow, share), age },
-    drift: mix(@drift, real.drift, share),
-  }
-}
+data ShownPatch { cover: Cover, drift: F32 }
 
-pub type ShownMeadow { patches: List<Shown> }
+pub type ShownMeadow { patches: List<ShownPatch> }
 
 pub fn ShownMeadow.of(meadow: Meadow) -> ShownMeadow {
-  ShownMeadow { patches: meadow.patches.map(found => Shown.of(found)) }
+  ShownMeadow {
+    patches: meadow.patches.map(found => ShownPatch {
+      cover: Cover.of(found),
+      drift: drift_on(found),
+    }),
+  }
 }
 
 // The meadow changes in ticks. Easing toward it lets the snow line and a drift's edge glide.
 pub fn ShownMeadow.follow(edit self, meadow: Meadow) {
-  for index, found in meadow.patches {
-    @patches[index] = @patches[index].eased_toward(Shown.of(found))
+  for index, edit shown in @patches {
+    found = meadow.patches[index]
+    real = Cover.of(found)
+
+    // A new year's crop mustn't be shown turning green on its way down to age 0.
+    age = min(mix(shown.cover.age, real.age, easing_share), real.age)
+    shown.cover = Cover { ..real, snow: mix(shown.cover.snow, real.snow, easing_share), age }
+    shown.drift = mix(shown.drift, drift_on(found), easing_share)
   }
 }
 
@@ -77,7 +79,11 @@ pub fn ShownMeadow.render(self, edit frame: Frame) -> CoverMap {
 }
 
 // It has one pixel for each patch.
-fn texture_of(edit frame: Frame, patches: gpu.Buffer<Shown>, pack: fn(Shown) -> Rgba) -> Texture {
+fn texture_of(
+  edit frame: Frame,
+  patches: gpu.Buffer<ShownPatch>,
+  pack: fn(ShownPatch) -> Rgba,
+) -> Texture {
   frame.render_to_texture(grid.columns, grid.rows, transparent, (edit pass) => {
     pass.fill_with_alpha(:replace, pixel => {
       pack(patches.items()[grid.nearest_spot(pixel.column(), pixel.row()).index()])
